@@ -1,0 +1,16 @@
+# Notes
+
+## Open questions
+- **What is a call's position?** Stet can't tell a function where it was called from. So each group and value has a name, which has to be a string literal, and its position is its parent, its name, and either its key or how many unkeyed siblings of that name came before it.
+- **What if two siblings have the same name and key?** The second call fails with `DuplicateKey`. Matching them by order would let them swap state without anyone noticing.
+- **Who cleans up the values that an abandoned pass made?** The memory never holds them, so the failure carries them back to the caller.
+- **Can every group be rerun alone?** Only a group with an input has arguments that can be stored. So invalidating one that has none invalidates the nearest group around it that has one, or else the root.
+
+## What must always hold
+1. A group that's called at the same position gets the same values back, and never another group's. Keyed siblings keep theirs however they're reordered.
+2. Every value comes back for cleanup exactly once, when it's no longer asked for, and a group's children's values come before its own.
+3. A group is skipped exactly when its input is unchanged and nothing in it is invalid. A skipped group keeps all that it had.
+4. An abandoned pass changes nothing.
+5. Rerunning a group touches nothing outside it.
+6. Applying a report's changes in order turns the last pass's tree into this pass's.
+7. The id of something that has vanished never finds anything again.
