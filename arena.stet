@@ -1,0 +1,52 @@
+// Stores items under ids that are never reused. It can say which ids the next items will get, so a
+// pass can hand out ids while it only reads the arena.
+
+// An index is reused once its item is removed, but a serial number never is.
+pub type Id { index: Size, serial: Size }
+
+Id is Equal
+
+type Cell<T: Owned> { serial: Size, item: T? }
+
+pub type Arena<T: Owned> { cells: List<Cell<T>>, vacant: List<Size>, next_serial: Size }
+
+pub fn Arena.new() -> Arena<T> { Arena { cells: [], vacant: [], next_serial: 0 } }
+
+pub fn Arena.get(self, id: Id) -> edit T? {
+  edit cell = try @cells.get(id.index)
+  if cell.serial == id.serial { try cell.item } else { none }
+}
+
+// Returns the id that `add` will give after `earlier` other items have been added, provided that
+// nothing is removed in the meantime.
+pub fn Arena.future_id(self, earlier: Size) -> Id {
+  index = if earlier < @vacant.size {
+    @vacant[@vacant.size - 1 - earlier]
+  } else {
+    @cells.size + earlier - @vacant.size
+  }
+
+  Id { index, serial: @next_serial + earlier }
+}
+
+// The inverse of `future_id`. Returns none for an id from the past.
+pub fn Arena.future_position(self, id: Id) -> Size? { Size.of(id.serial - @next_serial) }
+
+// Gives up the next `count` future ids, so that whoever kept one can't find a later item with it.
+pub fn Arena.retire_future_ids(edit self, count: Size) { @next_serial += count }
+
+pub fn Arena.add(edit self, take item: T) -> Id {
+  id = @future_id(0)
+  cell = Cell { serial: id.serial, item: some(item) }
+  if @vacant.pop() is some(index) { @cells[index] = cell } else { @cells.push(cell) }
+  @next_serial += 1
+  id
+}
+
+pub fn Arena.remove(edit self, id: Id) -> T? {
+  edit cell = try @cells.get(id.index)
+  if cell.serial != id.serial { return none }
+  item = try cell.item.take()
+  @vacant.push(id.index)
+  item
+}
