@@ -1,0 +1,116 @@
+// Matches the calls that a group makes in this pass against those that it made in the last one.
+//
+// Most passes repeat the last one's calls in order, and those are matched with one comparison each
+// and no allocation. The first call that differs builds an index of the last pass's calls.
+
+// One call: where it was made, and the id of the group or the value that it stands for.
+pub data Call<K: Key + Copy + Owned, Id: Plain> { name: Literal, key: K?, id: Id }
+
+// Two calls in one group had the same name and key. They're refused because only their order could
+// tell them apart, so they could swap state unnoticed.
+pub data DuplicateKey<K: Key + Copy + Owned> { name: Literal, key: K }
+
+// A call that repeats the one at this position in the last pass, or a new call.
+pub type Step<K: Key + Copy + Owned, Id: Plain> = kept(Size) | added(Call<K, Id>)
+
+// A new list of calls, which has the last pass's first `prefix` calls and then the steps.
+pub data Arrangement<K: Key + Copy + Owned, Id: Plain> { prefix: Size, steps: List<Step<K, Id>> }
+
+// The positions of the last pass's calls that haven't been matched yet.
+type Unmatched<K: Key + Copy + Owned> {
+  // A key that has been used in this pass has none.
+  keyed: Map<(Literal, K), Size?>,
+  // Each list is in reverse, so that its earliest position is popped first.
+  unkeyed: Map<Literal, List<Size>>,
+}
+
+pub type Matcher<K: Key + Copy + Owned, Id: Plain> {
+  previous: [Call<K, Id>],
+  prefix: Size = 0,
+  steps: List<Step<K, Id>> = [],
+  unmatched: Box<Unmatched<K>>? = none,
+}
+
+pub fn Matcher.new(previous: [Call<K, Id>]) -> Matcher<K, Id> { Matcher { previous } }
+
+// Matches the earliest unkeyed call with this name that's left. If there's none, the caller makes
+// an id and passes it to `add`.
+pub fn Matcher.match_unkeyed(edit self, name: Literal) -> Id? {
+  if @unmatched is none {
+    next = try @previous.get(@prefix)
+    if next.name == name and next.key is none {
+      @prefix += 1
+      return next.id
+    }
+  }
+
+  edit positions = try @index().unkeyed.get(name)
+  @keep(try positions.pop())
+}
+
+// Matches the call with this name and key. If there's none, the caller makes an id and passes it to
+// `add`.
+pub fn Matcher.match_keyed(edit self, name: Literal, key: K) -> Id? fails DuplicateKey<K> {
+  if @unmatched is none and @previous.get(@prefix) is some(next) {
+    if next.name == name and next.key is some(next_key) and next_key == key {
+      @prefix += 1
+      return next.id
+    }
+  }
+
+  edit position = try @index().keyed.get((name, key))
+  @keep(position.take() else fail DuplicateKey { name, key })
+}
+
+// Records a call that had no match.
+pub fn Matcher.add(edit self, take call: Call<K, Id>) {
+  if call.key is some(key) { @index().keyed[(call.name, key)] = none }
+  @steps.push(:added(call))
+}
+
+// Returns none if the calls were exactly the last pass's.
+pub fn Matcher.finish(take self) -> Arrangement<K, Id>? {
+  if @prefix == @previous.size and @steps.is_empty() { return none }
+  Arrangement { prefix: @prefix, steps: take @steps }
+}
+
+fn Matcher.keep(edit self, position: Size) -> Id {
+  @steps.push(:kept(position))
+  @previous[position].id
+}
+
+fn Matcher.index(edit self) -> edit Unmatched<K> {
+  if @unmatched is none { @unmatched = Box.of(unmatched_after(@previous, @prefix)) }
+  edit unmatched = @unmatched else panic("the index was just built")
+  unmatched.value
+}
+
+fn unmatched_after<K: Key + Copy + Owned, Id: Plain>(
+  calls: [Call<K, Id>],
+  prefix: Size,
+) -> Unmatched<K> {
+  var unmatched = Unmatched<K> { keyed: Map(), unkeyed: Map() }
+  for position, call in reverse calls {
+    if call.key is some(key) {
+      unmatched.keyed[(call.name, key)] = if position < prefix { none } else { position }
+    } else if position >= prefix {
+      unmatched.unkeyed.get_or_insert(call.name, []).push(position)
+    }
+  }
+
+  unmatched
+}
+
+// Turns the last pass's calls into this one's, and returns the ids of those that weren't repeated,
+// in their old order.
+pub fn Arrangement.apply(take self, edit calls: List<Call<K, Id>>) -> List<Id> {
+  var rest = calls.split_off(@prefix).map(call => some(call))
+  for step in take @steps {
+    calls.push(match take step {
+      :kept(position) => rest[position - @prefix].take() else panic("a call is matched only once")
+      :added(call) => call
+    })
+  }
+
+  rest.filter_map(call => call?.id)
+}
