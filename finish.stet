@@ -1,0 +1,78 @@
+// Applies a pass's draft to the memory, and reports what changed.
+
+part of positional
+
+// Directly after the sibling `after`, or first in the parent if that's none.
+pub data Place { parent: GroupId, after: GroupId? }
+
+pub type Change<K: Key + Copy + Owned> =
+  // The group, and the parent that it was in. Each group inside it has already been reported.
+  | vanished(GroupId, GroupId)
+  | appeared(Child<K>, Place)
+
+pub data Report<K: Key + Copy + Owned> {
+  // Applying these in order turns the last pass's tree into this one's.
+  changes: List<Change<K>>,
+}
+
+// What has left the tree so far, with parents first. The report has it in reverse.
+type Removed<K: Key + Copy + Owned> { groups: List<Change<K>> = [] }
+
+fn Memory.finish(edit self, take draft: Draft<K>) -> Report<K> {
+  // The new ids were predicted from the arena as it was, so nothing can be removed before this.
+  for group in take draft.new_groups { _ = @groups.add(group) }
+
+  var revisions = take draft.revisions, removed = Removed<K> {}, changes = List<Change<K>>()
+  revisions.sort_by_int(revision => revision.order)
+  for revision in take revisions { @revise(revision, edit removed, edit changes) }
+
+  removed.groups.reverse()
+  removed.groups.append(changes)
+  Report { changes: take removed.groups }
+}
+
+fn Memory.abandon(edit self, take draft: Draft<K>) {
+  @groups.retire_future_ids(draft.new_groups.size)
+}
+
+fn Memory.revise(
+  edit self,
+  take revision: Revision<K>,
+  edit removed: Removed<K>,
+  edit changes: List<Change<K>>,
+) {
+  Revision { group, children, .. } = take revision
+  if take children is some(arrangement) {
+    report_places(group, @children(group), arrangement, edit changes)
+    dropped = arrangement.apply(edit @group(group).children)
+    @remove_trees(group, dropped, edit removed)
+  }
+}
+
+fn report_places<K: Key + Copy + Owned>(
+  parent: GroupId,
+  previous: [Child<K>],
+  arrangement: Arrangement<K, GroupId>,
+  edit changes: List<Change<K>>,
+) {
+  var after = previous[..arrangement.prefix].last()?.id
+  for step in arrangement.steps {
+    match step {
+      :kept(position) => after = previous[position].id
+      :added(child) => {
+        changes.push(:appeared(child, Place { parent, after }))
+        after = child.id
+      }
+    }
+  }
+}
+
+// This is a loop and not a recursion, so that no tree is too deep to remove.
+fn Memory.remove_trees(edit self, parent: GroupId, tops: [GroupId], edit removed: Removed<K>) {
+  var pending = tops.reversed().map(top => (top, parent))
+  while pending.pop() is some((id, owner)) {
+    group = @groups.remove(id.id) else panic("a group has only one parent")
+    removed.groups.push(:vanished(id, owner))
+    for child in reverse group.children { pending.push((child.id, id)) }
+  }
+}

@@ -1,0 +1,83 @@
+import positional { DuplicateKey, GroupId, Memory, Pass, Place }
+
+data Broken {}
+
+fn names(memory: Memory<Int>, group: GroupId) -> List<Text> {
+  memory.children(group).map(child => "{child.name}")
+}
+
+fn page(edit pass: Pass<Int>, has_banner: Bool) {
+  if has_banner {
+    pass.group("banner", (edit banner) => banner.group("icon", (edit _) => {}))
+  }
+
+  pass.group("body", (edit _) => {})
+}
+
+test "groups appear with parents first, and a repeated pass changes nothing" {
+  var memory = Memory<Int>.new()
+  report = memory.run((edit pass) => page(edit pass, true))
+  [banner, body] = copy memory.children(memory.root) else panic("two groups")
+  icon = memory.children(banner.id)[0]
+  expect report.changes == [
+    :appeared(banner, Place { parent: memory.root, after: none }),
+    :appeared(body, Place { parent: memory.root, after: banner.id }),
+    :appeared(icon, Place { parent: banner.id, after: none }),
+  ]
+
+  expect memory.parent(icon.id) == banner.id and memory.parent(memory.root) is none
+  expect memory.run((edit pass) => page(edit pass, true)).changes.is_empty()
+}
+
+test "a group that isn't called vanishes, children first, and its sibling is left alone" {
+  var memory = Memory<Int>.new()
+  _ = memory.run((edit pass) => page(edit pass, true))
+  [banner, body] = memory.children(memory.root).map(child => child.id) else panic("two groups")
+  icon = memory.children(banner)[0].id
+
+  report = memory.run((edit pass) => page(edit pass, false))
+  expect report.changes == [:vanished(icon, banner), :vanished(banner, memory.root)]
+  expect memory.children(memory.root).map(child => child.id) == [body]
+
+  _ = memory.run((edit pass) => page(edit pass, true))
+  expect not memory.has(banner) and not memory.has(icon) and memory.has(body)
+}
+
+test "a key can be used once for each name in each parent" {
+  var memory = Memory<Int>.new()
+  _ = memory.run((edit pass) => {
+    pass.keyed("row", 1, (edit row) => row.keyed("row", 1, (edit _) => {}))
+    pass.keyed("divider", 1, (edit _) => {})
+    expect pass.keyed("row", 1, (edit _) => {}) fails DuplicateKey { name: "row", key: 1 }
+  })
+
+  expect names(memory, memory.root) == ["row", "divider"]
+}
+
+test "an abandoned pass leaves the tree alone, and its ids never find anything" {
+  var memory = Memory<Int>.new(), leaked = memory.root
+  _ = memory.run((edit pass) => page(edit pass, false))
+  expect memory.run((edit pass) => {
+    pass.group("banner", (edit banner) => leaked = banner.current())
+    fail Broken {}
+  }) fails _
+
+  expect names(memory, memory.root) == ["body"]
+  _ = memory.run((edit pass) => page(edit pass, true))
+  expect not memory.has(leaked)
+}
+
+test "a failure that's caught ends only the groups that it left" {
+  var memory = Memory<Int>.new()
+  _ = memory.run((edit pass) => {
+    pass.group("risky", (edit risky) => {
+      risky.group("reached", (edit _) => {})
+      fail Broken {}
+    }) catch _ {
+      pass.group("apology", (edit _) => {})
+    }
+  })
+
+  expect names(memory, memory.root) == ["risky", "apology"]
+  expect names(memory, memory.children(memory.root)[0].id) == ["reached"]
+}
