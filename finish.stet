@@ -10,38 +10,56 @@ pub type Change<K: Key + Copy + Owned> =
   | vanished(GroupId, GroupId)
   | appeared(Child<K>, Place)
 
-pub data Report<K: Key + Copy + Owned> {
+pub data Report<K: Key + Copy + Owned, V: Owned> {
   // Applying these in order turns the last pass's tree into this one's.
   changes: List<Change<K>>,
+  // The values that are no longer asked for. A group's come after those of the groups inside it.
+  cleanup: List<V>,
 }
 
 // What has left the tree so far, with parents first. The report has it in reverse.
-type Removed<K: Key + Copy + Owned> { groups: List<Change<K>> = [] }
+type Removed<K: Key + Copy + Owned, V: Owned> { groups: List<Change<K>> = [], values: List<V> = [] }
 
-fn Memory.finish(edit self, take draft: Draft<K>) -> Report<K> {
+fn Memory.finish(edit self, take draft: Draft<K, V>) -> Report<K, V> {
   // The new ids were predicted from the arena as it was, so nothing can be removed before this.
   for group in take draft.new_groups { _ = @groups.add(group) }
+  for remembered in take draft.new_values { _ = @values.add(remembered) }
+  edits = (take draft.edited_values).into_list()
+  for (slot, value) in take edits {
+    edit remembered = @values.get(slot.id) else panic("only a stored value is copied for editing")
+    remembered.value = value
+  }
 
-  var revisions = take draft.revisions, removed = Removed<K> {}, changes = List<Change<K>>()
+  var revisions = take draft.revisions, removed = Removed<K, V> {}, changes = List<Change<K>>()
   revisions.sort_by_int(revision => revision.order)
   for revision in take revisions { @revise(revision, edit removed, edit changes) }
 
   removed.groups.reverse()
   removed.groups.append(changes)
-  Report { changes: take removed.groups }
+  removed.values.reverse()
+  Report { changes: take removed.groups, cleanup: take removed.values }
 }
 
-fn Memory.abandon(edit self, take draft: Draft<K>) {
+// Returns the values that the pass made, newest first.
+fn Memory.abandon(edit self, take draft: Draft<K, V>) -> List<V> {
   @groups.retire_future_ids(draft.new_groups.size)
+  @values.retire_future_ids(draft.new_values.size)
+  var made = List<V>()
+  while draft.new_values.pop() is some(remembered) { made.push(take remembered.value) }
+  made
 }
 
 fn Memory.revise(
   edit self,
   take revision: Revision<K>,
-  edit removed: Removed<K>,
+  edit removed: Removed<K, V>,
   edit changes: List<Change<K>>,
 ) {
-  Revision { group, children, .. } = take revision
+  Revision { group, children, slots, .. } = take revision
+  if take slots is some(arrangement) {
+    for slot in arrangement.apply(edit @group(group).slots) { @remove_value(slot, edit removed) }
+  }
+
   if take children is some(arrangement) {
     report_places(group, @children(group), arrangement, edit changes)
     dropped = arrangement.apply(edit @group(group).children)
@@ -68,11 +86,17 @@ fn report_places<K: Key + Copy + Owned>(
 }
 
 // This is a loop and not a recursion, so that no tree is too deep to remove.
-fn Memory.remove_trees(edit self, parent: GroupId, tops: [GroupId], edit removed: Removed<K>) {
+fn Memory.remove_trees(edit self, parent: GroupId, tops: [GroupId], edit removed: Removed<K, V>) {
   var pending = tops.reversed().map(top => (top, parent))
   while pending.pop() is some((id, owner)) {
     group = @groups.remove(id.id) else panic("a group has only one parent")
     removed.groups.push(:vanished(id, owner))
+    for call in group.slots { @remove_value(call.id, edit removed) }
     for child in reverse group.children { pending.push((child.id, id)) }
   }
+}
+
+fn Memory.remove_value(edit self, slot: Slot, edit removed: Removed<K, V>) {
+  remembered = @values.remove(slot.id) else panic("a value has only one owner")
+  removed.values.push(take remembered.value)
 }

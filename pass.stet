@@ -3,10 +3,10 @@
 part of positional
 
 // A pass in progress. Its methods act on the innermost group that's running.
-pub unique type Pass<K: Key + Copy + Owned> {
-  memory: read Memory<K>,
+pub unique type Pass<K: Key + Copy + Owned, V: Owned> {
+  memory: read Memory<K, V>,
   frame: Frame<K>,
-  draft: Draft<K>,
+  draft: Draft<K, V>,
   opened: Size,
 }
 
@@ -16,11 +16,15 @@ type Frame<K: Key + Copy + Owned> {
   // How many groups were opened before this one.
   order: Size,
   children: Matcher<K, GroupId>,
+  slots: Matcher<K, Slot>,
 }
 
-// All that a pass would change. New groups are in the order of their future ids.
-type Draft<K: Key + Copy + Owned> {
+// All that a pass would change. New groups and values are in the order of their future ids.
+type Draft<K: Key + Copy + Owned, V: Owned> {
   new_groups: List<Group<K>> = [],
+  new_values: List<Remembered<V>> = [],
+  // Changed copies of values from earlier passes.
+  edited_values: Map<Slot, V> = Map(),
   revisions: List<Revision<K>> = [],
 }
 
@@ -29,28 +33,75 @@ type Revision<K: Key + Copy + Owned> {
   group: GroupId,
   order: Size,
   children: Arrangement<K, GroupId>?,
+  slots: Arrangement<K, Slot>?,
 }
 
 // Returns the group that's running.
 pub fn Pass.current(self) -> GroupId { @frame.group }
 
 // Runs `body` in a child group. Siblings with the same name are told apart by their order.
-pub fn Pass.group<K, E>(edit self, name: Literal, body: fn(edit Pass<K>) fails E) fails E {
+pub fn Pass.group<K, V, E>(edit self, name: Literal, body: fn(edit Pass<K, V>) fails E) fails E {
   @enter(@unkeyed_child(name), body)
 }
 
 // Runs `body` in a child group that follows its key wherever that moves among its siblings.
-pub fn Pass.keyed<K, E>(edit self, name: Literal, key: K, body: fn(edit Pass<K>) fails E)
+pub fn Pass.keyed<K, V, E>(edit self, name: Literal, key: K, body: fn(edit Pass<K, V>) fails E)
     fails E | DuplicateKey<K> {
   @enter(@keyed_child(name, key), body)
 }
 
-fn Pass.new(memory: Memory<K>, top: GroupId) -> Pass<K> {
+// Returns the slot of the value that this call remembered in the last pass, or of a new one from
+// `make`. Calls with the same name are told apart by their order.
+pub fn Pass.remember<K, V, E>(edit self, name: Literal, make: fn() -> V fails E) -> Slot fails E {
+  @frame.slots.match_unkeyed(name) else @add_value(name, none, make())
+}
+
+// Like `remember`, for a value that belongs to a key. When the key changes, a new value is made,
+// and the old one is returned for cleanup.
+pub fn Pass.remember_keyed<K, V, E>(
+  edit self,
+  name: Literal,
+  key: K,
+  make: fn() -> V fails E,
+) -> Slot fails E | DuplicateKey<K> {
+  @frame.slots.match_keyed(name, key) else @add_value(name, key, make())
+}
+
+// Whether a slot holds one of the running group's own values. It can't use any other, because it
+// wouldn't be run again when that changed. Pass a child the value, and not the slot.
+pub fn Pass.owns(self, slot: Slot) -> Bool { @remembered(slot)?.owner == @frame.group }
+
+// Returns one of the running group's values.
+pub fn Pass.get(self, slot: Slot) -> read V {
+  require @owns(slot)
+
+  if @draft.edited_values.get(slot) is some(edited) { return edited }
+  @remembered(slot)?.value else panic("a slot that's owned has a value")
+}
+
+// Changes one of the running group's values. This invalidates nothing, as the group is already
+// running. An older value is copied first, so that an abandoned pass leaves it as it was.
+pub fn Pass.update<K, V: Owned + Copy, E>(edit self, slot: Slot, change: fn(edit V) fails E)
+    fails E {
+  require @owns(slot)
+
+  if @memory.values.future_position(slot.id) is some(position) {
+    return change(edit @draft.new_values[position].value)
+  }
+
+  stored = @memory.get(slot) else panic("a slot that's owned has a value")
+  change(edit @draft.edited_values.get_or_insert_by(slot, () => copy stored))
+}
+
+fn Pass.new(memory: Memory<K, V>, top: GroupId) -> Pass<K, V> {
   Pass { memory, frame: Frame.new(memory, top, 0), draft: Draft {}, opened: 1 }
 }
 
-fn Frame.new(memory: Memory<K>, group: GroupId, order: Size) -> Frame<K> {
-  Frame { group, order, children: Matcher.new(memory.children(group)) }
+fn Frame.new<K, V: Owned>(memory: Memory<K, V>, group: GroupId, order: Size) -> Frame<K> {
+  stored = memory.groups.get(group.id)
+    else return Frame { group, order, children: Matcher.new([]), slots: Matcher.new([]) }
+
+  Frame { group, order, children: Matcher.new(stored.children), slots: Matcher.new(stored.slots) }
 }
 
 fn Pass.unkeyed_child(edit self, name: Literal) -> GroupId {
@@ -68,8 +119,20 @@ fn Pass.add_child(edit self, name: Literal, take key: K?) -> GroupId {
   id
 }
 
+fn Pass.add_value(edit self, name: Literal, take key: K?, take value: V) -> Slot {
+  id = Slot { id: @memory.values.future_id(@draft.new_values.size) }
+  @draft.new_values.push(Remembered { owner: @frame.group, value })
+  @frame.slots.add(Call { name, key, id })
+  id
+}
+
+fn Pass.remembered(self, slot: Slot) -> read Remembered<V>? {
+  position = @memory.values.future_position(slot.id) else return @memory.values.get(slot.id)
+  @draft.new_values.get(position)
+}
+
 // A body that fails ends its group there, since a caller may catch the failure and carry on.
-fn Pass.enter<K, E>(edit self, group: GroupId, body: fn(edit Pass<K>) fails E) fails E {
+fn Pass.enter<K, V, E>(edit self, group: GroupId, body: fn(edit Pass<K, V>) fails E) fails E {
   outer = replace(edit @frame, Frame.new(@memory, group, @opened))
   @opened += 1
   body(edit self) catch reason {
@@ -81,12 +144,12 @@ fn Pass.enter<K, E>(edit self, group: GroupId, body: fn(edit Pass<K>) fails E) f
 }
 
 fn Draft.close(edit self, take frame: Frame<K>) {
-  Frame { group, order, children } = take frame
-  revision = Revision { group, order, children: children.finish() }
-  if revision.children is not none { @revisions.push(revision) }
+  Frame { group, order, children, slots } = take frame
+  revision = Revision { group, order, children: children.finish(), slots: slots.finish() }
+  if revision.children is not none or revision.slots is not none { @revisions.push(revision) }
 }
 
-fn Pass.into_draft(take self) -> Draft<K> {
+fn Pass.into_draft(take self) -> Draft<K, V> {
   var draft = take @draft
   draft.close(take @frame)
   draft

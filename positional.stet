@@ -15,33 +15,61 @@ pub type GroupId { id: arena.Id }
 
 GroupId is Equal
 
+// Identifies a remembered value in the same way.
+pub type Slot { id: arena.Id }
+
+Slot is Equal
+
 // A group as its parent sees it, with its `name`, its `key` and its `id`.
 pub type Child<K: Key + Copy + Owned> = Call<K, GroupId>
 
 pub type DuplicateKey<K: Key + Copy + Owned> = siblings.DuplicateKey<K>
 
-type Group<K: Key + Copy + Owned> { parent: GroupId?, children: List<Child<K>> = [] }
+// What a pass fails with when its body does. The memory is as it was before the pass.
+pub data Abandoned<V: Owned, E> {
+  reason: E,
+  // The values that the pass made, newest first. The memory never held them.
+  cleanup: List<V>,
+}
 
-// What the passes so far have left. K is the type of the keys.
-pub type Memory<K: Key + Copy + Owned> { pub readonly root: GroupId, groups: Arena<Group<K>> }
+type Group<K: Key + Copy + Owned> {
+  parent: GroupId?,
+  children: List<Child<K>> = [],
+  slots: List<Call<K, Slot>> = [],
+}
 
-pub fn Memory.new() -> Memory<K> {
+type Remembered<V: Owned> { owner: GroupId, value: V }
+
+// What the passes so far have left. K is the type of the keys, and V of the remembered values.
+pub type Memory<K: Key + Copy + Owned, V: Owned> {
+  pub readonly root: GroupId,
+  groups: Arena<Group<K>>,
+  values: Arena<Remembered<V>>,
+}
+
+pub fn Memory.new() -> Memory<K, V> {
   var groups = Arena<Group<K>>.new()
   root = GroupId { id: groups.add(Group { parent: none }) }
-  Memory { root, groups }
+  Memory { root, groups, values: Arena.new() }
 }
 
 // Runs a pass, in which `body` describes all that's in the root. If it fails, the pass is
 // abandoned.
-pub fn Memory.run<K, E>(edit self, body: fn(edit Pass<K>) fails E) -> Report<K> fails E {
+pub fn Memory.run<K, V, E>(edit self, body: fn(edit Pass<K, V>) fails E) -> Report<K, V>
+    fails Abandoned<V, E> {
   var pass = Pass.new(self, @root)
   body(edit pass) catch reason {
-    @abandon(pass.into_draft())
-    fail reason
+    fail Abandoned { reason, cleanup: @abandon(pass.into_draft()) }
   }
 
   @finish(pass.into_draft())
 }
+
+// Runs an empty pass, so that every group vanishes and every value is returned for cleanup.
+pub fn Memory.clear(edit self) -> Report<K, V> { @finish(Pass.new(self, @root).into_draft()) }
+
+// Returns a remembered value, or none if it has been returned for cleanup.
+pub fn Memory.get(self, slot: Slot) -> read V? { @values.get(slot.id)?.value }
 
 pub fn Memory.has(self, group: GroupId) -> Bool { @groups.get(group.id) is not none }
 

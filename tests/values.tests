@@ -1,0 +1,128 @@
+import positional { Abandoned, DuplicateKey, Memory, Pass, Slot }
+
+type Notes = Memory<Int, Text>
+type Ui = Pass<Int, Text>
+
+data Broken {}
+
+// Remembers `text`, and returns what's remembered here, which may be older.
+fn note(edit pass: Ui, text: Str) -> Text {
+  slot = pass.remember("note", () => "{text}")
+  pass.get(slot)
+}
+
+fn rows(edit memory: Notes, keys: [Int], word: Str) -> List<Text> {
+  var seen = List<Text>()
+  _ = memory.run((edit pass) => {
+    for key in keys {
+      pass.keyed("row", key, (edit row) => seen.push(note(edit row, "{word} {key}")))
+    }
+  })
+
+  seen
+}
+
+test "a helper that's called twice has two values, whatever else comes and goes" {
+  var memory = Notes.new()
+  _ = memory.run((edit pass) => {
+    _ = pass.remember("extra", () => "extra")
+    expect note(edit pass, "a") == "a" and note(edit pass, "b") == "b"
+  })
+
+  report = memory.run((edit pass) => {
+    expect note(edit pass, "x") == "a" and note(edit pass, "y") == "b"
+  })
+
+  expect report.cleanup == ["extra"]
+}
+
+test "keyed siblings keep their values when they're reordered" {
+  var memory = Notes.new()
+  expect rows(edit memory, [1, 2, 3], "old") == ["old 1", "old 2", "old 3"]
+  expect rows(edit memory, [3, 4, 1], "new") == ["old 3", "new 4", "old 1"]
+  expect rows(edit memory, [1, 2, 3], "last") == ["old 1", "last 2", "old 3"]
+}
+
+test "cleanup has children's values first, even if they're older, and has each only once" {
+  var memory = Notes.new()
+  _ = memory.run((edit pass) => {
+    pass.group("outer", (edit outer) => {
+      _ = note(edit outer, "outer 1")
+      outer.group("inner", (edit inner) => _ = note(edit inner, "inner 1"))
+      outer.group("inner", (edit inner) => _ = note(edit inner, "inner 2"))
+      _ = note(edit outer, "outer 2")
+    })
+
+    _ = note(edit pass, "root")
+  })
+
+  expect memory.clear().cleanup == ["inner 2", "inner 1", "outer 2", "outer 1", "root"]
+  expect memory.clear().cleanup.is_empty()
+}
+
+test "a keyed value is replaced when its key changes" {
+  var memory = Notes.new(), slots = List<Slot>(), cleanups = List<List<Text>>()
+  for key in [1, 1, 2] {
+    report = memory.run((edit pass) => {
+      slots.push(pass.remember_keyed("texture", key, () => "texture {key}"))
+      expect pass.remember_keyed("texture", key, () => "again") fails DuplicateKey { .. }
+    })
+
+    cleanups.push(report.cleanup)
+  }
+
+  expect cleanups == [[], [], ["texture 1"]]
+  expect slots[0] == slots[1]
+    and memory.get(slots[0]) is none
+    and memory.get(slots[2]) == "texture 2"
+}
+
+test "a value that couldn't be made is tried again" {
+  var memory = Notes.new()
+  _ = memory.run((edit pass) => expect pass.remember("note", () => fail Broken {}) fails Broken {})
+  _ = memory.run((edit pass) => expect note(edit pass, "made") == "made")
+  expect memory.clear().cleanup == ["made"]
+}
+
+fn append(edit pass: Ui, suffix: Str) -> Text {
+  slot = pass.remember("log", () => "")
+  pass.update(slot, (edit text) => text.add(suffix))
+  pass.get(slot)
+}
+
+test "an abandoned pass gives back what it made, and its edits are forgotten" {
+  var memory = Notes.new()
+  _ = memory.run((edit pass) => expect append(edit pass, "a") == "a")
+  expect memory.run((edit pass) => {
+    expect append(edit pass, "b") == "ab"
+    _ = note(edit pass, "first")
+    pass.group("inner", (edit inner) => _ = note(edit inner, "second"))
+    fail Broken {}
+  }) fails Abandoned { reason: Broken {}, cleanup: ["second", "first"] }
+
+  _ = memory.run((edit pass) => expect append(edit pass, "c") == "ac")
+  expect memory.clear().cleanup == ["ac"]
+}
+
+test "a group's values are private" {
+  var memory = Notes.new()
+  for _ in 0..2 {
+    _ = memory.run((edit pass) => {
+      slot = pass.remember("note", () => "mine")
+      pass.group("inner", (edit inner) => expect not inner.owns(slot))
+      expect pass.owns(slot)
+    })
+  }
+}
+
+unique type Texture { number: Int }
+
+test "values needn't be copyable" {
+  var memory = Memory<Int, Texture>.new()
+  _ = memory.run((edit pass) => {
+    slot = pass.remember("texture", () => Texture { number: 7 })
+    expect pass.get(slot).number == 7
+  })
+
+  expect memory.clear().cleanup.map(texture => texture.number) == [7]
+}
