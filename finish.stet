@@ -9,6 +9,8 @@ pub type Change<K: Key + Copy + Owned> =
   // The group, and the parent that it was in. Each group inside it has already been reported.
   | vanished(GroupId, GroupId)
   | appeared(Child<K>, Place)
+  // A group only moves among its siblings, and as few of those are moved as can be.
+  | moved(GroupId, Place)
 
 pub data Report<K: Key + Copy + Owned, V: Owned> {
   // Applying these in order turns the last pass's tree into this one's.
@@ -73,10 +75,17 @@ fn report_places<K: Key + Copy + Owned>(
   arrangement: Arrangement<K, GroupId>,
   edit changes: List<Change<K>>,
 ) {
-  var after = previous[..arrangement.prefix].last()?.id
+  stays = moves.stationary(arrangement.kept_positions())
+  var after = previous[..arrangement.prefix].last()?.id, kept = 0
   for step in arrangement.steps {
     match step {
-      :kept(position) => after = previous[position].id
+      :kept(position) => {
+        id = previous[position].id
+        if not stays[kept] { changes.push(:moved(id, Place { parent, after })) }
+        kept += 1
+        after = id
+      }
+
       :added(child) => {
         changes.push(:appeared(child, Place { parent, after }))
         after = child.id

@@ -8,6 +8,7 @@ pub module
 part pass, finish
 
 import ./arena { Arena }
+import ./moves
 import ./siblings { Arrangement, Call, Matcher }
 
 // Identifies a group for as long as it lives, and never another one from the same Memory.

@@ -101,6 +101,11 @@ fn unmatched_after<K: Key + Copy + Owned, Id: Plain>(
   unmatched
 }
 
+// Returns the old position of each call after the prefix that was kept, in their new order.
+pub fn Arrangement.kept_positions(self) -> List<Size> {
+  @steps.filter_map(step => if step is :kept(position) { position } else { none })
+}
+
 // Turns the last pass's calls into this one's, and returns the ids of those that weren't repeated,
 // in their old order.
 pub fn Arrangement.apply(take self, edit calls: List<Call<K, Id>>) -> List<Id> {

@@ -81,3 +81,24 @@ test "a failure that's caught ends only the groups that it left" {
   expect names(memory, memory.root) == ["risky", "apology"]
   expect names(memory, memory.children(memory.root)[0].id) == ["reached"]
 }
+
+fn list(edit pass: Pass<Int, Int>, keys: [Int]) {
+  for key in keys {
+    pass.keyed("row", key, (edit _) => {})
+  }
+}
+
+test "sending the first row to the end is one move" {
+  var memory = Memory<Int, Int>.new()
+  _ = memory.run((edit pass) => list(edit pass, [1, 2, 3, 4]))
+  ids = memory.children(memory.root).map(child => child.id)
+  report = memory.run((edit pass) => list(edit pass, [2, 3, 4, 1]))
+  expect report.changes == [:moved(ids[0], Place { parent: memory.root, after: ids[3] })]
+}
+
+test "rows that only shift as others come and go haven't moved" {
+  var memory = Memory<Int, Int>.new()
+  _ = memory.run((edit pass) => list(edit pass, [1, 2, 3]))
+  report = memory.run((edit pass) => list(edit pass, [2, 5, 6, 3]))
+  expect report.changes is [:vanished(_, _), :appeared(_, _), :appeared(_, _)]
+}
