@@ -11,6 +11,8 @@ pub type Change<K: Key + Copy + Owned> =
   | appeared(Child<K>, Place)
   // A group only moves among its siblings, and as few of those are moved as can be.
   | moved(GroupId, Place)
+  // The group's input is different. `Memory.input` has the new one.
+  | updated(GroupId)
 
 pub data Report<K: Key + Copy + Owned, V: Owned> {
   // Applying these in order turns the last pass's tree into this one's.
@@ -22,7 +24,7 @@ pub data Report<K: Key + Copy + Owned, V: Owned> {
 // What has left the tree so far, with parents first. The report has it in reverse.
 type Removed<K: Key + Copy + Owned, V: Owned> { groups: List<Change<K>> = [], values: List<V> = [] }
 
-fn Memory.finish(edit self, take draft: Draft<K, V>) -> Report<K, V> {
+fn Memory.finish(edit self, take draft: Draft<K, I, V>) -> Report<K, V> {
   // The new ids were predicted from the arena as it was, so nothing can be removed before this.
   for group in take draft.new_groups { _ = @groups.add(group) }
   for remembered in take draft.new_values { _ = @values.add(remembered) }
@@ -35,6 +37,10 @@ fn Memory.finish(edit self, take draft: Draft<K, V>) -> Report<K, V> {
   var revisions = take draft.revisions, removed = Removed<K, V> {}, changes = List<Change<K>>()
   revisions.sort_by_int(revision => revision.order)
   for revision in take revisions { @revise(revision, edit removed, edit changes) }
+  for (group, input) in take draft.changed_inputs {
+    @group(group).input = input
+    changes.push(:updated(group))
+  }
 
   removed.groups.reverse()
   removed.groups.append(changes)
@@ -43,7 +49,7 @@ fn Memory.finish(edit self, take draft: Draft<K, V>) -> Report<K, V> {
 }
 
 // Returns the values that the pass made, newest first.
-fn Memory.abandon(edit self, take draft: Draft<K, V>) -> List<V> {
+fn Memory.abandon(edit self, take draft: Draft<K, I, V>) -> List<V> {
   @groups.retire_future_ids(draft.new_groups.size)
   @values.retire_future_ids(draft.new_values.size)
   var made = List<V>()

@@ -3,10 +3,10 @@
 part of positional
 
 // A pass in progress. Its methods act on the innermost group that's running.
-pub unique type Pass<K: Key + Copy + Owned, V: Owned> {
-  memory: read Memory<K, V>,
+pub unique type Pass<K: Key + Copy + Owned, I: Equal + Copy + Owned, V: Owned> {
+  memory: read Memory<K, I, V>,
   frame: Frame<K>,
-  draft: Draft<K, V>,
+  draft: Draft<K, I, V>,
   opened: Size,
 }
 
@@ -20,11 +20,12 @@ type Frame<K: Key + Copy + Owned> {
 }
 
 // All that a pass would change. New groups and values are in the order of their future ids.
-type Draft<K: Key + Copy + Owned, V: Owned> {
-  new_groups: List<Group<K>> = [],
+type Draft<K: Key + Copy + Owned, I: Equal + Copy + Owned, V: Owned> {
+  new_groups: List<Group<K, I>> = [],
   new_values: List<Remembered<V>> = [],
   // Changed copies of values from earlier passes.
   edited_values: Map<Slot, V> = Map(),
+  changed_inputs: List<(GroupId, I?)> = [],
   revisions: List<Revision<K>> = [],
 }
 
@@ -40,25 +41,55 @@ type Revision<K: Key + Copy + Owned> {
 pub fn Pass.current(self) -> GroupId { @frame.group }
 
 // Runs `body` in a child group. Siblings with the same name are told apart by their order.
-pub fn Pass.group<K, V, E>(edit self, name: Literal, body: fn(edit Pass<K, V>) fails E) fails E {
-  @enter(@unkeyed_child(name), body)
+pub fn Pass.group<K, I, V, E>(edit self, name: Literal, body: fn(edit Pass<K, I, V>) fails E)
+    fails E {
+  @enter(@unkeyed_child(name), none, body)
 }
 
 // Runs `body` in a child group that follows its key wherever that moves among its siblings.
-pub fn Pass.keyed<K, V, E>(edit self, name: Literal, key: K, body: fn(edit Pass<K, V>) fails E)
-    fails E | DuplicateKey<K> {
-  @enter(@keyed_child(name, key), body)
+pub fn Pass.keyed<K, I, V, E>(
+  edit self,
+  name: Literal,
+  key: K,
+  body: fn(edit Pass<K, I, V>) fails E,
+) fails E | DuplicateKey<K> {
+  @enter(@keyed_child(name, key), none, body)
+}
+
+// Like `group`, but skips `body` if the input is equal to the last one and nothing in the group is
+// invalid. So `body` must depend on nothing but the input and the group's own values.
+pub fn Pass.memo<K, I, V, E>(
+  edit self,
+  name: Literal,
+  input: I,
+  body: fn(edit Pass<K, I, V>) fails E,
+) fails E {
+  group = @unkeyed_child(name)
+  if not @memory.can_skip(group, input) { @enter(group, input, body) }
+}
+
+// A group that follows its key as `keyed` does, and is skipped as `memo` is.
+pub fn Pass.keyed_memo<K, I, V, E>(
+  edit self,
+  name: Literal,
+  key: K,
+  input: I,
+  body: fn(edit Pass<K, I, V>) fails E,
+) fails E | DuplicateKey<K> {
+  group = @keyed_child(name, key)
+  if not @memory.can_skip(group, input) { @enter(group, input, body) }
 }
 
 // Returns the slot of the value that this call remembered in the last pass, or of a new one from
 // `make`. Calls with the same name are told apart by their order.
-pub fn Pass.remember<K, V, E>(edit self, name: Literal, make: fn() -> V fails E) -> Slot fails E {
+pub fn Pass.remember<K, I, V, E>(edit self, name: Literal, make: fn() -> V fails E) -> Slot
+    fails E {
   @frame.slots.match_unkeyed(name) else @add_value(name, none, make())
 }
 
 // Like `remember`, for a value that belongs to a key. When the key changes, a new value is made,
 // and the old one is returned for cleanup.
-pub fn Pass.remember_keyed<K, V, E>(
+pub fn Pass.remember_keyed<K, I, V, E>(
   edit self,
   name: Literal,
   key: K,
@@ -81,7 +112,7 @@ pub fn Pass.get(self, slot: Slot) -> read V {
 
 // Changes one of the running group's values. This invalidates nothing, as the group is already
 // running. An older value is copied first, so that an abandoned pass leaves it as it was.
-pub fn Pass.update<K, V: Owned + Copy, E>(edit self, slot: Slot, change: fn(edit V) fails E)
+pub fn Pass.update<K, I, V: Owned + Copy, E>(edit self, slot: Slot, change: fn(edit V) fails E)
     fails E {
   require @owns(slot)
 
@@ -93,11 +124,15 @@ pub fn Pass.update<K, V: Owned + Copy, E>(edit self, slot: Slot, change: fn(edit
   change(edit @draft.edited_values.get_or_insert_by(slot, () => copy stored))
 }
 
-fn Pass.new(memory: Memory<K, V>, top: GroupId) -> Pass<K, V> {
+fn Pass.new(memory: Memory<K, I, V>, top: GroupId) -> Pass<K, I, V> {
   Pass { memory, frame: Frame.new(memory, top, 0), draft: Draft {}, opened: 1 }
 }
 
-fn Frame.new<K, V: Owned>(memory: Memory<K, V>, group: GroupId, order: Size) -> Frame<K> {
+fn Frame.new<K, I: Equal + Copy + Owned, V: Owned>(
+  memory: Memory<K, I, V>,
+  group: GroupId,
+  order: Size,
+) -> Frame<K> {
   stored = memory.groups.get(group.id)
     else return Frame { group, order, children: Matcher.new([]), slots: Matcher.new([]) }
 
@@ -131,13 +166,30 @@ fn Pass.remembered(self, slot: Slot) -> read Remembered<V>? {
   @draft.new_values.get(position)
 }
 
-// A body that fails ends its group there, since a caller may catch the failure and carry on.
-fn Pass.enter<K, V, E>(edit self, group: GroupId, body: fn(edit Pass<K, V>) fails E) fails E {
+// A body that fails ends its group there, since a caller may catch the failure and carry on. The
+// group then has no input, or the next pass would skip it as if it had succeeded.
+fn Pass.enter<K, I, V, E>(
+  edit self,
+  group: GroupId,
+  take input: I?,
+  body: fn(edit Pass<K, I, V>) fails E,
+) fails E {
   outer = replace(edit @frame, Frame.new(@memory, group, @opened))
   @opened += 1
   body(edit self) catch reason {
-    @draft.close(replace(edit @frame, outer))
+    @leave(outer, none)
     fail reason
+  }
+
+  @leave(outer, input)
+}
+
+fn Pass.leave(edit self, take outer: Frame<K>, take input: I?) {
+  group = @frame.group
+  if @memory.groups.future_position(group.id) is some(position) {
+    @draft.new_groups[position].input = input
+  } else if @memory.group(group).input != input {
+    @draft.changed_inputs.push((group, input))
   }
 
   @draft.close(replace(edit @frame, outer))
@@ -149,7 +201,7 @@ fn Draft.close(edit self, take frame: Frame<K>) {
   if revision.children is not none or revision.slots is not none { @revisions.push(revision) }
 }
 
-fn Pass.into_draft(take self) -> Draft<K, V> {
+fn Pass.into_draft(take self) -> Draft<K, I, V> {
   var draft = take @draft
   draft.close(take @frame)
   draft

@@ -33,30 +33,33 @@ pub data Abandoned<V: Owned, E> {
   cleanup: List<V>,
 }
 
-type Group<K: Key + Copy + Owned> {
+type Group<K: Key + Copy + Owned, I: Equal + Copy + Owned> {
   parent: GroupId?,
+  // What the group last ran to its end with. One that has no input is never skipped.
+  input: I? = none,
   children: List<Child<K>> = [],
   slots: List<Call<K, Slot>> = [],
 }
 
 type Remembered<V: Owned> { owner: GroupId, value: V }
 
-// What the passes so far have left. K is the type of the keys, and V of the remembered values.
-pub type Memory<K: Key + Copy + Owned, V: Owned> {
+// What the passes so far have left. K is the type of the keys, I of the inputs, and V of the
+// remembered values.
+pub type Memory<K: Key + Copy + Owned, I: Equal + Copy + Owned, V: Owned> {
   pub readonly root: GroupId,
-  groups: Arena<Group<K>>,
+  groups: Arena<Group<K, I>>,
   values: Arena<Remembered<V>>,
 }
 
-pub fn Memory.new() -> Memory<K, V> {
-  var groups = Arena<Group<K>>.new()
+pub fn Memory.new() -> Memory<K, I, V> {
+  var groups = Arena<Group<K, I>>.new()
   root = GroupId { id: groups.add(Group { parent: none }) }
   Memory { root, groups, values: Arena.new() }
 }
 
 // Runs a pass, in which `body` describes all that's in the root. If it fails, the pass is
 // abandoned.
-pub fn Memory.run<K, V, E>(edit self, body: fn(edit Pass<K, V>) fails E) -> Report<K, V>
+pub fn Memory.run<K, I, V, E>(edit self, body: fn(edit Pass<K, I, V>) fails E) -> Report<K, V>
     fails Abandoned<V, E> {
   var pass = Pass.new(self, @root)
   body(edit pass) catch reason {
@@ -77,12 +80,24 @@ pub fn Memory.has(self, group: GroupId) -> Bool { @groups.get(group.id) is not n
 // Returns none for the root, and for a group that has vanished.
 pub fn Memory.parent(self, group: GroupId) -> GroupId? { @groups.get(group.id)?.parent }
 
+// Returns the input that a group last ran with. It has none if it was opened without one, if its
+// body failed, or if it has vanished.
+pub fn Memory.input(self, group: GroupId) -> read I? {
+  found = try @groups.get(group.id)
+  try found.input
+}
+
 // Returns a group's children in the order they were called. A group that has vanished has none.
 pub fn Memory.children(self, group: GroupId) -> [Child<K>] {
   found = @groups.get(group.id) else return []
   found.children
 }
 
-fn Memory.group(self, group: GroupId) -> edit Group<K> {
+fn Memory.can_skip(self, group: GroupId, input: I) -> Bool {
+  found = @groups.get(group.id) else return false
+  found.input is some(last) and last == input
+}
+
+fn Memory.group(self, group: GroupId) -> edit Group<K, I> {
   @groups.get(group.id) else panic("a group that's linked into the tree is in the arena")
 }

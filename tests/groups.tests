@@ -2,11 +2,11 @@ import positional { DuplicateKey, GroupId, Memory, Pass, Place }
 
 data Broken {}
 
-fn names(memory: Memory<Int, Int>, group: GroupId) -> List<Text> {
+fn names(memory: Memory<Int, Int, Int>, group: GroupId) -> List<Text> {
   memory.children(group).map(child => "{child.name}")
 }
 
-fn page(edit pass: Pass<Int, Int>, has_banner: Bool) {
+fn page(edit pass: Pass<Int, Int, Int>, has_banner: Bool) {
   if has_banner {
     pass.group("banner", (edit banner) => banner.group("icon", (edit _) => {}))
   }
@@ -15,7 +15,7 @@ fn page(edit pass: Pass<Int, Int>, has_banner: Bool) {
 }
 
 test "groups appear with parents first, and a repeated pass changes nothing" {
-  var memory = Memory<Int, Int>.new()
+  var memory = Memory<Int, Int, Int>.new()
   report = memory.run((edit pass) => page(edit pass, true))
   [banner, body] = copy memory.children(memory.root) else panic("two groups")
   icon = memory.children(banner.id)[0]
@@ -30,7 +30,7 @@ test "groups appear with parents first, and a repeated pass changes nothing" {
 }
 
 test "a group that isn't called vanishes, children first, and its sibling is left alone" {
-  var memory = Memory<Int, Int>.new()
+  var memory = Memory<Int, Int, Int>.new()
   _ = memory.run((edit pass) => page(edit pass, true))
   [banner, body] = memory.children(memory.root).map(child => child.id) else panic("two groups")
   icon = memory.children(banner)[0].id
@@ -44,7 +44,7 @@ test "a group that isn't called vanishes, children first, and its sibling is lef
 }
 
 test "a key can be used once for each name in each parent" {
-  var memory = Memory<Int, Int>.new()
+  var memory = Memory<Int, Int, Int>.new()
   _ = memory.run((edit pass) => {
     pass.keyed("row", 1, (edit row) => row.keyed("row", 1, (edit _) => {}))
     pass.keyed("divider", 1, (edit _) => {})
@@ -55,7 +55,7 @@ test "a key can be used once for each name in each parent" {
 }
 
 test "an abandoned pass leaves the tree alone, and its ids never find anything" {
-  var memory = Memory<Int, Int>.new(), leaked = memory.root
+  var memory = Memory<Int, Int, Int>.new(), leaked = memory.root
   _ = memory.run((edit pass) => page(edit pass, false))
   expect memory.run((edit pass) => {
     pass.group("banner", (edit banner) => leaked = banner.current())
@@ -68,7 +68,7 @@ test "an abandoned pass leaves the tree alone, and its ids never find anything" 
 }
 
 test "a failure that's caught ends only the groups that it left" {
-  var memory = Memory<Int, Int>.new()
+  var memory = Memory<Int, Int, Int>.new()
   _ = memory.run((edit pass) => {
     pass.group("risky", (edit risky) => {
       risky.group("reached", (edit _) => {})
@@ -82,14 +82,14 @@ test "a failure that's caught ends only the groups that it left" {
   expect names(memory, memory.children(memory.root)[0].id) == ["reached"]
 }
 
-fn list(edit pass: Pass<Int, Int>, keys: [Int]) {
+fn list(edit pass: Pass<Int, Int, Int>, keys: [Int]) {
   for key in keys {
     pass.keyed("row", key, (edit _) => {})
   }
 }
 
 test "sending the first row to the end is one move" {
-  var memory = Memory<Int, Int>.new()
+  var memory = Memory<Int, Int, Int>.new()
   _ = memory.run((edit pass) => list(edit pass, [1, 2, 3, 4]))
   ids = memory.children(memory.root).map(child => child.id)
   report = memory.run((edit pass) => list(edit pass, [2, 3, 4, 1]))
@@ -97,7 +97,7 @@ test "sending the first row to the end is one move" {
 }
 
 test "rows that only shift as others come and go haven't moved" {
-  var memory = Memory<Int, Int>.new()
+  var memory = Memory<Int, Int, Int>.new()
   _ = memory.run((edit pass) => list(edit pass, [1, 2, 3]))
   report = memory.run((edit pass) => list(edit pass, [2, 5, 6, 3]))
   expect report.changes is [:vanished(_, _), :appeared(_, _), :appeared(_, _)]

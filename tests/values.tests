@@ -1,7 +1,7 @@
 import positional { Abandoned, DuplicateKey, Memory, Pass, Slot }
 
-type Notes = Memory<Int, Text>
-type Ui = Pass<Int, Text>
+type Notes = Memory<Int, Int, Text>
+type Ui = Pass<Int, Int, Text>
 
 data Broken {}
 
@@ -118,7 +118,7 @@ test "a group's values are private" {
 unique type Texture { number: Int }
 
 test "values needn't be copyable" {
-  var memory = Memory<Int, Texture>.new()
+  var memory = Memory<Int, Int, Texture>.new()
   _ = memory.run((edit pass) => {
     slot = pass.remember("texture", () => Texture { number: 7 })
     expect pass.get(slot).number == 7

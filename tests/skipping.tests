@@ -1,0 +1,65 @@
+import positional { Memory, Pass }
+
+type Notes = Memory<Int, Text, Text>
+type Ui = Pass<Int, Text, Text>
+
+data Broken {}
+
+// Runs a pass with a row for each key and title, and returns the keys of those that ran.
+fn rows(edit memory: Notes, titles: [(Int, Text)]) -> List<Int> {
+  var ran = List<Int>()
+  _ = memory.run((edit pass) => {
+    for (key, title) in titles {
+      pass.keyed_memo("row", key, title, (edit row) => {
+        ran.push(key)
+        row.group("cell", (edit cell) => _ = cell.remember("note", () => "note {key}"))
+      })
+    }
+  })
+
+  ran
+}
+
+test "a group with the same input is skipped, even if it moves, and keeps all that it had" {
+  var memory = Notes.new()
+  expect rows(edit memory, [(1, "a"), (2, "b")]) == [1, 2]
+  expect rows(edit memory, [(1, "a"), (2, "b")]) == []
+  expect rows(edit memory, [(2, "b"), (1, "c")]) == [1]
+  expect rows(edit memory, [(2, "b"), (1, "a")]) == [1]
+  expect memory.clear().cleanup == ["note 1", "note 2"]
+}
+
+test "a changed input is reported, unless its pass is abandoned" {
+  var memory = Notes.new()
+  _ = memory.run((edit pass) => pass.memo("title", "a", (edit _) => {}))
+  title = memory.children(memory.root)[0].id
+  expect memory.run((edit pass) => {
+    pass.memo("title", "b", (edit _) => {})
+    fail Broken {}
+  }) fails _
+
+  expect memory.input(title) == "a"
+  report = memory.run((edit pass) => pass.memo("title", "b", (edit _) => {}))
+  expect report.changes == [:updated(title)] and memory.input(title) == "b"
+}
+
+fn try_title(edit pass: Ui, title: Text, is_broken: Bool) -> Text {
+  var outcome: Text = "skipped"
+  pass.memo("title", title, (edit _) => {
+    if is_broken { fail Broken {} }
+    outcome = "ran"
+  }) catch _ {
+    return "failed"
+  }
+
+  outcome
+}
+
+test "a group whose body failed isn't skipped, with its old input or its new one" {
+  var memory = Notes.new(), outcomes = List<Text>()
+  for (title, is_broken) in [("a", true), ("a", false), ("b", true), ("a", false), ("a", false)] {
+    _ = memory.run((edit pass) => outcomes.push(try_title(edit pass, title, is_broken)))
+  }
+
+  expect outcomes == ["failed", "ran", "failed", "ran", "skipped"]
+}
