@@ -2,7 +2,7 @@
 // pass can hand out ids while it only reads the arena.
 
 // An index is reused once its item is removed, but a serial number never is.
-pub type Id { index: Size, serial: Size }
+pub type Id { index: Size, pub readonly serial: Size }
 
 Id is Equal
 

@@ -29,10 +29,8 @@ fn Memory.finish(edit self, take draft: Draft<K, I, V>) -> Report<K, V> {
   for group in take draft.new_groups { _ = @groups.add(group) }
   for remembered in take draft.new_values { _ = @values.add(remembered) }
   edits = (take draft.edited_values).into_list()
-  for (slot, value) in take edits {
-    edit remembered = @values.get(slot.id) else panic("only a stored value is copied for editing")
-    remembered.value = value
-  }
+  for (slot, value) in take edits { @remembered(slot).value = value }
+  @clear_marks(@root)
 
   var revisions = take draft.revisions, removed = Removed<K, V> {}, changes = List<Change<K>>()
   revisions.sort_by_int(revision => revision.order)

@@ -120,7 +120,7 @@ pub fn Pass.update<K, I, V: Owned + Copy, E>(edit self, slot: Slot, change: fn(e
     return change(edit @draft.new_values[position].value)
   }
 
-  stored = @memory.get(slot) else panic("a slot that's owned has a value")
+  stored = @memory.remembered(slot).value
   change(edit @draft.edited_values.get_or_insert_by(slot, () => copy stored))
 }
 

@@ -5,7 +5,7 @@
 
 pub module
 
-part pass, finish
+part pass, finish, invalid
 
 import ./arena { Arena }
 import ./moves
@@ -39,6 +39,9 @@ type Group<K: Key + Copy + Owned, I: Equal + Copy + Owned> {
   input: I? = none,
   children: List<Child<K>> = [],
   slots: List<Call<K, Slot>> = [],
+  is_invalid: Bool = false,
+  // The children that are invalid, or have an invalid group inside them.
+  stale_children: Set<GroupId> = Set(),
 }
 
 type Remembered<V: Owned> { owner: GroupId, value: V }
@@ -95,9 +98,13 @@ pub fn Memory.children(self, group: GroupId) -> [Child<K>] {
 
 fn Memory.can_skip(self, group: GroupId, input: I) -> Bool {
   found = @groups.get(group.id) else return false
-  found.input is some(last) and last == input
+  not found.is_stale() and found.input is some(last) and last == input
 }
 
 fn Memory.group(self, group: GroupId) -> edit Group<K, I> {
   @groups.get(group.id) else panic("a group that's linked into the tree is in the arena")
+}
+
+fn Memory.remembered(self, slot: Slot) -> edit Remembered<V> {
+  @values.get(slot.id) else panic("a value that a group holds is in the arena")
 }

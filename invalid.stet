@@ -1,0 +1,67 @@
+// Marks the groups that have to run again, and the way down to each from the root.
+
+part of positional
+
+// Says that a group has to run again, even if its input is unchanged. Returns false if it has
+// vanished.
+//
+// A group with no input gets its arguments from the body around it, so this invalidates the nearest
+// group that has an input, or else the root.
+pub fn Memory.invalidate(edit self, group: GroupId) -> ignorable Bool {
+  if not @has(group) { return false }
+  var current = group
+  while @input(current) is none and @parent(current) is some(parent) { current = parent }
+
+  @group(current).is_invalid = true
+  while @parent(current) is some(parent) {
+    // If the parent knew already, so do all the groups above it.
+    if not @group(parent).stale_children.add(current) { break }
+    current = parent
+  }
+
+  true
+}
+
+// Changes a value between passes, and invalidates the group that remembered it. Returns false,
+// without calling `change`, if the value has been returned for cleanup.
+pub fn Memory.update<K, I, V, E>(
+  edit self,
+  slot: Slot,
+  change: fn(edit V) fails E,
+) -> ignorable Bool fails E {
+  // This comes first, since `change` may edit the value and then fail.
+  @invalidate(@values.get(slot.id)?.owner else return false)
+  change(edit @remembered(slot).value)
+  true
+}
+
+// Returns the invalid groups that aren't inside another invalid one, oldest first. Running these
+// leaves nothing invalid. Each is the root or has an input.
+pub fn Memory.invalid_groups(self) -> List<GroupId> {
+  var found = List<GroupId>(), pending: List<GroupId> = [@root]
+  while pending.pop() is some(id) {
+    group = @group(id)
+    if group.is_invalid {
+      found.push(id)
+    } else {
+      for child in group.stale_children { pending.push(child) }
+    }
+  }
+
+  found.sort_by_int(id => id.id.serial)
+  found
+}
+
+// Whether this group or one inside it is invalid.
+fn Group.is_stale(self) -> Bool { @is_invalid or not @stale_children.is_empty() }
+
+// Called once `top` has run. No stale group is skipped, so each one in it has run too, or is about
+// to vanish.
+fn Memory.clear_marks(edit self, top: GroupId) {
+  var pending: List<GroupId> = [top]
+  while pending.pop() is some(id) {
+    edit group = @group(id)
+    group.is_invalid = false
+    for child in replace(edit group.stale_children, Set()) { pending.push(child) }
+  }
+}

@@ -1,0 +1,99 @@
+import positional { GroupId, Memory, Pass, Slot }
+
+type Ui = Pass<Int, Text, Int>
+
+data Broken {}
+
+// Two panels, each with two buttons that count their clicks inside a group with no input.
+type App { memory: Memory<Int, Text, Int> = Memory.new(), trace: Trace = Trace {} }
+
+type Trace {
+  ran: List<Text> = [],
+  groups: Map<Text, GroupId> = Map(),
+  slots: Map<Text, Slot> = Map(),
+}
+
+fn show(edit pass: Ui, view: Text, edit trace: Trace) {
+  trace.ran.push(view)
+  trace.groups[view] = pass.current()
+  if view.size == 2 {
+    pass.group("counter", (edit counter) => trace.slots[view] = counter.remember("clicks", () => 0))
+    return
+  }
+
+  for part in ["a", "b"] {
+    inner = view + part
+    pass.memo("part", inner, (edit child) => show(edit child, inner, edit trace))
+  }
+}
+
+// Runs a whole pass, and returns the views that ran.
+fn App.draw(edit self) -> List<Text> {
+  _ = @memory.run((edit pass) => show(edit pass, "", edit @trace))
+  @trace.ran.take()
+}
+
+fn started() -> App {
+  var app = App {}
+  _ = app.draw()
+  app
+}
+
+fn App.click(edit self, view: Text) {
+  expect @memory.update(@trace.slots[view], (edit clicks) => clicks += 1)
+}
+
+fn App.invalid_views(self) -> List<Text> {
+  @memory.invalid_groups().map(group => copy @memory.input(group) else "")
+}
+
+test "the groups above an invalid one run, once, and the others are skipped" {
+  var app = started()
+  app.click("ab")
+  expect app.draw() == ["", "a", "ab"]
+  expect app.draw() == [""] and app.invalid_views() == []
+  expect app.memory.get(app.trace.slots["ab"]) == 1
+}
+
+test "only the outermost invalid groups are listed" {
+  var app = started()
+  app.click("bb")
+  app.click("aa")
+  app.click("aa")
+  expect app.invalid_views() == ["aa", "bb"]
+  app.memory.invalidate(app.trace.groups["b"])
+  expect app.invalid_views() == ["aa", "b"]
+  app.memory.invalidate(app.memory.root)
+  expect app.invalid_views() == [""]
+}
+
+test "a group is still invalid after a pass that ran it is abandoned" {
+  var app = started()
+  app.click("ba")
+  expect app.memory.run((edit pass) => {
+    show(edit pass, "", edit app.trace)
+    fail Broken {}
+  }) fails _
+
+  app.trace.ran.clear()
+  expect app.draw() == ["", "b", "ba"]
+}
+
+test "an update that fails partway still invalidates" {
+  var app = started()
+  expect app.memory.update(app.trace.slots["aa"], (edit clicks) => {
+    clicks += 1
+    fail Broken {}
+  }) fails Broken {}
+
+  expect app.invalid_views() == ["aa"]
+}
+
+test "what has vanished is no longer invalid, and can't be changed" {
+  var app = started()
+  app.click("aa")
+  _ = app.memory.clear()
+  expect not app.memory.invalidate(app.trace.groups["aa"])
+  expect not app.memory.update(app.trace.slots["aa"], (edit _) => panic("not called"))
+  expect app.invalid_views() == []
+}
