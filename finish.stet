@@ -24,13 +24,13 @@ pub data Report<K: Key + Copy + Owned, V: Owned> {
 // What has left the tree so far, with parents first. The report has it in reverse.
 type Removed<K: Key + Copy + Owned, V: Owned> { groups: List<Change<K>> = [], values: List<V> = [] }
 
-fn Memory.finish(edit self, take draft: Draft<K, I, V>) -> Report<K, V> {
+fn Memory.finish(edit self, top: GroupId, take draft: Draft<K, I, V>) -> Report<K, V> {
   // The new ids were predicted from the arena as it was, so nothing can be removed before this.
   for group in take draft.new_groups { _ = @groups.add(group) }
   for remembered in take draft.new_values { _ = @values.add(remembered) }
   edits = (take draft.edited_values).into_list()
   for (slot, value) in take edits { @remembered(slot).value = value }
-  @clear_marks(@root)
+  @clear_marks(top)
 
   var revisions = take draft.revisions, removed = Removed<K, V> {}, changes = List<Change<K>>()
   revisions.sort_by_int(revision => revision.order)

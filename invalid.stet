@@ -64,4 +64,11 @@ fn Memory.clear_marks(edit self, top: GroupId) {
     group.is_invalid = false
     for child in replace(edit group.stale_children, Set()) { pending.push(child) }
   }
+
+  // A group above may have been stale only because of this one.
+  var current = top
+  while not @group(current).is_stale() and @parent(current) is some(parent) {
+    if not @group(parent).stale_children.swap_remove(current) { break }
+    current = parent
+  }
 }

@@ -64,16 +64,40 @@ pub fn Memory.new() -> Memory<K, I, V> {
 // abandoned.
 pub fn Memory.run<K, I, V, E>(edit self, body: fn(edit Pass<K, I, V>) fails E) -> Report<K, V>
     fails Abandoned<V, E> {
-  var pass = Pass.new(self, @root)
-  body(edit pass) catch reason {
-    fail Abandoned { reason, cleanup: @abandon(pass.into_draft()) }
-  }
+  @run_from(@root, (edit pass, _) => body(edit pass))
+}
 
-  @finish(pass.into_draft())
+// Runs a pass over one group alone, in which `body` is given the group's input and describes all
+// that's in it. Returns none, without calling `body`, if the group has vanished.
+//
+// The groups around it aren't running, so they can't catch a failure. If they should, follow an
+// abandoned rerun with a whole pass.
+pub fn Memory.rerun<K, I, V, E>(
+  edit self,
+  group: GroupId,
+  body: fn(edit Pass<K, I, V>, I?) fails E,
+) -> Report<K, V>? fails Abandoned<V, E> {
+  if not @has(group) { return none }
+  @run_from(group, body)
 }
 
 // Runs an empty pass, so that every group vanishes and every value is returned for cleanup.
-pub fn Memory.clear(edit self) -> Report<K, V> { @finish(Pass.new(self, @root).into_draft()) }
+pub fn Memory.clear(edit self) -> Report<K, V> {
+  @finish(@root, Pass.new(self, @root).into_draft())
+}
+
+fn Memory.run_from<K, I, V, E>(
+  edit self,
+  top: GroupId,
+  body: fn(edit Pass<K, I, V>, I?) fails E,
+) -> Report<K, V> fails Abandoned<V, E> {
+  var pass = Pass.new(self, top)
+  body(edit pass, @group(top).input) catch reason {
+    fail Abandoned { reason, cleanup: @abandon(pass.into_draft()) }
+  }
+
+  @finish(top, pass.into_draft())
+}
 
 // Returns a remembered value, or none if it has been returned for cleanup.
 pub fn Memory.get(self, slot: Slot) -> read V? { @values.get(slot.id)?.value }

@@ -97,3 +97,34 @@ test "what has vanished is no longer invalid, and can't be changed" {
   expect not app.memory.update(app.trace.slots["aa"], (edit _) => panic("not called"))
   expect app.invalid_views() == []
 }
+
+// Reruns one view's group from its stored input, and returns the views that ran.
+fn App.redraw(edit self, view: Text) -> List<Text> {
+  group = @trace.groups[view]
+  _ = @memory.rerun(group, (edit pass, input) => show(edit pass, input else "", edit @trace))
+  @trace.ran.take()
+}
+
+test "a group is rerun alone, and then the groups above it can be skipped" {
+  var app = started()
+  app.click("ab")
+  expect app.redraw("ab") == ["ab"]
+  expect app.invalid_views() == [] and app.draw() == [""]
+}
+
+test "a rerun runs the invalid groups inside it, and leaves the others invalid" {
+  var app = started()
+  for view in ["aa", "ab", "ba"] { app.click(view) }
+  expect app.redraw("aa") == ["aa"]
+  expect app.redraw("b") == ["b", "ba"]
+  expect app.draw() == ["", "a", "ab"]
+}
+
+test "a rerun reports on its own group, and a group that has vanished isn't run" {
+  var app = started()
+  app.click("ab")
+  report = try app.memory.rerun(app.trace.groups["a"], (edit _, _) => {})
+  expect report.cleanup == [1, 0] and report.changes.size == 4
+  expect app.memory.has(app.trace.groups["a"]) and app.memory.has(app.trace.groups["ba"])
+  expect app.memory.rerun(app.trace.groups["ab"], (edit _, _) => panic("not called")) is none
+}
