@@ -24,7 +24,9 @@ Slot is Equal
 // A group as its parent sees it, with its `name`, its `key` and its `id`.
 pub type Child<K: Key + Copy + Owned> = Call<K, GroupId>
 
-pub type DuplicateKey<K: Key + Copy + Owned> = siblings.DuplicateKey<K>
+// Two calls in one group had the same name and key. They're refused because only their order could
+// tell them apart, so they could swap state unnoticed.
+pub data DuplicateKey<K: Key + Copy + Owned> { name: Literal, key: K }
 
 // What a pass fails with when its body does. The memory is as it was before the pass.
 pub data Abandoned<V: Owned, E> {

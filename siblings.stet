@@ -3,12 +3,10 @@
 // Most passes repeat the last one's calls in order, and those are matched with one comparison each
 // and no allocation. The first call that differs builds an index of the last pass's calls.
 
+import ./positional { DuplicateKey }
+
 // One call: where it was made, and the id of the group or the value that it stands for.
 pub data Call<K: Key + Copy + Owned, Id: Plain> { name: Literal, key: K?, id: Id }
-
-// Two calls in one group had the same name and key. They're refused because only their order could
-// tell them apart, so they could swap state unnoticed.
-pub data DuplicateKey<K: Key + Copy + Owned> { name: Literal, key: K }
 
 // A call that repeats the one at this position in the last pass, or a new call.
 pub type Step<K: Key + Copy + Owned, Id: Plain> = kept(Size) | added(Call<K, Id>)
