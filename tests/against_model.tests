@@ -1,0 +1,215 @@
+// Runs long histories of passes, reruns and invalidations through the package and the model.
+import positional { Change, DuplicateKey, GroupId, Memory, Pass, Place, Report, Slot }
+import random { Rng }
+import ./model { Model, is_inside }
+import ./script { Broken, Item, Section, Site, Token, Trace, mutate, random_body }
+
+type Ui = Pass<Int, Int, Token>
+
+// Every slot that a pass has handed out, by its value's serial number.
+type Slots = Map<Int, Slot>
+
+fn play(edit pass: Ui, body: [Item], edit trace: Trace, edit slots: Slots) fails Broken {
+  for item in body {
+    {
+      match item {
+        :throw => fail Broken {}
+        :remember(site) | :change(site) => {
+          slot = remember(edit pass, site, edit trace)
+          if item is :change(_) { pass.update(slot, (edit token) => token.edits += 1) }
+          trace.lines.push("saw {pass.get(slot)}")
+          slots[pass.get(slot).serial] = slot
+        }
+
+        :section(section) => {
+          open(edit pass, section, (edit inner) => {
+            trace.lines.push("ran {section.site}")
+            play(edit inner, section.body, edit trace, edit slots)
+          }) catch Broken {} {
+            if not section.is_caught { fail Broken {} }
+          }
+        }
+      }
+    } catch DuplicateKey { .. } {
+      trace.lines.push("duplicate")
+    }
+  }
+}
+
+fn remember(edit pass: Ui, site: Site, edit trace: Trace) -> Slot {
+  key = site.key else return pass.remember(site.name(), () => trace.make())
+  pass.remember_keyed(site.name(), key, () => trace.make())
+}
+
+fn open(edit pass: Ui, section: Section, body: fn(edit Ui) fails Broken) {
+  name = section.site.name()
+  match (section.site.key, section.input) {
+    (none, none) => pass.group(name, body)
+    (some(key), none) => pass.keyed(name, key, body)
+    (none, some(input)) => pass.memo(name, input, body)
+    (some(key), some(input)) => pass.keyed_memo(name, key, input, body)
+  }
+}
+
+// A tree that's kept up to date from the reports alone, as a user's widgets would be.
+type Mirror { children: Map<GroupId, List<GroupId>> }
+
+fn Mirror.apply(edit self, change: Change<Int>) {
+  match change {
+    :vanished(group, parent) => {
+      expect @children.swap_remove(group) == []
+      @detach(group, parent)
+    }
+
+    :appeared(child, place) => {
+      expect @children.put(child.id, []) is none
+      @attach(child.id, place)
+    }
+
+    :moved(group, place) => {
+      @detach(group, place.parent)
+      @attach(group, place)
+    }
+
+    :updated(group) => expect @children.has(group)
+  }
+}
+
+fn Mirror.detach(edit self, group: GroupId, parent: GroupId) {
+  @children[parent].remove(@children[parent].find(group) else panic("it's in its parent"))
+}
+
+fn Mirror.attach(edit self, group: GroupId, place: Place) {
+  edit siblings = @children[place.parent]
+  after = place.after else return siblings.insert(0, group)
+  siblings.insert((siblings.find(after) else panic("its sibling is there")) + 1, group)
+}
+
+type World {
+  memory: Memory<Int, Int, Token>,
+  mirror: Mirror,
+  model: Model = Model {},
+  // The id of each of the model's groups.
+  ids: Map<Text, GroupId>,
+  vanished: List<GroupId> = [],
+  slots: Slots = Map(),
+  made: Int = 0,
+  cleaned: List<Int> = [],
+}
+
+fn World.new() -> World {
+  memory = Memory<Int, Int, Token>.new()
+  root = memory.root
+  World {
+    memory,
+    mirror: Mirror { children: Map.of_pairs([(root, [])]) },
+    ids: Map.of_pairs([("", root)]),
+  }
+}
+
+fn World.run(edit self, path: Text, body: [Item]) {
+  before = copy @model
+  var expected = Trace { made: @made }, trace = Trace { made: @made }
+  has_ended = @model.play(path, body, edit expected)
+  outcome = @memory.rerun(@ids[path], (edit pass, input) => {
+    expect input == before.groups[path].input
+    play(edit pass, body, edit trace, edit @slots)
+  }) catch abandoned {
+    serials = abandoned.cleanup.map(token => token.serial)
+    expect serials == List.filled_by(trace.made - @made, newer => trace.made - newer)
+    @cleaned.extend(serials)
+    none
+  }
+
+  expect trace == expected and (outcome is not none) == has_ended
+  @made = trace.made
+  if outcome is some(report) { @accept(report, before) } else { @model = before }
+}
+
+fn World.accept(edit self, report: Report<Int, Token>, before: Model) {
+  owners = Map.of(before.values.values(), held => (held.token, held.owner))
+  cleanup_owners = report.cleanup.map(token => owners[token])
+  for later, owner in cleanup_owners {
+    expect not cleanup_owners[..later].any(earlier => is_inside(owner, earlier))
+  }
+
+  @cleaned.extend(report.cleanup.map(token => token.serial))
+  for change in report.changes { @mirror.apply(change) }
+  for path, node in before.groups {
+    id = @ids[path]
+    now = @model.groups.get(path) else {
+      @vanished.push(id)
+      _ = @ids.swap_remove(path)
+      continue
+    }
+
+    expect report.changes.count(change => change == :updated(id)) == Int(now.input != node.input)
+  }
+}
+
+fn World.compare_groups(edit self, path: Text) {
+  id = @ids[path]
+  node = copy @model.groups[path]
+  children = @memory.children(id).map(child => child.id)
+  expect @memory.input(id) == node.input
+  expect children.size == node.children.size and children == @mirror.children[id]
+  for at, child in node.children {
+    expect @ids.get_or_insert(child, children[at]) == children[at]
+    expect @memory.parent(children[at]) == id
+    @compare_groups(child)
+  }
+}
+
+fn World.compare(edit self) {
+  @compare_groups("")
+  expect @mirror.children.size == @model.groups.size
+  expect not @vanished.any(id => @memory.has(id))
+  expect Set.of(@memory.invalid_groups())
+    == Set.of(@model.outermost_invalid().map(path => @ids[path]))
+
+  // Each value that was ever made is either still held, or has been cleaned up once.
+  for _, held in @model.values { expect @memory.get(@slots[held.token.serial]) == held.token }
+  for serial in @cleaned { expect @memory.get(@slots[serial]) is none }
+  expect Set.of(@cleaned).size == @cleaned.size and @cleaned.size + @model.values.size == @made
+}
+
+fn World.step(edit self, edit rng: Rng, edit scene: List<Item>) {
+  path = @model.groups.key_at(rng.below(@model.groups.size))
+  match rng.below(8) {
+    0 | 1 => {
+      expect @memory.invalidate(@ids[path])
+      @model.invalidate(path)
+    }
+
+    2 if not @model.values.is_empty() => {
+      edit held = @model.values.value_at(rng.below(@model.values.size))
+      held.token.edits += 1
+      expect @memory.update(@slots[held.token.serial], (edit token) => token.edits += 1)
+      @model.invalidate(copy held.owner)
+    }
+
+    3 | 4 => {
+      top = if rng.below(2) == 0 { @model.outermost_invalid().last() else path } else { path }
+      var body = copy @model.groups[top].body
+      mutate(edit body, edit rng, 1)
+      @run(top, if rng.below(5) == 0 { body + [:throw] } else { body })
+    }
+
+    5 => @run("", scene + [:throw])
+    else => {
+      for _ in 0..rng.below(4) { mutate(edit scene, edit rng, 3) }
+      @run("", scene)
+    }
+  }
+}
+
+test "the package agrees with the model after every step" (seed: u32) {
+  var rng = random.new(seed), world = World.new()
+  var scene = random_body(edit rng, 3)
+  for _ in 0..50 {
+    world.step(edit rng, edit scene)
+    world.compare()
+  }
+
+  expect world.memory.clear().cleanup.size == world.model.values.size
+}

@@ -1,0 +1,95 @@
+// A slow, plain memory, written from the rules in NOTES.md. It calls nothing of the package's.
+//
+// A group or a value is known by its path, which has its parent's path as a prefix.
+import ./script { Item, Site, Token, Trace }
+
+pub data Node { parent: Text, input: Int? = none, children: List<Text> = [], body: List<Item> = [] }
+
+pub data Held { owner: Text, token: Token }
+
+pub data Model {
+  groups: Map<Text, Node> = Map.of_pairs([("", Node { parent: "" })]),
+  values: Map<Text, Held> = Map(),
+  invalid: Set<Text> = Set(),
+}
+
+// Adds a call's path to those that its group has used. Returns none for a key that's used twice.
+fn next_path(parent: Text, site: Site, edit used: List<Text>) -> Text? {
+  stem = "{parent}{site.name()}"
+  path = if site.key is some(key) {
+    "{stem}={key}/"
+  } else {
+    "{stem}#{used.count(earlier => earlier.starts_with("{stem}#"))}/"
+  }
+
+  if used.has(path) { return none }
+  used.push(path)
+  path
+}
+
+// Returns false if the body failed. The caller puts a copy back if that abandons the pass.
+pub fn Model.play(edit self, path: Text, body: [Item], edit trace: Trace) -> Bool {
+  var children = List<Text>(), values = List<Text>(), has_failed = false
+  for item in body {
+    match item {
+      :throw => has_failed = true
+      :remember(site) | :change(site) => {
+        at = next_path(path, site, edit values) else {
+          trace.lines.push("duplicate")
+          continue
+        }
+
+        edit held = @values.get_or_insert_by(at, () => Held { owner: path, token: trace.make() })
+        if item is :change(_) { held.token.edits += 1 }
+        trace.lines.push("saw {held.token}")
+      }
+
+      :section(section) => {
+        at = next_path(path, section.site, edit children) else {
+          trace.lines.push("duplicate")
+          continue
+        }
+
+        is_unchanged = section.input is not none and @groups.get(at)?.input == section.input
+        if is_unchanged and not @invalid.any(other => other.starts_with(at)) { continue }
+        trace.lines.push("ran {section.site}")
+        if not @groups.has(at) { @groups[at] = Node { parent: path } }
+        has_ended = @play(at, section.body, edit trace)
+        @groups[at].input = if has_ended { section.input } else { none }
+        has_failed = not has_ended and not section.is_caught
+      }
+    }
+
+    if has_failed { break }
+  }
+
+  for child in copy @groups[path].children {
+    if not children.has(child) { @forget(child) }
+  }
+
+  @values.retain((at, held) => held.owner != path or values.has(at))
+  @groups[path].children = children
+  @groups[path].body = copy body
+  _ = @invalid.swap_remove(path)
+  not has_failed
+}
+
+fn Model.forget(edit self, path: Text) {
+  @groups.retain((at, _) => not at.starts_with(path))
+  @values.retain((_, held) => not held.owner.starts_with(path))
+  @invalid.retain(at => not at.starts_with(path))
+}
+
+pub fn Model.invalidate(edit self, path: Text) {
+  if path == "" or @groups[path].input is not none {
+    @invalid.add(path)
+  } else {
+    @invalidate(@groups[path].parent)
+  }
+}
+
+pub fn Model.outermost_invalid(self) -> List<Text> {
+  @invalid.keys().filter(path => not @invalid.any(other => is_inside(path, other)))
+}
+
+pub fn is_inside(path: Text, other: Text) -> Bool { path != other and path.starts_with(other) }

@@ -1,0 +1,71 @@
+// Scripts of calls, which the package and the model both run.
+import random { Rng }
+
+// A remembered value. No two have the same serial number.
+pub data Token { serial: Int, edits: Int = 0 }
+
+pub data Broken {}
+
+pub data Site { is_left: Bool, key: Int? }
+
+pub data Section { site: Site, input: Int?, is_caught: Bool, body: List<Item> }
+
+pub type Item = section(Section) | remember(Site) | change(Site) | throw
+
+// What a script's calls saw, and the source of serial numbers.
+pub data Trace { lines: List<Text> = [], made: Int = 0 }
+
+pub fn Site.name(self) -> Literal {
+  if @is_left { "left" } else { "right" }
+}
+
+pub fn Trace.make(edit self) -> Token {
+  @made += 1
+  Token { serial: @made }
+}
+
+fn random_site(edit rng: Rng) -> Site {
+  Site { is_left: rng.below(2) == 0, key: if rng.below(2) == 0 { rng.below(5) } else { none } }
+}
+
+fn random_input(edit rng: Rng) -> Int? {
+  if rng.below(4) == 0 { none } else { rng.below(2) }
+}
+
+pub fn random_body(edit rng: Rng, depth: Int) -> List<Item> {
+  List.filled_by(rng.below(7), _ => random_item(edit rng, depth))
+}
+
+fn random_item(edit rng: Rng, depth: Int) -> Item {
+  site = random_site(edit rng)
+  roll = rng.below(60)
+  if roll == 0 { return :throw }
+  if roll < 8 { return :change(site) }
+  if roll < 20 or depth <= 0 { return :remember(site) }
+  input = random_input(edit rng)
+  :section(Section {
+    site,
+    input,
+    is_caught: rng.below(4) > 0,
+    body: random_body(edit rng, depth - 1),
+  })
+}
+
+// Makes a small change, so that most of one pass matches the last.
+pub fn mutate(edit body: List<Item>, edit rng: Rng, depth: Int) {
+  roll = rng.below(10)
+  if body.is_empty() or roll < 2 {
+    body.insert(rng.below(body.size + 1), random_item(edit rng, depth))
+    return
+  }
+
+  at = rng.below(body.size)
+  if roll == 2 {
+    rng.shuffle(edit body)
+  } else if roll == 3 or body[at] is :throw {
+    body.remove(at)
+  } else if edit body[at] is :section(section) {
+    if rng.below(2) == 0 { section.input = random_input(edit rng) }
+    mutate(edit section.body, edit rng, depth - 1)
+  }
+}
