@@ -9,6 +9,11 @@ Id is Equal
 type Cell<T: Owned> { serial: Size, item: T? }
 
 pub type Arena<T: Owned> { cells: List<Cell<T>>, vacant: List<Size>, next_serial: Size }
+  claim every cell in @cells { cell.serial < @next_serial }
+  claim every index in @vacant { index < @cells.size and @cells[index].item is none }
+  claim every j in 0..@vacant.size {
+    every i in 0..j { @vacant[i] != @vacant[j] }
+  }
 
 pub fn Arena.new() -> Arena<T> { Arena { cells: [], vacant: [], next_serial: 0 } }
 
@@ -33,9 +38,27 @@ pub fn Arena.future_id(self, earlier: Size) -> Id {
 pub fn Arena.future_position(self, id: Id) -> Size? { Size.of(id.serial - @next_serial) }
 
 // Gives up the next `count` future ids, so that whoever kept one can't find a later item with it.
-pub fn Arena.retire_future_ids(edit self, count: Size) { @next_serial += count }
+pub fn Arena.retire_future_ids(edit self, count: Size) {
+  claim every id: Id { identical(@get(id), (old self).get(id)) }
+
+  @next_serial += count
+}
 
 pub fn Arena.add(edit self, take item: T) -> Id {
+  claim identical(@get(result), some(old item)) and (old self).get(result) is none
+  claim every other: Id {
+    other == result or identical(@get(other), (old self).get(other))
+  }
+
+  // Each promised id comes true in its turn.
+  claim result == (old self).future_id(0)
+  claim every later: Size {
+    // Past this, `future_id` panics because the numbers have run out.
+    if max(@next_serial, @cells.size) + later < 1 << 56 {
+      @future_id(later) == (old self).future_id(later + 1)
+    }
+  }
+
   id = @future_id(0)
   cell = Cell { serial: id.serial, item: some(item) }
   if @vacant.pop() is some(index) { @cells[index] = cell } else { @cells.push(cell) }
@@ -44,6 +67,9 @@ pub fn Arena.add(edit self, take item: T) -> Id {
 }
 
 pub fn Arena.remove(edit self, id: Id) -> T? {
+  claim identical(result, (old self).get(id)) and @get(id) is none
+  claim every other: Id { other == id or identical(@get(other), (old self).get(other)) }
+
   edit cell = try @cells.get(id.index)
   if cell.serial != id.serial { return none }
   item = try cell.item.take()

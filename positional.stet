@@ -66,6 +66,8 @@ pub fn Memory.new() -> Memory<K, I, V> {
 // abandoned.
 pub fn Memory.run<K, I, V, E>(edit self, body: fn(edit Pass<K, I, V>) fails E) -> Report<K, V>
     fails Abandoned<V, E> {
+  claim if fails { @is_same_as(old self) }
+
   @run_from(@root, (edit pass, _) => body(edit pass))
 }
 
@@ -79,6 +81,8 @@ pub fn Memory.rerun<K, I, V, E>(
   group: GroupId,
   body: fn(edit Pass<K, I, V>, I?) fails E,
 ) -> Report<K, V>? fails Abandoned<V, E> {
+  claim if fails { @is_same_as(old self) }
+
   if not @has(group) { return none }
   @run_from(group, body)
 }
@@ -133,4 +137,12 @@ fn Memory.group(self, group: GroupId) -> edit Group<K, I> {
 
 fn Memory.remembered(self, slot: Slot) -> edit Remembered<V> {
   @values.get(slot.id) else panic("a value that a group holds is in the arena")
+}
+
+// Whether two memories have the same groups, marks and values under the same ids.
+pub spec fn Memory.is_same_as(self, other: Memory<K, I, V>) -> Bool {
+  @root == other.root and every id: arena.Id {
+    identical(@groups.get(id), other.groups.get(id))
+      and identical(@values.get(id), other.values.get(id))
+  }
 }

@@ -28,12 +28,18 @@ pub type Matcher<K: Key + Copy + Owned, Id: Plain> {
   steps: List<Step<K, Id>> = [],
   unmatched: Box<Unmatched<K>>? = none,
 }
+  claim @prefix <= @previous.size
+  claim if @unmatched is some(index) { index.value.describes(@previous) }
 
 pub fn Matcher.new(previous: [Call<K, Id>]) -> Matcher<K, Id> { Matcher { previous } }
 
 // Matches the earliest unkeyed call with this name that's left. If there's none, the caller makes
 // an id and passes it to `add`.
 pub fn Matcher.match_unkeyed(edit self, name: Literal) -> Id? {
+  claim if result is some(id) {
+    any call in @previous { call.name == name and call.key is none and call.id == id }
+  }
+
   if @unmatched is none {
     next = try @previous.get(@prefix)
     if next.name == name and next.key is none {
@@ -42,13 +48,22 @@ pub fn Matcher.match_unkeyed(edit self, name: Literal) -> Id? {
     }
   }
 
-  edit positions = try @index().unkeyed.get(name)
+  edit positions = try built(edit @unmatched, @previous, @prefix).unkeyed.get(name)
   @keep(try positions.pop())
 }
 
 // Matches the call with this name and key. If there's none, the caller makes an id and passes it to
 // `add`.
 pub fn Matcher.match_keyed(edit self, name: Literal, key: K) -> Id? fails DuplicateKey<K> {
+  // Wherever the call was in the last pass, it's found, and no other is.
+  claim if succeeds and result is some(id) {
+    any call in @previous { call.name == name and call.key == key and call.id == id }
+  }
+
+  claim if succeeds and result is none {
+    every call in @previous { call.name != name or call.key != key }
+  }
+
   if @unmatched is none and @previous.get(@prefix) is some(next) {
     if next.name == name and next.key is some(next_key) and next_key == key {
       @prefix += 1
@@ -56,13 +71,16 @@ pub fn Matcher.match_keyed(edit self, name: Literal, key: K) -> Id? fails Duplic
     }
   }
 
-  edit position = try @index().keyed.get((name, key))
+  edit position = try built(edit @unmatched, @previous, @prefix).keyed.get((name, key))
   @keep(position.take() else fail DuplicateKey { name, key })
 }
 
 // Records a call that had no match.
 pub fn Matcher.add(edit self, take call: Call<K, Id>) {
-  if call.key is some(key) { @index().keyed[(call.name, key)] = none }
+  if call.key is some(key) {
+    built(edit @unmatched, @previous, @prefix).keyed[(call.name, key)] = none
+  }
+
   @steps.push(:added(call))
 }
 
@@ -77,9 +95,14 @@ fn Matcher.keep(edit self, position: Size) -> Id {
   @previous[position].id
 }
 
-fn Matcher.index(edit self) -> edit Unmatched<K> {
-  if @unmatched is none { @unmatched = Box.of(unmatched_after(@previous, @prefix)) }
-  edit unmatched = @unmatched else panic("the index was just built")
+// Returns the index, which is built the first time that it's needed.
+fn built<K: Key + Copy + Owned, Id: Plain>(
+  edit index: Box<Unmatched<K>>?,
+  calls: [Call<K, Id>],
+  prefix: Size,
+) -> edit Unmatched<K> {
+  if index is none { index = Box.of(unmatched_after(calls, prefix)) }
+  edit unmatched = index else panic("the index was just built")
   unmatched.value
 }
 
@@ -87,8 +110,15 @@ fn unmatched_after<K: Key + Copy + Owned, Id: Plain>(
   calls: [Call<K, Id>],
   prefix: Size,
 ) -> Unmatched<K> {
+  claim result.describes(calls)
+
   var unmatched = Unmatched<K> { keyed: Map(), unkeyed: Map() }
   for position, call in reverse calls {
+    invariant unmatched.points_into(calls)
+    invariant every at in position..calls.size {
+      if calls[at].key is some(key) { unmatched.keyed.has((calls[at].name, key)) }
+    }
+
     if call.key is some(key) {
       unmatched.keyed[(call.name, key)] = if position < prefix { none } else { position }
     } else if position >= prefix {
@@ -116,4 +146,24 @@ pub fn Arrangement.apply(take self, edit calls: List<Call<K, Id>>) -> List<Id> {
   }
 
   rest.filter_map(call => call?.id)
+}
+
+// Whether the index has every key that the calls have, and points only at the right calls.
+spec fn Unmatched.describes<K, Id: Plain>(self, calls: [Call<K, Id>]) -> Bool {
+  @points_into(calls) and every call in calls {
+    if call.key is some(key) { @keyed.has((call.name, key)) }
+  }
+}
+
+spec fn Unmatched.points_into<K, Id: Plain>(self, calls: [Call<K, Id>]) -> Bool {
+  (every label, position in @keyed {
+    if position is some(at) {
+      at < calls.size and calls[at].name == label.0 and calls[at].key == label.1
+    }
+  })
+    and every name, positions in @unkeyed {
+      every at in positions {
+        at < calls.size and calls[at].name == name and calls[at].key is none
+      }
+    }
 }
