@@ -25,17 +25,24 @@ pub data Report<K: Key + Copy + Owned, V: Owned> {
 type Removed<K: Key + Copy + Owned, V: Owned> { groups: List<Change<K>> = [], values: List<V> = [] }
 
 fn Memory.finish(edit self, top: GroupId, take draft: Draft<K, I, V>) -> Report<K, V> {
-  // The new ids were predicted from the arena as it was, so nothing can be removed before this.
-  for group in take draft.new_groups { _ = @groups.add(group) }
-  for remembered in take draft.new_values { _ = @values.add(remembered) }
-  edits = (take draft.edited_values).into_list()
-  for (slot, value) in take edits { @remembered(slot).value = value }
+  claim @keeps_links(old self)
+
+  // The new ids were predicted from the arenas as they were, so nothing can be removed before this.
+  @add_groups(take draft.new_groups)
+  @store_values(take draft.new_values, take draft.edited_values)
   @clear_marks(top)
 
   var revisions = take draft.revisions, removed = Removed<K, V> {}, changes = List<Change<K>>()
   revisions.sort_by_int(revision => revision.order)
-  for revision in take revisions { @revise(revision, edit removed, edit changes) }
+  for revision in take revisions {
+    invariant @keeps_links(old self)
+
+    @revise(revision, edit removed, edit changes)
+  }
+
   for (group, input) in take draft.changed_inputs {
+    invariant @keeps_links(old self)
+
     @group(group).input = input
     changes.push(:updated(group))
   }
@@ -44,6 +51,24 @@ fn Memory.finish(edit self, top: GroupId, take draft: Draft<K, I, V>) -> Report<
   removed.groups.append(changes)
   removed.values.reverse()
   Report { changes: take removed.groups, cleanup: take removed.values }
+}
+
+fn Memory.add_groups(edit self, take groups: List<NewGroup<I>>) {
+  claim @keeps_links(old self)
+
+  for group in take groups {
+    invariant @keeps_links(old self)
+
+    _ = @groups.add(Group { parent: group.parent, input: take group.input })
+  }
+}
+
+fn Memory.store_values(edit self, take made: List<Remembered<V>>, take edited: Map<Slot, V>) {
+  claim identical(@groups, old @groups)
+
+  for remembered in take made { _ = @values.add(remembered) }
+  edits = edited.into_list()
+  for (slot, value) in take edits { @remembered(slot).value = value }
 }
 
 // Returns the values that the pass made, newest first.
@@ -61,6 +86,8 @@ fn Memory.revise(
   edit removed: Removed<K, V>,
   edit changes: List<Change<K>>,
 ) {
+  claim @keeps_links(old self)
+
   Revision { group, children, slots, .. } = take revision
   if take slots is some(arrangement) {
     for slot in arrangement.apply(edit @group(group).slots) { @remove_value(slot, edit removed) }
@@ -100,8 +127,12 @@ fn report_places<K: Key + Copy + Owned>(
 
 // This is a loop and not a recursion, so that no tree is too deep to remove.
 fn Memory.remove_trees(edit self, parent: GroupId, tops: [GroupId], edit removed: Removed<K, V>) {
+  claim @keeps_links(old self)
+
   var pending = tops.reversed().map(top => (top, parent))
   while pending.pop() is some((id, owner)) {
+    invariant @keeps_links(old self)
+
     group = @groups.remove(id.id) else panic("a group has only one parent")
     removed.groups.push(:vanished(id, owner))
     for call in group.slots { @remove_value(call.id, edit removed) }

@@ -8,12 +8,19 @@ part of positional
 // A group with no input gets its arguments from the body around it, so this invalidates the nearest
 // group that has an input, or else the root.
 pub fn Memory.invalidate(edit self, group: GroupId) -> ignorable Bool {
+  claim result == (old self).has(group)
+  claim if (old self).input(group) is not none { @is_invalid(group) }
+
   if not @has(group) { return false }
   var current = group
   while @input(current) is none and @parent(current) is some(parent) { current = parent }
 
   @group(current).is_invalid = true
   while @parent(current) is some(parent) {
+    invariant if (old self).are_marks_linked() {
+      every id: GroupId { id == current or @is_linked(id) }
+    }
+
     // If the parent knew already, so do all the groups above it.
     if not @group(parent).stale_children.add(current) { break }
     current = parent
@@ -58,17 +65,58 @@ fn Group.is_stale(self) -> Bool { @is_invalid or not @stale_children.is_empty() 
 // Called once `top` has run. No stale group is skipped, so each one in it has run too, or is about
 // to vanish.
 fn Memory.clear_marks(edit self, top: GroupId) {
+  claim @keeps_links(old self)
+
   var pending: List<GroupId> = [top]
   while pending.pop() is some(id) {
+    invariant if (old self).are_marks_linked() {
+      every other: GroupId { pending.has(other) or @is_linked(other) }
+    }
+
     edit group = @group(id)
     group.is_invalid = false
-    for child in replace(edit group.stale_children, Set()) { pending.push(child) }
+    pending.append(replace(edit group.stale_children, Set()).keys())
   }
 
   // A group above may have been stale only because of this one.
   var current = top
   while not @group(current).is_stale() and @parent(current) is some(parent) {
+    invariant @keeps_links(old self)
+
     if not @group(parent).stale_children.swap_remove(current) { break }
     current = parent
+  }
+}
+
+// Whether the parent of each stale group knows that it's stale, and so is stale too.
+pub spec fn Memory.are_marks_linked(self) -> Bool {
+  every id: GroupId { @is_linked(id) }
+}
+
+pub spec fn Memory.keeps_links(self, before: Memory<K, I, V>) -> Bool {
+  if before.are_marks_linked() { @are_marks_linked() }
+}
+
+spec fn Memory.is_linked(self, id: GroupId) -> Bool {
+  if @groups.get(id.id) is some(group) and group.is_stale() and group.parent is some(parent) {
+    @groups.future_position(parent.id) is none
+      and if @groups.get(parent.id) is some(above) { above.stale_children.has(id) }
+  }
+}
+
+pub spec fn Memory.is_invalid(self, id: GroupId) -> Bool {
+  @groups.get(id.id) is some(group) and group.is_invalid
+}
+
+// `path` goes up from an invalid group, through any number of its ancestors.
+pub proof fn Memory.never_skips_over_invalid(self, path: [GroupId], input: I) {
+  require @are_marks_linked(), path.size > 0, @is_invalid(path[0])
+  require every at in 1..path.size { @parent(path[at - 1]) == path[at] and @has(path[at]) }
+  claim @groups.get(path[path.size - 1].id) is some(top) and top.is_stale()
+  claim not @can_skip(path[path.size - 1], input)
+
+  if path.size > 1 {
+    @never_skips_over_invalid(path[..path.size - 1], input)
+    prove @is_linked(path[path.size - 2])
   }
 }

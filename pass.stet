@@ -21,13 +21,15 @@ type Frame<K: Key + Copy + Owned> {
 
 // All that a pass would change. New groups and values are in the order of their future ids.
 type Draft<K: Key + Copy + Owned, I: Equal + Copy + Owned, V: Owned> {
-  new_groups: List<Group<K, I>> = [],
+  new_groups: List<NewGroup<I>> = [],
   new_values: List<Remembered<V>> = [],
   // Changed copies of values from earlier passes.
   edited_values: Map<Slot, V> = Map(),
   changed_inputs: List<(GroupId, I?)> = [],
   revisions: List<Revision<K>> = [],
 }
+
+type NewGroup<I: Equal + Copy + Owned> { parent: GroupId, input: I? = none }
 
 // What has to change in a group that ran.
 type Revision<K: Key + Copy + Owned> {
@@ -149,7 +151,7 @@ fn Pass.keyed_child(edit self, name: Literal, key: K) -> GroupId {
 
 fn Pass.add_child(edit self, name: Literal, take key: K?) -> GroupId {
   id = GroupId { id: @memory.groups.future_id(@draft.new_groups.size) }
-  @draft.new_groups.push(Group { parent: @frame.group })
+  @draft.new_groups.push(NewGroup { parent: @frame.group })
   @frame.children.add(Call { name, key, id })
   id
 }

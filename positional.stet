@@ -55,8 +55,11 @@ pub type Memory<K: Key + Copy + Owned, I: Equal + Copy + Owned, V: Owned> {
   groups: Arena<Group<K, I>>,
   values: Arena<Remembered<V>>,
 }
+  claim every pub method { @keeps_links(old self) }
 
 pub fn Memory.new() -> Memory<K, I, V> {
+  claim result.are_marks_linked()
+
   var groups = Arena<Group<K, I>>.new()
   root = GroupId { id: groups.add(Group { parent: none }) }
   Memory { root, groups, values: Arena.new() }
