@@ -30,6 +30,16 @@ pub type Matcher<K: Key + Copy + Owned, Id: Plain> {
 }
   claim @prefix <= @previous.size
   claim if @unmatched is some(index) { index.value.describes(@previous) }
+  // No call is matched twice: it's in the prefix, or in one step, or waiting in the index.
+  claim every step in @steps {
+    if step is :kept(at) { @unmatched is not none and @prefix <= at < @previous.size }
+  }
+  claim every j in 0..@steps.size {
+    every i in 0..j {
+      not (@steps[i] is :kept(a) and @steps[j] is :kept(b) and a == b)
+    }
+  }
+  claim if @unmatched is some(index) { index.value.leaves_out(@prefix, @steps) }
 
 pub fn Matcher.new(previous: [Call<K, Id>]) -> Matcher<K, Id> { Matcher { previous } }
 
@@ -49,7 +59,9 @@ pub fn Matcher.match_unkeyed(edit self, name: Literal) -> Id? {
   }
 
   edit positions = try built(edit @unmatched, @previous, @prefix).unkeyed.get(name)
-  @keep(try positions.pop())
+  position = try positions.pop()
+  @steps.push(:kept(position))
+  @previous[position].id
 }
 
 // Matches the call with this name and key. If there's none, the caller makes an id and passes it to
@@ -71,8 +83,10 @@ pub fn Matcher.match_keyed(edit self, name: Literal, key: K) -> Id? fails Duplic
     }
   }
 
-  edit position = try built(edit @unmatched, @previous, @prefix).keyed.get((name, key))
-  @keep(position.take() else fail DuplicateKey { name, key })
+  edit waiting = try built(edit @unmatched, @previous, @prefix).keyed.get((name, key))
+  position = waiting.take() else fail DuplicateKey { name, key }
+  @steps.push(:kept(position))
+  @previous[position].id
 }
 
 // Records a call that had no match.
@@ -90,11 +104,6 @@ pub fn Matcher.finish(take self) -> Arrangement<K, Id>? {
   Arrangement { prefix: @prefix, steps: take @steps }
 }
 
-fn Matcher.keep(edit self, position: Size) -> Id {
-  @steps.push(:kept(position))
-  @previous[position].id
-}
-
 // Returns the index, which is built the first time that it's needed.
 fn built<K: Key + Copy + Owned, Id: Plain>(
   edit index: Box<Unmatched<K>>?,
@@ -110,11 +119,11 @@ fn unmatched_after<K: Key + Copy + Owned, Id: Plain>(
   calls: [Call<K, Id>],
   prefix: Size,
 ) -> Unmatched<K> {
-  claim result.describes(calls)
+  claim result.describes(calls) and result.starts_from(prefix)
 
   var unmatched = Unmatched<K> { keyed: Map(), unkeyed: Map() }
   for position, call in reverse calls {
-    invariant unmatched.points_into(calls)
+    invariant unmatched.points_into(calls) and unmatched.starts_from(max(prefix, position))
     invariant every at in position..calls.size {
       if calls[at].key is some(key) { unmatched.keyed.has((calls[at].name, key)) }
     }
@@ -166,4 +175,25 @@ spec fn Unmatched.points_into<K, Id: Plain>(self, calls: [Call<K, Id>]) -> Bool 
         at < calls.size and calls[at].name == name and calls[at].key is none
       }
     }
+}
+
+// Whether no position is below `lowest`, and each list of them is in reverse order.
+spec fn Unmatched.starts_from(self, lowest: Int) -> Bool {
+  (every _, position in @keyed {
+    if position is some(at) { at >= lowest }
+  })
+    and every _, positions in @unkeyed {
+      every j in 0..positions.size {
+        positions[j] >= lowest and every i in 0..j { positions[i] > positions[j] }
+      }
+    }
+}
+
+spec fn Unmatched.leaves_out<K, Id: Plain>(self, prefix: Size, steps: [Step<K, Id>]) -> Bool {
+  @starts_from(prefix) and every step in steps {
+    if step is :kept(at) {
+      (every _, position in @keyed { position != at })
+        and every _, positions in @unkeyed { not positions.has(at) }
+    }
+  }
 }
