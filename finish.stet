@@ -34,11 +34,7 @@ fn Memory.finish(edit self, top: GroupId, take draft: Draft<K, I, V>) -> Report<
 
   var revisions = take draft.revisions, removed = Removed<K, V> {}, changes = List<Change<K>>()
   revisions.sort_by_int(revision => revision.order)
-  for revision in take revisions {
-    invariant @keeps_links(old self)
-
-    @revise(revision, edit removed, edit changes)
-  }
+  for revision in take revisions { @revise(revision, edit removed, edit changes) }
 
   for (group, input) in take draft.changed_inputs {
     invariant @keeps_links(old self)
@@ -57,8 +53,6 @@ fn Memory.add_groups(edit self, take groups: List<NewGroup<I>>) {
   claim @keeps_links(old self)
 
   for group in take groups {
-    invariant @keeps_links(old self)
-
     _ = @groups.add(Group { parent: group.parent, input: take group.input })
   }
 }

@@ -115,8 +115,5 @@ pub proof fn Memory.never_skips_over_invalid(self, path: [GroupId], input: I) {
   claim @groups.get(path[path.size - 1].id) is some(top) and top.is_stale()
   claim not @can_skip(path[path.size - 1], input)
 
-  if path.size > 1 {
-    @never_skips_over_invalid(path[..path.size - 1], input)
-    prove @is_linked(path[path.size - 2])
-  }
+  if path.size > 1 { @never_skips_over_invalid(path[..path.size - 1], input) }
 }

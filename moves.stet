@@ -26,16 +26,9 @@ pub fn stationary(positions: [Size]) -> List<Bool> {
 
   var stays = List.filled(positions.size, false), next = ends.last()
   while next is some(at) {
-    invariant stays.size == positions.size
     invariant if next is some(i) {
       i < positions.size and every j in 0..stays.size {
         if stays[j] { i < j and positions[i] < positions[j] }
-      }
-    }
-
-    invariant every j in 0..stays.size {
-      every i in 0..j {
-        if stays[i] and stays[j] { positions[i] < positions[j] }
       }
     }
 
