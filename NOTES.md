@@ -1,7 +1,7 @@
 # Notes
 
 ## Open questions
-- **What is a call's position?** Stet can't tell a function where it was called from. So each group and value has a name, which has to be a string literal, and its position is its parent, its name, and either its key or how many unkeyed siblings of that name came before it.
+- **What is a call's position?** Stet can't tell a function where it was called from. So each group and value has a name, and its position is its parent, its name, and either its key or how many unkeyed siblings of that name came before it.
 - **What if two siblings have the same name and key?** The second call fails with `DuplicateKey`. Matching them by order would let them swap state without anyone noticing.
 - **Who cleans up the values that an abandoned pass made?** The memory never holds them, so the failure carries them back to the caller.
 - **Can every group be rerun alone?** Only a group with an input has arguments that can be stored. So invalidating one that has none invalidates the nearest group around it that has one, or else the root.

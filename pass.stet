@@ -43,29 +43,20 @@ type Revision<K: Key + Copy + Owned> {
 pub fn Pass.current(self) -> GroupId { @frame.group }
 
 // Runs `body` in a child group. Siblings with the same name are told apart by their order.
-pub fn Pass.group<K, I, V, E>(edit self, name: Literal, body: fn(edit Pass<K, I, V>) fails E)
-    fails E {
+pub fn Pass.group<K, I, V, E>(edit self, name: Str, body: fn(edit Pass<K, I, V>) fails E) fails E {
   @enter(@unkeyed_child(name), none, body)
 }
 
 // Runs `body` in a child group that follows its key wherever that moves among its siblings.
-pub fn Pass.keyed<K, I, V, E>(
-  edit self,
-  name: Literal,
-  key: K,
-  body: fn(edit Pass<K, I, V>) fails E,
-) fails E | DuplicateKey<K> {
+pub fn Pass.keyed<K, I, V, E>(edit self, name: Str, key: K, body: fn(edit Pass<K, I, V>) fails E)
+    fails E | DuplicateKey<K> {
   @enter(@keyed_child(name, key), none, body)
 }
 
 // Like `group`, but skips `body` if the input is equal to the last one and nothing in the group is
 // invalid. So `body` must depend on nothing but the input and the group's own values.
-pub fn Pass.memo<K, I, V, E>(
-  edit self,
-  name: Literal,
-  input: I,
-  body: fn(edit Pass<K, I, V>) fails E,
-) fails E {
+pub fn Pass.memo<K, I, V, E>(edit self, name: Str, input: I, body: fn(edit Pass<K, I, V>) fails E)
+    fails E {
   group = @unkeyed_child(name)
   if not @memory.can_skip(group, input) { @enter(group, input, body) }
 }
@@ -73,7 +64,7 @@ pub fn Pass.memo<K, I, V, E>(
 // A group that follows its key as `keyed` does, and is skipped as `memo` is.
 pub fn Pass.keyed_memo<K, I, V, E>(
   edit self,
-  name: Literal,
+  name: Str,
   key: K,
   input: I,
   body: fn(edit Pass<K, I, V>) fails E,
@@ -84,8 +75,7 @@ pub fn Pass.keyed_memo<K, I, V, E>(
 
 // Returns the slot of the value that this call remembered in the last pass, or of a new one from
 // `make`. Calls with the same name are told apart by their order.
-pub fn Pass.remember<K, I, V, E>(edit self, name: Literal, make: fn() -> V fails E) -> Slot
-    fails E {
+pub fn Pass.remember<K, I, V, E>(edit self, name: Str, make: fn() -> V fails E) -> Slot fails E {
   @frame.slots.match_unkeyed(name) else @add_value(name, none, make())
 }
 
@@ -93,7 +83,7 @@ pub fn Pass.remember<K, I, V, E>(edit self, name: Literal, make: fn() -> V fails
 // and the old one is returned for cleanup.
 pub fn Pass.remember_keyed<K, I, V, E>(
   edit self,
-  name: Literal,
+  name: Str,
   key: K,
   make: fn() -> V fails E,
 ) -> Slot fails E | DuplicateKey<K> {
@@ -141,22 +131,22 @@ fn Frame.new<K, I: Equal + Copy + Owned, V: Owned>(
   Frame { group, order, children: Matcher.new(stored.children), slots: Matcher.new(stored.slots) }
 }
 
-fn Pass.unkeyed_child(edit self, name: Literal) -> GroupId {
+fn Pass.unkeyed_child(edit self, name: Str) -> GroupId {
   @frame.children.match_unkeyed(name) else @add_child(name, none)
 }
 
-fn Pass.keyed_child(edit self, name: Literal, key: K) -> GroupId {
+fn Pass.keyed_child(edit self, name: Str, key: K) -> GroupId {
   @frame.children.match_keyed(name, key) else @add_child(name, key)
 }
 
-fn Pass.add_child(edit self, name: Literal, take key: K?) -> GroupId {
+fn Pass.add_child(edit self, name: Str, take key: K?) -> GroupId {
   id = GroupId { id: @memory.groups.future_id(@draft.new_groups.size) }
   @draft.new_groups.push(NewGroup { parent: @frame.group })
   @frame.children.add(Call { name, key, id })
   id
 }
 
-fn Pass.add_value(edit self, name: Literal, take key: K?, take value: V) -> Slot {
+fn Pass.add_value(edit self, name: Str, take key: K?, take value: V) -> Slot {
   id = Slot { id: @memory.values.future_id(@draft.new_values.size) }
   @draft.new_values.push(Remembered { owner: @frame.group, value })
   @frame.slots.add(Call { name, key, id })

@@ -26,7 +26,7 @@ pub type Child<K: Key + Copy + Owned> = Call<K, GroupId>
 
 // Two calls in one group had the same name and key. They're refused because only their order could
 // tell them apart, so they could swap state unnoticed.
-pub data DuplicateKey<K: Key + Copy + Owned> { name: Literal, key: K }
+pub data DuplicateKey<K: Key + Copy + Owned> { name: Text, key: K }
 
 // What a pass fails with when its body does. The memory is as it was before the pass.
 pub data Abandoned<V: Owned, E> {

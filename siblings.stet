@@ -6,7 +6,7 @@
 import ./positional { DuplicateKey }
 
 // One call: where it was made, and the id of the group or the value that it stands for.
-pub data Call<K: Key + Copy + Owned, Id: Plain> { name: Literal, key: K?, id: Id }
+pub data Call<K: Key + Copy + Owned, Id: Plain> { name: Text, key: K?, id: Id }
 
 // A call that repeats the one at this position in the last pass, or a new call.
 pub type Step<K: Key + Copy + Owned, Id: Plain> = kept(Size) | added(Call<K, Id>)
@@ -17,9 +17,9 @@ pub data Arrangement<K: Key + Copy + Owned, Id: Plain> { prefix: Size, steps: Li
 // The positions of the last pass's calls that haven't been matched yet.
 type Unmatched<K: Key + Copy + Owned> {
   // A key that has been used in this pass has none.
-  keyed: Map<(Literal, K), Size?>,
+  keyed: Map<(Text, K), Size?>,
   // Each list is in reverse, so that its earliest position is popped first.
-  unkeyed: Map<Literal, List<Size>>,
+  unkeyed: Map<Text, List<Size>>,
 }
 
 pub type Matcher<K: Key + Copy + Owned, Id: Plain> {
@@ -45,7 +45,7 @@ pub fn Matcher.new(previous: [Call<K, Id>]) -> Matcher<K, Id> { Matcher { previo
 
 // Matches the earliest unkeyed call with this name that's left. If there's none, the caller makes
 // an id and passes it to `add`.
-pub fn Matcher.match_unkeyed(edit self, name: Literal) -> Id? {
+pub fn Matcher.match_unkeyed(edit self, name: Str) -> Id? {
   claim if result is some(id) {
     any call in @previous { call.name == name and call.key is none and call.id == id }
   }
@@ -66,7 +66,7 @@ pub fn Matcher.match_unkeyed(edit self, name: Literal) -> Id? {
 
 // Matches the call with this name and key. If there's none, the caller makes an id and passes it to
 // `add`.
-pub fn Matcher.match_keyed(edit self, name: Literal, key: K) -> Id? fails DuplicateKey<K> {
+pub fn Matcher.match_keyed(edit self, name: Str, key: K) -> Id? fails DuplicateKey<K> {
   // Wherever the call was in the last pass, it's found, and no other is.
   claim if succeeds and result is some(id) {
     any call in @previous { call.name == name and call.key == key and call.id == id }

@@ -1,7 +1,7 @@
 type Few = Int where 0 <= it <= 2
 type Request { is_left: Bool, key: Few? }
 
-fn Request.name(self) -> Literal {
+fn Request.name(self) -> Str {
   if @is_left { "left" } else { "right" }
 }
 

@@ -15,7 +15,7 @@ pub type Item = section(Section) | remember(Site) | change(Site) | throw
 // What a script's calls saw, and the source of serial numbers.
 pub data Trace { lines: List<Text> = [], made: Int = 0 }
 
-pub fn Site.name(self) -> Literal {
+pub fn Site.name(self) -> Str {
   if @is_left { "left" } else { "right" }
 }
 
