@@ -14,3 +14,13 @@
 5. Rerunning a group touches nothing outside it.
 6. Applying a report's changes in order turns the last pass's tree into this pass's.
 7. The id of something that has vanished never finds anything again.
+
+## Other rules
+- A failure that's caught inside a pass doesn't abandon it. Each group that the failure left keeps what it had reached, loses the rest, and forgets its input, so it isn't skipped next time.
+- If a rerun is abandoned, its group stays invalid. The groups around it can only catch the failure in a pass that runs them.
+- A value that's changed by `update` is still the same value, and only its last state is returned for cleanup. So `change` has to release anything that it overwrites. In an abandoned pass, changes to older values are dropped.
+- `update` inside a pass invalidates nothing, and needs values that can be copied. No other call does.
+- A value whose `make` fails isn't remembered, and `make` is tried again when the call is next made.
+- Among a vanished group's own values, and among its children, the last to be called is cleaned up first. An abandoned pass's values come newest first.
+- A group never moves to another parent. It vanishes, and a new one appears.
+- The ids that an abandoned pass handed out never find anything. An id is only for the memory that made it, and may find something unrelated in another.
