@@ -28,6 +28,11 @@ pub type Child<K: Key + Copy + Owned> = Call<K, GroupId>
 // tell them apart, so they could swap state unnoticed.
 pub data DuplicateKey<K: Key + Copy + Owned> { name: Text, key: K }
 
+// The key is left out, since it may be data that a log shouldn't hold.
+DuplicateKey<K> is Shown {
+  fn text(self) -> LogLine { "two calls named {@name} in one group have the same key" }
+}
+
 // What a pass fails with when its body does. The memory is as it was before the pass.
 pub data Abandoned<V: Owned, E> {
   reason: E,

@@ -102,3 +102,8 @@ test "rows that only shift as others come and go haven't moved" {
   report = memory.run((edit pass) => list(edit pass, [2, 5, 6, 3]))
   expect report.changes is [:vanished(_, _), :appeared(_, _), :appeared(_, _)]
 }
+
+test "a duplicate key's message names the call" {
+  expect "{DuplicateKey { name: "row", key: 1 }}"
+    == "two calls named row in one group have the same key"
+}
