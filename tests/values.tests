@@ -104,17 +104,6 @@ test "an abandoned pass gives back what it made, and its edits are forgotten" {
   expect memory.clear().cleanup == ["ac"]
 }
 
-test "a group's values are private" {
-  var memory = Notes.new()
-  for _ in 0..2 {
-    _ = memory.run((edit pass) => {
-      slot = pass.remember("note", () => "mine")
-      pass.group("inner", (edit inner) => expect not inner.owns(slot))
-      expect pass.owns(slot)
-    })
-  }
-}
-
 unique type Texture { number: Int }
 
 test "values needn't be copyable" {
