@@ -1,7 +1,7 @@
 // Runs long histories of passes, reruns and invalidations through the package and the model.
 import positional { Change, DuplicateKey, GroupId, Memory, Pass, Place, Report, Slot }
 import random { Rng }
-import ./model { Model, is_inside }
+import ./model { Model, fewest_moves, is_inside }
 import ./script { Broken, Item, Section, Site, Token, Trace, mutate, random_body }
 
 type Ui = Pass<Int, Int, Token>
@@ -144,6 +144,8 @@ fn World.accept(edit self, report: Report<Int, Token>, before: Model) {
     }
 
     expect report.changes.count(change => change == :updated(id)) == Int(now.input != node.input)
+    moves = report.changes.count(change => change is :moved(_, place) and place.parent == id)
+    expect moves == fewest_moves(node.children, now.children)
   }
 }
 

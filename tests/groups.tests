@@ -1,4 +1,5 @@
 import positional { DuplicateKey, GroupId, Memory, Pass, Place }
+import ./model { fewest_moves }
 
 data Broken {}
 
@@ -101,6 +102,32 @@ test "rows that only shift as others come and go haven't moved" {
   _ = memory.run((edit pass) => list(edit pass, [1, 2, 3]))
   report = memory.run((edit pass) => list(edit pass, [2, 5, 6, 3]))
   expect report.changes is [:vanished(_, _), :appeared(_, _), :appeared(_, _)]
+}
+
+test "dropping a row after the first few moves nothing" {
+  var memory = Memory<Int, Int, Int>.new()
+  _ = memory.run((edit pass) => list(edit pass, [1, 2, 3, 4]))
+  expect memory.run((edit pass) => list(edit pass, [1, 2, 4])).changes is [:vanished(_, _)]
+}
+
+// Every order of every choice of the keys.
+fn selections(keys: [Int]) -> List<List<Int>> {
+  var found: List<List<Int>> = [[]]
+  for first in keys {
+    for rest in selections(keys.filter(key => key != first)) { found.push([first] + rest) }
+  }
+
+  found
+}
+
+test "every way to drop, reorder and add to five rows takes the fewest moves" {
+  before: List<Int> = [1, 2, 3, 4, 5]
+  for after in selections(before + [6]) {
+    var memory = Memory<Int, Int, Int>.new()
+    _ = memory.run((edit pass) => list(edit pass, before))
+    changes = memory.run((edit pass) => list(edit pass, after)).changes
+    expect changes.count(change => change is :moved(_, _)) == fewest_moves(before, after)
+  }
 }
 
 test "a duplicate key's message names the call" {

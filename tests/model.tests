@@ -93,3 +93,16 @@ pub fn Model.outermost_invalid(self) -> List<Text> {
 }
 
 pub fn is_inside(path: Text, other: Text) -> Bool { path != other and path.starts_with(other) }
+
+// Each sibling that's in both lists has to move, apart from a longest common subsequence.
+pub fn fewest_moves<T: Equal>(before: [T], after: [T]) -> Int {
+  var longest = List.filled(before.size + 1, List.filled(after.size + 1, 0))
+  for i, earlier in before {
+    for j, later in after {
+      longest[i + 1][j + 1] =
+        max(longest[i][j] + Int(earlier == later), max(longest[i][j + 1], longest[i + 1][j]))
+    }
+  }
+
+  after.count(sibling => before.has(sibling)) - longest[before.size][after.size]
+}
