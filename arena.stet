@@ -50,6 +50,11 @@ pub fn Arena.add(edit self, take item: T) -> Id {
     other == result or identical(@get(other), (old self).get(other))
   }
 
+  // A serial number says how old an item is.
+  claim every other: Id {
+    if (old self).get(other) is not none { other.serial < result.serial }
+  }
+
   // Each promised id comes true in its turn.
   claim result == (old self).future_id(0)
   claim every later: Size {

@@ -45,6 +45,11 @@ pub fn Memory.update<K, I, V, E>(
 // Returns the invalid groups that aren't inside another invalid one, oldest first. Running these
 // leaves nothing invalid. Each is the root or has an input.
 pub fn Memory.invalid_groups(self) -> List<GroupId> {
+  claim every id in result { @is_invalid(id) }
+  claim every j in 0..result.size {
+    every i in 0..j { result[i].id.serial <= result[j].id.serial }
+  }
+
   var found = List<GroupId>(), pending: List<GroupId> = [@root]
   while pending.pop() is some(id) {
     group = @group(id)

@@ -166,8 +166,7 @@ fn World.compare(edit self) {
   @compare_groups("")
   expect @mirror.children.size == @model.groups.size
   expect not @vanished.any(id => @memory.has(id))
-  expect Set.of(@memory.invalid_groups())
-    == Set.of(@model.outermost_invalid().map(path => @ids[path]))
+  expect @memory.invalid_groups() == @model.outermost_invalid().map(path => @ids[path])
 
   // Each value that was ever made is either still held, or has been cleaned up once.
   for _, held in @model.values { expect @memory.get(@slots[held.token.serial]) == held.token }

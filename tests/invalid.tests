@@ -67,6 +67,13 @@ test "only the outermost invalid groups are listed" {
   expect app.invalid_views() == [""]
 }
 
+test "invalid groups are listed oldest first, in whatever order they were invalidated" {
+  var app = started(), views: List<Text> = ["aa", "ab", "ba", "bb"]
+  views.swap(each(0..4), each(0..4))
+  for view in views { app.click(view) }
+  expect app.invalid_views() == ["aa", "ab", "ba", "bb"]
+}
+
 test "a group is still invalid after a pass that ran it is abandoned" {
   var app = started()
   app.click("ba")

@@ -3,7 +3,14 @@
 // A group or a value is known by its path, which has its parent's path as a prefix.
 import ./script { Item, Site, Token, Trace }
 
-pub data Node { parent: Text, input: Int? = none, children: List<Text> = [], body: List<Item> = [] }
+pub data Node {
+  parent: Text,
+  // How many groups appeared before this one.
+  born: Int = 0,
+  input: Int? = none,
+  children: List<Text> = [],
+  body: List<Item> = [],
+}
 
 pub data Held { owner: Text, token: Token }
 
@@ -11,6 +18,7 @@ pub data Model {
   groups: Map<Text, Node> = Map.of_pairs([("", Node { parent: "" })]),
   values: Map<Text, Held> = Map(),
   invalid: Set<Text> = Set(),
+  births: Int = 0,
 }
 
 // Adds a call's path to those that its group has used. Returns none for a key that's used twice.
@@ -53,7 +61,11 @@ pub fn Model.play(edit self, path: Text, body: [Item], edit trace: Trace) -> Boo
         is_unchanged = section.input is not none and @groups.get(at)?.input == section.input
         if is_unchanged and not @invalid.any(other => other.starts_with(at)) { continue }
         trace.lines.push("ran {section.site}")
-        if not @groups.has(at) { @groups[at] = Node { parent: path } }
+        if not @groups.has(at) {
+          @births += 1
+          @groups[at] = Node { parent: path, born: @births }
+        }
+
         has_ended = @play(at, section.body, edit trace)
         @groups[at].input = if has_ended { section.input } else { none }
         has_failed = not has_ended and not section.is_caught
@@ -89,7 +101,8 @@ pub fn Model.invalidate(edit self, path: Text) {
 }
 
 pub fn Model.outermost_invalid(self) -> List<Text> {
-  @invalid.keys().filter(path => not @invalid.any(other => is_inside(path, other)))
+  outermost = @invalid.keys().filter(path => not @invalid.any(other => is_inside(path, other)))
+  outermost.sorted_by(path => @groups[path].born)
 }
 
 pub fn is_inside(path: Text, other: Text) -> Bool { path != other and path.starts_with(other) }
