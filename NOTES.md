@@ -20,7 +20,7 @@
 - If a rerun is abandoned, its group stays invalid. The groups around it can only catch the failure in a pass that runs them.
 - A value that's changed by `update` is still the same value, and only its last state is returned for cleanup. So `change` has to release anything that it overwrites. In an abandoned pass, changes to older values are dropped.
 - `update` inside a pass invalidates nothing, and needs values that can be copied. No other call does.
-- A value whose `make` fails isn't remembered, and `make` is tried again when the call is next made.
+- A value whose `make` fails isn't remembered, and `make` is tried again when the call is next made. An unkeyed call still counts toward the order of those after it. A keyed one doesn't use up its key, so it can be tried again in the same pass.
 - Among a vanished group's own values, and among its children, the last to be called is cleaned up first. An abandoned pass's values come newest first.
 - A group never moves to another parent. It vanishes, and a new one appears.
 - The ids that an abandoned pass handed out never find anything. An id is only for the memory that made it, and may find something unrelated in another.

@@ -134,7 +134,8 @@ fn Memory.remove_trees(edit self, parent: GroupId, tops: [GroupId], edit removed
   }
 }
 
-fn Memory.remove_value(edit self, slot: Slot, edit removed: Removed<K, V>) {
+fn Memory.remove_value(edit self, held: Slot?, edit removed: Removed<K, V>) {
+  slot = held else return
   remembered = @values.remove(slot.id) else panic("a value has only one owner")
   removed.values.push(take remembered.value)
 }

@@ -16,7 +16,7 @@ type Frame<K: Key + Copy + Owned> {
   // How many groups were opened before this one.
   order: Size,
   children: Matcher<K, GroupId>,
-  slots: Matcher<K, Slot>,
+  slots: Matcher<K, Slot?>,
 }
 
 // All that a pass would change. New groups and values are in the order of their future ids.
@@ -36,7 +36,7 @@ type Revision<K: Key + Copy + Owned> {
   group: GroupId,
   order: Size,
   children: Arrangement<K, GroupId>?,
-  slots: Arrangement<K, Slot>?,
+  slots: Arrangement<K, Slot?>?,
 }
 
 // Returns the group that's running.
@@ -76,7 +76,18 @@ pub fn Pass.keyed_memo<K, I, V, E>(
 // Returns the slot of the value that this call remembered in the last pass, or of a new one from
 // `make`. Calls with the same name are told apart by their order.
 pub fn Pass.remember<K, I, V, E>(edit self, name: Str, make: fn() -> V fails E) -> Slot fails E {
-  @frame.slots.match_unkeyed(name) else @add_value(name, none, make())
+  if @frame.slots.match_unkeyed(name) is some(last) {
+    if last is some(slot) { return slot }
+    @frame.slots.take_back()
+  }
+
+  value = make() catch reason {
+    // The call keeps its place, or in the next pass it would be given a later call's value.
+    @frame.slots.add(Call { name, key: none, id: none })
+    fail reason
+  }
+
+  @add_value(name, none, value)
 }
 
 // Like `remember`, for a value that belongs to a key. When the key changes, a new value is made,
@@ -87,7 +98,8 @@ pub fn Pass.remember_keyed<K, I, V, E>(
   key: K,
   make: fn() -> V fails E,
 ) -> Slot fails E | DuplicateKey<K> {
-  @frame.slots.match_keyed(name, key) else @add_value(name, key, make())
+  if @frame.slots.match_keyed(name, key) is some(some(slot)) { return slot }
+  @add_value(name, key, make())
 }
 
 // Whether a slot holds one of the running group's own values. It can't use any other, because it
@@ -149,7 +161,7 @@ fn Pass.add_child(edit self, name: Str, take key: K?) -> GroupId {
 fn Pass.add_value(edit self, name: Str, take key: K?, take value: V) -> Slot {
   id = Slot { id: @memory.values.future_id(@draft.new_values.size) }
   @draft.new_values.push(Remembered { owner: @frame.group, value })
-  @frame.slots.add(Call { name, key, id })
+  @frame.slots.add(Call { name, key, id: some(id) })
   id
 }
 

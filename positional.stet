@@ -45,7 +45,8 @@ type Group<K: Key + Copy + Owned, I: Equal + Copy + Owned> {
   // What the group last ran to its end with. One that has no input is never skipped.
   input: I? = none,
   children: List<Child<K>> = [],
-  slots: List<Call<K, Slot>> = [],
+  // An unkeyed call whose `make` failed has no slot.
+  slots: List<Call<K, Slot?>> = [],
   is_invalid: Bool = false,
   // The children that are invalid, or have an invalid group inside them.
   stale_children: Set<GroupId> = Set(),

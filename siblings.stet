@@ -89,6 +89,13 @@ pub fn Matcher.match_keyed(edit self, name: Str, key: K) -> Id? fails DuplicateK
   @previous[position].id
 }
 
+// Takes back the last match, so that the caller can `add` a call in its place. The old call is
+// dropped, and can't be matched again.
+pub fn Matcher.take_back(edit self) {
+  _ = built(edit @unmatched, @previous, @prefix)
+  if @steps.pop() is none { @prefix -= 1 }
+}
+
 // Records a call that had no match.
 pub fn Matcher.add(edit self, take call: Call<K, Id>) {
   if call.key is some(key) {

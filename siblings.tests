@@ -62,3 +62,18 @@ test "a new key isn't used up until its call is added" {
   matcher.add(Call { name: "a", key: 7, id: 1 })
   expect matcher.match_keyed("a", 7) fails DuplicateKey { name: "a", key: 7 }
 }
+
+test "a match that's taken back is replaced, and isn't matched again" {
+  var calls = List.filled_by(3, id => Call<Int, Int> { name: "a", key: none, id })
+  var matcher = Matcher.new(calls)
+  for id in 0..3 {
+    expect matcher.match_unkeyed("a") == id
+    if id == 2 { continue }
+    matcher.take_back()
+    matcher.add(Call { name: "a", key: none, id: id + 10 })
+  }
+
+  expect matcher.match_unkeyed("a") is none
+  arrangement = try matcher.finish()
+  expect arrangement.apply(edit calls) == [0, 1] and calls.map(call => call.id) == [10, 11, 2]
+}

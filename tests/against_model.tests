@@ -2,7 +2,7 @@
 import positional { Change, DuplicateKey, GroupId, Memory, Pass, Place, Report, Slot }
 import random { Rng }
 import ./model { Model, fewest_moves, is_inside }
-import ./script { Broken, Item, Section, Site, Token, Trace, mutate, random_body }
+import ./script { Broken, Item, Making, Section, Site, Token, Trace, mutate, random_body }
 
 type Ui = Pass<Int, Int, Token>
 
@@ -14,9 +14,12 @@ fn play(edit pass: Ui, body: [Item], edit trace: Trace, edit slots: Slots) fails
     {
       match item {
         :throw => fail Broken {}
-        :remember(site) | :change(site) => {
-          slot = remember(edit pass, site, edit trace)
-          if item is :change(_) { pass.update(slot, (edit token) => token.edits += 1) }
+        :remember(site, making) | :change(site, making) => {
+          slot = remember(edit pass, site, making, edit trace) catch Broken {} {
+            if making == :escapes { fail Broken {} } else { continue }
+          }
+
+          if item is :change(_, _) { pass.update(slot, (edit token) => token.edits += 1) }
           trace.lines.push("saw {pass.get(slot)}")
           slots[pass.get(slot).serial] = slot
         }
@@ -36,9 +39,9 @@ fn play(edit pass: Ui, body: [Item], edit trace: Trace, edit slots: Slots) fails
   }
 }
 
-fn remember(edit pass: Ui, site: Site, edit trace: Trace) -> Slot {
-  key = site.key else return pass.remember(site.name(), () => trace.make())
-  pass.remember_keyed(site.name(), key, () => trace.make())
+fn remember(edit pass: Ui, site: Site, making: Making, edit trace: Trace) -> Slot {
+  key = site.key else return pass.remember(site.name(), () => trace.make(making))
+  pass.remember_keyed(site.name(), key, () => trace.make(making))
 }
 
 fn open(edit pass: Ui, section: Section, body: fn(edit Ui) fails Broken) {

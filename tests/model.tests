@@ -41,14 +41,25 @@ pub fn Model.play(edit self, path: Text, body: [Item], edit trace: Trace) -> Boo
   for item in body {
     match item {
       :throw => has_failed = true
-      :remember(site) | :change(site) => {
+      :remember(site, making) | :change(site, making) => {
         at = next_path(path, site, edit values) else {
           trace.lines.push("duplicate")
           continue
         }
 
-        edit held = @values.get_or_insert_by(at, () => Held { owner: path, token: trace.make() })
-        if item is :change(_) { held.token.edits += 1 }
+        if not @values.has(at) {
+          token = trace.make(making) catch _ {
+            // A key can be tried again, but a call with no key still counts toward the order.
+            if site.key is not none { _ = values.pop() }
+            has_failed = making == :escapes
+            if has_failed { break } else { continue }
+          }
+
+          @values[at] = Held { owner: path, token }
+        }
+
+        edit held = @values[at]
+        if item is :change(_, _) { held.token.edits += 1 }
         trace.lines.push("saw {held.token}")
       }
 

@@ -10,7 +10,10 @@ pub data Site { is_left: Bool, key: Int? }
 
 pub data Section { site: Site, input: Int?, is_caught: Bool, body: List<Item> }
 
-pub type Item = section(Section) | remember(Site) | change(Site) | throw
+// What `make` does if it's called.
+pub type Making = works | is_caught | escapes
+
+pub type Item = section(Section) | remember(Site, Making) | change(Site, Making) | throw
 
 // What a script's calls saw, and the source of serial numbers.
 pub data Trace { lines: List<Text> = [], made: Int = 0 }
@@ -19,7 +22,12 @@ pub fn Site.name(self) -> Str {
   if @is_left { "left" } else { "right" }
 }
 
-pub fn Trace.make(edit self) -> Token {
+pub fn Trace.make(edit self, making: Making) -> Token fails Broken {
+  if making != :works {
+    @lines.push("couldn't make")
+    fail Broken {}
+  }
+
   @made += 1
   Token { serial: @made }
 }
@@ -32,6 +40,14 @@ fn random_input(edit rng: Rng) -> Int? {
   if rng.below(4) == 0 { none } else { rng.below(2) }
 }
 
+fn random_making(edit rng: Rng) -> Making {
+  match rng.below(16) {
+    0 => :escapes
+    1..=4 => :is_caught
+    else => :works
+  }
+}
+
 pub fn random_body(edit rng: Rng, depth: Int) -> List<Item> {
   List.filled_by(rng.below(7), _ => random_item(edit rng, depth))
 }
@@ -40,8 +56,8 @@ fn random_item(edit rng: Rng, depth: Int) -> Item {
   site = random_site(edit rng)
   roll = rng.below(60)
   if roll == 0 { return :throw }
-  if roll < 8 { return :change(site) }
-  if roll < 20 or depth <= 0 { return :remember(site) }
+  if roll < 8 { return :change(site, random_making(edit rng)) }
+  if roll < 20 or depth <= 0 { return :remember(site, random_making(edit rng)) }
   input = random_input(edit rng)
   :section(Section {
     site,
@@ -67,5 +83,7 @@ pub fn mutate(edit body: List<Item>, edit rng: Rng, depth: Int) {
   } else if edit body[at] is :section(section) {
     if rng.below(2) == 0 { section.input = random_input(edit rng) }
     mutate(edit section.body, edit rng, depth - 1)
+  } else if edit body[at] is :remember(_, making) {
+    making = random_making(edit rng)
   }
 }

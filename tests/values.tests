@@ -84,6 +84,39 @@ test "a value that couldn't be made is tried again" {
   expect memory.clear().cleanup == ["made"]
 }
 
+fn read_file(name: Text, missing: [Text]) -> Text {
+  if missing.has(name) { fail Broken {} }
+  name
+}
+
+// Asks for a value for each name, and returns what each call got.
+fn load(edit memory: Notes, names: [Text], missing: [Text]) -> List<Text> {
+  var seen = List<Text>()
+  report = memory.run((edit pass) => {
+    for name in names {
+      slot = pass.remember("file", () => read_file(name, missing)) catch _ { continue }
+      seen.push("{name} has {pass.get(slot)}")
+    }
+  })
+
+  seen + report.cleanup.map(name => "{name} is released")
+}
+
+test "a call whose value couldn't be made doesn't take a later call's" {
+  var memory = Notes.new()
+  expect load(edit memory, ["a", "b", "c"], ["a", "b"]) == ["c has c"]
+  expect load(edit memory, ["a", "b", "c"], ["a", "b"]) == ["c has c"]
+  expect load(edit memory, ["a", "b", "c"], ["a"]) == ["b has b", "c has c"]
+  expect load(edit memory, ["a", "b", "c"], []) == ["a has a", "b has b", "c has c"]
+  expect memory.clear().cleanup == ["c", "b", "a"]
+}
+
+test "a call whose value couldn't be made leaves nothing to clean up" {
+  var memory = Notes.new()
+  expect load(edit memory, ["a", "b", "c"], ["b"]) == ["a has a", "c has c"]
+  expect load(edit memory, [], []) == ["c is released", "a is released"]
+}
+
 fn append(edit pass: Ui, suffix: Str) -> Text {
   slot = pass.remember("log", () => "")
   pass.update(slot, (edit text) => text.add(suffix))
