@@ -84,7 +84,7 @@ fn Memory.revise(
 
   Revision { group, children, slots, .. } = take revision
   if take slots is some(arrangement) {
-    for slot in arrangement.apply(edit @group(group).slots) { @remove_value(slot, edit removed) }
+    @remove_values(arrangement.apply(edit @group(group).slots), edit removed)
   }
 
   if take children is some(arrangement) {
@@ -120,22 +120,25 @@ fn report_places<K: Key + Copy + Owned>(
 }
 
 // This is a loop and not a recursion, so that no tree is too deep to remove.
-fn Memory.remove_trees(edit self, parent: GroupId, tops: [GroupId], edit removed: Removed<K, V>) {
+fn Memory.remove_trees(edit self, parent: GroupId, tops: [Child<K>], edit removed: Removed<K, V>) {
   claim @keeps_links(old self)
 
-  var pending = tops.reversed().map(top => (top, parent))
+  var pending = tops.map(top => (top.id, parent))
+  pending.reverse()
   while pending.pop() is some((id, owner)) {
     invariant @keeps_links(old self)
 
     group = @groups.remove(id.id) else panic("a group has only one parent")
     removed.groups.push(:vanished(id, owner))
-    for call in group.slots { @remove_value(call.id, edit removed) }
+    @remove_values(group.slots, edit removed)
     for child in reverse group.children { pending.push((child.id, id)) }
   }
 }
 
-fn Memory.remove_value(edit self, held: Slot?, edit removed: Removed<K, V>) {
-  slot = held else return
-  remembered = @values.remove(slot.id) else panic("a value has only one owner")
-  removed.values.push(take remembered.value)
+fn Memory.remove_values(edit self, calls: [Call<K, Slot?>], edit removed: Removed<K, V>) {
+  for call in calls {
+    slot = call.id else continue
+    remembered = @values.remove(slot.id) else panic("a value has only one owner")
+    removed.values.push(take remembered.value)
+  }
 }

@@ -23,12 +23,17 @@ type Unmatched<K: Key + Copy + Owned> {
 }
 
 pub type Matcher<K: Key + Copy + Owned, Id: Plain> {
-  previous: [Call<K, Id>],
+  pub readonly previous: [Call<K, Id>],
   prefix: Size = 0,
   steps: List<Step<K, Id>> = [],
   unmatched: Box<Unmatched<K>>? = none,
+  // The calls that have been made so far in this pass.
+  pub readonly calls: ProofOnly<List<Call<K, Id>>> = proof_only([]),
 }
   claim @prefix <= @previous.size
+  claim arranges(@previous, @prefix, @steps, @calls)
+  // The prefix can't grow once there's a step after it.
+  claim @steps.is_empty() or @unmatched is not none or @prefix == @previous.size
   claim if @unmatched is some(index) { index.value.describes(@previous) }
   // No call is matched twice: it's in the prefix, or in one step, or waiting in the index.
   claim every step in @steps {
@@ -50,10 +55,13 @@ pub fn Matcher.match_unkeyed(edit self, name: Str) -> Id? {
     any call in @previous { call.name == name and call.key is none and call.id == id }
   }
 
+  claim @calls == old @calls + if result is some(id) { [Call { name, key: none, id }] } else { [] }
+
   if @unmatched is none {
     next = try @previous.get(@prefix)
     if next.name == name and next.key is none {
       @prefix += 1
+      @calls = proof_only(@calls + [next])
       return next.id
     }
   }
@@ -61,6 +69,7 @@ pub fn Matcher.match_unkeyed(edit self, name: Str) -> Id? {
   edit positions = try built(edit @unmatched, @previous, @prefix).unkeyed.get(name)
   position = try positions.pop()
   @steps.push(:kept(position))
+  @calls = proof_only(@calls + [@previous[position]])
   @previous[position].id
 }
 
@@ -76,9 +85,16 @@ pub fn Matcher.match_keyed(edit self, name: Str, key: K) -> Id? fails DuplicateK
     every call in @previous { call.name != name or call.key != key }
   }
 
+  claim if succeeds and result is some(id) {
+    @calls == old @calls + [Call { name, key, id }]
+  } else {
+    @calls == old @calls
+  }
+
   if @unmatched is none and @previous.get(@prefix) is some(next) {
     if next.name == name and next.key is some(next_key) and next_key == key {
       @prefix += 1
+      @calls = proof_only(@calls + [next])
       return next.id
     }
   }
@@ -86,18 +102,26 @@ pub fn Matcher.match_keyed(edit self, name: Str, key: K) -> Id? fails DuplicateK
   edit waiting = try built(edit @unmatched, @previous, @prefix).keyed.get((name, key))
   position = waiting.take() else fail DuplicateKey { name, key }
   @steps.push(:kept(position))
+  @calls = proof_only(@calls + [@previous[position]])
   @previous[position].id
 }
 
 // Takes back the last match, so that the caller can `add` a call in its place. The old call is
 // dropped, and can't be matched again.
 pub fn Matcher.take_back(edit self) {
+  claim @calls.size + 1 == old @calls.size and @calls.is_prefix_of(old @calls)
+
   _ = built(edit @unmatched, @previous, @prefix)
   if @steps.pop() is none { @prefix -= 1 }
+  @calls = proof_only(@calls[..@calls.size - 1])
 }
 
 // Records a call that had no match.
 pub fn Matcher.add(edit self, take call: Call<K, Id>) {
+  require @unmatched is not none or @prefix == @previous.size
+  claim @calls == old @calls + [call]
+
+  @calls = proof_only(@calls + [call])
   if call.key is some(key) {
     built(edit @unmatched, @previous, @prefix).keyed[(call.name, key)] = none
   }
@@ -107,6 +131,8 @@ pub fn Matcher.add(edit self, take call: Call<K, Id>) {
 
 // Returns none if the calls were exactly the last pass's.
 pub fn Matcher.finish(take self) -> Arrangement<K, Id>? {
+  claim if result is some(found) { found.turns(@previous, @calls) } else { @calls == @previous }
+
   if @prefix == @previous.size and @steps.is_empty() { return none }
   Arrangement { prefix: @prefix, steps: take @steps }
 }
@@ -150,18 +176,91 @@ pub fn Arrangement.kept_positions(self) -> List<Size> {
   @steps.filter_map(step => if step is :kept(position) { position } else { none })
 }
 
-// Turns the last pass's calls into this one's, and returns the ids of those that weren't repeated,
-// in their old order.
-pub fn Arrangement.apply(take self, edit calls: List<Call<K, Id>>) -> List<Id> {
-  var rest = calls.split_off(@prefix).map(call => some(call))
-  for step in take @steps {
+// Turns the last pass's calls into this one's, and returns those that weren't repeated, in their
+// old order.
+pub fn Arrangement.apply(take self, edit calls: List<Call<K, Id>>) -> List<Call<K, Id>> {
+  claim @turns(old calls, calls)
+
+  // No call is lost or repeated.
+  claim every id: Id {
+    times(calls, id) + times(result, id) == times(old calls, id) + @adds(id)
+  }
+
+  claim every id: Id { times(result, id) <= times(old calls, id) }
+
+  spec previous = calls
+  Arrangement { prefix, steps } = take self
+  spec all = steps
+  var rest = calls.split_off(prefix).map(call => some(call))
+  prove every id: Id {
+    times(calls, id) + times_left(rest, id) == times(previous, id)
+  }
+
+  for at, step in take steps {
+    invariant arranges(previous, prefix, all[..at], calls)
+    invariant rest.size == previous.size - prefix
+    invariant every i, left in rest {
+      if left is some(call) { call == previous[prefix + i] }
+    }
+
+    invariant every id: Id {
+      times(calls, id) + times_left(rest, id) == times(previous, id) + times_added(all[..at], id)
+    }
+
+    invariant every id: Id { times_left(rest, id) <= times(previous, id) }
+
     calls.push(match take step {
-      :kept(position) => rest[position - @prefix].take() else panic("a call is matched only once")
+      :kept(position) => rest[position - prefix].take() else panic("a call is matched only once")
       :added(call) => call
     })
   }
 
-  rest.filter_map(call => call?.id)
+  spec unmatched = rest
+  var dropped = List<Call<K, Id>>()
+  for at, left in take rest {
+    invariant every id: Id { times(dropped, id) == times_left(unmatched[..at], id) }
+
+    if take left is some(call) { dropped.push(call) }
+  }
+
+  dropped
+}
+
+// How many of the calls have this id.
+pub spec fn times<K: Key + Copy + Owned, Id: Plain>(calls: [Call<K, Id>], id: Id) -> Int {
+  calls.count(call => call.id == id)
+}
+
+spec fn times_left<K: Key + Copy + Owned, Id: Plain>(calls: [Call<K, Id>?], id: Id) -> Int {
+  calls.count(left => left is some(call) and call.id == id)
+}
+
+spec fn times_added<K: Key + Copy + Owned, Id: Plain>(steps: [Step<K, Id>], id: Id) -> Int {
+  steps.count(step => step is :added(call) and call.id == id)
+}
+
+pub spec fn Arrangement.adds(self, id: Id) -> Int { times_added(@steps, id) }
+
+pub spec fn Arrangement.turns(self, previous: [Call<K, Id>], calls: [Call<K, Id>]) -> Bool {
+  arranges(previous, @prefix, @steps, calls)
+}
+
+// Whether `calls` has the first `prefix` of `previous`, and then a call for each step.
+spec fn arranges<K: Key + Copy + Owned, Id: Plain>(
+  previous: [Call<K, Id>],
+  prefix: Size,
+  steps: [Step<K, Id>],
+  calls: [Call<K, Id>],
+) -> Bool {
+  prefix <= previous.size
+    and calls.size == prefix + steps.size
+    and (every at in 0..prefix { calls[at] == previous[at] })
+    and every at in prefix..calls.size {
+      match steps[at - prefix] {
+        :kept(position) => position < previous.size and calls[at] == previous[position]
+        :added(call) => calls[at] == call
+      }
+    }
 }
 
 // Whether the index has every key that the calls have, and points only at the right calls.

@@ -36,9 +36,7 @@ test "each call gets the earliest one like it that's left" (passes: List<List<Re
       }
     }
 
-    if matcher.finish() is some(arrangement) {
-      expect arrangement.apply(edit calls) == left.map(call => call.id)
-    }
+    if matcher.finish() is some(arrangement) { expect arrangement.apply(edit calls) == left }
 
     expect calls == expected
   }
@@ -75,5 +73,6 @@ test "a match that's taken back is replaced, and isn't matched again" {
 
   expect matcher.match_unkeyed("a") is none
   arrangement = try matcher.finish()
-  expect arrangement.apply(edit calls) == [0, 1] and calls.map(call => call.id) == [10, 11, 2]
+  expect arrangement.apply(edit calls).map(call => call.id) == [0, 1]
+  expect calls.map(call => call.id) == [10, 11, 2]
 }
