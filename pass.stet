@@ -210,3 +210,14 @@ fn Pass.into_draft(take self) -> Draft<K, I, V> {
   draft.close(take @frame)
   draft
 }
+
+// The children that the running group has called so far.
+pub spec fn Pass.child_calls(self) -> [Child<K>] { @frame.children.calls }
+
+// Whether a group last ran with this input, and isn't marked as invalid or as holding one that is.
+pub spec fn Pass.is_up_to_date(self, group: GroupId, input: I) -> Bool {
+  @memory.groups.get(group.id) is some(stored)
+    and stored.input == input
+    and not stored.is_invalid
+    and stored.stale_children.size == 0
+}

@@ -42,3 +42,37 @@ fn count(edit pass: Pass<Int, Int, Int>) {
   pass.update(slot, (edit runs) => runs += 1)
   if pass.get(slot) > 9 { fail Stopped {} }
 }
+
+// A body runs once, unless its group has the same input and nothing invalid in it. Then it doesn't
+// run, and the group is still among the children. Returns how often the body ran.
+pub fn run_memo(edit pass: Pass<Int, Int, Int>, name: Str, key: Int?, input: Int) -> Int {
+  claim if succeeds {
+    pass.child_calls().last() is some(call)
+      and call.name == name
+      and call.key == key
+      and result == if (old pass).is_up_to_date(call.id, input) { 0 } else { 1 }
+  }
+
+  var runs = 0
+  if key is some(known) {
+    pass.keyed_memo(name, known, input, (edit _) => runs += 1)
+  } else {
+    pass.memo(name, input, (edit _) => runs += 1)
+  }
+
+  runs
+}
+
+// A group with no input is never skipped.
+pub fn run_group(edit pass: Pass<Int, Int, Int>, name: Str, key: Int?) -> Int {
+  claim if succeeds { result == 1 }
+
+  var runs = 0
+  if key is some(known) {
+    pass.keyed(name, known, (edit _) => runs += 1)
+  } else {
+    pass.group(name, (edit _) => runs += 1)
+  }
+
+  runs
+}
