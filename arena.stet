@@ -25,6 +25,8 @@ pub fn Arena.get(self, id: Id) -> edit T? {
 // Returns the id that `add` will give after `earlier` other items have been added, provided that
 // nothing is removed in the meantime.
 pub fn Arena.future_id(self, earlier: Size) -> Id {
+  claim every id: Id { (@turn(id) == earlier) == (id == result) }
+
   index = if earlier < @vacant.size {
     @vacant[@vacant.size - 1 - earlier]
   } else {
@@ -36,6 +38,14 @@ pub fn Arena.future_id(self, earlier: Size) -> Id {
 
 // The inverse of `future_id`. Returns none for an id from the past.
 pub fn Arena.future_position(self, id: Id) -> Size? { Size.of(id.serial - @next_serial) }
+
+// How many other items `add` will be given before it returns this id, or -1 if it never will.
+pub spec fn Arena.turn(self, id: Id) -> Int {
+  earlier = id.serial - @next_serial
+  if earlier < 0 { return -1 }
+  index = @vacant.get(@vacant.size - 1 - earlier) else (@cells.size + earlier - @vacant.size)
+  if id.index == index { earlier } else { -1 }
+}
 
 // Gives up the next `count` future ids, so that whoever kept one can't find a later item with it.
 pub fn Arena.retire_future_ids(edit self, count: Size) {
@@ -57,6 +67,7 @@ pub fn Arena.add(edit self, take item: T) -> Id {
 
   // Each promised id comes true in its turn.
   claim result == (old self).future_id(0)
+  claim every id: Id { @turn(id) == max((old self).turn(id) - 1, -1) }
   claim every later: Size {
     // Past this, `future_id` panics because the numbers have run out.
     if max(@next_serial, @cells.size) + later < 1 << 56 {

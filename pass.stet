@@ -9,6 +9,7 @@ pub unique type Pass<K: Key + Copy + Owned, I: Equal + Copy + Owned, V: Owned> {
   draft: Draft<K, I, V>,
   opened: Size,
 }
+  claim every pub method { @follows(old self) }
 
 // A group that's running.
 type Frame<K: Key + Copy + Owned> {
@@ -17,6 +18,8 @@ type Frame<K: Key + Copy + Owned> {
   order: Size,
   children: Matcher<K, GroupId>,
   slots: Matcher<K, Slot?>,
+  // The groups that are running around this one.
+  above: ProofOnly<Runs<K>> = proof_only(SpecMap()),
 }
 
 // All that a pass would change. New groups and values are in the order of their future ids.
@@ -27,6 +30,9 @@ type Draft<K: Key + Copy + Owned, I: Equal + Copy + Owned, V: Owned> {
   edited_values: Map<Slot, V> = Map(),
   changed_inputs: List<(GroupId, I?)> = [],
   revisions: List<Revision<K>> = [],
+  // The group that the pass began in, and the groups that have run to their end or failed.
+  top: ProofOnly<GroupId>,
+  runs: ProofOnly<Runs<K>> = proof_only(SpecMap()),
 }
 
 type NewGroup<I: Equal + Copy + Owned> { parent: GroupId, input: I? = none }
@@ -76,14 +82,9 @@ pub fn Pass.keyed_memo<K, I, V, E>(
 // Returns the slot of the value that this call remembered in the last pass, or of a new one from
 // `make`. Calls with the same name are told apart by their order.
 pub fn Pass.remember<K, I, V, E>(edit self, name: Str, make: fn() -> V fails E) -> Slot fails E {
-  if @frame.slots.match_unkeyed(name) is some(last) {
-    if last is some(slot) { return slot }
-    @frame.slots.take_back()
-  }
-
+  if @unkeyed_value(name) is some(slot) { return slot }
   value = make() catch reason {
-    // The call keeps its place, or in the next pass it would be given a later call's value.
-    @frame.slots.add(Call { name, key: none, id: none })
+    @keep_place(name)
     fail reason
   }
 
@@ -98,8 +99,7 @@ pub fn Pass.remember_keyed<K, I, V, E>(
   key: K,
   make: fn() -> V fails E,
 ) -> Slot fails E | DuplicateKey<K> {
-  if @frame.slots.match_keyed(name, key) is some(some(slot)) { return slot }
-  @add_value(name, key, make())
+  @keyed_value(name, key) else @add_value(name, key, make())
 }
 
 // Whether a slot holds one of the running group's own values. It can't use any other, because it
@@ -129,7 +129,16 @@ pub fn Pass.update<K, I, V: Owned + Copy, E>(edit self, slot: Slot, change: fn(e
 }
 
 fn Pass.new(memory: Memory<K, I, V>, top: GroupId) -> Pass<K, I, V> {
-  Pass { memory, frame: Frame.new(memory, top, 0), draft: Draft {}, opened: 1 }
+  claim identical(result.memory, memory) and result.draft.top == top
+  claim result.frame.above.is_empty()
+  claim if memory.is_tree() and memory.has(top) { result.is_sound() }
+
+  Pass {
+    memory,
+    frame: Frame.new(memory, top, 0),
+    draft: Draft { top: proof_only(top) },
+    opened: 1,
+  }
 }
 
 fn Frame.new<K, I: Equal + Copy + Owned, V: Owned>(
@@ -144,21 +153,73 @@ fn Frame.new<K, I: Equal + Copy + Owned, V: Owned>(
 }
 
 fn Pass.unkeyed_child(edit self, name: Str) -> GroupId {
-  @frame.children.match_unkeyed(name) else @add_child(name, none)
+  claim @is_at(old self) and if (old self).is_sound() { @can_enter(result) }
+
+  spec before = self
+  found = @frame.children.match_unkeyed(name)
+  proof if before.is_sound() { @may_match(before) }
+  found else @add_child(name, none)
 }
 
 fn Pass.keyed_child(edit self, name: Str, key: K) -> GroupId {
-  @frame.children.match_keyed(name, key) else @add_child(name, key)
+  claim @follows(old self)
+  claim if succeeds and (old self).is_sound() { @can_enter(result) }
+
+  spec before = self
+  found = @frame.children.match_keyed(name, key) catch duplicate {
+    proof if before.is_sound() { @may_match(before) }
+    fail duplicate
+  }
+
+  proof if before.is_sound() { @may_match(before) }
+  found else @add_child(name, key)
 }
 
 fn Pass.add_child(edit self, name: Str, take key: K?) -> GroupId {
+  claim @is_at(old self) and if (old self).is_sound() { @can_enter(result) }
+
   id = GroupId { id: @memory.groups.future_id(@draft.new_groups.size) }
   @draft.new_groups.push(NewGroup { parent: @frame.group })
   @frame.children.add(Call { name, key, id })
   id
 }
 
+fn Pass.unkeyed_value(edit self, name: Str) -> Slot? {
+  claim @follows(old self)
+
+  spec before = self
+  last = @frame.slots.match_unkeyed(name)
+  if last is some(none) { @frame.slots.take_back() }
+  proof if before.is_sound() { @may_match(before) }
+  try last
+}
+
+fn Pass.keyed_value(edit self, name: Str, key: K) -> Slot? {
+  claim @follows(old self)
+
+  spec before = self
+  last = @frame.slots.match_keyed(name, key) catch duplicate {
+    proof if before.is_sound() { @may_match(before) }
+    fail duplicate
+  }
+
+  proof if before.is_sound() { @may_match(before) }
+  try last
+}
+
+// An unkeyed call whose `make` failed keeps its place, or in the next pass it would be given a
+// later call's value.
+fn Pass.keep_place(edit self, name: Str) {
+  claim @follows(old self)
+
+  spec before = self
+  @frame.slots.add(Call { name, key: none, id: none })
+  proof if before.is_sound() { @may_match(before) }
+}
+
 fn Pass.add_value(edit self, name: Str, take key: K?, take value: V) -> Slot {
+  claim @follows(old self)
+
   id = Slot { id: @memory.values.future_id(@draft.new_values.size) }
   @draft.new_values.push(Remembered { owner: @frame.group, value })
   @frame.slots.add(Call { name, key, id: some(id) })
@@ -178,8 +239,9 @@ fn Pass.enter<K, I, V, E>(
   take input: I?,
   body: fn(edit Pass<K, I, V>) fails E,
 ) fails E {
-  outer = replace(edit @frame, Frame.new(@memory, group, @opened))
-  @opened += 1
+  claim @is_at(old self) and if (old self).can_enter(group) { @is_sound() }
+
+  outer = @open(group)
   body(edit self) catch reason {
     @leave(outer, none)
     fail reason
@@ -188,7 +250,19 @@ fn Pass.enter<K, I, V, E>(
   @leave(outer, input)
 }
 
+// Returns the frame that was running.
+fn Pass.open(edit self, group: GroupId) -> Frame<K> {
+  claim if (old self).can_enter(group) { @can_resume(result) }
+
+  outer = replace(edit @frame, Frame.new(@memory, group, @opened))
+  @frame.above = proof_only(outer.above.with_entry(outer.group, outer.run()))
+  @opened += 1
+  outer
+}
+
 fn Pass.leave(edit self, take outer: Frame<K>, take input: I?) {
+  claim if (old self).can_resume(outer) { @is_sound() }
+
   group = @frame.group
   if @memory.groups.future_position(group.id) is some(position) {
     @draft.new_groups[position].input = input
@@ -200,14 +274,31 @@ fn Pass.leave(edit self, take outer: Frame<K>, take input: I?) {
 }
 
 fn Draft.close(edit self, take frame: Frame<K>) {
-  Frame { group, order, children, slots } = take frame
+  claim identical(@runs, (old @runs).with_entry(frame.group, frame.run()))
+  claim every memory: Memory<K, I, V> {
+    if (old self).has_revisions(memory)
+        and frame.is_matching(memory)
+        and not (old @runs).has(frame.group) {
+      @has_revisions(memory)
+    }
+  }
+
+  @runs = proof_only(@runs.with_entry(frame.group, frame.run()))
+  Frame { group, order, children, slots, .. } = take frame
   revision = Revision { group, order, children: children.finish(), slots: slots.finish() }
   if revision.children is not none or revision.slots is not none { @revisions.push(revision) }
 }
 
 fn Pass.into_draft(take self) -> Draft<K, I, V> {
+  claim if @is_sound() and @frame.above.is_empty() { result.fits(@memory) }
+
+  spec before = self
   var draft = take @draft
   draft.close(take @frame)
+  prove if before.frame.above.is_empty() {
+    every id: GroupId { identical(draft.runs.get(id), before.runs().get(id)) }
+  }
+
   draft
 }
 

@@ -5,11 +5,11 @@
 
 pub module
 
-part pass, finish, invalid
+part pass, finish, invalid, rules, proofs/drafts
 
 import ./arena { Arena }
 import ./moves
-import ./siblings { Arrangement, Call, Matcher }
+import ./siblings { Arrangement, Call, Matcher, times }
 
 // Identifies a group for as long as it lives, and never another one from the same Memory.
 pub type GroupId { id: arena.Id }
@@ -106,12 +106,16 @@ fn Memory.run_from<K, I, V, E>(
   top: GroupId,
   body: fn(edit Pass<K, I, V>, I?) fails E,
 ) -> Report<K, V> fails Abandoned<V, E> {
+  claim @keeps_links(old self)
+
   var pass = Pass.new(self, top)
   body(edit pass, @group(top).input) catch reason {
     fail Abandoned { reason, cleanup: @abandon(pass.into_draft()) }
   }
 
-  @finish(top, pass.into_draft())
+  draft = pass.into_draft()
+  prove if @is_tree() and @has(top) { draft.fits(self) and draft.top == top }
+  @finish(top, draft)
 }
 
 // Returns a remembered value, or none if it has been returned for cleanup.

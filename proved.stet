@@ -1,14 +1,18 @@
 // This file is only here for its proofs. A function that takes a closure is proved for the closures
-// that it's given, so this gives a pass one that uses every call, and may fail after any of them.
-import ./positional { GroupId, Memory, Pass }
+// that it's given, so this gives a pass one that makes any calls, nested to any depth. It may fail
+// anywhere, and may catch the failure.
+import ./positional { DuplicateKey, GroupId, Memory, Pass }
 
 pub type Action =
-  | group
-  | keyed(Int)
-  | memo(Int)
-  | keyed_memo(Int, Int)
-  | remember
-  | keep(Int)
+  | group(Text, List<Action>)
+  | keyed(Text, Int, List<Action>)
+  | memo(Text, Int, List<Action>)
+  | keyed_memo(Text, Int, Int, List<Action>)
+  // A value that's none can't be made.
+  | remember(Text, Int?)
+  | remember_keyed(Text, Int, Int?)
+  | count(Text)
+  | catching(List<Action>)
   | stop
 
 pub data Stopped {}
@@ -23,22 +27,32 @@ pub fn run_actions(edit memory: Memory<Int, Int, Int>, group: GroupId, actions: 
   }
 }
 
-fn act(edit pass: Pass<Int, Int, Int>, actions: [Action]) {
+fn act(edit pass: Pass<Int, Int, Int>, actions: [Action]) fails Stopped | DuplicateKey<Int> {
+  claim pass.follows(old pass)
+
   for action in actions {
     match action {
-      :group => pass.group("group", count)
-      :keyed(key) => pass.keyed("keyed", key, count)
-      :memo(input) => pass.memo("memo", input, count)
-      :keyed_memo(key, input) => pass.keyed_memo("keyed memo", key, input, count)
-      :remember => count(edit pass)
-      :keep(key) => _ = pass.remember_keyed("kept", key, () => key)
+      :group(name, body) => pass.group(name, (edit inner) => act(edit inner, body))
+      :keyed(name, key, body) => pass.keyed(name, key, (edit inner) => act(edit inner, body))
+      :memo(name, input, body) => pass.memo(name, input, (edit inner) => act(edit inner, body))
+      :keyed_memo(name, key, input, body) => {
+        pass.keyed_memo(name, key, input, (edit inner) => act(edit inner, body))
+      }
+
+      :remember(name, value) => _ = pass.remember(name, () => value else fail Stopped {})
+      :remember_keyed(name, key, value) => {
+        _ = pass.remember_keyed(name, key, () => value else fail Stopped {})
+      }
+
+      :count(name) => count(edit pass, name)
+      :catching(body) => act(edit pass, body) catch _ {}
       :stop => fail Stopped {}
     }
   }
 }
 
-fn count(edit pass: Pass<Int, Int, Int>) {
-  slot = pass.remember("count", () => 0)
+fn count(edit pass: Pass<Int, Int, Int>, name: Str) {
+  slot = pass.remember(name, () => 0)
   pass.update(slot, (edit runs) => runs += 1)
   if pass.get(slot) > 9 { fail Stopped {} }
 }

@@ -57,6 +57,8 @@ pub fn Matcher.match_unkeyed(edit self, name: Str) -> Id? {
 
   claim @calls == old @calls + if result is some(id) { [Call { name, key: none, id }] } else { [] }
 
+  claim if result is some(id) { (old self).is_unused(id) }
+
   if @unmatched is none {
     next = try @previous.get(@prefix)
     if next.name == name and next.key is none {
@@ -90,6 +92,8 @@ pub fn Matcher.match_keyed(edit self, name: Str, key: K) -> Id? fails DuplicateK
   } else {
     @calls == old @calls
   }
+
+  claim if succeeds and result is some(id) { (old self).is_unused(id) }
 
   if @unmatched is none and @previous.get(@prefix) is some(next) {
     if next.name == name and next.key is some(next_key) and next_key == key {
@@ -237,6 +241,13 @@ spec fn times_left<K: Key + Copy + Owned, Id: Plain>(calls: [Call<K, Id>?], id: 
 
 spec fn times_added<K: Key + Copy + Owned, Id: Plain>(steps: [Step<K, Id>], id: Id) -> Int {
   steps.count(step => step is :added(call) and call.id == id)
+}
+
+pub spec fn Matcher.adds(self, id: Id) -> Int { times_added(@steps, id) }
+
+// Whether no call so far has this id, provided that ids aren't shared.
+pub spec fn Matcher.is_unused(self, id: Id) -> Bool {
+  if times(@previous, id) <= 1 and @adds(id) == 0 { times(@calls, id) == 0 }
 }
 
 pub spec fn Arrangement.adds(self, id: Id) -> Int { times_added(@steps, id) }

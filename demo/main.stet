@@ -8,6 +8,9 @@ type State = voice(Text) | volume(Int)
 type Graph = Pass<Text, View, State>
 
 fn mixer(edit pass: Graph, instruments: [Text]) {
+  // This carries the package's proofs through the loop. Your own program doesn't need it.
+  claim pass.follows(old pass)
+
   for name in instruments {
     pass.keyed_memo("track", name, :track(name), (edit inner) => track(edit inner, name))
   }

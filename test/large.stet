@@ -21,10 +21,14 @@ fn timed(title: Str, work: fn() -> Report<Int, Int>) -> Report<Int, Int> {
 
 fn row(edit pass: Ui) { _ = pass.remember("count", () => 0) }
 
+fn each_row(edit pass: Ui, keys: [Int], input: Int) {
+  claim pass.follows(old pass)
+
+  for key in keys { pass.keyed_memo("row", key, input, row) }
+}
+
 fn list(edit memory: Tree, keys: [Int], input: Int) -> Report<Int, Int> {
-  memory.run((edit pass) => {
-    for key in keys { pass.keyed_memo("row", key, input, row) }
-  }) catch _ {
+  memory.run((edit pass) => each_row(edit pass, keys, input)) catch _ {
     panic("the keys are distinct")
   }
 }

@@ -1,0 +1,219 @@
+// What stays true while a pass writes its draft, and so is known of the draft at the end.
+
+part of positional
+
+type Runs<K: Key + Copy + Owned> = SpecMap<GroupId, Run<K>>
+
+spec fn Frame.run(self) -> Run<K> {
+  Run { order: @order, children: proof_only(@children.calls), slots: proof_only(@slots.calls) }
+}
+
+// Every group that has been opened, with the calls that it has made so far.
+spec fn Pass.runs(self) -> Runs<K> {
+  @draft.runs.union(@frame.above).with_entry(@frame.group, @frame.run())
+}
+
+// Whether a pass is back in the group that it was in, and is still sound if it was.
+pub spec fn Pass.follows(self, before: Pass<K, I, V>) -> Bool {
+  @is_at(before) and if before.is_sound() { @is_sound() }
+}
+
+spec fn Pass.is_at(self, before: Pass<K, I, V>) -> Bool {
+  identical(@memory, before.memory)
+    and @draft.top == before.draft.top
+    and @frame.group == before.frame.group
+    and identical(@frame.above, before.frame.above)
+}
+
+spec fn Pass.is_sound(self) -> Bool {
+  opaque
+
+  @memory.is_tree()
+    and @draft.is_tree(@memory, @runs())
+    and @draft.has_revisions(@memory)
+    and @frame.is_matching(@memory)
+    and @is_nested()
+}
+
+// No group is open twice, or is open once it has closed.
+spec fn Pass.is_nested(self) -> Bool {
+  not @frame.above.has(@frame.group) and every id: GroupId {
+    if @runs().get(id) is some(run) {
+      run.order < @opened
+        and @draft.runs.has(id) == not (id == @frame.group or @frame.above.has(id))
+    }
+  }
+}
+
+spec fn Frame.is_matching<K, I: Equal + Copy + Owned, V: Owned>(
+  self,
+  memory: Memory<K, I, V>,
+) -> Bool {
+  @children.previous == memory.children(@group)
+    and @slots.previous == memory.slots(@group)
+    and (every id: GroupId {
+      if memory.has(id) { @children.adds(id) == 0 }
+    })
+    and every slot: Slot {
+      if memory.owner(slot) is not none { @slots.adds(some(slot)) == 0 }
+    }
+}
+
+// Whether a draft is complete, and can be applied to the memory.
+spec fn Draft.fits(self, memory: Memory<K, I, V>) -> Bool {
+  opaque
+
+  memory.is_tree() and @is_tree(memory, @runs) and @has_revisions(memory)
+}
+
+spec fn Draft.adds_group(self, memory: Memory<K, I, V>, id: GroupId) -> Bool {
+  0 <= memory.groups.turn(id.id) < @new_groups.size
+}
+
+spec fn Draft.adds_value(self, memory: Memory<K, I, V>, slot: Slot) -> Bool {
+  0 <= memory.values.turn(slot.id) < @new_values.size
+}
+
+// The parent of an old group or a new one.
+spec fn Draft.parent(self, memory: Memory<K, I, V>, id: GroupId) -> GroupId? {
+  if @adds_group(memory, id) {
+    @new_groups[memory.groups.turn(id.id)].parent
+  } else {
+    memory.parent(id)
+  }
+}
+
+spec fn Draft.owner(self, memory: Memory<K, I, V>, slot: Slot) -> GroupId? {
+  if @adds_value(memory, slot) {
+    @new_values[memory.values.turn(slot.id)].owner
+  } else {
+    memory.owner(slot)
+  }
+}
+
+// The groups that ran form a tree under `top`, which holds all that's new.
+spec fn Draft.is_tree(self, memory: Memory<K, I, V>, runs: Runs<K>) -> Bool {
+  runs.has(@top)
+    and memory.has(@top)
+    and @runs_are_called(memory, runs)
+    and @calls_are_own(memory, runs)
+    and @additions_are_called(memory, runs)
+}
+
+// Each group that ran, but for the top one, was called by its parent.
+spec fn Draft.runs_are_called(self, memory: Memory<K, I, V>, runs: Runs<K>) -> Bool {
+  every id: GroupId {
+    if runs.get(id) is some(run) and id != @top {
+      birth(@top) < birth(id)
+        and @parent(memory, id) is some(parent)
+        and runs.get(parent) is some(above)
+        and above.order < run.order
+        and times(above.children, id) == 1
+    }
+  }
+}
+
+// A group only called its own children and values, and none of them twice.
+spec fn Draft.calls_are_own(self, memory: Memory<K, I, V>, runs: Runs<K>) -> Bool {
+  every group: GroupId {
+    if runs.get(group) is some(run) {
+      (every id: GroupId { times(run.children, id) <= Int(@parent(memory, id) == group) })
+        and every slot: Slot {
+          times(run.slots, some(slot)) <= Int(@owner(memory, slot) == group)
+        }
+    }
+  }
+}
+
+spec fn Draft.additions_are_called(self, memory: Memory<K, I, V>, runs: Runs<K>) -> Bool {
+  (every id: GroupId {
+    if @adds_group(memory, id) {
+      @parent(memory, id) is some(parent)
+        and birth(parent) < birth(id)
+        and runs.get(parent) is some(run)
+        and times(run.children, id) == 1
+    }
+  })
+    and every slot: Slot {
+      if @adds_value(memory, slot) {
+        @owner(memory, slot) is some(owner)
+          and runs.get(owner) is some(run)
+          and times(run.slots, some(slot)) == 1
+      }
+    }
+}
+
+// A group that has closed has one revision, or else made the same calls as in the last pass.
+spec fn Draft.has_revisions(self, memory: Memory<K, I, V>) -> Bool {
+  (every revision in @revisions {
+    @runs.get(revision.group) is some(run) and revision.leads_to(memory, run)
+  })
+    and every id: GroupId {
+      revisions_of(@revisions, id) <= Int(@runs.has(id))
+        and if @runs.get(id) is some(run) and revisions_of(@revisions, id) == 0 {
+          run.children == memory.children(id) and run.slots == memory.slots(id)
+        }
+    }
+}
+
+spec fn revisions_of<K: Key + Copy + Owned>(revisions: [Revision<K>], id: GroupId) -> Int {
+  revisions.count(revision => revision.group == id)
+}
+
+spec fn Revision.leads_to<K, I: Equal + Copy + Owned, V: Owned>(
+  self,
+  memory: Memory<K, I, V>,
+  run: Run<K>,
+) -> Bool {
+  @order == run.order
+    and (if @children is some(arrangement) {
+      arrangement.turns(memory.children(@group), run.children) and every id: GroupId {
+        if memory.has(id) { arrangement.adds(id) == 0 }
+      }
+    } else {
+      run.children == memory.children(@group)
+    })
+    and if @slots is some(arrangement) {
+      arrangement.turns(memory.slots(@group), run.slots) and every slot: Slot {
+        if memory.owner(slot) is not none { arrangement.adds(some(slot)) == 0 }
+      }
+    } else {
+      run.slots == memory.slots(@group)
+    }
+}
+
+// Whether the running group has just called this child, which hasn't run yet.
+spec fn Pass.can_enter(self, id: GroupId) -> Bool {
+  @is_sound() and times(@frame.children.calls, id) == 1 and not @runs().has(id)
+}
+
+// Whether `outer` is the frame that the running group was opened from.
+spec fn Pass.can_resume(self, outer: Frame<K>) -> Bool {
+  @is_sound()
+    and outer.is_matching(@memory)
+    and not outer.above.has(outer.group)
+    and identical(@frame.above, outer.above.with_entry(outer.group, outer.run()))
+}
+
+// Calling one of the running group's old children or values, or none, keeps a pass sound.
+proof fn Pass.may_match(self, before: Pass<K, I, V>) {
+  require before.is_sound(), @is_at(before), identical(@draft, before.draft)
+  require @opened == before.opened, @frame.order == before.frame.order, @frame.is_matching(@memory)
+  require every id: GroupId {
+    times(@frame.children.calls, id) == times(before.frame.children.calls, id)
+      or (times(@frame.children.calls, id) == 1 and @memory.parent(id) == @frame.group)
+  }
+
+  require every slot: Slot {
+    times(@frame.slots.calls, some(slot)) == times(before.frame.slots.calls, some(slot))
+      or (times(@frame.slots.calls, some(slot)) == 1 and @memory.owner(slot) == @frame.group)
+  }
+
+  claim @is_sound()
+
+  unfold before.is_sound()
+  prove @draft.runs_are_called(@memory, @runs())
+  prove @draft.calls_are_own(@memory, @runs())
+  prove @draft.additions_are_called(@memory, @runs())
+  prove @is_nested()
+}
