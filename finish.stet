@@ -25,23 +25,27 @@ pub data Report<K: Key + Copy + Owned, V: Owned> {
 type Removed<K: Key + Copy + Owned, V: Owned> { groups: List<Change<K>> = [], values: List<V> = [] }
 
 fn Memory.finish(edit self, top: GroupId, take draft: Draft<K, I, V>) -> Report<K, V> {
+  spec before = old self
+  spec whole = old draft
+  spec fits = whole.fits(before) and whole.top == top
   claim @keeps_links(old self)
+  claim if fits { @is_tree() and @stores_calls(old self) }
 
   // The new ids were predicted from the arenas as they were, so nothing can be removed before this.
   @add_groups(take draft.new_groups)
   @store_values(take draft.new_values, take draft.edited_values)
   @clear_marks(top)
+  @last_runs = proof_only(whole.runs)
 
-  var revisions = take draft.revisions, removed = Removed<K, V> {}, changes = List<Change<K>>()
-  revisions.sort_by_int(revision => revision.order)
-  for revision in take revisions { @revise(revision, edit removed, edit changes) }
-
-  for (group, input) in take draft.changed_inputs {
-    invariant @keeps_links(old self)
-
-    @group(group).input = input
-    changes.push(:updated(group))
-  }
+  prove @has_additions(before, whole)
+  spec plan = @plan(whole)
+  proof if fits { @starts_plan(before, whole) }
+  var removed = Removed<K, V> {}, changes = List<Change<K>>()
+  @revise_all(take draft.revisions, edit removed, edit changes, proof_only(plan))
+  proof if fits { @ends_plan(plan.ended()) }
+  spec revised = self
+  @store_inputs(take draft.changed_inputs, edit changes)
+  proof @shape_keeps_tree(revised)
 
   removed.groups.reverse()
   removed.groups.append(changes)
@@ -51,18 +55,45 @@ fn Memory.finish(edit self, top: GroupId, take draft: Draft<K, I, V>) -> Report<
 
 fn Memory.add_groups(edit self, take groups: List<NewGroup<I>>) {
   claim @keeps_links(old self)
+  claim @has_new_groups(old self, groups)
 
-  for group in take groups {
+  spec all = groups
+  for at, group in take groups {
+    invariant @has_new_groups(old self, all[..at])
+    invariant every id: arena.Id { @groups.turn(id) == max((old @groups).turn(id) - at, -1) }
+
     _ = @groups.add(Group { parent: group.parent, input: take group.input })
   }
 }
 
 fn Memory.store_values(edit self, take made: List<Remembered<V>>, take edited: Map<Slot, V>) {
-  claim identical(@groups, old @groups)
+  claim identical(@groups, old @groups) and @has_new_values(old self, made)
 
-  for remembered in take made { _ = @values.add(remembered) }
+  spec all = made
+  for at, remembered in take made {
+    invariant @has_new_values(old self, all[..at])
+    invariant every id: arena.Id { @values.turn(id) == max((old @values).turn(id) - at, -1) }
+
+    _ = @values.add(remembered)
+  }
+
   edits = edited.into_list()
-  for (slot, value) in take edits { @remembered(slot).value = value }
+  for (slot, value) in take edits {
+    invariant @has_new_values(old self, all)
+
+    @remembered(slot).value = value
+  }
+}
+
+fn Memory.store_inputs(edit self, take inputs: List<(GroupId, I?)>, edit changes: List<Change<K>>) {
+  claim @keeps_links(old self) and @has_shape_of(old self)
+
+  for (group, input) in take inputs {
+    invariant @keeps_links(old self) and @has_shape_of(old self)
+
+    @group(group).input = input
+    changes.push(:updated(group))
+  }
 }
 
 // Returns the values that the pass made, newest first.
@@ -74,24 +105,92 @@ fn Memory.abandon(edit self, take draft: Draft<K, I, V>) -> List<V> {
   made
 }
 
+fn Memory.revise_all(
+  edit self,
+  take revisions: List<Revision<K>>,
+  edit removed: Removed<K, V>,
+  edit changes: List<Change<K>>,
+  plan: ProofOnly<Plan<K, I, V>>,
+) {
+  spec fits = (old self).follows(plan, []) and plan.expects_all(old revisions)
+  claim @keeps_links(old self)
+  claim if fits { @follows(plan.ended(), []) }
+
+  var sorted = take revisions
+  sorted.sort_by_int(revision => revision.order)
+  spec all = sorted
+  spec var now: Plan<K, I, V> = plan
+  for at, revision in take sorted {
+    invariant @keeps_links(old self)
+    invariant identical(now.ended(), plan.ended())
+    invariant if fits { @follows(now, []) and now.expects_all(all[at..]) }
+
+    spec group = revision.group
+    @revise(revision, edit removed, edit changes, proof_only(now))
+    spec now = now.after(group)
+  }
+}
+
 fn Memory.revise(
   edit self,
   take revision: Revision<K>,
   edit removed: Removed<K, V>,
   edit changes: List<Change<K>>,
+  plan: ProofOnly<Plan<K, I, V>>,
 ) {
+  spec fits = (old self).follows(plan, []) and plan.expects(old revision)
   claim @keeps_links(old self)
+  claim if fits { @follows(plan.after(revision.group), []) }
 
+  spec before = self
   Revision { group, children, slots, .. } = take revision
-  if take slots is some(arrangement) {
-    @remove_values(arrangement.apply(edit @group(group).slots), edit removed)
-  }
+  if take slots is some(arrangement) { @revise_slots(group, arrangement, edit removed) }
 
+  prove if fits { @has_slots_of(before, group, plan.runs[group].slots) }
+  proof if fits { @slots_follow(before, plan, group) }
+  spec between = self
+  var dropped = List<Child<K>>()
   if take children is some(arrangement) {
     report_places(group, @children(group), arrangement, edit changes)
-    dropped = arrangement.apply(edit @group(group).children)
-    @remove_trees(group, dropped, edit removed)
+    dropped = @revise_children(group, arrangement)
   }
+
+  prove if fits {
+    @has_children_of(between, group, plan.runs[group].children, dropped)
+  }
+
+  proof if fits { @children_follow(between, plan, group, dropped) }
+  @remove_trees(group, dropped, edit removed, proof_only(plan.after(group)))
+}
+
+fn Memory.revise_slots(
+  edit self,
+  group: GroupId,
+  take arrangement: Arrangement<K, Slot?>,
+  edit removed: Removed<K, V>,
+) {
+  claim @keeps_links(old self)
+  claim arrangement.turns((old self).slots(group), @slots(group))
+  claim if adds_only_new_slots(arrangement, (old self).slots(group)) {
+    @has_slots_of(old self, group, @slots(group))
+  }
+
+  @remove_values(arrangement.apply(edit @group(group).slots), edit removed)
+}
+
+// Returns the children that were dropped.
+fn Memory.revise_children(
+  edit self,
+  group: GroupId,
+  take arrangement: Arrangement<K, GroupId>,
+) -> List<Child<K>> {
+  claim @keeps_links(old self) and identical(@values, old @values)
+  claim arrangement.turns((old self).children(group), @children(group))
+  claim if adds_only_new_groups(arrangement, (old self).children(group)) {
+    @has_children_of(old self, group, @children(group), result)
+  }
+
+  arrangement.apply(edit @group(group).children)
 }
 
 fn report_places<K: Key + Copy + Owned>(
@@ -120,23 +219,68 @@ fn report_places<K: Key + Copy + Owned>(
 }
 
 // This is a loop and not a recursion, so that no tree is too deep to remove.
-fn Memory.remove_trees(edit self, parent: GroupId, tops: [Child<K>], edit removed: Removed<K, V>) {
+fn Memory.remove_trees(
+  edit self,
+  parent: GroupId,
+  tops: [Child<K>],
+  edit removed: Removed<K, V>,
+  plan: ProofOnly<Plan<K, I, V>>,
+) {
+  spec fits = (old self).follows(plan, tops.map(top => (top.id, parent)))
   claim @keeps_links(old self)
+  claim if fits { @follows(plan, []) }
 
-  var pending = tops.map(top => (top.id, parent))
-  pending.reverse()
+  var pending = List<(GroupId, GroupId)>()
+  push_children(edit pending, parent, tops)
   while pending.pop() is some((id, owner)) {
     invariant @keeps_links(old self)
+    invariant if fits { @follows(plan, pending) }
 
-    group = @groups.remove(id.id) else panic("a group has only one parent")
+    spec before = self
+    spec rest = pending
+    group = @remove_group(id, edit removed)
     removed.groups.push(:vanished(id, owner))
-    @remove_values(group.slots, edit removed)
-    for child in reverse group.children { pending.push((child.id, id)) }
+    push_children(edit pending, id, group.children)
+    proof if fits {
+      @removal_follows(before, plan, rest + [(id, owner)], pending, id)
+    }
+  }
+}
+
+fn Memory.remove_group(edit self, id: GroupId, edit removed: Removed<K, V>) -> Group<K, I> {
+  claim @keeps_links(old self) and @lacks_group(old self, id)
+  claim result.children == (old self).children(id)
+
+  group = @groups.remove(id.id) else panic("a group has only one parent")
+  @remove_values(group.slots, edit removed)
+  group
+}
+
+// Pushes each child with its parent, so that the first is popped first.
+fn push_children<K: Key + Copy + Owned>(
+  edit pending: List<(GroupId, GroupId)>,
+  parent: GroupId,
+  children: [Child<K>],
+) {
+  claim every id: GroupId {
+    times_pending(pending, id) == times_pending(old pending, id) + times(children, id)
+  }
+
+  for at, child in reverse children {
+    invariant every id: GroupId {
+      times_pending(pending, id) == times_pending(old pending, id) + times(children[at..], id)
+    }
+
+    pending.push((child.id, parent))
   }
 }
 
 fn Memory.remove_values(edit self, calls: [Call<K, Slot?>], edit removed: Removed<K, V>) {
-  for call in calls {
+  claim identical(@groups, old @groups) and @lacks_values(old self, calls)
+
+  for at, call in calls {
+    invariant @lacks_values(old self, calls[..at])
+
     slot = call.id else continue
     remembered = @values.remove(slot.id) else panic("a value has only one owner")
     removed.values.push(take remembered.value)

@@ -5,7 +5,7 @@
 
 pub module
 
-part pass, finish, invalid, rules, proofs/drafts
+part pass, finish, invalid, rules, proofs/drafts, proofs/applying
 
 import ./arena { Arena }
 import ./moves
@@ -60,11 +60,15 @@ pub type Memory<K: Key + Copy + Owned, I: Equal + Copy + Owned, V: Owned> {
   pub readonly root: GroupId,
   groups: Arena<Group<K, I>>,
   values: Arena<Remembered<V>>,
+  last_runs: ProofOnly<Runs<K>> = proof_only(SpecMap()),
 }
   claim every pub method { @keeps_links(old self) }
+  claim every pub method {
+    if (old self).is_tree() { @is_tree() }
+  }
 
 pub fn Memory.new() -> Memory<K, I, V> {
-  claim result.are_marks_linked()
+  claim result.is_tree() and result.are_marks_linked()
 
   var groups = Arena<Group<K, I>>.new()
   root = GroupId { id: groups.add(Group { parent: none }) }
@@ -76,6 +80,7 @@ pub fn Memory.new() -> Memory<K, I, V> {
 pub fn Memory.run<K, I, V, E>(edit self, body: fn(edit Pass<K, I, V>) fails E) -> Report<K, V>
     fails Abandoned<V, E> {
   claim if fails { @is_same_as(old self) }
+  claim if succeeds and (old self).is_tree() { @stores_calls(old self) }
 
   @run_from(@root, (edit pass, _) => body(edit pass))
 }
@@ -91,6 +96,8 @@ pub fn Memory.rerun<K, I, V, E>(
   body: fn(edit Pass<K, I, V>, I?) fails E,
 ) -> Report<K, V>? fails Abandoned<V, E> {
   claim if fails { @is_same_as(old self) }
+  claim if succeeds { (result is not none) == (old self).has(group) }
+  claim if succeeds and result is not none and (old self).is_tree() { @stores_calls(old self) }
 
   if not @has(group) { return none }
   @run_from(group, body)
@@ -107,15 +114,16 @@ fn Memory.run_from<K, I, V, E>(
   body: fn(edit Pass<K, I, V>, I?) fails E,
 ) -> Report<K, V> fails Abandoned<V, E> {
   claim @keeps_links(old self)
+  claim if fails { @is_same_as(old self) }
+  claim if (old self).is_tree() and (old self).has(top) { @is_tree() }
+  claim if succeeds and (old self).is_tree() and (old self).has(top) { @stores_calls(old self) }
 
   var pass = Pass.new(self, top)
   body(edit pass, @group(top).input) catch reason {
     fail Abandoned { reason, cleanup: @abandon(pass.into_draft()) }
   }
 
-  draft = pass.into_draft()
-  prove if @is_tree() and @has(top) { draft.fits(self) and draft.top == top }
-  @finish(top, draft)
+  @finish(top, pass.into_draft())
 }
 
 // Returns a remembered value, or none if it has been returned for cleanup.

@@ -12,14 +12,7 @@ pub data Run<K: Key + Copy + Owned> {
 // The groups form one tree. Each is listed once by its parent and by no other group, and the same
 // goes for each value and its owner.
 pub spec fn Memory.is_tree(self) -> Bool {
-  @has(@root)
-    and (every id: GroupId {
-      if @parent(id) is some(parent) {
-        id != @root and birth(parent) < birth(id)
-      } else {
-        id == @root or not @has(id)
-      }
-    })
+  @has_parents()
     and (every group: GroupId {
       every id: GroupId { times(@children(group), id) == Int(@parent(id) == group) }
     })
@@ -28,6 +21,36 @@ pub spec fn Memory.is_tree(self) -> Bool {
         times(@slots(group), some(slot)) == Int(@owner(slot) == group)
       }
     }
+}
+
+// Each group but the root has an older one as its parent, and each value has a group as its owner.
+spec fn Memory.has_parents(self) -> Bool {
+  @has(@root)
+    and (every slot: Slot {
+      if @owner(slot) is some(owner) { @has(owner) }
+    })
+    and every id: GroupId {
+      if @parent(id) is some(parent) {
+        id != @root and @has(parent) and birth(parent) < birth(id)
+      } else {
+        id == @root or not @has(id)
+      }
+    }
+}
+
+// Returns none unless this group ran in the last pass that finished.
+pub spec fn Memory.last_run(self, id: GroupId) -> Run<K>? { @last_runs.get(id) }
+
+// Whether each group that ran now has exactly the calls that it made, and each other group that's
+// left has those that it had.
+pub spec fn Memory.stores_calls(self, before: Memory<K, I, V>) -> Bool {
+  every id: GroupId {
+    if @last_run(id) is some(run) {
+      @has(id) and @children(id) == run.children and @slots(id) == run.slots
+    } else {
+      not @has(id) or (@children(id) == before.children(id) and @slots(id) == before.slots(id))
+    }
+  }
 }
 
 // A group that was made later has a higher number.

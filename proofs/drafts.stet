@@ -52,10 +52,10 @@ spec fn Frame.is_matching<K, I: Equal + Copy + Owned, V: Owned>(
   @children.previous == memory.children(@group)
     and @slots.previous == memory.slots(@group)
     and (every id: GroupId {
-      if memory.has(id) { @children.adds(id) == 0 }
+      if times(@children.previous, id) > 0 { @children.adds(id) == 0 }
     })
     and every slot: Slot {
-      if memory.owner(slot) is not none { @slots.adds(some(slot)) == 0 }
+      if times(@slots.previous, some(slot)) > 0 { @slots.adds(some(slot)) == 0 }
     }
 }
 
@@ -165,21 +165,35 @@ spec fn Revision.leads_to<K, I: Equal + Copy + Owned, V: Owned>(
   memory: Memory<K, I, V>,
   run: Run<K>,
 ) -> Bool {
+  children = memory.children(@group)
+  slots = memory.slots(@group)
   @order == run.order
     and (if @children is some(arrangement) {
-      arrangement.turns(memory.children(@group), run.children) and every id: GroupId {
-        if memory.has(id) { arrangement.adds(id) == 0 }
-      }
+      arrangement.turns(children, run.children) and adds_only_new_groups(arrangement, children)
     } else {
-      run.children == memory.children(@group)
+      run.children == children
     })
     and if @slots is some(arrangement) {
-      arrangement.turns(memory.slots(@group), run.slots) and every slot: Slot {
-        if memory.owner(slot) is not none { arrangement.adds(some(slot)) == 0 }
-      }
+      arrangement.turns(slots, run.slots) and adds_only_new_slots(arrangement, slots)
     } else {
-      run.slots == memory.slots(@group)
+      run.slots == slots
     }
+}
+
+spec fn adds_only_new_groups<K: Key + Copy + Owned>(
+  arrangement: Arrangement<K, GroupId>,
+  previous: [Child<K>],
+) -> Bool {
+  every id: GroupId { times(previous, id) == 0 or arrangement.adds(id) == 0 }
+}
+
+spec fn adds_only_new_slots<K: Key + Copy + Owned>(
+  arrangement: Arrangement<K, Slot?>,
+  previous: [Call<K, Slot?>],
+) -> Bool {
+  every slot: Slot {
+    times(previous, some(slot)) == 0 or arrangement.adds(some(slot)) == 0
+  }
 }
 
 // Whether the running group has just called this child, which hasn't run yet.
