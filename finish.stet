@@ -22,30 +22,34 @@ pub data Report<K: Key + Copy + Owned, V: Owned> {
 }
 
 // What has left the tree so far, with parents first. The report has it in reverse.
-type Removed<K: Key + Copy + Owned, V: Owned> { groups: List<Change<K>> = [], values: List<V> = [] }
+type Removed<K: Key + Copy + Owned, V: Owned> {
+  groups: List<Change<K>> = [],
+  values: List<V> = [],
+  // The slot that each of those values had, and what the memory held before any was removed.
+  slots: ProofOnly<List<Slot>> = proof_only([]),
+  base: ProofOnly<Arena<Remembered<V>>>,
+}
 
 fn Memory.finish(edit self, top: GroupId, take draft: Draft<K, I, V>) -> Report<K, V> {
   spec before = old self
   spec whole = old draft
   spec fits = whole.fits(before) and whole.top == top
   claim @keeps_links(old self)
-  claim if fits { @is_tree() and @stores_calls(old self) }
+  claim if fits { @is_tree() and @keeps_promises(old self, result) }
 
   // The new ids were predicted from the arenas as they were, so nothing can be removed before this.
   @add_groups(take draft.new_groups)
   @store_values(take draft.new_values, take draft.edited_values)
   @clear_marks(top)
-  @last_runs = proof_only(whole.runs)
 
   prove @has_additions(before, whole)
   spec plan = @plan(whole)
   proof if fits { @starts_plan(before, whole) }
-  var removed = Removed<K, V> {}, changes = List<Change<K>>()
+  var removed = Removed<K, V> { base: proof_only(@values) }, changes = List<Change<K>>()
   @revise_all(take draft.revisions, edit removed, edit changes, proof_only(plan))
-  proof if fits { @ends_plan(plan.ended()) }
-  spec revised = self
   @store_inputs(take draft.changed_inputs, edit changes)
-  proof @shape_keeps_tree(revised)
+  @last_pass = proof_only(whole.last_pass(removed))
+  proof if fits { @ends_pass(before, whole, plan, removed) }
 
   removed.groups.reverse()
   removed.groups.append(changes)
@@ -68,25 +72,33 @@ fn Memory.add_groups(edit self, take groups: List<NewGroup<I>>) {
 
 fn Memory.store_values(edit self, take made: List<Remembered<V>>, take edited: Map<Slot, V>) {
   claim identical(@groups, old @groups) and @has_new_values(old self, made)
+  claim every slot: Slot { @has_edit(old self, slot, edited.get(slot)) }
 
   spec all = made
   for at, remembered in take made {
     invariant @has_new_values(old self, all[..at])
+    invariant every slot: Slot { @has_edit(old self, slot, none) }
     invariant every id: arena.Id { @values.turn(id) == max((old @values).turn(id) - at, -1) }
 
     _ = @values.add(remembered)
   }
 
+  spec wanted = edited
   edits = edited.into_list()
-  for (slot, value) in take edits {
+  spec listed = edits
+  for at, (slot, value) in take edits {
     invariant @has_new_values(old self, all)
+    invariant every other: Slot {
+      is_done = any i in 0..at { listed[i].0 == other }
+      @has_edit(old self, other, if is_done { wanted.get(other) } else { none })
+    }
 
     @remembered(slot).value = value
   }
 }
 
 fn Memory.store_inputs(edit self, take inputs: List<(GroupId, I?)>, edit changes: List<Change<K>>) {
-  claim @keeps_links(old self) and @has_shape_of(old self)
+  claim @keeps_links(old self) and @has_shape_of(old self) and identical(@values, old @values)
 
   for (group, input) in take inputs {
     invariant @keeps_links(old self) and @has_shape_of(old self)
@@ -98,10 +110,21 @@ fn Memory.store_inputs(edit self, take inputs: List<(GroupId, I?)>, edit changes
 
 // Returns the values that the pass made, newest first.
 fn Memory.abandon(edit self, take draft: Draft<K, I, V>) -> List<V> {
+  spec values = (old draft).new_values
+  claim result.size == values.size
+  claim every at, value in result { identical(value, values[values.size - 1 - at].value) }
+
   @groups.retire_future_ids(draft.new_groups.size)
   @values.retire_future_ids(draft.new_values.size)
   var made = List<V>()
-  while draft.new_values.pop() is some(remembered) { made.push(take remembered.value) }
+  while draft.new_values.pop() is some(remembered) {
+    invariant made.size + draft.new_values.size == values.size
+      and draft.new_values.is_prefix_of(values)
+    invariant every at, value in made { identical(value, values[values.size - 1 - at].value) }
+
+    made.push(take remembered.value)
+  }
+
   made
 }
 
@@ -114,6 +137,7 @@ fn Memory.revise_all(
 ) {
   spec fits = (old self).follows(plan, []) and plan.expects_all(old revisions)
   claim @keeps_links(old self)
+  claim if (old removed).accounts_for(old @values) { removed.accounts_for(@values) }
   claim if fits { @follows(plan.ended(), []) }
 
   var sorted = take revisions
@@ -122,6 +146,7 @@ fn Memory.revise_all(
   spec var now: Plan<K, I, V> = plan
   for at, revision in take sorted {
     invariant @keeps_links(old self)
+    invariant if (old removed).accounts_for(old @values) { removed.accounts_for(@values) }
     invariant identical(now.ended(), plan.ended())
     invariant if fits { @follows(now, []) and now.expects_all(all[at..]) }
 
@@ -140,6 +165,7 @@ fn Memory.revise(
 ) {
   spec fits = (old self).follows(plan, []) and plan.expects(old revision)
   claim @keeps_links(old self)
+  claim if (old removed).accounts_for(old @values) { removed.accounts_for(@values) }
   claim if fits { @follows(plan.after(revision.group), []) }
 
   spec before = self
@@ -170,6 +196,7 @@ fn Memory.revise_slots(
   edit removed: Removed<K, V>,
 ) {
   claim @keeps_links(old self)
+  claim if (old removed).accounts_for(old @values) { removed.accounts_for(@values) }
   claim arrangement.turns((old self).slots(group), @slots(group))
   claim if adds_only_new_slots(arrangement, (old self).slots(group)) {
     @has_slots_of(old self, group, @slots(group))
@@ -228,12 +255,14 @@ fn Memory.remove_trees(
 ) {
   spec fits = (old self).follows(plan, tops.map(top => (top.id, parent)))
   claim @keeps_links(old self)
+  claim if (old removed).accounts_for(old @values) { removed.accounts_for(@values) }
   claim if fits { @follows(plan, []) }
 
   var pending = List<(GroupId, GroupId)>()
   push_children(edit pending, parent, tops)
   while pending.pop() is some((id, owner)) {
     invariant @keeps_links(old self)
+    invariant if (old removed).accounts_for(old @values) { removed.accounts_for(@values) }
     invariant if fits { @follows(plan, pending) }
 
     spec before = self
@@ -249,6 +278,7 @@ fn Memory.remove_trees(
 
 fn Memory.remove_group(edit self, id: GroupId, edit removed: Removed<K, V>) -> Group<K, I> {
   claim @keeps_links(old self) and @lacks_group(old self, id)
+  claim if (old removed).accounts_for(old @values) { removed.accounts_for(@values) }
   claim result.children == (old self).children(id)
 
   group = @groups.remove(id.id) else panic("a group has only one parent")
@@ -277,12 +307,15 @@ fn push_children<K: Key + Copy + Owned>(
 
 fn Memory.remove_values(edit self, calls: [Call<K, Slot?>], edit removed: Removed<K, V>) {
   claim identical(@groups, old @groups) and @lacks_values(old self, calls)
+  claim if (old removed).accounts_for(old @values) { removed.accounts_for(@values) }
 
   for at, call in calls {
     invariant @lacks_values(old self, calls[..at])
+    invariant if (old removed).accounts_for(old @values) { removed.accounts_for(@values) }
 
     slot = call.id else continue
     remembered = @values.remove(slot.id) else panic("a value has only one owner")
     removed.values.push(take remembered.value)
+    removed.slots = proof_only(removed.slots + [slot])
   }
 }

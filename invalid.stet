@@ -70,7 +70,7 @@ fn Group.is_stale(self) -> Bool { @is_invalid or not @stale_children.is_empty() 
 // Called once `top` has run. No stale group is skipped, so each one in it has run too, or is about
 // to vanish.
 fn Memory.clear_marks(edit self, top: GroupId) {
-  claim @keeps_links(old self) and @has_shape_of(old self)
+  claim @keeps_links(old self) and @has_shape_of(old self) and identical(@values, old @values)
 
   var pending: List<GroupId> = [top]
   while pending.pop() is some(id) {

@@ -60,7 +60,7 @@ pub type Memory<K: Key + Copy + Owned, I: Equal + Copy + Owned, V: Owned> {
   pub readonly root: GroupId,
   groups: Arena<Group<K, I>>,
   values: Arena<Remembered<V>>,
-  last_runs: ProofOnly<Runs<K>> = proof_only(SpecMap()),
+  last_pass: ProofOnly<LastPass<K, V>> = proof_only(LastPass {}),
 }
   claim every pub method { @keeps_links(old self) }
   claim every pub method {
@@ -80,7 +80,7 @@ pub fn Memory.new() -> Memory<K, I, V> {
 pub fn Memory.run<K, I, V, E>(edit self, body: fn(edit Pass<K, I, V>) fails E) -> Report<K, V>
     fails Abandoned<V, E> {
   claim if fails { @is_same_as(old self) }
-  claim if succeeds and (old self).is_tree() { @stores_calls(old self) }
+  claim if succeeds and (old self).is_tree() { @keeps_promises(old self, result) }
 
   @run_from(@root, (edit pass, _) => body(edit pass))
 }
@@ -97,7 +97,9 @@ pub fn Memory.rerun<K, I, V, E>(
 ) -> Report<K, V>? fails Abandoned<V, E> {
   claim if fails { @is_same_as(old self) }
   claim if succeeds { (result is not none) == (old self).has(group) }
-  claim if succeeds and result is not none and (old self).is_tree() { @stores_calls(old self) }
+  claim if succeeds and result is some(report) and (old self).is_tree() {
+    @keeps_promises(old self, report)
+  }
 
   if not @has(group) { return none }
   @run_from(group, body)
@@ -105,6 +107,8 @@ pub fn Memory.rerun<K, I, V, E>(
 
 // Runs an empty pass, so that every group vanishes and every value is returned for cleanup.
 pub fn Memory.clear(edit self) -> Report<K, V> {
+  claim if (old self).is_tree() { @keeps_promises(old self, result) }
+
   @finish(@root, Pass.new(self, @root).into_draft())
 }
 
@@ -116,7 +120,9 @@ fn Memory.run_from<K, I, V, E>(
   claim @keeps_links(old self)
   claim if fails { @is_same_as(old self) }
   claim if (old self).is_tree() and (old self).has(top) { @is_tree() }
-  claim if succeeds and (old self).is_tree() and (old self).has(top) { @stores_calls(old self) }
+  claim if succeeds and (old self).is_tree() and (old self).has(top) {
+    @keeps_promises(old self, result)
+  }
 
   var pass = Pass.new(self, top)
   body(edit pass, @group(top).input) catch reason {

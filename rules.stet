@@ -9,6 +9,15 @@ pub data Run<K: Key + Copy + Owned> {
   slots: ProofOnly<List<Call<K, Slot?>>>,
 }
 
+// What the last pass that finished did.
+type LastPass<K: Key + Copy + Owned, V: Owned> {
+  runs: ProofOnly<Runs<K>> = proof_only(SpecMap()),
+  // The older values that it updated, as it left them.
+  edited: ProofOnly<SpecMap<Slot, V>> = proof_only(SpecMap()),
+  // The slot of each value in its report's cleanup.
+  cleaned: ProofOnly<List<Slot>> = proof_only([]),
+}
+
 // The groups form one tree. Each is listed once by its parent and by no other group, and the same
 // goes for each value and its owner.
 pub spec fn Memory.is_tree(self) -> Bool {
@@ -39,7 +48,12 @@ spec fn Memory.has_parents(self) -> Bool {
 }
 
 // Returns none unless this group ran in the last pass that finished.
-pub spec fn Memory.last_run(self, id: GroupId) -> Run<K>? { @last_runs.get(id) }
+pub spec fn Memory.last_run(self, id: GroupId) -> Run<K>? { @last_pass.runs.get(id) }
+
+// What a pass that finishes promises, given the memory that it began with and its report.
+pub spec fn Memory.keeps_promises(self, before: Memory<K, I, V>, report: Report<K, V>) -> Bool {
+  @stores_calls(before) and @cleans_up_once(before, report.cleanup)
+}
 
 // Whether each group that ran now has exactly the calls that it made, and each other group that's
 // left has those that it had.
@@ -50,6 +64,34 @@ pub spec fn Memory.stores_calls(self, before: Memory<K, I, V>) -> Bool {
     } else {
       not @has(id) or (@children(id) == before.children(id) and @slots(id) == before.slots(id))
     }
+  }
+}
+
+// Whether `cleanup` has each value that has left the memory exactly once, and nothing else. That
+// includes all of a vanished group's. The rest are unchanged, but for the pass's own updates.
+pub spec fn Memory.cleans_up_once(self, before: Memory<K, I, V>, cleanup: [V]) -> Bool {
+  cleaned = @last_pass.cleaned
+  cleanup.size == cleaned.size
+    and (every at, slot in cleaned { @is_latest(before, slot, cleanup[at]) })
+    and every slot: Slot {
+      if before.owner(slot) is none {
+        cleaned.count_of(slot) == 0
+      } else if @values.get(slot.id) is some(kept) {
+        cleaned.count_of(slot) == 0
+          and kept.owner == before.owner(slot)
+          and @has(kept.owner)
+          and @is_latest(before, slot, kept.value)
+      } else {
+        cleaned.count_of(slot) == 1
+      }
+    }
+}
+
+spec fn Memory.is_latest(self, before: Memory<K, I, V>, slot: Slot, value: V) -> Bool {
+  if @last_pass.edited.get(slot) is some(edited) {
+    identical(value, edited)
+  } else {
+    before.values.get(slot.id) is some(stored) and identical(value, stored.value)
   }
 }
 

@@ -311,15 +311,68 @@ proof fn Memory.removal_follows(
   prove @groups_follow(plan, pending)
 }
 
-proof fn Memory.ends_plan(self, plan: Plan<K, I, V>) {
-  require @follows(plan, []), plan.waiting.is_empty()
-  claim @is_tree()
-
-  unfold plan.is_sound()
-  prove @has_parents()
+// Whether a value that `before` held is now the edited one, or is unchanged if there's none.
+spec fn Memory.has_edit(self, before: Memory<K, I, V>, slot: Slot, edited: V?) -> Bool {
+  if before.values.get(slot.id) is some(was) {
+    @values.get(slot.id) is some(now) and identical(now.value, edited else was.value)
+  }
 }
 
-proof fn Memory.shape_keeps_tree(self, other: Memory<K, I, V>) {
-  require @has_shape_of(other)
-  claim if other.is_tree() { @is_tree() }
+// Whether each value that the memory held is either still in it, or is here once.
+spec fn Removed.accounts_for(self, held: Arena<Remembered<V>>) -> Bool {
+  @values.size == @slots.size
+    and (every at, slot in @slots {
+      @base.get(slot.id) is some(was) and identical(@values[at], was.value)
+    })
+    and every slot: Slot {
+      if held.get(slot.id) is none {
+        @slots.count_of(slot) == Int(@base.get(slot.id) is not none)
+      } else {
+        @slots.count_of(slot) == 0 and identical(held.get(slot.id), @base.get(slot.id))
+      }
+    }
+}
+
+spec fn Draft.last_pass(self, removed: Removed<K, V>) -> LastPass<K, V> {
+  LastPass {
+    runs: proof_only(@runs),
+    edited: proof_only(SpecMap.of(@edited_values)),
+    cleaned: proof_only(removed.slots.reversed()),
+  }
+}
+
+proof fn Memory.ends_pass(
+  self,
+  before: Memory<K, I, V>,
+  draft: Draft<K, I, V>,
+  plan: Plan<K, I, V>,
+  removed: Removed<K, V>,
+) {
+  require draft.fits(before),
+    plan.base.has_additions(before, draft),
+    identical(plan.runs, draft.runs)
+  require every slot: Slot {
+    plan.base.has_edit(before, slot, draft.edited_values.get(slot))
+  }
+
+  require @follows(plan.ended(), []), identical(@last_pass, draft.last_pass(removed))
+  require identical(removed.base, plan.base.values), removed.accounts_for(@values)
+  claim @is_tree() and @stores_calls(before) and @cleans_up_once(before, removed.values.reversed())
+
+  unfold plan.ended().is_sound()
+  unfold draft.fits(before)
+  prove @has_parents()
+  prove @is_tree()
+  prove @stores_calls(before)
+
+  // What the pass made is listed by a group that ran, so it stays.
+  prove every slot: Slot {
+    if draft.adds_value(before, slot) { before.owner(slot) is none and @owner(slot) is not none }
+  }
+
+  prove every slot in removed.slots { before.owner(slot) is not none }
+  prove every at, slot in removed.slots { @is_latest(before, slot, removed.values[at]) }
+  prove every slot: Slot {
+    @last_pass.cleaned.count_of(slot) == removed.slots.count_of(slot)
+  }
 }
