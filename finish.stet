@@ -49,7 +49,10 @@ fn Memory.finish(edit self, top: GroupId, take draft: Draft<K, I, V>) -> Report<
   @revise_all(take draft.revisions, edit removed, edit changes, proof_only(plan))
   @store_inputs(take draft.changed_inputs, edit changes)
   @last_pass = proof_only(whole.last_pass(removed))
-  proof if fits { @ends_pass(before, whole, plan, removed) }
+  proof if fits {
+    @ends_pass(before, whole, plan, removed)
+    @ends_in_order(before, whole, plan.ended(), removed.slots)
+  }
 
   removed.groups.reverse()
   removed.groups.append(changes)
@@ -135,10 +138,14 @@ fn Memory.revise_all(
   edit changes: List<Change<K>>,
   plan: ProofOnly<Plan<K, I, V>>,
 ) {
-  spec fits = (old self).follows(plan, []) and plan.expects_all(old revisions)
+  spec fits = (old self).follows(plan, [])
+    and (old self).is_in_order(plan, (old removed).slots)
+    and plan.expects_all(old revisions)
   claim @keeps_links(old self)
   claim if (old removed).accounts_for(old @values) { removed.accounts_for(@values) }
-  claim if fits { @follows(plan.ended(), []) }
+  claim if fits {
+    @follows(plan.ended(), []) and @is_in_order(plan.ended(), removed.slots)
+  }
 
   var sorted = take revisions
   sorted.sort_by_int(revision => revision.order)
@@ -148,12 +155,17 @@ fn Memory.revise_all(
     invariant @keeps_links(old self)
     invariant if (old removed).accounts_for(old @values) { removed.accounts_for(@values) }
     invariant identical(now.ended(), plan.ended())
-    invariant if fits { @follows(now, []) and now.expects_all(all[at..]) }
+    invariant if fits {
+      @follows(now, []) and @is_in_order(now, removed.slots) and now.expects_all(all[at..])
+    }
 
     spec group = revision.group
+    prove if fits { now.is_next(group) }
     @revise(revision, edit removed, edit changes, proof_only(now))
     spec now = now.after(group)
   }
+
+  proof if fits { now.has_ended() }
 }
 
 fn Memory.revise(
@@ -163,10 +175,16 @@ fn Memory.revise(
   edit changes: List<Change<K>>,
   plan: ProofOnly<Plan<K, I, V>>,
 ) {
-  spec fits = (old self).follows(plan, []) and plan.expects(old revision)
+  spec fits = (old self).follows(plan, [])
+    and (old self).is_in_order(plan, (old removed).slots)
+    and plan.expects(old revision)
+    and plan.is_next((old revision).group)
   claim @keeps_links(old self)
   claim if (old removed).accounts_for(old @values) { removed.accounts_for(@values) }
-  claim if fits { @follows(plan.after(revision.group), []) }
+  claim if fits {
+    @follows(plan.after(revision.group), [])
+      and @is_in_order(plan.after(revision.group), removed.slots)
+  }
 
   spec before = self
   Revision { group, children, slots, .. } = take revision
@@ -185,7 +203,11 @@ fn Memory.revise(
     @has_children_of(between, group, plan.runs[group].children, dropped)
   }
 
-  proof if fits { @children_follow(between, plan, group, dropped) }
+  proof if fits {
+    @children_follow(between, plan, group, dropped)
+    @revision_is_in_order(before, plan, group, old removed, removed)
+  }
+
   @remove_trees(group, dropped, edit removed, proof_only(plan.after(group)))
 }
 
@@ -197,6 +219,7 @@ fn Memory.revise_slots(
 ) {
   claim @keeps_links(old self)
   claim if (old removed).accounts_for(old @values) { removed.accounts_for(@values) }
+  claim removed.adds_from(old removed, (old self).slots(group))
   claim arrangement.turns((old self).slots(group), @slots(group))
   claim if adds_only_new_slots(arrangement, (old self).slots(group)) {
     @has_slots_of(old self, group, @slots(group))
@@ -254,24 +277,29 @@ fn Memory.remove_trees(
   plan: ProofOnly<Plan<K, I, V>>,
 ) {
   spec fits = (old self).follows(plan, tops.map(top => (top.id, parent)))
+    and (old self).is_in_order(plan, (old removed).slots)
   claim @keeps_links(old self)
   claim if (old removed).accounts_for(old @values) { removed.accounts_for(@values) }
-  claim if fits { @follows(plan, []) }
+  claim if fits { @follows(plan, []) and @is_in_order(plan, removed.slots) }
 
   var pending = List<(GroupId, GroupId)>()
   push_children(edit pending, parent, tops)
   while pending.pop() is some((id, owner)) {
     invariant @keeps_links(old self)
     invariant if (old removed).accounts_for(old @values) { removed.accounts_for(@values) }
-    invariant if fits { @follows(plan, pending) }
+    invariant if fits {
+      @follows(plan, pending) and @is_in_order(plan, removed.slots)
+    }
 
     spec before = self
     spec rest = pending
+    spec was = removed
     group = @remove_group(id, edit removed)
     removed.groups.push(:vanished(id, owner))
     push_children(edit pending, id, group.children)
     proof if fits {
       @removal_follows(before, plan, rest + [(id, owner)], pending, id)
+      @removal_is_in_order(before, plan, rest + [(id, owner)], id, was, removed)
     }
   }
 }
@@ -279,6 +307,7 @@ fn Memory.remove_trees(
 fn Memory.remove_group(edit self, id: GroupId, edit removed: Removed<K, V>) -> Group<K, I> {
   claim @keeps_links(old self) and @lacks_group(old self, id)
   claim if (old removed).accounts_for(old @values) { removed.accounts_for(@values) }
+  claim removed.adds_from(old removed, (old self).slots(id))
   claim result.children == (old self).children(id)
 
   group = @groups.remove(id.id) else panic("a group has only one parent")
@@ -307,10 +336,11 @@ fn push_children<K: Key + Copy + Owned>(
 
 fn Memory.remove_values(edit self, calls: [Call<K, Slot?>], edit removed: Removed<K, V>) {
   claim identical(@groups, old @groups) and @lacks_values(old self, calls)
+  claim removed.adds_from(old removed, calls)
   claim if (old removed).accounts_for(old @values) { removed.accounts_for(@values) }
 
   for at, call in calls {
-    invariant @lacks_values(old self, calls[..at])
+    invariant @lacks_values(old self, calls[..at]) and removed.adds_from(old removed, calls)
     invariant if (old removed).accounts_for(old @values) { removed.accounts_for(@values) }
 
     slot = call.id else continue

@@ -5,7 +5,7 @@
 
 pub module
 
-part pass, finish, invalid, rules, proofs/drafts, proofs/applying
+part pass, finish, invalid, rules, proofs/drafts, proofs/applying, proofs/order
 
 import ./arena { Arena }
 import ./moves

@@ -52,7 +52,9 @@ pub spec fn Memory.last_run(self, id: GroupId) -> Run<K>? { @last_pass.runs.get(
 
 // What a pass that finishes promises, given the memory that it began with and its report.
 pub spec fn Memory.keeps_promises(self, before: Memory<K, I, V>, report: Report<K, V>) -> Bool {
-  @stores_calls(before) and @cleans_up_once(before, report.cleanup)
+  @stores_calls(before)
+    and @cleans_up_once(before, report.cleanup)
+    and @cleans_up_children_first(before)
 }
 
 // Whether each group that ran now has exactly the calls that it made, and each other group that's
@@ -93,6 +95,28 @@ spec fn Memory.is_latest(self, before: Memory<K, I, V>, slot: Slot, value: V) ->
   } else {
     before.values.get(slot.id) is some(stored) and identical(value, stored.value)
   }
+}
+
+// Whether no value is cleaned up before one that belonged to a group inside its own.
+pub spec fn Memory.cleans_up_children_first(self, before: Memory<K, I, V>) -> Bool {
+  cleaned = @last_pass.cleaned
+  every j in 0..cleaned.size {
+    every i in 0..j { not before.is_deeper(cleaned[j], cleaned[i]) }
+  }
+}
+
+spec fn Memory.is_deeper(self, slot: Slot, other: Slot) -> Bool {
+  @owner(slot) is some(inner) and @owner(other) is some(outer) and @is_inside(inner, outer)
+}
+
+// Whether `above` is a group's parent, or its parent's parent, and so on.
+pub spec fn Memory.is_inside(self, id: GroupId, above: GroupId) -> Bool {
+  decreases birth(id)
+  claim if result { birth(above) < birth(id) }
+
+  @parent(id) is some(parent)
+    and birth(parent) < birth(id)
+    and (parent == above or @is_inside(parent, above))
 }
 
 // A group that was made later has a higher number.

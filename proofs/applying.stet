@@ -182,8 +182,17 @@ spec fn Plan.expects_all(self, revisions: [Revision<K>]) -> Bool {
   }) and every id: GroupId { revisions_of(revisions, id) == Int(@waiting.has(id)) }
 }
 
+proof fn Plan.has_ended(self) {
+  require @expects_all([])
+  claim identical(self, @ended())
+
+  if @waiting.keys().first() is some(id) { prove @waiting.has(id) }
+  prove @waiting.is_empty()
+}
+
 proof fn Memory.starts_plan(self, before: Memory<K, I, V>, draft: Draft<K, I, V>) {
   require draft.fits(before), @has_additions(before, draft)
+  claim @is_in_order(@plan(draft), [])
   claim @follows(@plan(draft), []) and @plan(draft).expects_all(draft.revisions)
 
   plan = @plan(draft)
@@ -202,6 +211,7 @@ proof fn Memory.starts_plan(self, before: Memory<K, I, V>, draft: Draft<K, I, V>
   prove plan.is_sound()
   prove @groups_follow(plan, [])
   prove @values_follow(plan)
+  prove every id: GroupId { not @is_cut_off(plan, id) }
 }
 
 // Whether this is `before` with new slots for one group, and without the values that it dropped.
