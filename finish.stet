@@ -35,12 +35,14 @@ fn Memory.finish(edit self, top: GroupId, take draft: Draft<K, I, V>) -> Report<
   spec whole = old draft
   spec fits = whole.fits(before) and whole.top == top
   claim @keeps_links(old self)
-  claim if fits { @is_tree() and @keeps_promises(old self, result) }
+  claim if fits { @is_tree() }
+  claim if fits and before.are_marks_linked() { @keeps_promises(before, top, result) }
+
+  @clear_marks(top)
 
   // The new ids were predicted from the arenas as they were, so nothing can be removed before this.
   @add_groups(take draft.new_groups)
   @store_values(take draft.new_values, take draft.edited_values)
-  @clear_marks(top)
 
   prove @has_additions(before, whole)
   spec plan = @plan(whole)
@@ -52,6 +54,7 @@ fn Memory.finish(edit self, top: GroupId, take draft: Draft<K, I, V>) -> Report<
   proof if fits {
     @ends_pass(before, whole, plan, removed)
     @ends_in_order(before, whole, plan.ended(), removed.slots)
+    if before.are_marks_linked() { @ends_with_marks(before, whole) }
   }
 
   removed.groups.reverse()
@@ -101,10 +104,10 @@ fn Memory.store_values(edit self, take made: List<Remembered<V>>, take edited: M
 }
 
 fn Memory.store_inputs(edit self, take inputs: List<(GroupId, I?)>, edit changes: List<Change<K>>) {
-  claim @keeps_links(old self) and @has_shape_of(old self) and identical(@values, old @values)
+  claim @keeps_marks(old self) and @has_shape_of(old self) and identical(@values, old @values)
 
   for (group, input) in take inputs {
-    invariant @keeps_links(old self) and @has_shape_of(old self)
+    invariant @keeps_marks(old self) and @has_shape_of(old self)
 
     @group(group).input = input
     changes.push(:updated(group))
@@ -141,7 +144,7 @@ fn Memory.revise_all(
   spec fits = (old self).follows(plan, [])
     and (old self).is_in_order(plan, (old removed).slots)
     and plan.expects_all(old revisions)
-  claim @keeps_links(old self)
+  claim @keeps_marks(old self)
   claim if (old removed).accounts_for(old @values) { removed.accounts_for(@values) }
   claim if fits {
     @follows(plan.ended(), []) and @is_in_order(plan.ended(), removed.slots)
@@ -152,7 +155,7 @@ fn Memory.revise_all(
   spec all = sorted
   spec var now: Plan<K, I, V> = plan
   for at, revision in take sorted {
-    invariant @keeps_links(old self)
+    invariant @keeps_marks(old self)
     invariant if (old removed).accounts_for(old @values) { removed.accounts_for(@values) }
     invariant identical(now.ended(), plan.ended())
     invariant if fits {
@@ -179,7 +182,7 @@ fn Memory.revise(
     and (old self).is_in_order(plan, (old removed).slots)
     and plan.expects(old revision)
     and plan.is_next((old revision).group)
-  claim @keeps_links(old self)
+  claim @keeps_marks(old self)
   claim if (old removed).accounts_for(old @values) { removed.accounts_for(@values) }
   claim if fits {
     @follows(plan.after(revision.group), [])
@@ -217,7 +220,7 @@ fn Memory.revise_slots(
   take arrangement: Arrangement<K, Slot?>,
   edit removed: Removed<K, V>,
 ) {
-  claim @keeps_links(old self)
+  claim @keeps_marks(old self)
   claim if (old removed).accounts_for(old @values) { removed.accounts_for(@values) }
   claim removed.adds_from(old removed, (old self).slots(group))
   claim arrangement.turns((old self).slots(group), @slots(group))
@@ -234,7 +237,7 @@ fn Memory.revise_children(
   group: GroupId,
   take arrangement: Arrangement<K, GroupId>,
 ) -> List<Child<K>> {
-  claim @keeps_links(old self) and identical(@values, old @values)
+  claim @keeps_marks(old self) and identical(@values, old @values)
   claim arrangement.turns((old self).children(group), @children(group))
   claim if adds_only_new_groups(arrangement, (old self).children(group)) {
     @has_children_of(old self, group, @children(group), result)
@@ -278,14 +281,14 @@ fn Memory.remove_trees(
 ) {
   spec fits = (old self).follows(plan, tops.map(top => (top.id, parent)))
     and (old self).is_in_order(plan, (old removed).slots)
-  claim @keeps_links(old self)
+  claim @keeps_marks(old self)
   claim if (old removed).accounts_for(old @values) { removed.accounts_for(@values) }
   claim if fits { @follows(plan, []) and @is_in_order(plan, removed.slots) }
 
   var pending = List<(GroupId, GroupId)>()
   push_children(edit pending, parent, tops)
   while pending.pop() is some((id, owner)) {
-    invariant @keeps_links(old self)
+    invariant @keeps_marks(old self)
     invariant if (old removed).accounts_for(old @values) { removed.accounts_for(@values) }
     invariant if fits {
       @follows(plan, pending) and @is_in_order(plan, removed.slots)
@@ -305,7 +308,7 @@ fn Memory.remove_trees(
 }
 
 fn Memory.remove_group(edit self, id: GroupId, edit removed: Removed<K, V>) -> Group<K, I> {
-  claim @keeps_links(old self) and @lacks_group(old self, id)
+  claim @keeps_marks(old self) and @lacks_group(old self, id)
   claim if (old removed).accounts_for(old @values) { removed.accounts_for(@values) }
   claim removed.adds_from(old removed, (old self).slots(id))
   claim result.children == (old self).children(id)

@@ -18,7 +18,7 @@ pub fn Memory.invalidate(edit self, group: GroupId) -> ignorable Bool {
   @group(current).is_invalid = true
   while @parent(current) is some(parent) {
     invariant if (old self).are_marks_linked() {
-      every id: GroupId { id == current or @is_linked(id) }
+      @are_marks_downward() and every id: GroupId { id == current or @is_linked(id) }
     }
 
     // If the parent knew already, so do all the groups above it.
@@ -71,11 +71,24 @@ fn Group.is_stale(self) -> Bool { @is_invalid or not @stale_children.is_empty() 
 // to vanish.
 fn Memory.clear_marks(edit self, top: GroupId) {
   claim @keeps_links(old self) and @has_shape_of(old self) and identical(@values, old @values)
+  claim every id: arena.Id { @groups.turn(id) == (old @groups).turn(id) }
+  claim if (old self).is_valid() { @clears_marks(old self, top) }
 
   var pending: List<GroupId> = [top]
   while pending.pop() is some(id) {
     invariant if (old self).are_marks_linked() {
-      every other: GroupId { pending.has(other) or @is_linked(other) }
+      @are_marks_downward() and every other: GroupId { pending.has(other) or @is_linked(other) }
+    }
+
+    invariant @has_shape_of(old self) and (pending.has(top) or not @is_stale(top))
+    invariant if (old self).is_valid() {
+      (every other in pending {
+        if @has(other) { (old self).is_within(other, top) }
+      })
+        and every other: GroupId {
+          @is_invalid(other) == (old self).is_invalid(other)
+            or (not @is_invalid(other) and (old self).is_within(other, top))
+        }
     }
 
     edit group = @group(id)
@@ -83,10 +96,17 @@ fn Memory.clear_marks(edit self, top: GroupId) {
     pending.append(replace(edit group.stale_children, Set()).keys())
   }
 
+  prove every id: GroupId {
+    if (old self).is_valid() and (old self).is_inside(id, top) { not @is_stale(id) }
+  } by {
+    if @is_stale(id) { @is_stale_above(old self, id, top) }
+  }
+
   // A group above may have been stale only because of this one.
   var current = top
   while not @group(current).is_stale() and @parent(current) is some(parent) {
     invariant @keeps_links(old self)
+    invariant if (old self).is_valid() { @clears_marks(old self, top) }
 
     if not @group(parent).stale_children.swap_remove(current) { break }
     current = parent
@@ -95,7 +115,18 @@ fn Memory.clear_marks(edit self, top: GroupId) {
 
 // Whether the parent of each stale group knows that it's stale, and so is stale too.
 pub spec fn Memory.are_marks_linked(self) -> Bool {
-  every id: GroupId { @is_linked(id) }
+  @are_marks_downward() and every id: GroupId { @is_linked(id) }
+}
+
+// Whether a group's stale children are its own, unless they've vanished.
+spec fn Memory.are_marks_downward(self) -> Bool {
+  every parent: GroupId {
+    every id: GroupId {
+      if @groups.get(parent.id) is some(above) and above.stale_children.has(id) {
+        @groups.future_position(id.id) is none and if @has(id) { @parent(id) == parent }
+      }
+    }
+  }
 }
 
 pub spec fn Memory.keeps_links(self, before: Memory<K, I, V>) -> Bool {

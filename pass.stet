@@ -162,8 +162,10 @@ fn Pass.unkeyed_child(edit self, name: Str) -> GroupId {
 }
 
 fn Pass.keyed_child(edit self, name: Str, key: K) -> GroupId {
-  claim @follows(old self)
-  claim if succeeds and (old self).is_sound() { @can_enter(result) }
+  claim @is_at(old self)
+  claim if (old self).is_sound() {
+    if succeeds { @can_enter(result) } else { @is_sound() }
+  }
 
   spec before = self
   found = @frame.children.match_keyed(name, key) catch duplicate {
@@ -257,6 +259,7 @@ fn Pass.open(edit self, group: GroupId) -> Frame<K> {
   outer = replace(edit @frame, Frame.new(@memory, group, @opened))
   @frame.above = proof_only(outer.above.with_entry(outer.group, outer.run()))
   @opened += 1
+  proof if (old self).can_enter(group) { @may_open(old self, group) }
   outer
 }
 

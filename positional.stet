@@ -5,7 +5,7 @@
 
 pub module
 
-part pass, finish, invalid, rules, proofs/drafts, proofs/applying, proofs/order
+part pass, finish, invalid, rules, proofs/drafts, proofs/applying, proofs/order, proofs/marks
 
 import ./arena { Arena }
 import ./moves
@@ -68,7 +68,7 @@ pub type Memory<K: Key + Copy + Owned, I: Equal + Copy + Owned, V: Owned> {
   }
 
 pub fn Memory.new() -> Memory<K, I, V> {
-  claim result.is_tree() and result.are_marks_linked()
+  claim result.is_valid()
 
   var groups = Arena<Group<K, I>>.new()
   root = GroupId { id: groups.add(Group { parent: none }) }
@@ -80,7 +80,7 @@ pub fn Memory.new() -> Memory<K, I, V> {
 pub fn Memory.run<K, I, V, E>(edit self, body: fn(edit Pass<K, I, V>) fails E) -> Report<K, V>
     fails Abandoned<V, E> {
   claim if fails { @is_same_as(old self) }
-  claim if succeeds and (old self).is_tree() { @keeps_promises(old self, result) }
+  claim if succeeds and (old self).is_valid() { @keeps_promises(old self, old @root, result) }
 
   @run_from(@root, (edit pass, _) => body(edit pass))
 }
@@ -97,8 +97,8 @@ pub fn Memory.rerun<K, I, V, E>(
 ) -> Report<K, V>? fails Abandoned<V, E> {
   claim if fails { @is_same_as(old self) }
   claim if succeeds { (result is not none) == (old self).has(group) }
-  claim if succeeds and result is some(report) and (old self).is_tree() {
-    @keeps_promises(old self, report)
+  claim if succeeds and result is some(report) and (old self).is_valid() {
+    @keeps_promises(old self, group, report)
   }
 
   if not @has(group) { return none }
@@ -107,7 +107,7 @@ pub fn Memory.rerun<K, I, V, E>(
 
 // Runs an empty pass, so that every group vanishes and every value is returned for cleanup.
 pub fn Memory.clear(edit self) -> Report<K, V> {
-  claim if (old self).is_tree() { @keeps_promises(old self, result) }
+  claim if (old self).is_valid() { @keeps_promises(old self, old @root, result) }
 
   @finish(@root, Pass.new(self, @root).into_draft())
 }
@@ -120,16 +120,20 @@ fn Memory.run_from<K, I, V, E>(
   claim @keeps_links(old self)
   claim if fails { @is_same_as(old self) }
   claim if (old self).is_tree() and (old self).has(top) { @is_tree() }
-  claim if succeeds and (old self).is_tree() and (old self).has(top) {
-    @keeps_promises(old self, result)
+  claim if succeeds and (old self).is_valid() and (old self).has(top) {
+    @keeps_promises(old self, top, result)
   }
 
   var pass = Pass.new(self, top)
+  spec start = pass
   body(edit pass, @group(top).input) catch reason {
     fail Abandoned { reason, cleanup: @abandon(pass.into_draft()) }
   }
 
-  @finish(top, pass.into_draft())
+  prove pass.follows(start)
+  draft = pass.into_draft()
+  prove if @is_tree() and @has(top) { draft.fits(self) and draft.top == top }
+  @finish(top, draft)
 }
 
 // Returns a remembered value, or none if it has been returned for cleanup.

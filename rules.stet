@@ -50,23 +50,35 @@ spec fn Memory.has_parents(self) -> Bool {
 // Returns none unless this group ran in the last pass that finished.
 pub spec fn Memory.last_run(self, id: GroupId) -> Run<K>? { @last_pass.runs.get(id) }
 
-// What a pass that finishes promises, given the memory that it began with and its report.
-pub spec fn Memory.keeps_promises(self, before: Memory<K, I, V>, report: Report<K, V>) -> Bool {
+// A new memory is valid, and every method keeps it so.
+pub spec fn Memory.is_valid(self) -> Bool { @is_tree() and @are_marks_linked() }
+
+// What's true once a pass over `top` has finished with this report.
+pub spec fn Memory.keeps_promises(
+  self,
+  before: Memory<K, I, V>,
+  top: GroupId,
+  report: Report<K, V>,
+) -> Bool {
   @stores_calls(before)
     and @cleans_up_once(before, report.cleanup)
     and @cleans_up_children_first(before)
+    and @runs_invalid_groups(before, top)
 }
 
 // Whether each group that ran now has exactly the calls that it made, and each other group that's
-// left has those that it had.
+// left has those that it had. No group has a new parent.
 pub spec fn Memory.stores_calls(self, before: Memory<K, I, V>) -> Bool {
-  every id: GroupId {
-    if @last_run(id) is some(run) {
-      @has(id) and @children(id) == run.children and @slots(id) == run.slots
-    } else {
-      not @has(id) or (@children(id) == before.children(id) and @slots(id) == before.slots(id))
+  (every id: GroupId {
+    if @has(id) and before.has(id) { @parent(id) == before.parent(id) }
+  })
+    and every id: GroupId {
+      if @last_run(id) is some(run) {
+        @has(id) and @children(id) == run.children and @slots(id) == run.slots
+      } else {
+        not @has(id) or (@children(id) == before.children(id) and @slots(id) == before.slots(id))
+      }
     }
-  }
 }
 
 // Whether `cleanup` has each value that has left the memory exactly once, and nothing else. That
@@ -107,6 +119,19 @@ pub spec fn Memory.cleans_up_children_first(self, before: Memory<K, I, V>) -> Bo
 
 spec fn Memory.is_deeper(self, slot: Slot, other: Slot) -> Bool {
   @owner(slot) is some(inner) and @owner(other) is some(outer) and @is_inside(inner, outer)
+}
+
+// Whether each invalid group in `top` has run or vanished, and each that has done neither is still
+// invalid. No other group is.
+pub spec fn Memory.runs_invalid_groups(self, before: Memory<K, I, V>, top: GroupId) -> Bool {
+  every id: GroupId {
+    is_due = before.is_invalid(id) and @has(id) and @last_run(id) is none
+    @is_invalid(id) == is_due and not (is_due and before.is_within(id, top))
+  }
+}
+
+pub spec fn Memory.is_within(self, id: GroupId, top: GroupId) -> Bool {
+  id == top or @is_inside(id, top)
 }
 
 // Whether `above` is a group's parent, or its parent's parent, and so on.

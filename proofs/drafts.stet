@@ -28,6 +28,12 @@ spec fn Pass.is_at(self, before: Pass<K, I, V>) -> Bool {
 spec fn Pass.is_sound(self) -> Bool {
   opaque
 
+  @is_consistent() and @memory.has_run_stale(@runs(), none)
+}
+
+spec fn Pass.is_consistent(self) -> Bool {
+  opaque
+
   @memory.is_tree()
     and @draft.is_tree(@memory, @runs())
     and @draft.has_revisions(@memory)
@@ -63,7 +69,10 @@ spec fn Frame.is_matching<K, I: Equal + Copy + Owned, V: Owned>(
 spec fn Draft.fits(self, memory: Memory<K, I, V>) -> Bool {
   opaque
 
-  memory.is_tree() and @is_tree(memory, @runs) and @has_revisions(memory)
+  memory.is_tree()
+    and @is_tree(memory, @runs)
+    and @has_revisions(memory)
+    and memory.has_run_stale(@runs, none)
 }
 
 spec fn Draft.adds_group(self, memory: Memory<K, I, V>, id: GroupId) -> Bool {
@@ -198,7 +207,10 @@ spec fn adds_only_new_slots<K: Key + Copy + Owned>(
 
 // Whether the running group has just called this child, which hasn't run yet.
 spec fn Pass.can_enter(self, id: GroupId) -> Bool {
-  @is_sound() and times(@frame.children.calls, id) == 1 and not @runs().has(id)
+  @is_consistent()
+    and @memory.has_run_stale(@runs(), id)
+    and times(@frame.children.calls, id) == 1
+    and not @runs().has(id)
 }
 
 // Whether `outer` is the frame that the running group was opened from.
@@ -209,9 +221,9 @@ spec fn Pass.can_resume(self, outer: Frame<K>) -> Bool {
     and identical(@frame.above, outer.above.with_entry(outer.group, outer.run()))
 }
 
-// Calling one of the running group's old children or values, or none, keeps a pass sound.
+// Calling one of the running group's old children or values, or none, keeps a pass consistent.
 proof fn Pass.may_match(self, before: Pass<K, I, V>) {
-  require before.is_sound(), @is_at(before), identical(@draft, before.draft)
+  require before.is_consistent(), @is_at(before), identical(@draft, before.draft)
   require @opened == before.opened, @frame.order == before.frame.order, @frame.is_matching(@memory)
   require every id: GroupId {
     times(@frame.children.calls, id) == times(before.frame.children.calls, id)
@@ -223,11 +235,39 @@ proof fn Pass.may_match(self, before: Pass<K, I, V>) {
       or (times(@frame.slots.calls, some(slot)) == 1 and @memory.owner(slot) == @frame.group)
   }
 
-  claim @is_sound()
+  claim @is_consistent()
 
-  unfold before.is_sound()
+  unfold before.is_consistent()
   prove @draft.runs_are_called(@memory, @runs())
   prove @draft.calls_are_own(@memory, @runs())
   prove @draft.additions_are_called(@memory, @runs())
   prove @is_nested()
+}
+
+proof fn Pass.may_open(self, before: Pass<K, I, V>, group: GroupId) {
+  require before.can_enter(group),
+    identical(@memory, before.memory),
+    identical(@draft, before.draft)
+  require @frame.group == group, @frame.order == before.opened, @opened == before.opened + 1
+  require @frame.children.calls.is_empty(),
+    @frame.slots.calls.is_empty(),
+    @frame.is_matching(@memory)
+  require identical(
+    @frame.above,
+    before.frame.above.with_entry(before.frame.group, before.frame.run()),
+  )
+  claim @is_sound()
+
+  unfold before.is_consistent()
+  prove every id: GroupId {
+    if id != group { identical(@runs().get(id), before.runs().get(id)) }
+  }
+
+  prove @draft.parent(@memory, group) == before.frame.group
+  prove birth(@draft.top) < birth(group)
+  prove @draft.runs_are_called(@memory, @runs())
+  prove @draft.calls_are_own(@memory, @runs())
+  prove @draft.additions_are_called(@memory, @runs())
+  prove @is_nested()
+  prove @is_consistent()
 }

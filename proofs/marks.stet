@@ -1,0 +1,93 @@
+// Why a pass clears the marks of exactly the groups that it ran.
+
+part of positional
+
+spec fn Memory.is_stale(self, id: GroupId) -> Bool {
+  @groups.get(id.id) is some(group) and group.is_stale()
+}
+
+// Each stale child that a group called has run too, apart from one that's about to.
+spec fn Memory.has_run_stale(self, runs: Runs<K>, next: GroupId?) -> Bool {
+  every group: GroupId {
+    every id: GroupId {
+      if runs.get(group) is some(run) and times(run.children, id) > 0 and @is_stale(id) {
+        runs.has(id) or id == next
+      }
+    }
+  }
+}
+
+// Whether the groups that are left are as invalid as they were.
+spec fn Memory.keeps_marks(self, before: Memory<K, I, V>) -> Bool {
+  @keeps_links(before) and every id: GroupId {
+    if @has(id) { before.has(id) and @is_invalid(id) == before.is_invalid(id) }
+  }
+}
+
+// Whether the groups that are invalid are those that were, outside `top`.
+spec fn Memory.clears_marks(self, before: Memory<K, I, V>, top: GroupId) -> Bool {
+  every id: GroupId {
+    if @has(id) {
+      @is_invalid(id) == (before.is_invalid(id) and not before.is_within(id, top))
+    }
+  }
+}
+
+// `shape` has the same tree as this memory.
+proof fn Memory.is_stale_above(self, shape: Memory<K, I, V>, id: GroupId, above: GroupId) {
+  require @are_marks_linked(), @has_shape_of(shape), shape.has_parents()
+  require @is_stale(id), shape.is_inside(id, above)
+  decreases birth(id)
+  claim @is_stale(above)
+
+  prove @is_linked(id)
+
+  if shape.parent(id) is some(parent) and parent != above { @is_stale_above(shape, parent, above) }
+}
+
+// If a stale group is left, then so is its parent, which is stale too. So that ran, and called it.
+proof fn Memory.stale_has_run(self, before: Memory<K, I, V>, top: GroupId, id: GroupId) {
+  require before.are_marks_linked(), before.has_parents(), @is_tree(), @stores_calls(before)
+  require before.has_run_stale(@last_pass.runs, none), @last_run(top) is not none
+  require @has(id), before.is_stale(id), before.is_within(id, top)
+  decreases birth(id)
+  claim @last_run(id) is not none
+
+  prove before.is_linked(id)
+
+  if id != top and before.parent(id) is some(parent) {
+    prove @parent(id) == parent and times(@children(parent), id) == 1
+    @stale_has_run(before, top, parent)
+  }
+}
+
+proof fn Draft.runs_within_top(self, memory: Memory<K, I, V>, id: GroupId) {
+  require @fits(memory), @runs.has(id), memory.has(id)
+  decreases birth(id)
+  claim memory.is_within(id, @top)
+
+  unfold @fits(memory)
+  prove not @adds_group(memory, id)
+  if id != @top and memory.parent(id) is some(parent) { @runs_within_top(memory, parent) }
+}
+
+proof fn Memory.ends_with_marks(self, before: Memory<K, I, V>, draft: Draft<K, I, V>) {
+  require draft.fits(before), before.are_marks_linked(), identical(@last_pass.runs, draft.runs)
+  require @is_tree(), @stores_calls(before), @clears_marks(before, draft.top)
+  claim @runs_invalid_groups(before, draft.top)
+
+  unfold draft.fits(before)
+  prove every id: GroupId {
+    if @has(id) and before.is_invalid(id) and before.is_within(id, draft.top) {
+      @last_run(id) is not none
+    }
+  } by {
+    @stale_has_run(before, draft.top, id)
+  }
+
+  prove every id: GroupId {
+    if before.is_invalid(id) and draft.runs.has(id) { before.is_within(id, draft.top) }
+  } by {
+    draft.runs_within_top(before, id)
+  }
+}
