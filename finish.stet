@@ -35,6 +35,7 @@ fn Memory.finish(edit self, top: GroupId, take draft: Draft<K, I, V>) -> Report<
   spec whole = old draft
   spec fits = whole.fits(before) and whole.top == top
   claim @keeps_links(old self)
+  claim @root == before.root and identical(@last_pass.runs, whole.runs)
   claim if fits { @is_tree() }
   claim if fits and before.are_marks_linked() { @keeps_promises(before, top, result) }
 

@@ -50,12 +50,16 @@ pub fn Pass.current(self) -> GroupId { @frame.group }
 
 // Runs `body` in a child group. Siblings with the same name are told apart by their order.
 pub fn Pass.group<K, I, V, E>(edit self, name: Str, body: fn(edit Pass<K, I, V>) fails E) fails E {
+  claim @has_called_child(old self, name, none)
+
   @enter(@unkeyed_child(name), none, body)
 }
 
 // Runs `body` in a child group that follows its key wherever that moves among its siblings.
 pub fn Pass.keyed<K, I, V, E>(edit self, name: Str, key: K, body: fn(edit Pass<K, I, V>) fails E)
     fails E | DuplicateKey<K> {
+  claim if succeeds { @has_called_child(old self, name, key) }
+
   @enter(@keyed_child(name, key), none, body)
 }
 
@@ -63,6 +67,8 @@ pub fn Pass.keyed<K, I, V, E>(edit self, name: Str, key: K, body: fn(edit Pass<K
 // invalid. So `body` must depend on nothing but the input and the group's own values.
 pub fn Pass.memo<K, I, V, E>(edit self, name: Str, input: I, body: fn(edit Pass<K, I, V>) fails E)
     fails E {
+  claim @has_called_child(old self, name, none)
+
   group = @unkeyed_child(name)
   if not @memory.can_skip(group, input) { @enter(group, input, body) }
 }
@@ -75,6 +81,8 @@ pub fn Pass.keyed_memo<K, I, V, E>(
   input: I,
   body: fn(edit Pass<K, I, V>) fails E,
 ) fails E | DuplicateKey<K> {
+  claim if succeeds { @has_called_child(old self, name, key) }
+
   group = @keyed_child(name, key)
   if not @memory.can_skip(group, input) { @enter(group, input, body) }
 }
@@ -82,6 +90,8 @@ pub fn Pass.keyed_memo<K, I, V, E>(
 // Returns the slot of the value that this call remembered in the last pass, or of a new one from
 // `make`. Calls with the same name are told apart by their order.
 pub fn Pass.remember<K, I, V, E>(edit self, name: Str, make: fn() -> V fails E) -> Slot fails E {
+  claim @has_called_value(old self, name, none, if succeeds { some(result) } else { none })
+
   if @unkeyed_value(name) is some(slot) { return slot }
   value = make() catch reason {
     @keep_place(name)
@@ -99,6 +109,8 @@ pub fn Pass.remember_keyed<K, I, V, E>(
   key: K,
   make: fn() -> V fails E,
 ) -> Slot fails E | DuplicateKey<K> {
+  claim if succeeds { @has_called_value(old self, name, key, result) }
+
   @keyed_value(name, key) else @add_value(name, key, make())
 }
 
@@ -162,7 +174,7 @@ fn Pass.unkeyed_child(edit self, name: Str) -> GroupId {
 }
 
 fn Pass.keyed_child(edit self, name: Str, key: K) -> GroupId {
-  claim @is_at(old self)
+  claim @is_at(old self) and if succeeds { @has_called_child(old self, name, key) }
   claim if (old self).is_sound() {
     if succeeds { @can_enter(result) } else { @is_sound() }
   }
@@ -190,23 +202,24 @@ fn Pass.unkeyed_value(edit self, name: Str) -> Slot? {
   claim @follows(old self)
 
   spec before = self
-  last = @frame.slots.match_unkeyed(name)
-  if last is some(none) { @frame.slots.take_back() }
+  matched = @frame.slots.match_unkeyed(name)
+  if matched is some(none) { @frame.slots.take_back() }
   proof if before.is_sound() { @may_match(before) }
-  try last
+  try matched
 }
 
 fn Pass.keyed_value(edit self, name: Str, key: K) -> Slot? {
   claim @follows(old self)
 
   spec before = self
-  last = @frame.slots.match_keyed(name, key) catch duplicate {
+  matched = @frame.slots.match_keyed(name, key) catch duplicate {
     proof if before.is_sound() { @may_match(before) }
     fail duplicate
   }
 
   proof if before.is_sound() { @may_match(before) }
-  try last
+  slot = try matched
+  slot else panic("only an unkeyed call is kept without a value")
 }
 
 // An unkeyed call whose `make` failed keeps its place, or in the next pass it would be given a
@@ -242,6 +255,7 @@ fn Pass.enter<K, I, V, E>(
   body: fn(edit Pass<K, I, V>) fails E,
 ) fails E {
   claim @is_at(old self) and if (old self).can_enter(group) { @is_sound() }
+  claim identical(@frame, old @frame)
 
   outer = @open(group)
   body(edit self) catch reason {
@@ -303,15 +317,4 @@ fn Pass.into_draft(take self) -> Draft<K, I, V> {
   }
 
   draft
-}
-
-// The children that the running group has called so far.
-pub spec fn Pass.child_calls(self) -> [Child<K>] { @frame.children.calls }
-
-// Whether a group last ran with this input, and isn't marked as invalid or as holding one that is.
-pub spec fn Pass.is_up_to_date(self, group: GroupId, input: I) -> Bool {
-  @memory.groups.get(group.id) is some(stored)
-    and stored.input == input
-    and not stored.is_invalid
-    and stored.stale_children.size == 0
 }

@@ -108,8 +108,11 @@ pub fn Memory.rerun<K, I, V, E>(
 // Runs an empty pass, so that every group vanishes and every value is returned for cleanup.
 pub fn Memory.clear(edit self) -> Report<K, V> {
   claim if (old self).is_valid() { @keeps_promises(old self, old @root, result) }
+  claim if (old self).is_valid() { @is_empty() }
 
-  @finish(@root, Pass.new(self, @root).into_draft())
+  report = @finish(@root, Pass.new(self, @root).into_draft())
+  proof if (old self).is_valid() { @has_only_root() }
+  report
 }
 
 fn Memory.run_from<K, I, V, E>(

@@ -1,7 +1,7 @@
 // This file is only here for its proofs. A function that takes a closure is proved for the closures
 // that it's given, so this gives a pass one that makes any calls, nested to any depth. It may fail
 // anywhere, and may catch the failure.
-import ./positional { DuplicateKey, GroupId, Memory, Pass }
+import ./positional { Child, DuplicateKey, GroupId, Memory, Pass }
 
 pub type Action =
   | group(Text, List<Action>)
@@ -89,4 +89,40 @@ pub fn run_group(edit pass: Pass<Int, Int, Int>, name: Str, key: Int?) -> Int {
   }
 
   runs
+}
+
+// However rows are reordered, each one that had its key before is the same group as before. They're
+// stored in their new order, for the next pass to match against.
+pub fn show_rows(edit memory: Memory<Int, Int, Int>, keys: [Int], body: [Action]) {
+  spec before = (old memory).children((old memory).root)
+  claim if succeeds and (old memory).is_valid() {
+    has_rows(memory.children(memory.root), keys, before)
+  }
+
+  _ = memory.run((edit pass) => call_rows(edit pass, keys, body))
+}
+
+fn call_rows(edit pass: Pass<Int, Int, Int>, keys: [Int], body: [Action]) {
+  spec starts = (old pass).is_sound() and (old pass).child_calls().is_empty()
+  claim pass.follows(old pass)
+  claim if succeeds and starts {
+    has_rows(pass.child_calls(), keys, (old pass).last_children())
+  }
+
+  for at, key in keys {
+    invariant pass.follows(old pass)
+    invariant if starts {
+      has_rows(pass.child_calls(), keys[..at], (old pass).last_children())
+    }
+
+    pass.keyed("row", key, (edit row) => act(edit row, body))
+  }
+}
+
+spec fn has_rows(rows: [Child<Int>], keys: [Int], before: [Child<Int>]) -> Bool {
+  rows.size == keys.size and every at, row in rows {
+    row.name == "row"
+      and row.key == keys[at]
+      and if (any was in before { was.name == "row" and was.key == keys[at] }) { before.has(row) }
+  }
 }

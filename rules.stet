@@ -144,6 +144,10 @@ pub spec fn Memory.is_inside(self, id: GroupId, above: GroupId) -> Bool {
     and (parent == above or @is_inside(parent, above))
 }
 
+pub spec fn Memory.is_empty(self) -> Bool {
+  (every id: GroupId { @has(id) == (id == @root) }) and every slot: Slot { @owner(slot) is none }
+}
+
 // A group that was made later has a higher number.
 pub spec fn birth(group: GroupId) -> Int { group.id.serial }
 
@@ -154,3 +158,54 @@ pub spec fn Memory.slots(self, group: GroupId) -> [Call<K, Slot?>] {
 
 // Returns none unless the memory holds this value.
 pub spec fn Memory.owner(self, slot: Slot) -> GroupId? { @values.get(slot.id)?.owner }
+
+// The children that the running group has called so far.
+pub spec fn Pass.child_calls(self) -> [Child<K>] { @frame.children.calls }
+
+// The children that the running group had before this pass.
+pub spec fn Pass.last_children(self) -> [Child<K>] { @memory.children(@current()) }
+
+// Whether a group last ran with this input, and isn't marked as invalid or as holding one that is.
+pub spec fn Pass.is_up_to_date(self, group: GroupId, input: I) -> Bool {
+  @memory.groups.get(group.id) is some(stored)
+    and stored.input == input
+    and not stored.is_invalid
+    and stored.stale_children.size == 0
+}
+
+// Whether the running group has called one more child, with this name and key.
+pub spec fn Pass.has_called_child(self, before: Pass<K, I, V>, name: Str, key: K?) -> Bool {
+  @child_calls().last() is some(call)
+    and call.name == name
+    and call.key == key
+    and @child_calls() == before.child_calls() + [call]
+    and if before.is_sound() { is_match(call, @last_children(), not @memory.has(call.id)) }
+}
+
+// Whether the running group has asked for one more value, and got this slot.
+pub spec fn Pass.has_called_value(
+  self,
+  before: Pass<K, I, V>,
+  name: Str,
+  key: K?,
+  slot: Slot?,
+) -> Bool {
+  call = Call { name, key, id: slot }
+  @frame.slots.calls == before.frame.slots.calls + [call]
+    and if before.is_sound() and slot is some(held) {
+      is_match(call, @memory.slots(@current()), @memory.owner(held) is none)
+    }
+}
+
+// Whether a call repeats one from the last pass. If not it's new, and none of those had its key.
+spec fn is_match<K: Key + Copy + Owned, Id: Plain>(
+  call: Call<K, Id>,
+  previous: [Call<K, Id>],
+  is_new: Bool,
+) -> Bool {
+  if is_new {
+    call.key is none or every last in previous { last.name != call.name or last.key != call.key }
+  } else {
+    previous.has(call)
+  }
+}

@@ -386,3 +386,27 @@ proof fn Memory.ends_pass(
     @last_pass.cleaned.count_of(slot) == removed.slots.count_of(slot)
   }
 }
+
+proof fn Memory.has_only_root(self) {
+  require @is_tree(), @children(@root).is_empty(), @slots(@root).is_empty()
+  claim @is_empty()
+
+  prove every id: GroupId {
+    if @has(id) { id == @root }
+  } by {
+    @is_root(id)
+  }
+
+  prove every slot: Slot { times(@slots(@root), some(slot)) == 0 }
+}
+
+proof fn Memory.is_root(self, id: GroupId) {
+  require @is_tree(), @children(@root).is_empty(), @has(id)
+  decreases birth(id)
+  claim id == @root
+
+  if @parent(id) is some(parent) {
+    @is_root(parent)
+    prove times(@children(parent), id) == 1
+  }
+}

@@ -25,7 +25,7 @@ spec fn Pass.is_at(self, before: Pass<K, I, V>) -> Bool {
     and identical(@frame.above, before.frame.above)
 }
 
-spec fn Pass.is_sound(self) -> Bool {
+pub spec fn Pass.is_sound(self) -> Bool {
   opaque
 
   @is_consistent() and @memory.has_run_stale(@runs(), none)
