@@ -6,10 +6,12 @@ import ./script { Broken, Item, Making, Section, Site, Token, Trace, mutate, ran
 
 type Ui = Pass<Int, Int, Token>
 
-// Every slot that a pass has handed out, by its value's serial number.
-type Slots = Map<Int, Slot>
+// Every id that a pass has handed out, even if it was abandoned. A slot is under its value's serial
+// number.
+type Seen { groups: Set<GroupId> = Set(), slots: Map<Int, Slot> = Map() }
 
-fn play(edit pass: Ui, body: [Item], edit trace: Trace, edit slots: Slots) fails Broken {
+fn play(edit pass: Ui, body: [Item], edit trace: Trace, edit seen: Seen) fails Broken {
+  seen.groups.add(pass.current())
   for item in body {
     {
       match item {
@@ -21,13 +23,13 @@ fn play(edit pass: Ui, body: [Item], edit trace: Trace, edit slots: Slots) fails
 
           if item is :change(_, _) { pass.update(slot, (edit token) => token.edits += 1) }
           trace.lines.push("saw {pass.get(slot)}")
-          slots[pass.get(slot).serial] = slot
+          seen.slots[pass.get(slot).serial] = slot
         }
 
         :section(section) => {
           open(edit pass, section, (edit inner) => {
             trace.lines.push("ran {section.site}")
-            play(edit inner, section.body, edit trace, edit slots)
+            play(edit inner, section.body, edit trace, edit seen)
           }) catch Broken {} {
             if not section.is_caught { fail Broken {} }
           }
@@ -94,8 +96,9 @@ type World {
   model: Model = Model {},
   // The id of each of the model's groups.
   ids: Map<Text, GroupId>,
-  vanished: List<GroupId> = [],
-  slots: Slots = Map(),
+  seen: Seen = Seen {},
+  // The ids that have vanished, or that an abandoned pass made.
+  dead: Set<GroupId> = Set(),
   made: Int = 0,
   cleaned: List<Int> = [],
 }
@@ -116,7 +119,7 @@ fn World.run(edit self, path: Text, body: [Item]) {
   has_ended = @model.play(path, body, edit expected)
   outcome = @memory.rerun(@ids[path], (edit pass, input) => {
     expect input == before.groups[path].input
-    play(edit pass, body, edit trace, edit @slots)
+    play(edit pass, body, edit trace, edit @seen)
   }) catch abandoned {
     serials = abandoned.cleanup.map(token => token.serial)
     expect serials == List.filled_by(trace.made - @made, newer => trace.made - newer)
@@ -137,11 +140,15 @@ fn World.accept(edit self, report: Report<Int, Token>, before: Model) {
   }
 
   @cleaned.extend(report.cleanup.map(token => token.serial))
-  for change in report.changes { @mirror.apply(change) }
+  for change in report.changes {
+    @mirror.apply(change)
+    if change is :appeared(child, place) { expect @memory.children(place.parent).has(child) }
+  }
+
   for path, node in before.groups {
     id = @ids[path]
     now = @model.groups.get(path) else {
-      @vanished.push(id)
+      @dead.add(id)
       _ = @ids.swap_remove(path)
       continue
     }
@@ -168,12 +175,16 @@ fn World.compare_groups(edit self, path: Text) {
 fn World.compare(edit self) {
   @compare_groups("")
   expect @mirror.children.size == @model.groups.size
-  expect not @vanished.any(id => @memory.has(id))
+  @dead.add_all(@seen.groups.difference(Set.of(@ids.values())))
+  expect not @dead.any(id => @memory.has(id))
   expect @memory.invalid_groups() == @model.outermost_invalid().map(path => @ids[path])
 
   // Each value that was ever made is either still held, or has been cleaned up once.
-  for _, held in @model.values { expect @memory.get(@slots[held.token.serial]) == held.token }
-  for serial in @cleaned { expect @memory.get(@slots[serial]) is none }
+  for _, held in @model.values {
+    expect @memory.get(@seen.slots[held.token.serial]) == held.token
+  }
+
+  for serial in @cleaned { expect @memory.get(@seen.slots[serial]) is none }
   expect Set.of(@cleaned).size == @cleaned.size and @cleaned.size + @model.values.size == @made
 }
 
@@ -188,7 +199,7 @@ fn World.step(edit self, edit rng: Rng, edit scene: List<Item>) {
     2 if not @model.values.is_empty() => {
       edit held = @model.values.value_at(rng.below(@model.values.size))
       held.token.edits += 1
-      expect @memory.update(@slots[held.token.serial], (edit token) => token.edits += 1)
+      expect @memory.update(@seen.slots[held.token.serial], (edit token) => token.edits += 1)
       @model.invalidate(copy held.owner)
     }
 
