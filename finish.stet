@@ -68,9 +68,7 @@ fn Memory.add_groups(edit self, take groups: List<NewGroup<I>>) {
   claim @keeps_links(old self)
   claim @has_new_groups(old self, groups)
 
-  spec all = groups
   for at, group in take groups {
-    invariant @has_new_groups(old self, all[..at])
     invariant every id: arena.Id { @groups.turn(id) == max((old @groups).turn(id) - at, -1) }
 
     _ = @groups.add(Group { parent: group.parent, input: take group.input })
@@ -94,7 +92,6 @@ fn Memory.store_values(edit self, take made: List<Remembered<V>>, take edited: M
   edits = edited.into_list()
   spec listed = edits
   for at, (slot, value) in take edits {
-    invariant @has_new_values(old self, all)
     invariant every other: Slot {
       is_done = any i in 0..at { listed[i].0 == other }
       @has_edit(old self, other, if is_done { wanted.get(other) } else { none })
@@ -108,8 +105,6 @@ fn Memory.store_inputs(edit self, take inputs: List<(GroupId, I?)>, edit changes
   claim @keeps_marks(old self) and @has_shape_of(old self) and identical(@values, old @values)
 
   for (group, input) in take inputs {
-    invariant @keeps_marks(old self) and @has_shape_of(old self)
-
     @group(group).input = input
     changes.push(:updated(group))
   }
@@ -127,7 +122,6 @@ fn Memory.abandon(edit self, take draft: Draft<K, I, V>) -> List<V> {
   while draft.new_values.pop() is some(remembered) {
     invariant made.size + draft.new_values.size == values.size
       and draft.new_values.is_prefix_of(values)
-    invariant every at, value in made { identical(value, values[values.size - 1 - at].value) }
 
     made.push(take remembered.value)
   }
@@ -157,7 +151,6 @@ fn Memory.revise_all(
   spec var now: Plan<K, I, V> = plan
   for at, revision in take sorted {
     invariant @keeps_marks(old self)
-    invariant if (old removed).accounts_for(old @values) { removed.accounts_for(@values) }
     invariant identical(now.ended(), plan.ended())
     invariant if fits {
       @follows(now, []) and @is_in_order(now, removed.slots) and now.expects_all(all[at..])
@@ -329,13 +322,7 @@ fn push_children<K: Key + Copy + Owned>(
     times_pending(pending, id) == times_pending(old pending, id) + times(children, id)
   }
 
-  for at, child in reverse children {
-    invariant every id: GroupId {
-      times_pending(pending, id) == times_pending(old pending, id) + times(children[at..], id)
-    }
-
-    pending.push((child.id, parent))
-  }
+  for child in reverse children { pending.push((child.id, parent)) }
 }
 
 fn Memory.remove_values(edit self, calls: [Call<K, Slot?>], edit removed: Removed<K, V>) {
@@ -343,10 +330,7 @@ fn Memory.remove_values(edit self, calls: [Call<K, Slot?>], edit removed: Remove
   claim removed.adds_from(old removed, calls)
   claim if (old removed).accounts_for(old @values) { removed.accounts_for(@values) }
 
-  for at, call in calls {
-    invariant @lacks_values(old self, calls[..at]) and removed.adds_from(old removed, calls)
-    invariant if (old removed).accounts_for(old @values) { removed.accounts_for(@values) }
-
+  for call in calls {
     slot = call.id else continue
     remembered = @values.remove(slot.id) else panic("a value has only one owner")
     removed.values.push(take remembered.value)

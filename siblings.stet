@@ -196,13 +196,8 @@ pub fn Arrangement.apply(take self, edit calls: List<Call<K, Id>>) -> List<Call<
   Arrangement { prefix, steps } = take self
   spec all = steps
   var rest = calls.split_off(prefix).map(call => some(call))
-  prove every id: Id {
-    times(calls, id) + times_left(rest, id) == times(previous, id)
-  }
 
   for at, step in take steps {
-    invariant arranges(previous, prefix, all[..at], calls)
-    invariant rest.size == previous.size - prefix
     invariant every i, left in rest {
       if left is some(call) { call == previous[prefix + i] }
     }

@@ -185,9 +185,6 @@ spec fn Plan.expects_all(self, revisions: [Revision<K>]) -> Bool {
 proof fn Plan.has_ended(self) {
   require @expects_all([])
   claim identical(self, @ended())
-
-  if @waiting.keys().first() is some(id) { prove @waiting.has(id) }
-  prove @waiting.is_empty()
 }
 
 proof fn Memory.starts_plan(self, before: Memory<K, I, V>, draft: Draft<K, I, V>) {
@@ -211,7 +208,6 @@ proof fn Memory.starts_plan(self, before: Memory<K, I, V>, draft: Draft<K, I, V>
   prove plan.is_sound()
   prove @groups_follow(plan, [])
   prove @values_follow(plan)
-  prove every id: GroupId { not @is_cut_off(plan, id) }
 }
 
 // Whether this is `before` with new slots for one group, and without the values that it dropped.
@@ -238,8 +234,6 @@ proof fn Memory.slots_follow(self, before: Memory<K, I, V>, plan: Plan<K, I, V>,
   require before.follows(plan, []), plan.waiting.has(group), plan.runs.has(group)
   require @has_slots_of(before, group, plan.runs[group].slots)
   claim @groups_follow(plan, []) and @values_follow(plan.after(group))
-
-  unfold plan.is_sound()
 }
 
 // Whether this is `before` with new children for one group, which has dropped these.
@@ -273,11 +267,8 @@ proof fn Memory.children_follow(
   require @has_children_of(before, group, plan.runs[group].children, dropped)
   claim @follows(plan.after(group), dropped.map(child => (child.id, group)))
 
-  unfold plan.is_sound()
   pending = dropped.map(child => (child.id, group))
   prove every id: GroupId { times_pending(pending, id) == times(dropped, id) }
-  prove plan.after(group).is_sound()
-  prove @values_follow(plan.after(group))
   prove @groups_follow(plan.after(group), pending)
 }
 
@@ -313,11 +304,9 @@ proof fn Memory.removal_follows(
 
   claim @follows(plan, pending)
 
-  unfold plan.is_sound()
   prove before.is_cut_off(plan, group)
   prove birth(plan.top) < birth(group)
   prove not plan.runs.has(group)
-  prove @values_follow(plan)
   prove @groups_follow(plan, pending)
 }
 
@@ -370,10 +359,8 @@ proof fn Memory.ends_pass(
   claim @is_tree() and @stores_calls(before) and @cleans_up_once(before, removed.values.reversed())
 
   unfold plan.ended().is_sound()
-  unfold draft.fits(before)
   prove @has_parents()
   prove @is_tree()
-  prove @stores_calls(before)
 
   // What the pass made is listed by a group that ran, so it stays.
   prove every slot: Slot {
@@ -382,9 +369,6 @@ proof fn Memory.ends_pass(
 
   prove every slot in removed.slots { before.owner(slot) is not none }
   prove every at, slot in removed.slots { @is_latest(before, slot, removed.values[at]) }
-  prove every slot: Slot {
-    @last_pass.cleaned.count_of(slot) == removed.slots.count_of(slot)
-  }
 }
 
 proof fn Memory.has_only_root(self) {
@@ -396,8 +380,6 @@ proof fn Memory.has_only_root(self) {
   } by {
     @is_root(id)
   }
-
-  prove every slot: Slot { times(@slots(@root), some(slot)) == 0 }
 }
 
 proof fn Memory.is_root(self, id: GroupId) {
@@ -405,8 +387,5 @@ proof fn Memory.is_root(self, id: GroupId) {
   decreases birth(id)
   claim id == @root
 
-  if @parent(id) is some(parent) {
-    @is_root(parent)
-    prove times(@children(parent), id) == 1
-  }
+  if @parent(id) is some(parent) { @is_root(parent) }
 }

@@ -264,10 +264,8 @@ proof fn Pass.may_open(self, before: Pass<K, I, V>, group: GroupId) {
   }
 
   prove @draft.parent(@memory, group) == before.frame.group
-  prove birth(@draft.top) < birth(group)
   prove @draft.runs_are_called(@memory, @runs())
   prove @draft.calls_are_own(@memory, @runs())
   prove @draft.additions_are_called(@memory, @runs())
   prove @is_nested()
-  prove @is_consistent()
 }

@@ -40,8 +40,6 @@ proof fn Memory.is_stale_above(self, shape: Memory<K, I, V>, id: GroupId, above:
   decreases birth(id)
   claim @is_stale(above)
 
-  prove @is_linked(id)
-
   if shape.parent(id) is some(parent) and parent != above { @is_stale_above(shape, parent, above) }
 }
 
@@ -53,12 +51,7 @@ proof fn Memory.stale_has_run(self, before: Memory<K, I, V>, top: GroupId, id: G
   decreases birth(id)
   claim @last_run(id) is not none
 
-  prove before.is_linked(id)
-
-  if id != top and before.parent(id) is some(parent) {
-    prove @parent(id) == parent and times(@children(parent), id) == 1
-    @stale_has_run(before, top, parent)
-  }
+  if id != top and before.parent(id) is some(parent) { @stale_has_run(before, top, parent) }
 }
 
 proof fn Draft.runs_within_top(self, memory: Memory<K, I, V>, id: GroupId) {
@@ -66,8 +59,6 @@ proof fn Draft.runs_within_top(self, memory: Memory<K, I, V>, id: GroupId) {
   decreases birth(id)
   claim memory.is_within(id, @top)
 
-  unfold @fits(memory)
-  prove not @adds_group(memory, id)
   if id != @top and memory.parent(id) is some(parent) { @runs_within_top(memory, parent) }
 }
 
@@ -76,7 +67,6 @@ proof fn Memory.ends_with_marks(self, before: Memory<K, I, V>, draft: Draft<K, I
   require @is_tree(), @stores_calls(before), @clears_marks(before, draft.top)
   claim @runs_invalid_groups(before, draft.top)
 
-  unfold draft.fits(before)
   prove every id: GroupId {
     if @has(id) and before.is_invalid(id) and before.is_within(id, draft.top) {
       @last_run(id) is not none

@@ -47,7 +47,6 @@ proof fn Plan.opens_outer_first(self, id: GroupId, above: GroupId) {
   claim birth(above) < birth(@top)
     or (@runs.get(above) is some(run) and run.order < @runs[id].order)
 
-  unfold @is_sound()
   if id != @top and @base.parent(id) is some(parent) and parent != above {
     @opens_outer_first(parent, above)
   }
@@ -75,21 +74,6 @@ proof fn Memory.stays_in_order(
   }
 
   claim @is_in_order(next, slots)
-
-  unfold before.is_in_order(plan, was)
-  prove every id: GroupId {
-    if before.is_done_above(plan, id) { @is_done_above(next, id) }
-  }
-
-  prove every id: GroupId {
-    if plan.base.parent(id) == group { @is_done_above(next, id) }
-  }
-
-  prove every slot in slots {
-    plan.base.owner(slot) is some(owner)
-      and not plan.base.is_inside(owner, group)
-      and @is_done_above(next, owner)
-  }
 }
 
 proof fn Memory.revision_is_in_order(
@@ -105,7 +89,6 @@ proof fn Memory.revision_is_in_order(
   require every id: GroupId { @has(id) == before.has(id) }
   claim @is_in_order(plan.after(group), removed.slots)
 
-  unfold plan.is_sound()
   prove every above: GroupId {
     if plan.base.is_inside(group, above) { before.is_done(plan, above) }
   } by {
@@ -130,11 +113,8 @@ proof fn Memory.removal_is_in_order(
     removed.adds_from(was, before.slots(group))
   claim @is_in_order(plan, removed.slots)
 
-  unfold plan.is_sound()
-  unfold before.is_in_order(plan, was.slots)
-  prove before.is_cut_off(plan, group)
   prove birth(plan.top) < birth(group)
-  prove not plan.runs.has(group)
+
   @stays_in_order(before, plan, plan, group, was.slots, removed.slots)
 }
 
@@ -163,24 +143,11 @@ proof fn Memory.ends_in_order(
     @last_pass.cleaned == slots.reversed()
   claim @cleans_up_children_first(before)
 
-  unfold @is_in_order(plan, slots)
-  prove every id: GroupId {
-    if before.has(id) { plan.base.parent(id) == before.parent(id) }
-  }
-
   prove every id: GroupId {
     every above: GroupId {
       if before.is_inside(id, above) { plan.base.is_inside(id, above) }
     }
   } by {
     plan.base.keeps_inside(before, id, above)
-  }
-
-  prove every slot: Slot {
-    if before.owner(slot) is not none { plan.base.owner(slot) == before.owner(slot) }
-  }
-
-  prove every j in 0..slots.size {
-    every i in 0..j { not before.is_deeper(slots[i], slots[j]) }
   }
 }
