@@ -47,7 +47,7 @@ pub fn Memory.update<K, I, V, E>(
 pub fn Memory.invalid_groups(self) -> List<GroupId> {
   claim every id in result { @is_invalid(id) }
   claim every j in 0..result.size {
-    every i in 0..j { result[i].id.serial <= result[j].id.serial }
+    every i in 0..j { birth(result[i]) <= birth(result[j]) }
   }
 
   var found = List<GroupId>(), pending: List<GroupId> = [@root]

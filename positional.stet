@@ -66,6 +66,7 @@ pub type Memory<K: Key + Copy + Owned, I: Equal + Copy + Owned, V: Owned> {
   claim every pub method {
     if (old self).is_tree() { @is_tree() }
   }
+  claim every pub method except [run, rerun, clear] { @only_adds_marks(old self) }
 
 pub fn Memory.new() -> Memory<K, I, V> {
   claim result.is_valid()

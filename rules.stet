@@ -130,6 +130,25 @@ pub spec fn Memory.runs_invalid_groups(self, before: Memory<K, I, V>, top: Group
   }
 }
 
+// Between passes, no group or value comes or goes, and an invalid group stays invalid.
+pub spec fn Memory.only_adds_marks(self, before: Memory<K, I, V>) -> Bool {
+  @has_shape_of(before) and every id: GroupId {
+    if before.is_invalid(id) { @is_invalid(id) }
+  }
+}
+
+// Whether two memories differ only in their groups' inputs and marks, and their values' contents.
+spec fn Memory.has_shape_of(self, other: Memory<K, I, V>) -> Bool {
+  @root == other.root
+    and (every slot: Slot { @owner(slot) == other.owner(slot) })
+    and every id: GroupId {
+      @has(id) == other.has(id)
+        and @parent(id) == other.parent(id)
+        and @children(id) == other.children(id)
+        and @slots(id) == other.slots(id)
+    }
+}
+
 pub spec fn Memory.is_within(self, id: GroupId, top: GroupId) -> Bool {
   id == top or @is_inside(id, top)
 }
@@ -149,7 +168,7 @@ pub spec fn Memory.is_empty(self) -> Bool {
 }
 
 // A group that was made later has a higher number.
-pub spec fn birth(group: GroupId) -> Int { group.id.serial }
+spec fn birth(group: GroupId) -> Int { group.id.serial }
 
 // The calls by which a group holds its values.
 pub spec fn Memory.slots(self, group: GroupId) -> [Call<K, Slot?>] {

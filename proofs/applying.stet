@@ -11,18 +11,6 @@ type Plan<K: Key + Copy + Owned, I: Equal + Copy + Owned, V: Owned> {
   waiting: ProofOnly<Runs<K>>,
 }
 
-// Whether two memories differ only in their groups' inputs and marks, and their values' contents.
-spec fn Memory.has_shape_of(self, other: Memory<K, I, V>) -> Bool {
-  @root == other.root
-    and (every slot: Slot { @owner(slot) == other.owner(slot) })
-    and every id: GroupId {
-      @has(id) == other.has(id)
-        and @parent(id) == other.parent(id)
-        and @children(id) == other.children(id)
-        and @slots(id) == other.slots(id)
-    }
-}
-
 spec fn Memory.has_new_groups(self, before: Memory<K, I, V>, groups: [NewGroup<I>]) -> Bool {
   every id: arena.Id {
     if groups.get(before.groups.turn(id)) is some(new) {
