@@ -2,10 +2,20 @@
 //
 // A pass only reads the memory, and writes what it finds in a draft (pass.stet). The draft is
 // applied once the pass's body has returned (finish.stet), so there's never anything to undo.
+//
+// rules.stet defines what the claims promise, and proofs/ has the reasons that they hold.
 
 pub module
 
-part pass, finish, invalid, rules, proofs/drafts, proofs/applying, proofs/order, proofs/marks
+part pass
+part finish
+part revise
+part invalid
+part rules
+part proofs/drafts
+part proofs/applying
+part proofs/order
+part proofs/marks
 
 import ./arena { Arena }
 import ./moves
