@@ -1,7 +1,7 @@
 // This file is only here for its proofs. A function that takes a closure is proved for the closures
 // that it's given, so this gives a pass one that makes any calls, nested to any depth. It may fail
 // anywhere, and may catch the failure.
-import ./positional { Child, DuplicateKey, GroupId, Memory, Pass }
+import ./positional { Child, DuplicateKey, GroupId, Memory, Pass, Report }
 
 pub type Action =
   | group(Text, List<Action>)
@@ -17,14 +17,19 @@ pub type Action =
 
 pub data Stopped {}
 
-pub fn run_actions(edit memory: Memory<Int, Int, Int>, group: GroupId, actions: [Action]) {
+pub fn run_actions(
+  edit memory: Memory<Int, Int, Int>,
+  group: GroupId,
+  actions: [Action],
+) -> Report<Int, Int>? {
   claim if fails { memory.is_same_as(old memory) }
-
-  if group == memory.root {
-    _ = memory.run((edit pass) => act(edit pass, actions))
-  } else {
-    _ = memory.rerun(group, (edit pass, _) => act(edit pass, actions))
+  claim if (old memory).is_valid() { memory.is_valid() }
+  claim if succeeds and (old memory).is_valid() and (old memory).has(group) {
+    result is some(report) and memory.keeps_promises(old memory, group, report)
   }
+
+  if group == memory.root { return memory.run((edit pass) => act(edit pass, actions)) }
+  memory.rerun(group, (edit pass, _) => act(edit pass, actions))
 }
 
 fn act(edit pass: Pass<Int, Int, Int>, actions: [Action]) fails Stopped | DuplicateKey<Int> {
