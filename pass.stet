@@ -58,7 +58,11 @@ pub fn Pass.group<K, I, V, E>(edit self, name: Str, body: fn(edit Pass<K, I, V>)
 // Runs `body` in a child group that follows its key wherever that moves among its siblings.
 pub fn Pass.keyed<K, I, V, E>(edit self, name: Str, key: K, body: fn(edit Pass<K, I, V>) fails E)
     fails E | DuplicateKey<K> {
-  claim if succeeds { @has_called_child(old self, name, key) }
+  claim if fails DuplicateKey { .. } {
+    @child_calls() == (old self).child_calls()
+  } else {
+    @has_called_child(old self, name, key)
+  }
 
   @enter(@keyed_child(name, key), none, body)
 }
@@ -81,7 +85,11 @@ pub fn Pass.keyed_memo<K, I, V, E>(
   input: I,
   body: fn(edit Pass<K, I, V>) fails E,
 ) fails E | DuplicateKey<K> {
-  claim if succeeds { @has_called_child(old self, name, key) }
+  claim if fails DuplicateKey { .. } {
+    @child_calls() == (old self).child_calls()
+  } else {
+    @has_called_child(old self, name, key)
+  }
 
   group = @keyed_child(name, key)
   if not @memory.can_skip(group, input) { @enter(group, input, body) }
@@ -278,6 +286,7 @@ fn Pass.open(edit self, group: GroupId) -> Frame<K> {
 }
 
 fn Pass.leave(edit self, take outer: Frame<K>, take input: I?) {
+  claim identical(@draft.runs, (old @draft).runs.with_entry((old @frame).group, (old @frame).run()))
   claim if (old self).can_resume(outer) { @is_sound() }
 
   group = @frame.group
