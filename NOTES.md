@@ -14,6 +14,7 @@
 5. Rerunning a group touches nothing outside it.
 6. Applying a report's changes in order turns the last pass's tree into this pass's.
 7. The id of something that has vanished never finds anything again.
+8. In a pass, a group can only read or change its own values.
 
 ## Other rules
 - A failure that's caught inside a pass doesn't abandon it. Each group that the failure left keeps what it had reached, loses the rest, and forgets its input, so it isn't skipped next time.

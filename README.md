@@ -72,11 +72,32 @@ To abandon a pass, fail in its body. `run` or `rerun` then fails with `Abandoned
 A pass takes time for the calls that it makes and for what it removes, and nothing for what's inside a skipped group. On one machine, with a million rows that each have a value, a row took about 25 ns to skip, 130 ns to run with a new input, and under 1 µs to make, to shuffle, or to invalidate and rerun alone. The peak was about 650 bytes a row. test/large.stet measures the times.
 
 ## What's proved
-The proofs are checked for the types and bodies in the demo and in proved.stet, which use every call that opens a group or remembers a value.
+rules.stet defines these promises, and proofs/ has the reasons that they hold. A function that takes a body is proved for the types and bodies that this project gives it. proved.stet gives it one with Int keys, inputs and values that makes any calls, nested to any depth, and that may fail or catch a failure anywhere. The proofs are about calls that return or fail, so they don't rule out a panic.
+
+Of every `run`, `rerun` and `clear` that finishes:
+- **Cleanup.** `cleanup` has each value that left the memory exactly once, and nothing else. That includes all of a vanished group's values, and a value that's still asked for never leaves. After `clear`, only the root is left, with no values.
+- **Children first.** No value in `cleanup` comes before one from a group inside its own, at any depth.
+- **Stored calls.** Each group that ran now has exactly the children and slots that it called for, in that order, and the next pass is matched against those. Any other group that's left has those that it had. Each group but the root has one parent and each value one owner, which never change.
+- **Invalid groups.** Each invalid group in the part that was passed over has run or vanished, so nothing was skipped over it. A group stays invalid until it has run or vanished, and no longer.
+
+Of the calls:
+- A keyed group or value is matched with one from the last pass that had its name and key, wherever that was, and is only new if there was none. No call is matched with one that had another name or key, or with one that's already been matched.
+- `memo` and `keyed_memo` run their body once, unless the stored input is equal and the group isn't marked as invalid or as holding an invalid one. Then they don't run it. `group` and `keyed` always run theirs. This is proved for a body that counts its runs.
 - An abandoned pass or rerun leaves every group, value and invalidation as it was.
-- A keyed call is matched with the last pass's sibling that had its name and key, wherever that was, and is only taken for new if there was none. No call is matched with one that had another name or key, or with one that's already been matched. Storing the matches for the next pass is only tested.
-- Invalidating a group that has an input marks it, and while it's marked, it and every group above it fail the test for being skipped. That `memo` obeys that test, and that a mark stays until its group has run or vanished, are only tested.
+- Invalidating a group that has an input marks it and every group above it. Neither `invalidate` nor `update` clears a mark, or adds or removes a group or a value.
+- `invalid_groups` lists only invalid groups, oldest first.
 - The siblings that are chosen to stay where they are were already in the right order.
 
+## What's checked at run time
+`Pass.get` and `Pass.update` check on every call that the slot is the running group's own, and panic if it isn't (tests/privacy.tests).
+
 ## What's only tested
-Everything else, including that each value is returned for cleanup exactly once and children first, that unchanged groups are skipped, that a rerun touches nothing outside its group, that a vanished id finds nothing, and that the changes rebuild the tree with the fewest moves. Besides examples, long random histories are compared with a plain model (tests/against_model.tests). That a group uses only its own slots is checked on every call.
+Besides examples, long random histories are compared with a plain model (tests/against_model.tests). They have bodies and `make`s that fail, caught or not. Only tests check that:
+- A report's changes turn the last tree into the new one, with the fewest moves.
+- Unkeyed calls with the same name are matched in order, even after a failed `make`, and a repeated key fails with `DuplicateKey`.
+- A group's stored input is the one that it last ran to its end with, and the marks above a group go once it has been rerun, so that unchanged groups really are skipped.
+- A slot holds what `make` returned and `update` made of it, and an abandoned pass's failure has each value that it made.
+- `update`, and invalidating a group with no input, mark the right group, and `invalid_groups` lists all the outermost ones and no others.
+- A rerun touches nothing outside its group.
+- The id of something that has vanished, or that an abandoned pass made, never finds anything.
+- Cleanup has the order that NOTES.md gives among siblings, and among one group's values.
