@@ -348,7 +348,6 @@ proof fn Memory.ends_pass(
 
   unfold plan.ended().is_sound()
   prove @has_parents()
-  prove @is_tree()
 
   // What the pass made is listed by a group that ran, so it stays.
   prove every slot: Slot {

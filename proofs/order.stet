@@ -113,8 +113,6 @@ proof fn Memory.removal_is_in_order(
     removed.adds_from(was, before.slots(group))
   claim @is_in_order(plan, removed.slots)
 
-  prove birth(plan.top) < birth(group)
-
   @stays_in_order(before, plan, plan, group, was.slots, removed.slots)
 }
 
