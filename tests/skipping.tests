@@ -63,3 +63,28 @@ test "a group whose body failed isn't skipped, with its old input or its new one
 
   expect outcomes == ["failed", "ran", "failed", "ran", "skipped"]
 }
+
+type Playlist = Memory<Text, Set<Text>, Int>
+
+fn songs(edit pass: Pass<Text, Set<Text>, Int>, titles: Set<Text>) {
+  for title in titles {
+    pass.keyed("song", title, (edit _) => {})
+  }
+}
+
+fn show_songs(edit memory: Playlist, titles: Set<Text>) {
+  _ = memory.run((edit pass) => pass.memo("songs", titles, (edit list) => songs(edit list, titles)))
+}
+
+// Two sets are equal in any order, though a body can tell them apart.
+test "a rerun is given the input that its group last ran with, and not an older one that's equal" {
+  var memory = Playlist.new()
+  show_songs(edit memory, Set.of(["a", "b"]))
+  list = memory.children(memory.root)[0].id
+  memory.invalidate(list)
+  show_songs(edit memory, Set.of(["b", "a"]))
+
+  report = try memory.rerun(list, (edit pass, titles) => songs(edit pass, titles else Set()))
+  expect memory.children(list).map(song => song.key) == ["b", "a"]
+  expect report.changes.is_empty()
+}
