@@ -2,9 +2,11 @@
 import positional { Change, DuplicateKey, GroupId, Memory, Pass, Place, Report, Slot }
 import random { Rng }
 import ./model { Model, fewest_moves, is_inside }
-import ./script { Broken, Item, Making, Section, Site, Token, Trace, mutate, random_body }
+import ./script {
+  Broken, Input, Item, Making, Section, Site, Token, Trace, is_same, mutate, random_body,
+}
 
-type Ui = Pass<Int, Int, Token>
+type Ui = Pass<Int, Input, Token>
 
 // Every id that a pass has handed out, even if it was abandoned. A slot is under its value's serial
 // number.
@@ -91,7 +93,7 @@ fn Mirror.attach(edit self, group: GroupId, place: Place) {
 }
 
 type World {
-  memory: Memory<Int, Int, Token>,
+  memory: Memory<Int, Input, Token>,
   mirror: Mirror,
   model: Model = Model {},
   // The id of each of the model's groups.
@@ -104,7 +106,7 @@ type World {
 }
 
 fn World.new() -> World {
-  memory = Memory<Int, Int, Token>.new()
+  memory = Memory<Int, Input, Token>.new()
   root = memory.root
   World {
     memory,
@@ -118,7 +120,7 @@ fn World.run(edit self, path: Text, body: [Item]) {
   var expected = Trace { made: @made }, trace = Trace { made: @made }
   has_ended = @model.play(path, body, edit expected)
   outcome = @memory.rerun(@ids[path], (edit pass, input) => {
-    expect input == before.groups[path].input
+    expect is_same(input, before.groups[path].input)
     play(edit pass, body, edit trace, edit @seen)
   }) catch abandoned {
     serials = abandoned.cleanup.map(token => token.serial)
@@ -163,7 +165,7 @@ fn World.compare_groups(edit self, path: Text) {
   id = @ids[path]
   node = copy @model.groups[path]
   children = @memory.children(id).map(child => child.id)
-  expect @memory.input(id) == node.input
+  expect is_same(@memory.input(id), node.input)
   expect children.size == node.children.size and children == @mirror.children[id]
   for at, child in node.children {
     expect @ids.get_or_insert(child, children[at]) == children[at]

@@ -1,13 +1,13 @@
 // A slow, plain memory, written from the rules in NOTES.md. It calls nothing of the package's.
 //
 // A group or a value is known by its path, which has its parent's path as a prefix.
-import ./script { Item, Site, Token, Trace }
+import ./script { Input, Item, Site, Token, Trace }
 
 pub data Node {
   parent: Text,
   // How many groups appeared before this one.
   born: Int = 0,
-  input: Int? = none,
+  input: Input? = none,
   children: List<Text> = [],
   body: List<Item> = [],
 }

@@ -8,7 +8,10 @@ pub data Broken {}
 
 pub data Site { is_left: Bool, key: Int? }
 
-pub data Section { site: Site, input: Int?, is_caught: Bool, body: List<Item> }
+// Two sets are equal in any order, so inputs can be equal without being the same.
+pub type Input = Set<Int>
+
+pub data Section { site: Site, input: Input?, is_caught: Bool, body: List<Item> }
 
 // What `make` does if it's called.
 pub type Making = works | is_caught | escapes
@@ -36,8 +39,13 @@ fn random_site(edit rng: Rng) -> Site {
   Site { is_left: rng.below(2) == 0, key: if rng.below(2) == 0 { rng.below(5) } else { none } }
 }
 
-fn random_input(edit rng: Rng) -> Int? {
-  if rng.below(4) == 0 { none } else { rng.below(2) }
+pub fn is_same(input: Input?, other: Input?) -> Bool { input?.keys() == other?.keys() }
+
+fn random_input(edit rng: Rng) -> Input? {
+  if rng.below(4) == 0 { return none }
+  var numbers: List<Int> = [rng.below(2), 2, 3]
+  rng.shuffle(edit numbers)
+  Set.of(numbers)
 }
 
 fn random_making(edit rng: Rng) -> Making {
