@@ -41,7 +41,7 @@ fn Memory.finish(edit self, top: GroupId, take draft: Draft<K, I, V>) -> Report<
   proof if fits { @starts_plan(before, whole) }
   var removed = Removed<K, V> { base: proof_only(@values) }, changes = List<Change<K>>()
   @revise_all(take draft.revisions, edit removed, edit changes, proof_only(plan))
-  @store_inputs(take draft.changed_inputs, edit changes)
+  @store_inputs(take draft.inputs, edit changes)
   @last_pass = proof_only(whole.last_pass(removed))
   proof if fits {
     @ends_pass(before, whole, plan, removed)
@@ -96,8 +96,8 @@ fn Memory.store_inputs(edit self, take inputs: List<(GroupId, I?)>, edit changes
   claim @keeps_marks(old self) and @has_shape_of(old self) and identical(@values, old @values)
 
   for (group, input) in take inputs {
+    if @group(group).input != input { changes.push(:updated(group)) }
     @group(group).input = input
-    changes.push(:updated(group))
   }
 }
 

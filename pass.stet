@@ -28,7 +28,9 @@ type Draft<K: Key + Copy + Owned, I: Equal + Copy + Owned, V: Owned> {
   new_values: List<Remembered<V>> = [],
   // Changed copies of values from earlier passes.
   edited_values: Map<Slot, V> = Map(),
-  changed_inputs: List<(GroupId, I?)> = [],
+  // What each older group ran with. An input that's equal to the stored one replaces it too, since
+  // a body may tell them apart, as it can two Sets in different orders.
+  inputs: List<(GroupId, I?)> = [],
   revisions: List<Revision<K>> = [],
   // The group that the pass began in, and the groups that have run to their end or failed.
   top: ProofOnly<GroupId>,
@@ -292,8 +294,8 @@ fn Pass.leave(edit self, take outer: Frame<K>, take input: I?) {
   group = @frame.group
   if @memory.groups.future_position(group.id) is some(position) {
     @draft.new_groups[position].input = input
-  } else if @memory.group(group).input != input {
-    @draft.changed_inputs.push((group, input))
+  } else if input is not none or @memory.input(group) is not none {
+    @draft.inputs.push((group, input))
   }
 
   @draft.close(replace(edit @frame, outer))
