@@ -150,6 +150,8 @@ fn World.accept(edit self, report: Report<Int, Token>, before: Model) {
   for path, node in before.groups {
     id = @ids[path]
     now = @model.groups.get(path) else {
+      inside = report.cleanup.filter(token => owners[token].starts_with(path))
+      expect inside == before.cleanup_of(path)
       @dead.add(id)
       _ = @ids.swap_remove(path)
       continue

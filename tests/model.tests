@@ -9,6 +9,7 @@ pub data Node {
   born: Int = 0,
   input: Input? = none,
   children: List<Text> = [],
+  values: List<Text> = [],
   body: List<Item> = [],
 }
 
@@ -92,6 +93,7 @@ pub fn Model.play(edit self, path: Text, body: [Item], edit trace: Trace) -> Boo
 
   @values.retain((at, held) => held.owner != path or values.has(at))
   @groups[path].children = children
+  @groups[path].values = values
   @groups[path].body = copy body
   _ = @invalid.swap_remove(path)
   not has_failed
@@ -101,6 +103,13 @@ fn Model.forget(edit self, path: Text) {
   @groups.retain((at, _) => not at.starts_with(path))
   @values.retain((_, held) => not held.owner.starts_with(path))
   @invalid.retain(at => not at.starts_with(path))
+}
+
+// Returns the values in a group, in the order that they're cleaned up if it vanishes.
+pub fn Model.cleanup_of(self, path: Text) -> List<Token> {
+  node = @groups[path]
+  node.children.reversed().flat_map(child => @cleanup_of(child))
+    + node.values.reversed().filter_map(at => @values.get(at)?.token)
 }
 
 pub fn Model.invalidate(edit self, path: Text) {
