@@ -137,6 +137,25 @@ test "an abandoned pass gives back what it made, and its edits are forgotten" {
   expect memory.clear().cleanup == ["ac"]
 }
 
+test "updates in one pass add up, even those of a change that fails partway" {
+  var memory = Notes.new()
+  if each(false, true) { _ = memory.run((edit pass) => _ = append(edit pass, "")) }
+
+  _ = memory.run((edit pass) => {
+    slot = pass.remember("log", () => "")
+    pass.update(slot, (edit text) => text.add("a"))
+    expect pass.update(slot, (edit text) => {
+      text.add("b")
+      fail Broken {}
+    }) fails Broken {}
+
+    pass.update(slot, (edit text) => text.add("c"))
+    expect pass.get(slot) == "abc"
+  })
+
+  expect memory.clear().cleanup == ["abc"]
+}
+
 unique type Texture { number: Int }
 
 test "values needn't be copyable" {
