@@ -14,6 +14,11 @@ pub type Arena<T: Owned> { cells: List<Cell<T>>, vacant: List<Size>, next_serial
   claim every j in 0..@vacant.size {
     every i in 0..j { @vacant[i] != @vacant[j] }
   }
+  claim every pub method except [get] {
+    every id: Id {
+      if (old self).is_spent(id) { @is_spent(id) }
+    }
+  }
 
 pub fn Arena.new() -> Arena<T> { Arena { cells: [], vacant: [], next_serial: 0 } }
 
@@ -47,9 +52,15 @@ pub spec fn Arena.turn(self, id: Id) -> Int {
   if id.index == index { earlier } else { -1 }
 }
 
+// Whether an id finds nothing, and can't be given to a later item.
+pub spec fn Arena.is_spent(self, id: Id) -> Bool { @get(id) is none and id.serial < @next_serial }
+
 // Gives up the next `count` future ids, so that whoever kept one can't find a later item with it.
 pub fn Arena.retire_future_ids(edit self, count: Size) {
   claim every id: Id { identical(@get(id), (old self).get(id)) }
+  claim every id: Id {
+    if 0 <= (old self).turn(id) < count { @is_spent(id) }
+  }
 
   @next_serial += count
 }
@@ -84,6 +95,7 @@ pub fn Arena.add(edit self, take item: T) -> Id {
 
 pub fn Arena.remove(edit self, id: Id) -> T? {
   claim identical(result, (old self).get(id)) and @get(id) is none
+  claim if result is not none { @is_spent(id) }
   claim every other: Id { other == id or identical(@get(other), (old self).get(other)) }
 
   edit cell = try @cells.get(id.index)

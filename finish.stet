@@ -106,6 +106,13 @@ fn Memory.abandon(edit self, take draft: Draft<K, I, V>) -> List<V> {
   spec values = (old draft).new_values
   claim result.size == values.size
   claim every at, value in result { identical(value, values[values.size - 1 - at].value) }
+  claim every id: GroupId {
+    if (old draft).adds_group(old self, id) { @groups.is_spent(id.id) }
+  }
+
+  claim every slot: Slot {
+    if (old draft).adds_value(old self, slot) { @values.is_spent(slot.id) }
+  }
 
   @groups.retire_future_ids(draft.new_groups.size)
   @values.retire_future_ids(draft.new_values.size)

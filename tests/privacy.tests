@@ -65,7 +65,7 @@ test "nobody owns a slot that was cleaned up, or that an abandoned pass made" {
   _ = memory.run((edit pass) => slots.push(pass.remember("note", () => "cleaned up")))
   _ = memory.clear()
   expect memory.run((edit pass) => {
-    slots.push(pass.remember("note", () => "abandoned"))
+    for _ in 0..3 { slots.push(pass.remember("note", () => "abandoned")) }
     fail Broken {}
   }) fails _
 
