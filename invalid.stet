@@ -10,10 +10,15 @@ part of positional
 pub fn Memory.invalidate(edit self, group: GroupId) -> ignorable Bool {
   claim result == (old self).has(group)
   claim if (old self).input(group) is not none { @is_invalid(group) }
+  claim if result and (old self).is_tree() { @invalidates(old self, group) }
 
   if not @has(group) { return false }
   var current = group
-  while @input(current) is none and @parent(current) is some(parent) { current = parent }
+  while @input(current) is none and @parent(current) is some(parent) {
+    invariant if @is_tree() { @nearest_with_input(current) == @nearest_with_input(group) }
+
+    current = parent
+  }
 
   @group(current).is_invalid = true
   while @parent(current) is some(parent) {
@@ -36,6 +41,10 @@ pub fn Memory.update<K, I, V, E>(
   slot: Slot,
   change: fn(edit V) fails E,
 ) -> ignorable Bool fails E {
+  claim if (old self).is_tree() and (old self).owner(slot) is some(owner) {
+    @invalidates(old self, owner)
+  }
+
   // This comes first, since `change` may edit the value and then fail.
   @invalidate(@values.get(slot.id)?.owner else return false)
   change(edit @remembered(slot).value)

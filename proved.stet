@@ -1,7 +1,7 @@
 // This file is only here for its proofs. A function that takes a closure is proved for the closures
 // that it's given, so this gives a pass one that makes any calls, nested to any depth. It may fail
 // anywhere, and may catch the failure.
-import ./positional { Child, DuplicateKey, GroupId, Memory, Pass, Report }
+import ./positional { Child, DuplicateKey, GroupId, Memory, Pass, Report, Slot }
 
 pub type Action =
   | group(Text, List<Action>)
@@ -60,6 +60,18 @@ fn count(edit pass: Pass<Int, Int, Int>, name: Str) {
   slot = pass.remember(name, () => 0)
   pass.update(slot, (edit runs) => runs += 1)
   if pass.get(slot) > 9 { fail Stopped {} }
+}
+
+// An update invalidates the value's group, even if it changes the value and then fails.
+pub fn set_value(edit memory: Memory<Int, Int, Int>, slot: Slot, value: Int, is_broken: Bool) {
+  claim if (old memory).is_valid() and (old memory).owner(slot) is some(owner) {
+    memory.is_valid() and memory.invalidates(old memory, owner)
+  }
+
+  memory.update(slot, (edit held) => {
+    held = value
+    if is_broken { fail Stopped {} }
+  })
 }
 
 // A body runs once, unless its group has the same input and nothing invalid in it. Then it doesn't

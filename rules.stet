@@ -130,6 +130,24 @@ pub spec fn Memory.runs_invalid_groups(self, before: Memory<K, I, V>, top: Group
   }
 }
 
+// Whether the nearest group with an input is now invalid, and no other has become so.
+pub spec fn Memory.invalidates(self, before: Memory<K, I, V>, group: GroupId) -> Bool {
+  every id: GroupId {
+    @is_invalid(id) == (before.is_invalid(id) or id == before.nearest_with_input(group))
+  }
+}
+
+// A group itself if it has an input, or else the nearest around it that has one, or else the root.
+pub spec fn Memory.nearest_with_input(self, id: GroupId) -> GroupId {
+  decreases birth(id)
+
+  if @input(id) is none and @parent(id) is some(parent) and birth(parent) < birth(id) {
+    @nearest_with_input(parent)
+  } else {
+    id
+  }
+}
+
 // Between passes, no group or value comes or goes, and an invalid group stays invalid.
 pub spec fn Memory.only_adds_marks(self, before: Memory<K, I, V>) -> Bool {
   @has_shape_of(before) and every id: GroupId {
