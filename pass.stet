@@ -61,7 +61,7 @@ pub fn Pass.group<K, I, V, E>(edit self, name: Str, body: fn(edit Pass<K, I, V>)
 pub fn Pass.keyed<K, I, V, E>(edit self, name: Str, key: K, body: fn(edit Pass<K, I, V>) fails E)
     fails E | DuplicateKey<K> {
   claim if fails DuplicateKey { .. } {
-    @child_calls() == (old self).child_calls()
+    @has_called_nothing(old self)
   } else {
     @has_called_child(old self, name, key)
   }
@@ -88,7 +88,7 @@ pub fn Pass.keyed_memo<K, I, V, E>(
   body: fn(edit Pass<K, I, V>) fails E,
 ) fails E | DuplicateKey<K> {
   claim if fails DuplicateKey { .. } {
-    @child_calls() == (old self).child_calls()
+    @has_called_nothing(old self)
   } else {
     @has_called_child(old self, name, key)
   }
@@ -119,7 +119,11 @@ pub fn Pass.remember_keyed<K, I, V, E>(
   key: K,
   make: fn() -> V fails E,
 ) -> Slot fails E | DuplicateKey<K> {
-  claim if succeeds { @has_called_value(old self, name, key, result) }
+  claim if succeeds {
+    @has_called_value(old self, name, key, result)
+  } else {
+    @has_called_nothing(old self)
+  }
 
   @keyed_value(name, key) else @add_value(name, key, make())
 }
@@ -141,6 +145,7 @@ pub fn Pass.get(self, slot: Slot) -> read V {
 pub fn Pass.update<K, I, V: Owned + Copy, E>(edit self, slot: Slot, change: fn(edit V) fails E)
     fails E {
   require @owns(slot)
+  claim @has_called_nothing(old self)
 
   if @memory.values.future_position(slot.id) is some(position) {
     return change(edit @draft.new_values[position].value)

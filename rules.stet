@@ -199,6 +199,14 @@ pub spec fn Memory.owner(self, slot: Slot) -> GroupId? { @values.get(slot.id)?.o
 // The children that the running group has called so far.
 pub spec fn Pass.child_calls(self) -> [Child<K>] { @frame.children.calls }
 
+// The values that the running group has asked for so far.
+pub spec fn Pass.value_calls(self) -> [Call<K, Slot?>] { @frame.slots.calls }
+
+// Whether the running group's record of its calls is as it was.
+pub spec fn Pass.has_called_nothing(self, before: Pass<K, I, V>) -> Bool {
+  @child_calls() == before.child_calls() and @value_calls() == before.value_calls()
+}
+
 // The children that the running group had before this pass.
 pub spec fn Pass.last_children(self) -> [Child<K>] { @memory.children(@current()) }
 
@@ -216,6 +224,7 @@ pub spec fn Pass.has_called_child(self, before: Pass<K, I, V>, name: Str, key: K
     and call.name == name
     and call.key == key
     and @child_calls() == before.child_calls() + [call]
+    and @value_calls() == before.value_calls()
     and if before.is_sound() { is_match(call, @last_children(), not @memory.has(call.id)) }
 }
 
@@ -228,7 +237,8 @@ pub spec fn Pass.has_called_value(
   slot: Slot?,
 ) -> Bool {
   call = Call { name, key, id: slot }
-  @frame.slots.calls == before.frame.slots.calls + [call]
+  @value_calls() == before.value_calls() + [call]
+    and @child_calls() == before.child_calls()
     and if before.is_sound() and slot is some(held) {
       is_match(call, @memory.slots(@current()), @memory.owner(held) is none)
     }
