@@ -5,6 +5,7 @@
 - **What if two siblings have the same name and key?** The second call fails with `DuplicateKey`. Matching them by order would let them swap state without anyone noticing.
 - **Who cleans up the values that an abandoned pass made?** The memory never holds them, so the failure carries them back to the caller.
 - **Can every group be rerun alone?** Only a group with an input has arguments that can be stored. So invalidating one that has none invalidates the nearest group around it that has one, or else the root.
+- **Should an `update` in a pass be able to replace something that needs cleanup?** It can't safely: if the pass is then abandoned, the old one is released twice and the new one never. Callers are told to use `remember_keyed`, and nothing enforces that. The alternative is a `Pass.replace` that returns whichever one loses for cleanup.
 
 ## What must always hold
 1. A group that's called at the same position gets the same values back, and never another group's. Keyed siblings keep theirs however they're reordered.
@@ -19,7 +20,7 @@
 ## Other rules
 - A failure that's caught inside a pass doesn't abandon it. Each group that the failure left keeps what it had reached, loses the rest, and forgets its input, so it isn't skipped next time.
 - If a rerun is abandoned, its group stays invalid. The groups around it can only catch the failure in a pass that runs them.
-- A value that's changed by `update` is still the same value, and only its last state is returned for cleanup. So `change` has to release anything that it overwrites. In an abandoned pass, changes to older values are dropped.
+- A value that's changed by `update` is still the same value, and only its last state is returned for cleanup. So between passes, `change` has to release anything that it overwrites. In a pass it mustn't release or acquire anything, since an abandoned pass drops its changes to older values.
 - `update` inside a pass invalidates nothing, and needs values that can be copied. No other call does.
 - A value whose `make` fails isn't remembered, and `make` is tried again when the call is next made. An unkeyed call still counts toward the order of those after it. A keyed one doesn't use up its key, so it can be tried again in the same pass.
 - Among a vanished group's own values, and among its children, the last to be called is cleaned up first. An abandoned pass's values come newest first.

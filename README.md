@@ -53,6 +53,8 @@ Each call has a name, usually a string literal, that stands for its place in you
 | `get(slot)`, `update(slot, change)` | Reads or changes one of the running group's values. Any other slot panics (see `owns`), so pass a child the value. |
 | `current()` | Returns the running group's `GroupId`. |
 
+In a pass, `update` works on a copy of an older value, which is dropped if the pass is abandoned. So don't release or acquire anything in its `change`. To replace a value that needs cleanup, give `remember_keyed` a new key.
+
 ## Between passes
 | Call | What it does |
 |-|-|

@@ -142,6 +142,9 @@ pub fn Pass.get(self, slot: Slot) -> read V {
 
 // Changes one of the running group's values. This invalidates nothing, as the group is already
 // running. An older value is copied first, so that an abandoned pass leaves it as it was.
+//
+// So `change` mustn't release or acquire anything that needs cleanup: an abandoned pass would keep
+// what it released, and drop what it acquired. Replace such a value with `remember_keyed`.
 pub fn Pass.update<K, I, V: Owned + Copy, E>(edit self, slot: Slot, change: fn(edit V) fails E)
     fails E {
   require @owns(slot)

@@ -77,6 +77,21 @@ test "a keyed value is replaced when its key changes" {
     and memory.get(slots[2]) == "texture 2"
 }
 
+fn texture(edit pass: Ui, size: Int) {
+  _ = pass.remember_keyed("texture", size, () => "texture {size}")
+}
+
+test "a keyed value and its replacement each come back once, if the pass is abandoned" {
+  var memory = Notes.new()
+  _ = memory.run((edit pass) => texture(edit pass, 1))
+  expect memory.run((edit pass) => {
+    texture(edit pass, 2)
+    fail Broken {}
+  }) fails Abandoned { cleanup: ["texture 2"], .. }
+
+  expect memory.clear().cleanup == ["texture 1"]
+}
+
 test "a value that couldn't be made is tried again" {
   var memory = Notes.new()
   _ = memory.run((edit pass) => expect pass.remember("note", () => fail Broken {}) fails Broken {})
