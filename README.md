@@ -47,7 +47,7 @@ Each call has a name, usually a string literal, that stands for its place in you
 |-|-|
 | `group(name, body)` | Runs `body` in a child group. |
 | `keyed(name, key, body)` | The same, for a group that follows its key among its siblings. |
-| `memo(name, input, body)`, `keyed_memo(name, key, input, body)` | The same, but skips `body` if the input is `==` to the last one and nothing in the group is invalid. `body` must depend only on the input and the group's own values. |
+| `memo(name, input, body)`, `keyed_memo(name, key, input, body)` | The same, but skips `body` if the input is `==` to the last one and nothing in the group is invalid. `body` must depend only on the input and the group's own values. Sets and Maps are `==` in any order, so use a List if the order matters. |
 | `remember(name, make)` | Returns the `Slot` of this call's value, and calls `make` only if there isn't one yet. |
 | `remember_keyed(name, key, make)` | The same, but a new key gets a new value. |
 | `get(slot)`, `update(slot, change)` | Reads or changes one of the running group's values. Any other slot panics (see `owns`), so pass a child the value. |
@@ -62,16 +62,18 @@ In a pass, `update` works on a copy of an older value, which is dropped if the p
 | `get(slot)`, `update(slot, change)` | Reads a value, or changes it and invalidates its group. |
 | `invalidate(group)` | Makes a group run again. If it has no input, that's done to the nearest group around it that has one, or else to the root. |
 | `invalid_groups()` | Lists the outermost invalid groups. |
-| `rerun(group, body)` | Runs one group alone, and returns its `Report`. `body` is given the group's stored input, so let an input say which function to call. The root's is none. |
+| `rerun(group, body)` | Runs one group alone, and returns its `Report`. `body` is given the group's stored input, so let an input say which function to call. It's none for the root, but also for a group that has no input or whose body failed. So rerun what `invalid_groups()` lists, where none only means the root. |
 | `clear()` | Removes everything, and returns its `Report`. Call it before you drop a memory whose values need cleanup. |
 | `root`, `has(group)`, `parent(group)`, `children(group)`, `input(group)` | Read the tree. |
+
+An id or a slot is only for the memory that made it. Don't use a memory and a copy of it if its values need cleanup, since each would return them.
 
 A report's `changes` are `vanished`, `appeared`, `moved` and `updated` (a new input). Applying them in order turns the last tree into the new one, with the fewest moves. Its `cleanup` has each value that's no longer asked for, with children's first.
 
 To abandon a pass, fail in its body. `run` or `rerun` then fails with `Abandoned`, which has your failure as its `reason`, and the values that the pass made as its `cleanup`. What your body did outside the memory isn't undone.
 
 ## Speed
-A pass takes time for the calls that it makes and for what it removes, and nothing for what's inside a skipped group. On one machine, with a million rows that each have a value, a row took about 25 ns to skip, 130 ns to run with a new input, and under 1 µs to make, to shuffle, or to invalidate and rerun alone. The peak was about 650 bytes a row. test/large.stet measures the times.
+A pass takes time for the calls that it makes and for what it removes, and nothing for what's inside a skipped group. It also copies each older value that it updates. On one machine, with a million rows that each have a value, a row took about 25 ns to skip, 130 ns to run with a new input, and under 1 µs to make, to shuffle, or to invalidate and rerun alone. The peak was about 650 bytes a row. test/large.stet measures the times.
 
 ## What's proved
 rules.stet defines these promises, and proofs/ has the reasons that they hold. A function that takes a body is proved for the types and bodies that this project gives it. proved.stet gives it one with Int keys, inputs and values that makes any calls, nested to any depth, and that may fail or catch a failure anywhere. The proofs are about calls that return or fail, so they don't rule out a panic.
@@ -85,8 +87,8 @@ Of every `run`, `rerun` and `clear` that finishes:
 Of the calls:
 - A keyed group or value is matched with one from the last pass that had its name and key, wherever that was, and is only new if there was none. No call is matched with one that had another name or key, or with one that's already been matched.
 - `memo` and `keyed_memo` run their body once, unless the stored input is equal and the group isn't marked as invalid or as holding an invalid one. Then they don't run it. `group` and `keyed` always run theirs. This is proved for a body that counts its runs.
-- An abandoned pass or rerun leaves every group, value and invalidation as it was.
-- Invalidating a group that has an input marks it and every group above it. Neither `invalidate` nor `update` clears a mark, or adds or removes a group or a value.
+- An abandoned pass or rerun leaves every group, value and invalidation as it was. The ids that it made are retired, and the store of ids never gives out one that was retired or removed.
+- `invalidate` makes its group invalid, and `update` the value's group, even if `change` fails. If that has no input, it's the nearest around it that has one, or else the root. No other group becomes invalid, and each one above it is marked as holding it. Neither `invalidate` nor `update` clears a mark, or adds or removes a group or a value.
 - `invalid_groups` lists only invalid groups, oldest first.
 - The siblings that are chosen to stay where they are were already in the right order.
 
@@ -96,10 +98,10 @@ Of the calls:
 ## What's only tested
 Besides examples, long random histories are compared with a plain model (tests/against_model.tests). They have bodies and `make`s that fail, caught or not. Only tests check that:
 - A report's changes turn the last tree into the new one, with the fewest moves.
-- Unkeyed calls with the same name are matched in order, even after a failed `make`, and a repeated key fails with `DuplicateKey`.
-- A group's stored input is the one that it last ran to its end with, and the marks above a group go once it has been rerun, so that unchanged groups really are skipped.
+- Unkeyed calls with the same name are matched in order, even after a failed `make`, and a repeated key fails with `DuplicateKey`, and no other does.
+- A group's stored input is the one that it last ran to its end with, even if the one before was equal, and the marks above a group go once it has been rerun, so that unchanged groups really are skipped.
 - A slot holds what `make` returned and `update` made of it, and an abandoned pass's failure has each value that it made.
-- `update`, and invalidating a group with no input, mark the right group, and `invalid_groups` lists all the outermost ones and no others.
+- `invalid_groups` lists all the outermost invalid groups and no others.
 - A rerun touches nothing outside its group.
-- The id of something that has vanished, or that an abandoned pass made, never finds anything.
+- The id of something that has vanished, or that an abandoned pass made, never finds anything, through a whole history of passes.
 - Cleanup has the order that NOTES.md gives among siblings, and among one group's values.

@@ -99,6 +99,9 @@ pub fn Memory.run<K, I, V, E>(edit self, body: fn(edit Pass<K, I, V>) fails E) -
 // Runs a pass over one group alone, in which `body` is given the group's input and describes all
 // that's in it. Returns none, without calling `body`, if the group has vanished.
 //
+// The input is none for the root, and also for any other group that has none. Invalidating one of
+// those marks a group around it, so rerun the groups that `invalid_groups` lists.
+//
 // The groups around it aren't running, so they can't catch a failure. If they should, follow an
 // abandoned rerun with a whole pass.
 pub fn Memory.rerun<K, I, V, E>(
