@@ -62,6 +62,32 @@ fn count(edit pass: Pass<Int, Int, Int>, name: Str) {
   if pass.get(slot) > 9 { fail Stopped {} }
 }
 
+// A rerun's body is told that there's no input only when it's running the root, even if it goes on
+// to fail. `given` gets the input of each call of the body.
+pub fn note_inputs(
+  edit memory: Memory<Int, Int, Int>,
+  group: GroupId,
+  actions: [Action],
+  edit given: List<Int?>,
+) -> Report<Int, Int>? {
+  claim every input in given {
+    input == (old memory).input(group) and (input is not none or group == (old memory).root)
+  }
+
+  // A rerun that's refused calls nothing and changes nothing.
+  claim if succeeds and result is none {
+    given.is_empty() and identical(memory, old memory)
+  } else {
+    given.size == 1
+  }
+
+  given.clear()
+  memory.rerun(group, (edit pass, input) => {
+    given.push(input)
+    act(edit pass, actions)
+  })
+}
+
 // An update invalidates the value's group, even if it changes the value and then fails.
 pub fn set_value(edit memory: Memory<Int, Int, Int>, slot: Slot, value: Int, is_broken: Bool) {
   claim if (old memory).is_valid() and (old memory).owner(slot) is some(owner) {

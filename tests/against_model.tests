@@ -116,6 +116,11 @@ fn World.new() -> World {
 }
 
 fn World.run(edit self, path: Text, body: [Item]) {
+  if not @model.can_run_alone(path) {
+    expect @memory.rerun(@ids[path], (edit _, _) => panic("a refused body isn't called")) is none
+    return
+  }
+
   before = copy @model
   var expected = Trace { made: @made }, trace = Trace { made: @made }
   has_ended = @model.play(path, body, edit expected)

@@ -112,8 +112,12 @@ pub fn Model.cleanup_of(self, path: Text) -> List<Token> {
     + node.values.reversed().filter_map(at => @values.get(at)?.token)
 }
 
+pub fn Model.can_run_alone(self, path: Text) -> Bool {
+  path == "" or @groups[path].input is not none
+}
+
 pub fn Model.invalidate(edit self, path: Text) {
-  if path == "" or @groups[path].input is not none {
+  if @can_run_alone(path) {
     @invalid.add(path)
   } else {
     @invalidate(@groups[path].parent)
