@@ -4,7 +4,6 @@
 - **What is a call's position?** Stet can't tell a function where it was called from. So each group and value has a name, and its position is its parent, its name, and either its key or how many unkeyed siblings of that name came before it.
 - **What if two siblings have the same name and key?** The second call fails with `DuplicateKey`. Matching them by order would let them swap state without anyone noticing.
 - **Who cleans up the values that an abandoned pass made?** The memory never holds them, so the failure carries them back to the caller.
-- **Can every group be rerun alone?** Only a group with an input has arguments that can be stored. So invalidating one that has none invalidates the nearest group around it that has one, or else the root. `rerun` still accepts any group, for a caller who knows its body. It passes none as the input, as it does for the root, and the group around it stays invalid. A body that takes none for the root would replace that group's state. The alternative is to refuse.
 - **Should an `update` in a pass invalidate its group?** It doesn't, or a group that counts its runs would never be skipped. So what a group drew from a value before it updated it stays until it next runs.
 - **Should a memory refuse another's ids, and refuse to be copied?** It does neither. Another memory's slot can find an unrelated value, and a memory and its copy each return the same values for cleanup. Telling memories apart needs a tag from the caller, or a port. A `unique` memory couldn't be kept for undo.
 - **Should an `update` in a pass be able to replace something that needs cleanup?** It can't safely: if the pass is then abandoned, the old one is released twice and the new one never. Callers are told to use `remember_keyed`, and nothing enforces that. The alternative is a `Pass.replace` that returns whichever one loses for cleanup.
@@ -18,6 +17,7 @@
 6. Applying a report's changes in order turns the last pass's tree into this pass's.
 7. The id of something that has vanished never finds anything again.
 8. In a pass, a group can only read or change its own values.
+9. A rerun's body is told that there's no input only when it's running the root, and a refused rerun changes nothing.
 
 ## Other rules
 - A failure that's caught inside a pass doesn't abandon it. Each group that the failure left keeps what it had reached, loses the rest, and forgets its input, so it isn't skipped when it's next called. The group that caught the failure, or one around that, can still be skipped, and then nothing is tried again.

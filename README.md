@@ -62,9 +62,11 @@ In a pass, `update` works on a copy of an older value, which is dropped if the p
 | `get(slot)`, `update(slot, change)` | Reads a value, or changes it and invalidates its group. |
 | `invalidate(group)` | Makes a group run again. If it has no input, that's done to the nearest group around it that has one, or else to the root. |
 | `invalid_groups()` | Lists the outermost invalid groups. |
-| `rerun(group, body)` | Runs one group alone, and returns its `Report`. `body` is given the group's stored input, so let an input say which function to call. It's none for the root, but also for a group that has no input or whose body failed. So rerun what `invalid_groups()` lists, where none only means the root. |
+| `rerun(group, body)` | Runs one group alone, and returns its `Report`. `body` is given the group's stored input, so let an input say which function to call. That's none only for the root. |
 | `clear()` | Removes everything, and returns its `Report`. Call it before you drop a memory whose values need cleanup. |
 | `root`, `has(group)`, `parent(group)`, `children(group)`, `input(group)` | Read the tree. |
+
+`rerun` refuses any other group that has no input, which is one that was opened by `group` or `keyed`, or whose body failed. It then returns none without calling `body` or changing anything, as it does for a group that has vanished, and `has` tells the two apart. To run a refused group again, `invalidate` it, and rerun what `invalid_groups()` lists.
 
 An id or a slot is only for the memory that made it. Don't use a memory and a copy of it if its values need cleanup, since each would return them.
 
@@ -88,6 +90,7 @@ Of the calls:
 - A keyed group or value is matched with one from the last pass that had its name and key, wherever that was, and is only new if there was none. No call is matched with one that had another name or key, or with one that's already been matched.
 - `memo` and `keyed_memo` run their body once, unless the stored input is equal and the group isn't marked as invalid or as holding an invalid one. Then they don't run it. `group` and `keyed` always run theirs. This is proved for a body that counts its runs.
 - An abandoned pass or rerun leaves every group, value and invalidation as it was. The ids that it made are retired, and the store of ids never gives out one that was retired or removed.
+- `rerun` refuses exactly the groups that have vanished, or that aren't the root and have no input, and then calls nothing and changes nothing. Otherwise it calls its body once, with the stored input, so that's none only for the root.
 - `invalidate` makes its group invalid, and `update` the value's group, even if `change` fails. If that has no input, it's the nearest around it that has one, or else the root. No other group becomes invalid, and each one above it is marked as holding it. Neither `invalidate` nor `update` clears a mark, or adds or removes a group or a value.
 - `invalid_groups` lists only invalid groups, oldest first.
 - The siblings that are chosen to stay where they are were already in the right order.

@@ -97,10 +97,11 @@ pub fn Memory.run<K, I, V, E>(edit self, body: fn(edit Pass<K, I, V>) fails E) -
 }
 
 // Runs a pass over one group alone, in which `body` is given the group's input and describes all
-// that's in it. Returns none, without calling `body`, if the group has vanished.
+// that's in it. The input is none only for the root.
 //
-// The input is none for the root, and also for any other group that has none. Invalidating one of
-// those marks a group around it, so rerun the groups that `invalid_groups` lists.
+// Returns none, and does nothing, if the group has vanished, or isn't the root and has no input.
+// `has` tells those apart. To run one that has no input again, invalidate it, and rerun the groups
+// that `invalid_groups` lists.
 //
 // The groups around it aren't running, so they can't catch a failure. If they should, follow an
 // abandoned rerun with a whole pass.
@@ -110,12 +111,12 @@ pub fn Memory.rerun<K, I, V, E>(
   body: fn(edit Pass<K, I, V>, I?) fails E,
 ) -> Report<K, V>? fails Abandoned<V, E> {
   claim if fails { @is_same_as(old self) }
-  claim if succeeds { (result is not none) == (old self).has(group) }
+  claim if succeeds { (result is not none) == (old self).can_rerun(group) }
   claim if succeeds and result is some(report) and (old self).is_valid() {
     @keeps_promises(old self, group, report)
   }
 
-  if not @has(group) { return none }
+  if group != @root and @input(group) is none { return none }
   @run_from(group, body)
 }
 

@@ -24,7 +24,7 @@ pub fn run_actions(
 ) -> Report<Int, Int>? {
   claim if fails { memory.is_same_as(old memory) }
   claim if (old memory).is_valid() { memory.is_valid() }
-  claim if succeeds and (old memory).is_valid() and (old memory).has(group) {
+  claim if succeeds and (old memory).is_valid() and (old memory).can_rerun(group) {
     result is some(report) and memory.keeps_promises(old memory, group, report)
   }
 

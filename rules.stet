@@ -137,6 +137,11 @@ pub spec fn Memory.invalidates(self, before: Memory<K, I, V>, group: GroupId) ->
   }
 }
 
+// Whether a group is there, and is the root or has an input.
+pub spec fn Memory.can_rerun(self, id: GroupId) -> Bool {
+  @has(id) and (id == @root or @input(id) is not none)
+}
+
 // A group itself if it has an input, or else the nearest around it that has one, or else the root.
 pub spec fn Memory.nearest_with_input(self, id: GroupId) -> GroupId {
   decreases birth(id)

@@ -117,11 +117,7 @@ pub fn Model.can_run_alone(self, path: Text) -> Bool {
 }
 
 pub fn Model.invalidate(edit self, path: Text) {
-  if @can_run_alone(path) {
-    @invalid.add(path)
-  } else {
-    @invalidate(@groups[path].parent)
-  }
+  if @can_run_alone(path) { @invalid.add(path) } else { @invalidate(@groups[path].parent) }
 }
 
 pub fn Model.outermost_invalid(self) -> List<Text> {
