@@ -83,7 +83,7 @@ rules.stet defines these promises, and proofs/ has the reasons that they hold. A
 Of every `run`, `rerun` and `clear` that finishes:
 - **Cleanup.** `cleanup` has each value that left the memory exactly once, and nothing else. That includes all of a vanished group's values, and a value that's still asked for never leaves. After `clear`, only the root is left, with no values.
 - **Children first.** No value in `cleanup` comes before one from a group inside its own, at any depth.
-- **Stored calls.** Each group that ran now has exactly the children and slots that it called for, in that order, and the next pass is matched against those. Any other group that's left has those that it had. Each group but the root has one parent and each value one owner, which never change.
+- **Stored calls.** Each group that ran now has exactly the children and slots that it called for, in that order, and the next pass is matched against those. Any other group that's left has those that it had, and the same input. Each group but the root has one parent and each value one owner, which never change.
 - **Invalid groups.** Each invalid group in the part that was passed over has run or vanished, so nothing was skipped over it. A group stays invalid until it has run or vanished, and no longer.
 
 Of the calls:
@@ -92,7 +92,7 @@ Of the calls:
 - An abandoned pass or rerun leaves every group, value and invalidation as it was. The ids that it made are retired, and the store of ids never gives out one that was retired or removed.
 - `rerun` refuses exactly the groups that have vanished, or that aren't the root and have no input, and then calls nothing and changes nothing. Otherwise it calls its body once, with the stored input, so that's none only for the root.
 - `invalidate` makes its group invalid, and `update` the value's group, even if `change` fails. If that has no input, it's the nearest around it that has one, or else the root. No other group becomes invalid, and each one above it is marked as holding it. Neither `invalidate` nor `update` clears a mark, or adds or removes a group or a value.
-- `invalid_groups` lists only invalid groups, oldest first.
+- `invalid_groups` lists only invalid groups, oldest first. Each invalid group is the root or has an input, so `rerun` never refuses one.
 - The siblings that are chosen to stay where they are were already in the right order.
 
 ## What's checked at run time
@@ -104,7 +104,7 @@ Besides examples, long random histories are compared with a plain model (tests/a
 - Unkeyed calls with the same name are matched in order, even after a failed `make`, and a repeated key fails with `DuplicateKey`, and no other does.
 - A group's stored input is the one that it last ran to its end with, even if the one before was equal, and the marks above a group go once it has been rerun, so that unchanged groups really are skipped.
 - A slot holds what `make` returned and `update` made of it, and an abandoned pass's failure has each value that it made.
-- `invalid_groups` lists all the outermost invalid groups and no others.
+- `invalid_groups` lists all the outermost invalid groups and no others, so that rerunning them all to their end leaves nothing invalid.
 - A rerun touches nothing outside its group.
 - The id of something that has vanished, or that an abandoned pass made, never finds anything, through a whole history of passes.
 - Cleanup has the order that NOTES.md gives among siblings, and among one group's values.

@@ -28,7 +28,7 @@ fn Memory.finish(edit self, top: GroupId, take draft: Draft<K, I, V>) -> Report<
   claim @keeps_links(old self)
   claim @root == before.root and identical(@last_pass.runs, whole.runs)
   claim if fits { @is_tree() }
-  claim if fits and before.are_marks_linked() { @keeps_promises(before, top, result) }
+  claim if fits and before.is_valid() { @keeps_promises(before, top, result) }
 
   @clear_marks(top)
 
@@ -41,12 +41,23 @@ fn Memory.finish(edit self, top: GroupId, take draft: Draft<K, I, V>) -> Report<
   proof if fits { @starts_plan(before, whole) }
   var removed = Removed<K, V> { base: proof_only(@values) }, changes = List<Change<K>>()
   @revise_all(take draft.revisions, edit removed, edit changes, proof_only(plan))
+  prove every id: GroupId {
+    if @has(id) and before.has(id) { identical(@input(id), before.input(id)) }
+  }
+
+  prove if fits {
+    every entry in whole.inputs { whole.runs.has(entry.0) }
+  } by {
+    unfold whole.fits(before)
+  }
+
   @store_inputs(take draft.inputs, edit changes)
   @last_pass = proof_only(whole.last_pass(removed))
+  prove if fits { @keeps_other_inputs(before) }
   proof if fits {
     @ends_pass(before, whole, plan, removed)
     @ends_in_order(before, whole, plan.ended(), removed.slots)
-    if before.are_marks_linked() { @ends_with_marks(before, whole) }
+    if before.is_valid() { @ends_with_marks(before, whole) }
   }
 
   removed.groups.reverse()
@@ -93,7 +104,11 @@ fn Memory.store_values(edit self, take made: List<Remembered<V>>, take edited: M
 }
 
 fn Memory.store_inputs(edit self, take inputs: List<(GroupId, I?)>, edit changes: List<Change<K>>) {
-  claim @keeps_marks(old self) and @has_shape_of(old self) and identical(@values, old @values)
+  claim @keeps_links(old self) and @has_shape_of(old self) and identical(@values, old @values)
+  claim every id: GroupId { @is_invalid(id) == (old self).is_invalid(id) }
+  claim every id: GroupId {
+    identical(@input(id), (old self).input(id)) or any entry in old inputs { entry.0 == id }
+  }
 
   for (group, input) in take inputs {
     if @group(group).input != input { changes.push(:updated(group)) }

@@ -55,6 +55,10 @@ pub fn Memory.update<K, I, V, E>(
 // leaves nothing invalid. Each is the root or has an input.
 pub fn Memory.invalid_groups(self) -> List<GroupId> {
   claim every id in result { @is_invalid(id) }
+  claim every id in result {
+    if @is_valid() { @can_rerun(id) }
+  }
+
   claim every j in 0..result.size {
     every i in 0..j { birth(result[i]) <= birth(result[j]) }
   }
@@ -80,6 +84,7 @@ fn Group.is_stale(self) -> Bool { @is_invalid or not @stale_children.is_empty() 
 // to vanish.
 fn Memory.clear_marks(edit self, top: GroupId) {
   claim @keeps_links(old self) and @has_shape_of(old self) and identical(@values, old @values)
+  claim @keeps_inputs(old self)
   claim every id: arena.Id { @groups.turn(id) == (old @groups).turn(id) }
   claim if (old self).is_valid() { @clears_marks(old self, top) }
 

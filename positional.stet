@@ -76,6 +76,9 @@ pub type Memory<K: Key + Copy + Owned, I: Equal + Copy + Owned, V: Owned> {
   claim every pub method {
     if (old self).is_tree() { @is_tree() }
   }
+  claim every pub method {
+    if (old self).is_valid() { @is_valid() }
+  }
   claim every pub method except [run, rerun, clear] { @only_adds_marks(old self) }
 
 pub fn Memory.new() -> Memory<K, I, V> {

@@ -51,7 +51,15 @@ spec fn Memory.has_parents(self) -> Bool {
 pub spec fn Memory.last_run(self, id: GroupId) -> Run<K>? { @last_pass.runs.get(id) }
 
 // A new memory is valid, and every method keeps it so.
-pub spec fn Memory.is_valid(self) -> Bool { @is_tree() and @are_marks_linked() }
+pub spec fn Memory.is_valid(self) -> Bool {
+  @is_tree() and @are_marks_linked() and @can_rerun_invalid_groups()
+}
+
+spec fn Memory.can_rerun_invalid_groups(self) -> Bool {
+  every id: GroupId {
+    if @is_invalid(id) { @can_rerun(id) }
+  }
+}
 
 // What's true once a pass over `top` has finished with this report.
 pub spec fn Memory.keeps_promises(
@@ -61,6 +69,7 @@ pub spec fn Memory.keeps_promises(
   report: Report<K, V>,
 ) -> Bool {
   @stores_calls(before)
+    and @keeps_other_inputs(before)
     and @cleans_up_once(before, report.cleanup)
     and @cleans_up_children_first(before)
     and @runs_invalid_groups(before, top)
@@ -79,6 +88,15 @@ pub spec fn Memory.stores_calls(self, before: Memory<K, I, V>) -> Bool {
         not @has(id) or (@children(id) == before.children(id) and @slots(id) == before.slots(id))
       }
     }
+}
+
+// Whether each older group that's left, and didn't run, has the input that it had.
+pub spec fn Memory.keeps_other_inputs(self, before: Memory<K, I, V>) -> Bool {
+  every id: GroupId {
+    if @has(id) and before.has(id) and @last_run(id) is none {
+      identical(@input(id), before.input(id))
+    }
+  }
 }
 
 // Whether `cleanup` has each value that has left the memory exactly once, and nothing else. That

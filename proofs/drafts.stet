@@ -100,13 +100,15 @@ spec fn Draft.owner(self, memory: Memory<K, I, V>, slot: Slot) -> GroupId? {
   }
 }
 
-// The groups that ran form a tree under `top`, which holds all that's new.
+// The groups that ran form a tree under `top`, which holds all that's new. No other group gets a
+// new input.
 spec fn Draft.is_tree(self, memory: Memory<K, I, V>, runs: Runs<K>) -> Bool {
   runs.has(@top)
     and memory.has(@top)
     and @runs_are_called(memory, runs)
     and @calls_are_own(memory, runs)
     and @additions_are_called(memory, runs)
+    and every entry in @inputs { runs.has(entry.0) }
 }
 
 // Each group that ran, but for the top one, was called by its parent.

@@ -17,9 +17,16 @@ spec fn Memory.has_run_stale(self, runs: Runs<K>, next: GroupId?) -> Bool {
   }
 }
 
-// Whether the groups that are left are as invalid as they were.
+// Whether the groups that are left have the inputs that they had.
+spec fn Memory.keeps_inputs(self, before: Memory<K, I, V>) -> Bool {
+  every id: GroupId {
+    if @has(id) { identical(@input(id), before.input(id)) }
+  }
+}
+
+// Whether the groups that are left are as invalid as they were, and have the same inputs.
 spec fn Memory.keeps_marks(self, before: Memory<K, I, V>) -> Bool {
-  @keeps_links(before) and every id: GroupId {
+  @keeps_links(before) and @keeps_inputs(before) and every id: GroupId {
     if @has(id) { before.has(id) and @is_invalid(id) == before.is_invalid(id) }
   }
 }

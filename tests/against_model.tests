@@ -197,9 +197,23 @@ fn World.compare(edit self) {
   expect Set.of(@cleaned).size == @cleaned.size and @cleaned.size + @model.values.size == @made
 }
 
+// Reruns each group that's listed as invalid. None is refused, and nothing is left invalid unless
+// one of them is abandoned.
+fn World.settle(edit self) {
+  var have_all_ended = true
+  for id in @memory.invalid_groups() {
+    path = @ids.keys().first_where(path => @ids[path] == id) else panic("a listed group is there")
+    expect @model.can_run_alone(path)
+    @run(path, copy @model.groups[path].body)
+    if @model.invalid.has(path) { have_all_ended = false }
+  }
+
+  expect @memory.invalid_groups().is_empty() == have_all_ended
+}
+
 fn World.step(edit self, edit rng: Rng, edit scene: List<Item>) {
   path = @model.groups.key_at(rng.below(@model.groups.size))
-  match rng.below(8) {
+  match rng.below(9) {
     0 | 1 => {
       expect @memory.invalidate(@ids[path])
       @model.invalidate(path)
@@ -220,6 +234,7 @@ fn World.step(edit self, edit rng: Rng, edit scene: List<Item>) {
     }
 
     5 => @run("", scene + [:throw])
+    6 => @settle()
     else => {
       for _ in 0..rng.below(4) { mutate(edit scene, edit rng, 3) }
       @run("", scene)
