@@ -1,7 +1,7 @@
 // This file is only here for its proofs. A function that takes a closure is proved for the closures
 // that it's given, so this gives a pass one that makes any calls, nested to any depth. It may fail
 // anywhere, and may catch the failure.
-import ./positional { Child, DuplicateKey, GroupId, Memory, Pass, Report, Slot }
+import ./positional { Abandoned, Child, DuplicateKey, GroupId, Memory, Pass, Report, Slot }
 
 pub type Action =
   | group(Text, List<Action>)
@@ -169,3 +169,14 @@ spec fn has_rows(rows: [Child<Int>], keys: [Int], before: [Child<Int>]) -> Bool 
       and if (any was in before { was.name == "row" and was.key == keys[at] }) { before.has(row) }
   }
 }
+
+// An abandoned pass's message is the same whatever values it carries, so it gives none away.
+pub proof fn hides_cleanup(
+  a: Abandoned<Int, DuplicateKey<Int>>,
+  b: Abandoned<Int, DuplicateKey<Int>>,
+) {
+  require a.reason == b.reason
+  claim message(a) == message(b)
+}
+
+fn message(abandoned: Abandoned<Int, DuplicateKey<Int>>) -> Text { "{abandoned}" }

@@ -1,5 +1,31 @@
 // What an abandoned pass says. test/uncaught.sh has the programs that don't catch one.
-import positional { Memory }
+import positional { Abandoned, DuplicateKey, Memory }
+
+data Offline { folder: Text }
+type Trouble = timed_out | refused(Text)
+type Apology { words: Text }
+
+Apology is Shown {
+  fn text(self) -> Text { "sorry, {@words}" }
+}
+
+fn expect_message<E: Shown + Copy + Owned>(reason: E, cleanup: List<Text>) {
+  abandoned = Abandoned { reason, cleanup }
+  logged: LogLine = "error: {abandoned}"
+  expected: LogLine = "error: a pass was abandoned: {reason}"
+  expect logged == expected and "error: {abandoned}" == Str(expected)
+}
+
+test "the message gives any reason as a log would, and nothing else" (
+  words: Text,
+  trouble: Trouble,
+  cleanup: List<Text>,
+) {
+  expect_message(Offline { folder: words }, cleanup)
+  expect_message(trouble, cleanup)
+  expect_message(Apology { words }, cleanup)
+  expect_message(DuplicateKey { name: words, key: 1 }, cleanup)
+}
 
 // Neither of these can be shown.
 type Locked { attempts: Int }
