@@ -19,6 +19,7 @@
 8. In a pass, a group can only read or change its own values.
 9. A rerun's body is told that there's no input only when it's running the root, and a refused rerun changes nothing.
 10. No group that `invalid_groups` lists is ever refused, so rerunning them all to their end leaves nothing invalid.
+11. The message of an abandoned pass never gives away one of the values that it carries for cleanup.
 
 ## Other rules
 - A failure that's caught inside a pass doesn't abandon it. Each group that the failure left keeps what it had reached, loses the rest, and forgets its input, so it isn't skipped when it's next called. The group that caught the failure, or one around that, can still be skipped, and then nothing is tried again.

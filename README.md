@@ -74,6 +74,8 @@ A report's `changes` are `vanished`, `appeared`, `moved` and `updated` (a new in
 
 To abandon a pass, fail in its body. `run` or `rerun` then fails with `Abandoned`, which has your failure as its `reason`, and the values that the pass made as its `cleanup`. What your body did outside the memory isn't undone.
 
+An `Abandoned` is logged or shown as `a pass was abandoned: ` and then its reason, quoted as a log would quote it, with nothing from `cleanup`. Stet can't show one if any type that the body can fail with can't be shown, or if your values have a `secret` part. You can still catch it and read it, but uncaught it's logged as just `Abandoned`, and `stet check` warns of that.
+
 ## Speed
 A pass takes time for the calls that it makes and for what it removes, and nothing for what's inside a skipped group. It also copies each older value that it updates. On one machine, with a million rows that each have a value, a row took about 25 ns to skip, 130 ns to run with a new input, and under 1 µs to make, to shuffle, or to invalidate and rerun alone. The peak was about 650 bytes a row. test/large.stet measures the times.
 
@@ -93,6 +95,7 @@ Of the calls:
 - `rerun` refuses exactly the groups that have vanished, or that aren't the root and have no input, and then calls nothing and changes nothing. Otherwise it calls its body once, with the stored input, so that's none only for the root.
 - `invalidate` makes its group invalid, and `update` the value's group, even if `change` fails. If that has no input, it's the nearest around it that has one, or else the root. No other group becomes invalid, and each one above it is marked as holding it. Neither `invalidate` nor `update` clears a mark, or adds or removes a group or a value.
 - `invalid_groups` lists only invalid groups, oldest first. Each invalid group is the root or has an input, so `rerun` never refuses one.
+- An abandoned pass's message is the same whatever is in its `cleanup`. This is proved for Int values, with a `DuplicateKey` as the reason.
 - The siblings that are chosen to stay where they are were already in the right order.
 
 ## What's checked at run time
@@ -105,6 +108,7 @@ Besides examples, long random histories are compared with a plain model (tests/a
 - A group's stored input is the one that it last ran to its end with, even if the one before was equal, and the marks above a group go once it has been rerun, so that unchanged groups really are skipped.
 - A slot holds what `make` returned and `update` made of it, and an abandoned pass's failure has each value that it made.
 - `invalid_groups` lists all the outermost invalid groups and no others, so that rerunning them all to their end leaves nothing invalid.
+- An abandoned pass's message gives its reason. test/uncaught.sh checks what a program in another project logs.
 - A rerun touches nothing outside its group.
 - The id of something that has vanished, or that an abandoned pass made, never finds anything, through a whole history of passes.
 - Cleanup has the order that NOTES.md gives among siblings, and among one group's values.

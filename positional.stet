@@ -50,6 +50,11 @@ pub data Abandoned<V: Owned, E> {
   cleanup: List<V>,
 }
 
+// The values are left out for the same reason as a key is, so their type needn't be Shown.
+Abandoned<V, E: Shown> is Shown {
+  fn text(self) -> LogLine { "a pass was abandoned: {@reason}" }
+}
+
 type Group<K: Key + Copy + Owned, I: Equal + Copy + Owned> {
   parent: GroupId?,
   // What the group last ran to its end with. One that has no input is never skipped.

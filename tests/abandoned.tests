@@ -31,6 +31,11 @@ test "the message gives any reason as a log would, and nothing else" (
 type Locked { attempts: Int }
 unique type Texture { number: Int }
 
+test "the reason is given even if the values can't be shown" {
+  abandoned = Abandoned { reason: Offline { folder: "inbox" }, cleanup: [Texture { number: 7 }] }
+  expect "{abandoned}" == `a pass was abandoned: Offline { folder: "inbox" }`
+}
+
 test "a reason and a value that can't be shown can still be caught" {
   var memory = Memory<Int, Int, Texture>.new(), is_caught = false
   _ = memory.run((edit pass) => {
