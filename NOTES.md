@@ -1,13 +1,5 @@
 # Notes
 
-## Open questions
-- **What is a call's position?** Stet can't tell a function where it was called from. So each group and value has a name, and its position is its parent, its name, and either its key or how many unkeyed siblings of that name came before it.
-- **What if two siblings have the same name and key?** The second call fails with `DuplicateKey`. Matching them by order would let them swap state without anyone noticing.
-- **Who cleans up the values that an abandoned pass made?** The memory never holds them, so the failure carries them back to the caller.
-- **Should an `update` in a pass invalidate its group?** It doesn't, or a group that counts its runs would never be skipped. So what a group drew from a value before it updated it stays until it next runs.
-- **Should a memory refuse another's ids, and refuse to be copied?** It does neither. Another memory's slot can find an unrelated value, and a memory and its copy each return the same values for cleanup. Telling memories apart needs a tag from the caller, or a port. A `unique` memory couldn't be kept for undo.
-- **Should an `update` in a pass be able to replace something that needs cleanup?** It can't safely: if the pass is then abandoned, the old one is released twice and the new one never. Callers are told to use `remember_keyed`, and nothing enforces that. The alternative is a `Pass.replace` that returns whichever one loses for cleanup.
-
 ## What must always hold
 1. A group that's called at the same position gets the same values back, and never another group's. Keyed siblings keep theirs however they're reordered.
 2. Every value comes back for cleanup exactly once, when it's no longer asked for, and a group's children's values come before its own.
@@ -22,11 +14,17 @@
 11. The message of an abandoned pass never gives away one of the values that it carries for cleanup.
 
 ## Other rules
+- A call's position is its parent, its name, and either its key or how many unkeyed siblings of that name came before it. It has a name because Stet can't tell a function where it was called from.
+- The second of two siblings with the same name and key fails with `DuplicateKey`. Matching them by order would let them swap state without anyone noticing.
+- The values that an abandoned pass made come back in its failure, since the memory never holds them.
+- Invalidating a group with no input invalidates the nearest group around it that has one, or else the root. Only those can be rerun alone.
 - A failure that's caught inside a pass doesn't abandon it. Each group that the failure left keeps what it had reached, loses the rest, and forgets its input, so it isn't skipped when it's next called. The group that caught the failure, or one around that, can still be skipped, and then nothing is tried again.
 - If a rerun is abandoned, its group stays invalid. The groups around it can only catch the failure in a pass that runs them.
 - A value that's changed by `update` is still the same value, and only its last state is returned for cleanup. So between passes, `change` has to release anything that it overwrites. In a pass it mustn't release or acquire anything, since an abandoned pass drops its changes to older values.
-- `update` inside a pass invalidates nothing, and needs values that can be copied. No other call does.
+- `update` inside a pass invalidates nothing, or a group that counts its runs would never be skipped. So what a group drew from a value before it updated it stays until it next runs.
+- `update` inside a pass needs values that can be copied. No other call does.
+- There's no `Pass.replace`. A value that needs cleanup is replaced by giving `remember_keyed` a new key.
 - A value whose `make` fails isn't remembered, and `make` is tried again when the call is next made. An unkeyed call still counts toward the order of those after it. A keyed one doesn't use up its key, so it can be tried again in the same pass.
 - Among a vanished group's own values, and among its children, the last to be called is cleaned up first. An abandoned pass's values come newest first.
 - A group never moves to another parent. It vanishes, and a new one appears.
-- The ids that an abandoned pass handed out never find anything. An id is only for the memory that made it, and may find something unrelated in another.
+- The ids that an abandoned pass handed out never find anything.

@@ -68,7 +68,7 @@ In a pass, `update` works on a copy of an older value, which is dropped if the p
 
 `rerun` refuses any other group that has no input, which is one that was opened by `group` or `keyed`, or whose body failed. It then returns none without calling `body` or changing anything, as it does for a group that has vanished, and `has` tells the two apart. To run a refused group again, `invalidate` it, and rerun what `invalid_groups()` lists.
 
-An id or a slot is only for the memory that made it. Don't use a memory and a copy of it if its values need cleanup, since each would return them.
+A memory doesn't refuse another's ids, or refuse to be copied. An id or a slot is only for the memory that made it, and may find something unrelated in another. Don't use a memory and a copy of it if its values need cleanup, since each would return them.
 
 A report's `changes` are `vanished`, `appeared`, `moved` and `updated` (a new input). Applying them in order turns the last tree into the new one, with the fewest moves. Its `cleanup` has each value that's no longer asked for, with children's first.
 
