@@ -11,7 +11,8 @@ pub type Change<K: Key + Copy + Owned> =
   | appeared(Child<K>, Place)
   // A group only moves among its siblings, and as few of those are moved as can be.
   | moved(GroupId, Place)
-  // The group's input is different. `Memory.input` has the new one.
+  // The group's input or provided value is different, or it has gained or lost one. `Memory.input`
+  // and `Memory.provided` have the new ones.
   | updated(GroupId)
 
 pub data Report<K: Key + Copy + Owned, V: Owned> {
@@ -73,7 +74,11 @@ fn Memory.add_groups(edit self, take groups: List<NewGroup<I>>) {
   for at, group in take groups {
     invariant every id: arena.Id { @groups.turn(id) == max((old @groups).turn(id) - at, -1) }
 
-    _ = @groups.add(Group { parent: group.parent, input: take group.input })
+    _ = @groups.add(Group {
+      parent: group.parent,
+      input: take group.input,
+      offer: take group.offer,
+    })
   }
 }
 
@@ -103,16 +108,22 @@ fn Memory.store_values(edit self, take made: List<Remembered<V>>, take edited: M
   }
 }
 
-fn Memory.store_inputs(edit self, take inputs: List<(GroupId, I?)>, edit changes: List<Change<K>>) {
+fn Memory.store_inputs(
+  edit self,
+  take inputs: List<(GroupId, I?, Offer<I>?)>,
+  edit changes: List<Change<K>>,
+) {
   claim @keeps_links(old self) and @has_shape_of(old self) and identical(@values, old @values)
   claim every id: GroupId { @is_invalid(id) == (old self).is_invalid(id) }
   claim every id: GroupId {
     identical(@input(id), (old self).input(id)) or any entry in old inputs { entry.0 == id }
   }
 
-  for (group, input) in take inputs {
-    if @group(group).input != input { changes.push(:updated(group)) }
-    @group(group).input = input
+  for (id, input, offer) in take inputs {
+    edit group = @group(id)
+    if group.input != input or group.offer?.given != offer?.given { changes.push(:updated(id)) }
+    group.input = input
+    group.offer = offer
   }
 }
 

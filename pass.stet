@@ -28,16 +28,20 @@ type Draft<K: Key + Copy + Owned, I: Equal + Copy + Owned, V: Owned> {
   new_values: List<Remembered<V>> = [],
   // Changed copies of values from earlier passes.
   edited_values: Map<Slot, V> = Map(),
-  // What each older group ran with. An input that's equal to the stored one replaces it too, since
-  // a body may tell them apart, as it can two Sets in different orders.
-  inputs: List<(GroupId, I?)> = [],
+  // What each older group ran with. An input or an offer that's equal to the stored one replaces it
+  // too, since a body may tell them apart, as it can two Sets in different orders.
+  inputs: List<(GroupId, I?, Offer<I>?)> = [],
   revisions: List<Revision<K>> = [],
   // The group that the pass began in, and the groups that have run to their end or failed.
   top: ProofOnly<GroupId>,
   runs: ProofOnly<Runs<K>> = proof_only(SpecMap()),
 }
 
-type NewGroup<I: Equal + Copy + Owned> { parent: GroupId, input: I? = none }
+type NewGroup<I: Equal + Copy + Owned> {
+  parent: GroupId,
+  input: I? = none,
+  offer: Offer<I>? = none,
+}
 
 // What has to change in a group that ran.
 type Revision<K: Key + Copy + Owned> {
@@ -54,7 +58,7 @@ pub fn Pass.current(self) -> GroupId { @frame.group }
 pub fn Pass.group<K, I, V, E>(edit self, name: Str, body: fn(edit Pass<K, I, V>) fails E) fails E {
   claim @has_called_child(old self, name, none)
 
-  @enter(@unkeyed_child(name), none, body)
+  @enter(@unkeyed_child(name), none, none, body)
 }
 
 // Runs `body` in a child group that follows its key wherever that moves among its siblings.
@@ -66,7 +70,7 @@ pub fn Pass.keyed<K, I, V, E>(edit self, name: Str, key: K, body: fn(edit Pass<K
     @has_called_child(old self, name, key)
   }
 
-  @enter(@keyed_child(name, key), none, body)
+  @enter(@keyed_child(name, key), none, none, body)
 }
 
 // Like `group`, but skips `body` if the input is equal to the last one and nothing in the group is
@@ -76,7 +80,7 @@ pub fn Pass.memo<K, I, V, E>(edit self, name: Str, input: I, body: fn(edit Pass<
   claim @has_called_child(old self, name, none)
 
   group = @unkeyed_child(name)
-  if not @memory.can_skip(group, input) { @enter(group, input, body) }
+  if not @memory.can_skip(group, input) { @enter(group, input, none, body) }
 }
 
 // A group that follows its key as `keyed` does, and is skipped as `memo` is.
@@ -94,7 +98,19 @@ pub fn Pass.keyed_memo<K, I, V, E>(
   }
 
   group = @keyed_child(name, key)
-  if not @memory.can_skip(group, input) { @enter(group, input, body) }
+  if not @memory.can_skip(group, input) { @enter(group, input, none, body) }
+}
+
+// Like `group`, but offers `value` under that name to `body` and to every group inside it.
+pub fn Pass.provide<K, I, V, E>(
+  edit self,
+  name: Str,
+  take value: I,
+  body: fn(edit Pass<K, I, V>) fails E,
+) fails E {
+  claim @has_called_child(old self, name, none)
+
+  @enter(@unkeyed_child(name), none, Frozen.of(Named { name, given: value }), body)
 }
 
 // Returns the slot of the value that this call remembered in the last pass, or of a new one from
@@ -265,11 +281,13 @@ fn Pass.remembered(self, slot: Slot) -> read Remembered<V>? {
 }
 
 // A body that fails ends its group there, since a caller may catch the failure and carry on. The
-// group then has no input, or the next pass would skip it as if it had succeeded.
+// group then has no input, or the next pass would skip it as if it had succeeded. It keeps its
+// offer, which the groups that it reached may have read.
 fn Pass.enter<K, I, V, E>(
   edit self,
   group: GroupId,
   take input: I?,
+  take offer: Offer<I>?,
   body: fn(edit Pass<K, I, V>) fails E,
 ) fails E {
   claim @is_at(old self) and if (old self).can_enter(group) { @is_sound() }
@@ -277,11 +295,11 @@ fn Pass.enter<K, I, V, E>(
 
   outer = @open(group)
   body(edit self) catch reason {
-    @leave(outer, none)
+    @leave(outer, none, offer)
     fail reason
   }
 
-  @leave(outer, input)
+  @leave(outer, input, offer)
 }
 
 // Returns the frame that was running.
@@ -295,15 +313,16 @@ fn Pass.open(edit self, group: GroupId) -> Frame<K> {
   outer
 }
 
-fn Pass.leave(edit self, take outer: Frame<K>, take input: I?) {
+fn Pass.leave(edit self, take outer: Frame<K>, take input: I?, take offer: Offer<I>?) {
   claim identical(@draft.runs, (old @draft).runs.with_entry((old @frame).group, (old @frame).run()))
   claim if (old self).can_resume(outer) { @is_sound() }
 
   group = @frame.group
   if @memory.groups.future_position(group.id) is some(position) {
     @draft.new_groups[position].input = input
-  } else if input is not none or @memory.input(group) is not none {
-    @draft.inputs.push((group, input))
+    @draft.new_groups[position].offer = offer
+  } else if input is not none or offer is not none or not @memory.group(group).is_plain() {
+    @draft.inputs.push((group, input, offer))
   }
 
   @draft.close(replace(edit @frame, outer))

@@ -11,6 +11,7 @@ part pass
 part finish
 part revise
 part invalid
+part provided
 part rules
 part proofs/drafts
 part proofs/applying
@@ -59,6 +60,8 @@ type Group<K: Key + Copy + Owned, I: Equal + Copy + Owned> {
   parent: GroupId?,
   // What the group last ran to its end with. One that has no input is never skipped.
   input: I? = none,
+  // What the group last provided. One that has an offer has no input.
+  offer: Offer<I>? = none,
   children: List<Child<K>> = [],
   // An unkeyed call whose `make` failed has no slot.
   slots: List<Call<K, Slot?>> = [],
@@ -69,8 +72,8 @@ type Group<K: Key + Copy + Owned, I: Equal + Copy + Owned> {
 
 type Remembered<V: Owned> { owner: GroupId, value: V }
 
-// What the passes so far have left. K is the type of the keys, I of the inputs, and V of the
-// remembered values.
+// What the passes so far have left. K is the type of the keys, I of the inputs and provided values,
+// and V of the remembered values.
 pub type Memory<K: Key + Copy + Owned, I: Equal + Copy + Owned, V: Owned> {
   pub readonly root: GroupId,
   groups: Arena<Group<K, I>>,
@@ -182,6 +185,8 @@ pub fn Memory.children(self, group: GroupId) -> [Child<K>] {
   found = @groups.get(group.id) else return []
   found.children
 }
+
+fn Group.is_plain(self) -> Bool { @input is none and @offer is none }
 
 fn Memory.can_skip(self, group: GroupId, input: I) -> Bool {
   found = @groups.get(group.id) else return false
