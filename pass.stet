@@ -8,6 +8,7 @@ pub unique type Pass<K: Key + Copy + Owned, I: Equal + Copy + Owned, V: Owned> {
   frame: Frame<K>,
   draft: Draft<K, I, V>,
   opened: Size,
+  scope: Scope<I>,
 }
   claim every pub method { @follows(old self) }
 
@@ -113,6 +114,13 @@ pub fn Pass.provide<K, I, V, E>(
   @enter(@unkeyed_child(name), none, Frozen.of(Named { name, given: value }), body)
 }
 
+// Returns a copy of the value of the nearest provider of this name, or none if there isn't one.
+pub fn Pass.provided(edit self, name: Str) -> I? {
+  claim @has_called_nothing(old self)
+
+  @scope.look_up(@memory, name)
+}
+
 // Returns the slot of the value that this call remembered in the last pass, or of a new one from
 // `make`. Calls with the same name are told apart by their order.
 pub fn Pass.remember<K, I, V, E>(edit self, name: Str, make: fn() -> V fails E) -> Slot fails E {
@@ -184,6 +192,7 @@ fn Pass.new(memory: Memory<K, I, V>, top: GroupId) -> Pass<K, I, V> {
     frame: Frame.new(memory, top, 0),
     draft: Draft { top: proof_only(top) },
     opened: 1,
+    scope: Scope { top },
   }
 }
 
@@ -294,11 +303,14 @@ fn Pass.enter<K, I, V, E>(
   claim identical(@frame, old @frame)
 
   outer = @open(group)
+  hidden = @scope.enter(offer)
   body(edit self) catch reason {
+    @scope.leave(hidden)
     @leave(outer, none, offer)
     fail reason
   }
 
+  @scope.leave(hidden)
   @leave(outer, input, offer)
 }
 

@@ -26,3 +26,36 @@ fn Memory.nearest_offer(self, group: GroupId, name: Str) -> read Offer<I>? {
     current = try found.parent
   }
 }
+
+// What's provided to the running group.
+type Scope<I: Equal + Copy + Owned> {
+  // The innermost running provider of each name.
+  running: Map<Text, Offer<I>> = Map(),
+  // The group that the pass began in, and what has been found around it, so that a rerun climbs the
+  // tree only once for each name.
+  top: GroupId,
+  around: Map<Text, Offer<I>?> = Map(),
+}
+
+// What a scope had for a name before a group was entered.
+type Hidden<I: Equal + Copy + Owned> { name: Text, offer: Offer<I>? }
+
+fn Scope.look_up<I, K: Key + Copy + Owned, V: Owned>(
+  edit self,
+  memory: Memory<K, I, V>,
+  name: Str,
+) -> I? {
+  if @running.get(name) is some(offer) { return offer.given }
+  @around.get_or_insert_by(name, () => copy memory.nearest_offer(@top, name))?.given
+}
+
+// Returns what `leave` has to put back.
+fn Scope.enter(edit self, offer: Offer<I>?) -> Hidden<I>? {
+  made = try offer
+  Hidden { name: made.name, offer: @running.put(made.name, made) }
+}
+
+fn Scope.leave(edit self, take hidden: Hidden<I>?) {
+  some(Hidden { name, offer }) = take hidden else return
+  if take offer is some(outer) { @running[name] = outer } else { @running.swap_remove(name) }
+}
