@@ -53,6 +53,7 @@ fn Memory.finish(edit self, top: GroupId, take draft: Draft<K, I, V>) -> Report<
   }
 
   @store_inputs(take draft.inputs, edit changes)
+  @store_reads(take draft.reads)
   @last_pass = proof_only(whole.last_pass(removed))
   prove if fits { @keeps_other_inputs(before) }
   proof if fits {
@@ -123,7 +124,8 @@ fn Memory.store_inputs(
     edit group = @group(id)
     if group.input != input or group.offer?.given != offer?.given { changes.push(:updated(id)) }
     group.input = input
-    group.offer = offer
+    last = replace(edit group.offer, offer)
+    if (offer else last) is some(either) { @relink(id, either.name) }
   }
 }
 

@@ -159,11 +159,13 @@ pub spec fn Memory.is_invalid(self, id: GroupId) -> Bool {
 }
 
 // `path` goes up from an invalid group, through any number of its ancestors.
-pub proof fn Memory.never_skips_over_invalid(self, path: [GroupId], input: I) {
+pub proof fn Memory.never_skips_over_invalid(self, path: [GroupId], input: I, changed: Set<Text>) {
   require @are_marks_linked(), path.size > 0, @is_invalid(path[0])
   require every at in 1..path.size { @parent(path[at - 1]) == path[at] and @has(path[at]) }
   claim @groups.get(path[path.size - 1].id) is some(top) and top.is_stale()
-  claim not @can_skip(path[path.size - 1], input)
+  claim not @can_skip(path[path.size - 1], input, changed)
 
-  if path.size > 1 { @never_skips_over_invalid(path[..path.size - 1], input) }
+  if path.size > 1 {
+    @never_skips_over_invalid(path[..path.size - 1], input, changed)
+  }
 }

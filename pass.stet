@@ -19,6 +19,7 @@ type Frame<K: Key + Copy + Owned> {
   order: Size,
   children: Matcher<K, GroupId>,
   slots: Matcher<K, Slot?>,
+  reads: Set<Text> = Set(),
   // The groups that are running around this one.
   above: ProofOnly<Runs<K>> = proof_only(SpecMap()),
 }
@@ -32,6 +33,8 @@ type Draft<K: Key + Copy + Owned, I: Equal + Copy + Owned, V: Owned> {
   // What each older group ran with. An input or an offer that's equal to the stored one replaces it
   // too, since a body may tell them apart, as it can two Sets in different orders.
   inputs: List<(GroupId, I?, Offer<I>?)> = [],
+  // The names that each group read, unless they're those that it read before.
+  reads: List<(GroupId, Set<Text>)> = [],
   revisions: List<Revision<K>> = [],
   // The group that the pass began in, and the groups that have run to their end or failed.
   top: ProofOnly<GroupId>,
@@ -74,14 +77,15 @@ pub fn Pass.keyed<K, I, V, E>(edit self, name: Str, key: K, body: fn(edit Pass<K
   @enter(@keyed_child(name, key), none, none, body)
 }
 
-// Like `group`, but skips `body` if the input is equal to the last one and nothing in the group is
-// invalid. So `body` must depend on nothing but the input and the group's own values.
+// Like `group`, but skips `body` if the input is equal to the last one, and nothing in the group is
+// invalid or would read something different. So `body` must depend on nothing but the input, the
+// group's own values and what it reads by `provided`.
 pub fn Pass.memo<K, I, V, E>(edit self, name: Str, input: I, body: fn(edit Pass<K, I, V>) fails E)
     fails E {
   claim @has_called_child(old self, name, none)
 
   group = @unkeyed_child(name)
-  if not @memory.can_skip(group, input) { @enter(group, input, none, body) }
+  if not @memory.can_skip(group, input, @scope.changed) { @enter(group, input, none, body) }
 }
 
 // A group that follows its key as `keyed` does, and is skipped as `memo` is.
@@ -99,7 +103,7 @@ pub fn Pass.keyed_memo<K, I, V, E>(
   }
 
   group = @keyed_child(name, key)
-  if not @memory.can_skip(group, input) { @enter(group, input, none, body) }
+  if not @memory.can_skip(group, input, @scope.changed) { @enter(group, input, none, body) }
 }
 
 // Like `group`, but offers `value` under that name to `body` and to every group inside it.
@@ -114,10 +118,12 @@ pub fn Pass.provide<K, I, V, E>(
   @enter(@unkeyed_child(name), none, Frozen.of(Named { name, given: value }), body)
 }
 
-// Returns a copy of the value of the nearest provider of this name, or none if there isn't one.
+// Returns a copy of the value of the nearest provider of this name, or none if there isn't one. The
+// running group won't be skipped when that answer changes.
 pub fn Pass.provided(edit self, name: Str) -> I? {
   claim @has_called_nothing(old self)
 
+  @frame.reads.add(name)
   @scope.look_up(@memory, name)
 }
 
@@ -303,7 +309,7 @@ fn Pass.enter<K, I, V, E>(
   claim identical(@frame, old @frame)
 
   outer = @open(group)
-  hidden = @scope.enter(offer)
+  hidden = @scope.enter(@memory, group, offer)
   body(edit self) catch reason {
     @scope.leave(hidden)
     @leave(outer, none, offer)
@@ -337,21 +343,20 @@ fn Pass.leave(edit self, take outer: Frame<K>, take input: I?, take offer: Offer
     @draft.inputs.push((group, input, offer))
   }
 
-  @draft.close(replace(edit @frame, outer))
+  @draft.close(@memory, replace(edit @frame, outer))
 }
 
-fn Draft.close(edit self, take frame: Frame<K>) {
+fn Draft.close(edit self, memory: Memory<K, I, V>, take frame: Frame<K>) {
   claim identical(@runs, (old @runs).with_entry(frame.group, frame.run()))
-  claim every memory: Memory<K, I, V> {
-    if (old self).has_revisions(memory)
-        and frame.is_matching(memory)
-        and not (old @runs).has(frame.group) {
-      @has_revisions(memory)
-    }
+  claim if (old self).has_revisions(memory)
+      and frame.is_matching(memory)
+      and not (old @runs).has(frame.group) {
+    @has_revisions(memory)
   }
 
   @runs = proof_only(@runs.with_entry(frame.group, frame.run()))
-  Frame { group, order, children, slots, .. } = take frame
+  Frame { group, order, children, slots, reads, .. } = take frame
+  if not memory.has_same_reads(group, reads) { @reads.push((group, reads)) }
   revision = Revision { group, order, children: children.finish(), slots: slots.finish() }
   if revision.children is not none or revision.slots is not none { @revisions.push(revision) }
 }
@@ -361,7 +366,7 @@ fn Pass.into_draft(take self) -> Draft<K, I, V> {
 
   spec before = self
   var draft = take @draft
-  draft.close(take @frame)
+  draft.close(@memory, take @frame)
   prove if before.frame.above.is_empty() {
     every id: GroupId { identical(draft.runs.get(id), before.runs().get(id)) }
   }

@@ -12,6 +12,7 @@ part finish
 part revise
 part invalid
 part provided
+part reads
 part rules
 part proofs/drafts
 part proofs/applying
@@ -68,6 +69,7 @@ type Group<K: Key + Copy + Owned, I: Equal + Copy + Owned> {
   is_invalid: Bool = false,
   // The children that are invalid, or have an invalid group inside them.
   stale_children: Set<GroupId> = Set(),
+  reads: Box<Reads>? = none,
 }
 
 type Remembered<V: Owned> { owner: GroupId, value: V }
@@ -188,9 +190,13 @@ pub fn Memory.children(self, group: GroupId) -> [Child<K>] {
 
 fn Group.is_plain(self) -> Bool { @input is none and @offer is none }
 
-fn Memory.can_skip(self, group: GroupId, input: I) -> Bool {
+// `changed` has the names whose answers are different for the group in this pass.
+fn Memory.can_skip(self, group: GroupId, input: I, changed: Set<Text>) -> Bool {
   found = @groups.get(group.id) else return false
-  not found.is_stale() and found.input is some(last) and last == input
+  not found.is_stale()
+    and found.input is some(last)
+    and last == input
+    and not (found.reads is some(reads) and reads.has_any(changed))
 }
 
 fn Memory.group(self, group: GroupId) -> edit Group<K, I> {

@@ -35,10 +35,12 @@ type Scope<I: Equal + Copy + Owned> {
   // tree only once for each name.
   top: GroupId,
   around: Map<Text, Offer<I>?> = Map(),
+  // The names whose answers aren't equal to those that the memory has for the running group.
+  changed: Set<Text> = Set(),
 }
 
 // What a scope had for a name before a group was entered.
-type Hidden<I: Equal + Copy + Owned> { name: Text, offer: Offer<I>? }
+type Hidden<I: Equal + Copy + Owned> { name: Text, offer: Offer<I>?, is_changed: Bool }
 
 fn Scope.look_up<I, K: Key + Copy + Owned, V: Owned>(
   edit self,
@@ -49,13 +51,28 @@ fn Scope.look_up<I, K: Key + Copy + Owned, V: Owned>(
   @around.get_or_insert_by(name, () => copy memory.nearest_offer(@top, name))?.given
 }
 
-// Returns what `leave` has to put back.
-fn Scope.enter(edit self, offer: Offer<I>?) -> Hidden<I>? {
-  made = try offer
-  Hidden { name: made.name, offer: @running.put(made.name, made) }
+// Called for each group that's opened. Returns what `leave` has to put back, which is nothing
+// unless the group provides a value, or did when it last ran.
+fn Scope.enter<I, K: Key + Copy + Owned, V: Owned>(
+  edit self,
+  memory: Memory<K, I, V>,
+  group: GroupId,
+  offer: Offer<I>?,
+) -> Hidden<I>? {
+  // A group's name never changes, so either offer has it.
+  name = (offer else try memory.groups.get(group.id)?.offer).name
+  hidden = Hidden { name, offer: @running.get(name), is_changed: @changed.has(name) }
+  if offer is some(made) { @running[name] = made }
+  @set_changed(name, @look_up(memory, name) != memory.provided(group, name))
+  hidden
 }
 
 fn Scope.leave(edit self, take hidden: Hidden<I>?) {
-  some(Hidden { name, offer }) = take hidden else return
+  some(Hidden { name, offer, is_changed }) = take hidden else return
   if take offer is some(outer) { @running[name] = outer } else { @running.swap_remove(name) }
+  @set_changed(name, is_changed)
+}
+
+fn Scope.set_changed(edit self, name: Str, is_changed: Bool) {
+  if is_changed { @changed.add(name) } else { @changed.swap_remove(name) }
 }

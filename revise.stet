@@ -192,6 +192,7 @@ fn Memory.remove_group(edit self, id: GroupId, edit removed: Removed<K, V>) -> G
   claim result.children == (old self).children(id)
 
   group = @groups.remove(id.id) else panic("a group has only one parent")
+  @forget_reads(id, group)
   @remove_values(group.slots, edit removed)
   group
 }

@@ -1,0 +1,82 @@
+// Keeps the names that each group read when it last ran, and the way down to each reader from the
+// provider that answers it, or else from the root.
+//
+// No answer is stored. A reader is never skipped when its answer changes, so what it was given is
+// equal to what the memory provides to it now.
+
+part of positional
+
+type Reads {
+  own: Set<Text> = Set(),
+  // The children that need each name from outside themselves. None of these sets is empty.
+  children: Map<Text, Set<GroupId>> = Map(),
+}
+
+// Whether the answer that the group gets for a name is read, by it or by a group inside it.
+fn Reads.has(self, name: Str) -> Bool { @own.has(name) or @children.has(name) }
+
+// This goes through the smaller side, so that a skip is quick however many names are read inside.
+fn Reads.has_any(self, names: Set<Text>) -> Bool {
+  if names.size <= @own.size + @children.size { return names.any(name => @has(name)) }
+  @own.any(name => names.has(name)) or @children.any((name, _) => names.has(name))
+}
+
+// Whether a group depends on what its parent is given for a name.
+fn Group.needs(self, name: Str) -> Bool {
+  @reads is some(reads) and reads.has(name) and not (@offer is some(offer) and offer.name == name)
+}
+
+fn Group.edit_reads(edit self) -> edit Reads {
+  if @reads is none { @reads = Box.of(Reads {}) }
+  edit reads = @reads else panic("the reads were just made")
+  reads.value
+}
+
+// Whether these are the names that a group read when it last ran.
+fn Memory.has_same_reads(self, group: GroupId, names: Set<Text>) -> Bool {
+  reads = @groups.get(group.id)?.reads else return names.is_empty()
+  reads.own == names
+}
+
+fn Memory.store_reads(edit self, take all: List<(GroupId, Set<Text>)>) {
+  for (group, names) in take all {
+    last = replace(edit @group(group).edit_reads().own, copy names)
+    for name in last { @relink(group, name) }
+    for name in names { @relink(group, name) }
+  }
+}
+
+// Called for a group that has just been removed.
+fn Memory.forget_reads(edit self, id: GroupId, group: Group<K, I>) {
+  reads = group.reads else return
+  parent = group.parent else return
+  if not @has(parent) { return }
+  for name in reads.own.keys() + reads.children.keys() {
+    if @group(parent).set_need(name, id, false) { @relink(parent, name) }
+  }
+}
+
+// Tells the groups above this one whether it now needs a name.
+fn Memory.relink(edit self, group: GroupId, name: Str) {
+  var current = group
+  while @parent(current) is some(parent) {
+    is_needed = @group(current).needs(name)
+
+    // If the parent knew already, so do all the groups above it.
+    if not @group(parent).set_need(name, current, is_needed) { break }
+    current = parent
+  }
+}
+
+// Returns whether that changed anything.
+fn Group.set_need(edit self, name: Str, child: GroupId, is_needed: Bool) -> Bool {
+  if is_needed {
+    return @edit_reads().children.get_or_insert(name, Set()).add(child)
+  }
+
+  edit reads = @reads else return false
+  edit children = reads.children.get(name) else return false
+  if not children.swap_remove(child) { return false }
+  if children.is_empty() { reads.children.swap_remove(name) }
+  true
+}
