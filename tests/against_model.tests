@@ -3,7 +3,8 @@ import positional { Change, DuplicateKey, GroupId, Memory, Pass, Place, Report, 
 import random { Rng }
 import ./model { Model, fewest_moves, is_inside }
 import ./script {
-  Broken, Input, Item, Making, Section, Site, Token, Trace, is_same, mutate, random_body,
+  Broken, Input, Item, Making, Section, Site, Token, Trace, change_offers, is_same, mutate, names,
+  random_body,
 }
 
 type Ui = Pass<Int, Input, Token>
@@ -18,6 +19,7 @@ fn play(edit pass: Ui, body: [Item], edit trace: Trace, edit seen: Seen) fails B
     {
       match item {
         :throw => fail Broken {}
+        :look(name) => trace.note_answer(pass.provided(name))
         :remember(site, making) | :change(site, making) => {
           slot = remember(edit pass, site, making, edit trace) catch Broken {} {
             if making == :escapes { fail Broken {} } else { continue }
@@ -50,6 +52,7 @@ fn remember(edit pass: Ui, site: Site, making: Making, edit trace: Trace) -> Slo
 
 fn open(edit pass: Ui, section: Section, body: fn(edit Ui) fails Broken) {
   name = section.site.name()
+  if section.offer is some(value) { return pass.provide(name, value, body) }
   match (section.site.key, section.input) {
     (none, none) => pass.group(name, body)
     (some(key), none) => pass.keyed(name, key, body)
@@ -162,7 +165,8 @@ fn World.accept(edit self, report: Report<Int, Token>, before: Model) {
       continue
     }
 
-    expect report.changes.count(change => change == :updated(id)) == Int(now.input != node.input)
+    is_updated = now.input != node.input or now.offer != node.offer
+    expect report.changes.count(change => change == :updated(id)) == Int(is_updated)
     moves = report.changes.count(change => change is :moved(_, place) and place.parent == id)
     expect moves == fewest_moves(node.children, now.children)
   }
@@ -173,6 +177,10 @@ fn World.compare_groups(edit self, path: Text) {
   node = copy @model.groups[path]
   children = @memory.children(id).map(child => child.id)
   expect is_same(@memory.input(id), node.input)
+  for name in names {
+    expect is_same(@memory.provided(id, name), @model.provided(path, name))
+  }
+
   expect children.size == node.children.size and children == @mirror.children[id]
   for at, child in node.children {
     expect @ids.get_or_insert(child, children[at]) == children[at]
@@ -186,6 +194,8 @@ fn World.compare(edit self) {
   expect @mirror.children.size == @model.groups.size
   @dead.add_all(@seen.groups.difference(Set.of(@ids.values())))
   expect not @dead.any(id => @memory.has(id))
+  expect @dead.all(id => names.all(name => @memory.provided(id, name) is none))
+  expect @model.has_same_answers("")
   expect @memory.invalid_groups() == @model.outermost_invalid().map(path => @ids[path])
 
   // Each value that was ever made is either still held, or has been cleaned up once.
@@ -213,7 +223,7 @@ fn World.settle(edit self) {
 
 fn World.step(edit self, edit rng: Rng, edit scene: List<Item>) {
   path = @model.groups.key_at(rng.below(@model.groups.size))
-  match rng.below(9) {
+  match rng.below(12) {
     0 | 1 => {
       expect @memory.invalidate(@ids[path])
       @model.invalidate(path)
@@ -235,6 +245,17 @@ fn World.step(edit self, edit rng: Rng, edit scene: List<Item>) {
 
     5 => @run("", scene + [:throw])
     6 => @settle()
+    7 | 8 => {
+      change_offers(edit scene, edit rng)
+      @run("", scene)
+    }
+
+    9 => {
+      var body = copy @model.groups[path].body
+      change_offers(edit body, edit rng)
+      @run(path, if rng.below(3) == 0 { body + [:throw] } else { body })
+    }
+
     else => {
       for _ in 0..rng.below(4) { mutate(edit scene, edit rng, 3) }
       @run("", scene)
@@ -245,7 +266,7 @@ fn World.step(edit self, edit rng: Rng, edit scene: List<Item>) {
 test "the package agrees with the model after every step" (seed: u32) {
   var rng = random.new(seed), world = World.new()
   var scene = random_body(edit rng, 3)
-  for _ in 0..50 {
+  for _ in 0..66 {
     world.step(edit rng, edit scene)
     world.compare()
   }

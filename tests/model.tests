@@ -8,6 +8,9 @@ pub data Node {
   // How many groups appeared before this one.
   born: Int = 0,
   input: Input? = none,
+  offer: (Text, Input)? = none,
+  // The answer to each name that the group read when it last ran.
+  answers: Map<Text, Input?> = Map(),
   children: List<Text> = [],
   values: List<Text> = [],
   body: List<Item> = [],
@@ -39,9 +42,16 @@ fn next_path(parent: Text, site: Site, edit used: List<Text>) -> Text? {
 // Returns false if the body failed. The caller puts a copy back if that abandons the pass.
 pub fn Model.play(edit self, path: Text, body: [Item], edit trace: Trace) -> Bool {
   var children = List<Text>(), values = List<Text>(), has_failed = false
+  @groups[path].answers.clear()
   for item in body {
     match item {
       :throw => has_failed = true
+      :look(name) => {
+        answer = @provided(path, name)
+        trace.note_answer(answer)
+        @groups[path].answers[name] = answer
+      }
+
       :remember(site, making) | :change(site, making) => {
         at = next_path(path, site, edit values) else {
           trace.lines.push("duplicate")
@@ -70,16 +80,19 @@ pub fn Model.play(edit self, path: Text, body: [Item], edit trace: Trace) -> Boo
           continue
         }
 
-        is_unchanged = section.input is not none and @groups.get(at)?.input == section.input
-        if is_unchanged and not @invalid.any(other => other.starts_with(at)) { continue }
+        input = if section.offer is none { section.input } else { none }
+        is_unchanged = input is not none and @groups.get(at)?.input == input
+        is_valid = not @invalid.any(other => other.starts_with(at))
+        if is_unchanged and is_valid and @has_same_answers(at) { continue }
         trace.lines.push("ran {section.site}")
         if not @groups.has(at) {
           @births += 1
           @groups[at] = Node { parent: path, born: @births }
         }
 
+        @groups[at].offer = section.offer.map(value => (Text(section.site.name()), copy value))
         has_ended = @play(at, section.body, edit trace)
-        @groups[at].input = if has_ended { section.input } else { none }
+        @groups[at].input = if has_ended { input } else { none }
         has_failed = not has_ended and not section.is_caught
       }
     }
@@ -97,6 +110,19 @@ pub fn Model.play(edit self, path: Text, body: [Item], edit trace: Trace) -> Boo
   @groups[path].body = copy body
   _ = @invalid.swap_remove(path)
   not has_failed
+}
+
+pub fn Model.provided(self, path: Text, name: Str) -> Input? {
+  node = @groups[path]
+  if node.offer is some((offered, value)) and offered == name { return value }
+  if path == "" { none } else { @provided(node.parent, name) }
+}
+
+// Whether a group and all those inside it would get equal answers to what they last read.
+pub fn Model.has_same_answers(self, path: Text) -> Bool {
+  @groups.all((at, node) => {
+    not at.starts_with(path) or node.answers.all((name, answer) => answer == @provided(at, name))
+  })
 }
 
 fn Model.forget(edit self, path: Text) {

@@ -11,12 +11,18 @@ pub data Site { is_left: Bool, key: Int? }
 // Two sets are equal in any order, so inputs can be equal without being the same.
 pub type Input = Set<Int>
 
-pub data Section { site: Site, input: Input?, is_caught: Bool, body: List<Item> }
+// One that has an offer is opened as a provider, whatever its input is. It has no key.
+pub data Section { site: Site, input: Input?, offer: Input?, is_caught: Bool, body: List<Item> }
 
 // What `make` does if it's called.
 pub type Making = works | is_caught | escapes
 
-pub type Item = section(Section) | remember(Site, Making) | change(Site, Making) | throw
+pub type Item =
+  | section(Section)
+  | remember(Site, Making)
+  | change(Site, Making)
+  | look(Text)
+  | throw
 
 // What a script's calls saw, and the source of serial numbers.
 pub data Trace { lines: List<Text> = [], made: Int = 0 }
@@ -24,6 +30,10 @@ pub data Trace { lines: List<Text> = [], made: Int = 0 }
 pub fn Site.name(self) -> Str {
   if @is_left { "left" } else { "right" }
 }
+
+pub const names: List<Text> = ["left", "right"]
+
+pub fn Trace.note_answer(edit self, answer: Input?) { @lines.push("read {answer?.keys() else []}") }
 
 pub fn Trace.make(edit self, making: Making) -> Token fails Broken {
   if making != :works {
@@ -48,6 +58,10 @@ fn random_input(edit rng: Rng) -> Input? {
   Set.of(numbers)
 }
 
+fn random_offer(edit rng: Rng, site: Site) -> Input? {
+  if site.key is none and rng.below(2) == 0 { random_input(edit rng) } else { none }
+}
+
 fn random_making(edit rng: Rng) -> Making {
   match rng.below(16) {
     0 => :escapes
@@ -62,7 +76,8 @@ pub fn random_body(edit rng: Rng, depth: Int) -> List<Item> {
 
 fn random_item(edit rng: Rng, depth: Int) -> Item {
   site = random_site(edit rng)
-  roll = rng.below(60)
+  roll = rng.below(72)
+  if roll >= 60 { return :look(site.name()) }
   if roll == 0 { return :throw }
   if roll < 8 { return :change(site, random_making(edit rng)) }
   if roll < 20 or depth <= 0 { return :remember(site, random_making(edit rng)) }
@@ -70,6 +85,7 @@ fn random_item(edit rng: Rng, depth: Int) -> Item {
   :section(Section {
     site,
     input,
+    offer: random_offer(edit rng, site),
     is_caught: rng.below(4) > 0,
     body: random_body(edit rng, depth - 1),
   })
@@ -90,8 +106,19 @@ pub fn mutate(edit body: List<Item>, edit rng: Rng, depth: Int) {
     body.remove(at)
   } else if edit body[at] is :section(section) {
     if rng.below(2) == 0 { section.input = random_input(edit rng) }
+    if rng.below(2) == 0 { section.offer = random_offer(edit rng, section.site) }
     mutate(edit section.body, edit rng, depth - 1)
   } else if edit body[at] is :remember(_, making) {
     making = random_making(edit rng)
+  }
+}
+
+// Changes only what's provided, so that any group that runs does so for what it reads.
+pub fn change_offers(edit body: List<Item>, edit rng: Rng) {
+  for edit item in body {
+    if edit item is :section(section) {
+      if rng.below(3) == 0 { section.offer = random_offer(edit rng, section.site) }
+      change_offers(edit section.body, edit rng)
+    }
   }
 }
