@@ -4,7 +4,7 @@ import random { Rng }
 import ./model { Model, fewest_moves, is_inside }
 import ./script {
   Broken, Input, Item, Making, Section, Site, Token, Trace, change_offers, is_same, mutate, names,
-  random_body,
+  random_body, sparse_body,
 }
 
 type Ui = Pass<Int, Input, Token>
@@ -215,6 +215,7 @@ fn World.settle(edit self) {
     path = @ids.keys().first_where(path => @ids[path] == id) else panic("a listed group is there")
     expect @model.can_run_alone(path)
     @run(path, copy @model.groups[path].body)
+    @compare()
     if @model.invalid.has(path) { have_all_ended = false }
   }
 
@@ -263,7 +264,7 @@ fn World.step(edit self, edit rng: Rng, edit scene: List<Item>) {
   }
 }
 
-test "the package agrees with the model after every step" (seed: u32) {
+fn play_history(seed: u32) {
   var rng = random.new(seed), world = World.new()
   var scene = random_body(edit rng, 3)
   for _ in 0..66 {
@@ -272,4 +273,30 @@ test "the package agrees with the model after every step" (seed: u32) {
   }
 
   expect world.memory.clear().cleanup.size == world.model.values.size
+}
+
+test "the package agrees with the model after every step" (seed: u32) { play_history(seed) }
+
+test "a history whose settling makes new groups agrees with the model" { play_history(33231731) }
+
+// In a busy history most groups run anyway. Here inputs never change and reads are few, so a read
+// that's wrongly kept or forgotten decides what runs.
+test "the package agrees with the model when only reads and providers change" (seed: u32) {
+  var rng = random.new(seed), world = World.new()
+  world.run("", sparse_body(edit rng, 5))
+  for _ in 0..60 {
+    world.compare()
+    path = if rng.below(2) == 0 {
+      ""
+    } else {
+      world.model.groups.key_at(rng.below(world.model.groups.size))
+    }
+
+    var body = copy world.model.groups[path].body
+    change_offers(edit body, edit rng)
+    if path != "" and rng.below(2) == 0 { body = sparse_body(edit rng, 2) }
+    world.run(path, body)
+  }
+
+  world.compare()
 }

@@ -122,3 +122,18 @@ pub fn change_offers(edit body: List<Item>, edit rng: Rng) {
     }
   }
 }
+
+// A narrow tree of unkeyed groups that have the same input, or are providers, and seldom read.
+pub fn sparse_body(edit rng: Rng, depth: Int) -> List<Item> {
+  List.filled_by(1 + rng.below(2), _ => {
+    site = Site { is_left: rng.below(2) == 0, key: none }
+    if depth == 0 or rng.below(12) == 0 { return :look(site.name()) }
+    :section(Section {
+      site,
+      input: Set<Int>(),
+      offer: random_offer(edit rng, site),
+      is_caught: true,
+      body: if depth == 1 and rng.below(2) == 0 { [] } else { sparse_body(edit rng, depth - 1) },
+    })
+  })
+}
