@@ -6,6 +6,7 @@ type Tree = Memory<Int, Int, Int>
 type Ui = Pass<Int, Int, Int>
 
 const rows = 1_000_000
+const side = 1_000
 const depth = 200_000
 
 fn check(is_right: Bool, what: Str) {
@@ -76,7 +77,110 @@ fn deep() {
   check(cleanup == List.filled_by(depth, at => depth - 1 - at), "children come first")
 }
 
+// A theme over 1,000 panels of 1,000 rows that have this input. The first `readers` rows read it.
+data Screen { theme: Int, input: Int = 0, readers: Int }
+
+fn panels(edit pass: Ui, screen: Screen, edit ran: Int) {
+  claim pass.follows(old pass)
+
+  for at in 0..side {
+    pass.keyed_memo(
+      "panel",
+      at,
+      screen.input,
+      (edit inner) => panel(edit inner, at, screen, edit ran),
+    )
+  }
+}
+
+fn panel(edit pass: Ui, at: Int, screen: Screen, edit ran: Int) {
+  claim pass.follows(old pass)
+
+  ran += 1
+  for key in at * side..(at + 1) * side {
+    pass.keyed_memo("row", key, screen.input, (edit inner) => {
+      ran += 1
+      if key < screen.readers {
+        check(inner.provided("theme") == screen.theme, "the theme is read")
+      }
+    })
+  }
+}
+
+// Returns how many panels and rows ran, and how long the pass took.
+fn themed(edit memory: Tree, title: Str, screen: Screen) -> (Int, Duration) {
+  var ran = 0
+  start = Clock.monotonic()
+  _ = memory.run((edit pass) => {
+    pass.provide("theme", screen.theme, (edit inner) => panels(edit inner, screen, edit ran))
+  }) catch _ {
+    panic("the keys are distinct")
+  }
+
+  time = Clock.monotonic() - start
+  Console.print("{title}: {time.micros()} µs")
+  (ran, time)
+}
+
+fn one_reader() {
+  var memory = Tree.new()
+  (_, making) =
+    themed(edit memory, "make a million rows under a theme", Screen { theme: 0, readers: 1 })
+  times = List.filled_by(3, at => {
+    (ran, time) =
+      themed(edit memory, "change the theme for one reader", Screen { theme: at + 1, readers: 1 })
+    check(ran == 2, "one panel and one row run")
+    time
+  })
+
+  check(times.any(time => time < making / 100), "a change for one reader is quick")
+}
+
+// A time is compared with the one next to it, and has three tries, since the machine may be busy.
+fn all_readers() {
+  var plain = Tree.new(), reading = Tree.new(), is_quick = false
+  _ = themed(edit plain, "make a million rows that don't read", Screen { theme: 0, readers: 0 })
+  _ = themed(edit reading, "make a million readers", Screen { theme: 0, readers: rows })
+  for turn in 1..=3 {
+    (_, for_inputs) =
+      themed(edit plain, "give each row a new input", Screen { theme: 0, input: turn, readers: 0 })
+    (ran, for_theme) =
+      themed(edit reading, "change the theme for every row", Screen { theme: turn, readers: rows })
+    check(ran == side + rows, "every panel and row runs")
+    if for_theme < for_inputs * 5 { is_quick = true }
+  }
+
+  check(is_quick, "a change for every row takes only a few times as long as new inputs")
+}
+
+fn read_names(edit pass: Ui) {
+  claim pass.follows(old pass)
+
+  for at in 0..100_000 {
+    pass.group("row", (edit inner) => _ = inner.provided("name {at}"))
+  }
+}
+
+// Skipping a group doesn't go through the names that are read inside it.
+fn many_names() {
+  var memory = Tree.new()
+  times = List.filled_by(4, theme => {
+    start = Clock.monotonic()
+    _ = memory.run((edit pass) => {
+      pass.provide("theme", theme, (edit inner) => inner.memo("list", 0, read_names))
+    })
+
+    Clock.monotonic() - start
+  })
+
+  Console.print("change a theme over 100,000 other names: {times[3].micros()} µs")
+  check(times.any(time => time < times[0] / 1000), "a skip over many names is quick")
+}
+
 fn main() {
   wide()
   deep()
+  one_reader()
+  all_readers()
+  many_names()
 }
