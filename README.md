@@ -47,7 +47,9 @@ Each call has a name, usually a string literal, that stands for its place in you
 |-|-|
 | `group(name, body)` | Runs `body` in a child group. |
 | `keyed(name, key, body)` | The same, for a group that follows its key among its siblings. |
-| `memo(name, input, body)`, `keyed_memo(name, key, input, body)` | The same, but skips `body` if the input is `==` to the last one and nothing in the group is invalid. `body` must depend only on the input and the group's own values. Sets and Maps are `==` in any order, so use a List if the order matters. |
+| `memo(name, input, body)`, `keyed_memo(name, key, input, body)` | The same, but skips `body` if the input is `==` to the last one and nothing in the group is invalid or would read something different. `body` must depend only on the input, the group's own values and what it reads by `provided`. Sets and Maps are `==` in any order, so use a List if the order matters. |
+| `provide(name, value, body)` | Like `group`, but offers `value` under that name to `body` and to everything inside it. The value has the inputs' type. |
+| `provided(name)` | Reads a copy of the value of the nearest provider of that name, or none if there isn't one. |
 | `remember(name, make)` | Returns the `Slot` of this call's value, and calls `make` only if there isn't one yet. |
 | `remember_keyed(name, key, make)` | The same, but a new key gets a new value. |
 | `get(slot)`, `update(slot, change)` | Reads or changes one of the running group's values. Any other slot panics (see `owns`), so pass a child the value. |
@@ -64,20 +66,68 @@ In a pass, `update` works on a copy of an older value, which is dropped if the p
 | `invalid_groups()` | Lists the outermost invalid groups. |
 | `rerun(group, body)` | Runs one group alone, and returns its `Report`. `body` is given the group's stored input, so let an input say which function to call. That's none only for the root. |
 | `clear()` | Removes everything, and returns its `Report`. Call it before you drop a memory whose values need cleanup. |
+| `provided(group, name)` | Returns what a group would read for a name, or none if it has vanished. Asking doesn't count as a read. |
 | `root`, `has(group)`, `parent(group)`, `children(group)`, `input(group)` | Read the tree. |
 
-`rerun` refuses any other group that has no input, which is one that was opened by `group` or `keyed`, or whose body failed. It then returns none without calling `body` or changing anything, as it does for a group that has vanished, and `has` tells the two apart. To run a refused group again, `invalidate` it, and rerun what `invalid_groups()` lists.
+`rerun` refuses any other group that has no input, which is one that was opened by `group`, `keyed` or `provide`, or whose body failed. It then returns none without calling `body` or changing anything, as it does for a group that has vanished, and `has` tells the two apart. To run a refused group again, `invalidate` it, and rerun what `invalid_groups()` lists.
 
 A memory doesn't refuse another's ids, or refuse to be copied. An id or a slot is only for the memory that made it, and may find something unrelated in another. Don't use a memory and a copy of it if its values need cleanup, since each would return them.
 
-A report's `changes` are `vanished`, `appeared`, `moved` and `updated` (a new input). Applying them in order turns the last tree into the new one, with the fewest moves. Its `cleanup` has each value that's no longer asked for, with children's first.
+A report's `changes` are `vanished`, `appeared`, `moved` and `updated` (a new input or provided value, or the loss of one). Applying them in order turns the last tree into the new one, with the fewest moves. Its `cleanup` has each value that's no longer asked for, with children's first. Inputs and provided values never come back for cleanup.
 
 To abandon a pass, fail in its body. `run` or `rerun` then fails with `Abandoned`, which has your failure as its `reason`, and the values that the pass made as its `cleanup`. What your body did outside the memory isn't undone.
 
 An `Abandoned` is logged or shown as `a pass was abandoned: ` and then its reason, quoted as a log would quote it, with nothing from `cleanup`. Stet can't show one if any type that the body can fail with can't be shown, or if your values have a `secret` part. You can still catch it and read it, but uncaught it's logged as just `Abandoned`, and `stet check` warns of that.
 
+## Providing a value
+A value that's set near the top and needed far below, such as a theme, doesn't have to be passed through the inputs. Provide it, and a change runs only the groups that read it and those on the way down to them, in the same pass.
+
+To change one between passes, remember it in the group that opens the provider, `update` it, and rerun what's invalid.
+
+```stet
+import ui/positional { Memory, Pass, Slot }
+
+type Ui = Pass<Text, Text, Text>
+
+fn row(edit pass: Ui, name: Text) {
+  if name == "bo" {
+    Console.print("draw {name} in {pass.provided("theme") else "plain"}")
+  } else {
+    Console.print("draw {name}")
+  }
+}
+
+fn rows(edit pass: Ui) {
+  for name in ["ann", "bo"] { pass.memo("row", name, (edit inner) => row(edit inner, name)) }
+}
+
+// Returns the theme's slot, which is the same in every pass.
+fn app(edit pass: Ui) -> Slot {
+  theme = pass.remember("theme", () => "light")
+  pass.provide("theme", pass.get(theme), rows)
+  theme
+}
+
+fn main() {
+  var memory = Memory<Text, Text, Text>.new(), theme: Slot? = none
+  _ = memory.run((edit pass) => theme = app(edit pass))  // draw ann, draw bo in light
+
+  memory.update(theme else panic("the app has run"), (edit value) => value = "dark")
+  for group in memory.invalid_groups() {
+    // Only the root remembers anything here, so no other group can be invalid.
+    _ = memory.rerun(group, (edit pass, _) => _ = app(edit pass))  // draw bo in dark
+  }
+}
+```
+
+Answers are compared by `==`, as inputs are. A read that got none counts, so its group runs when a provider appears above it. Only a group's last run counts. A reader that runs again keeps its values, and isn't listed as updated just for running.
+
+A provider is matched as any unkeyed group of its name is. If it's opened another way in the next pass, it keeps its state and stops providing. It has no input, so its body runs whenever it's called, and it can't be rerun alone.
+
 ## Speed
-A pass takes time for the calls that it makes and for what it removes, and nothing for what's inside a skipped group. It also copies each older value that it updates. On one machine, with a million rows that each have a value, a row took about 25 ns to skip, 130 ns to run with a new input, and under 1 µs to make, to shuffle, or to invalidate and rerun alone. The peak was about 650 bytes a row. test/large.stet measures the times.
+A pass takes time for the calls that it makes and for what it removes, and nothing for what's inside a skipped group, whether or not a provided value has changed. It also copies each older value that it updates. On one machine, with a million rows that each have a value, a row took about 25 ns to skip, 130 ns to run with a new input, and under 1 µs to make, to shuffle, or to invalidate and rerun alone. The peak was about 660 bytes a row. Changing a theme over 1,000 panels of 1,000 rows took under 0.2 ms if one row read it, and about as long as giving each a new input if they all did. test/large.stet measures the times.
+
+Each name that's read is recorded in every group from the reader up to its provider, or to the root if it has none. So starting or ceasing to read one can take time and memory for the reader's depth. A rerun's first read of a name, `Memory.provided`, and a group's starting to provide can each take time for the depth too.
 
 ## What's proved
 rules.stet defines these promises, and proofs/ has the reasons that they hold. A function that takes a body is proved for the types and bodies that this project gives it. proved.stet gives it one with Int keys, inputs and values that makes any calls, nested to any depth, and that may fail or catch a failure anywhere. The proofs are about calls that return or fail, so they don't rule out a panic.
