@@ -308,33 +308,39 @@ fn Pass.enter<K, I, V, E>(
   claim @is_at(old self) and if (old self).can_enter(group) { @is_sound() }
   claim identical(@frame, old @frame)
 
-  outer = @open(group)
-  hidden = @scope.enter(@memory, group, offer)
+  (outer, hidden) = @open(group, offer)
   body(edit self) catch reason {
-    @scope.leave(hidden)
-    @leave(outer, none, offer)
+    @leave(outer, hidden, none, offer)
     fail reason
   }
 
-  @scope.leave(hidden)
-  @leave(outer, input, offer)
+  @leave(outer, hidden, input, offer)
 }
 
-// Returns the frame that was running.
-fn Pass.open(edit self, group: GroupId) -> Frame<K> {
-  claim if (old self).can_enter(group) { @can_resume(result) }
+// Returns the frame that was running, and what the group hides of that one's scope.
+fn Pass.open(edit self, group: GroupId, offer: Offer<I>?) -> (Frame<K>, Hidden<I>?) {
+  from self
+  claim if (old self).can_enter(group) { @can_resume(result.0) }
 
+  hidden = @scope.enter(@memory, group, offer)
   outer = replace(edit @frame, Frame.new(@memory, group, @opened))
   @frame.above = proof_only(outer.above.with_entry(outer.group, outer.run()))
   @opened += 1
   proof if (old self).can_enter(group) { @may_open(old self, group) }
-  outer
+  (outer, hidden)
 }
 
-fn Pass.leave(edit self, take outer: Frame<K>, take input: I?, take offer: Offer<I>?) {
+fn Pass.leave(
+  edit self,
+  take outer: Frame<K>,
+  take hidden: Hidden<I>?,
+  take input: I?,
+  take offer: Offer<I>?,
+) {
   claim identical(@draft.runs, (old @draft).runs.with_entry((old @frame).group, (old @frame).run()))
   claim if (old self).can_resume(outer) { @is_sound() }
 
+  @scope.leave(hidden)
   group = @frame.group
   if @memory.groups.future_position(group.id) is some(position) {
     @draft.new_groups[position].input = input

@@ -18,6 +18,7 @@ part proofs/drafts
 part proofs/applying
 part proofs/order
 part proofs/marks
+part proofs/reading
 
 import ./arena { Arena }
 import ./moves

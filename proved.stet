@@ -8,6 +8,8 @@ pub type Action =
   | keyed(Text, Int, List<Action>)
   | memo(Text, Int, List<Action>)
   | keyed_memo(Text, Int, Int, List<Action>)
+  | provide(Text, Int, List<Action>)
+  | look(Text)
   // A value that's none can't be made.
   | remember(Text, Int?)
   | remember_keyed(Text, Int, Int?)
@@ -44,6 +46,9 @@ fn act(edit pass: Pass<Int, Int, Int>, actions: [Action]) fails Stopped | Duplic
         pass.keyed_memo(name, key, input, (edit inner) => act(edit inner, body))
       }
 
+      :provide(name, value, body) =>
+        pass.provide(name, value, (edit inner) => act(edit inner, body))
+      :look(name) => _ = pass.provided(name)
       :remember(name, value) => _ = pass.remember(name, () => value else fail Stopped {})
       :remember_keyed(name, key, value) => {
         _ = pass.remember_keyed(name, key, () => value else fail Stopped {})
@@ -100,8 +105,9 @@ pub fn set_value(edit memory: Memory<Int, Int, Int>, slot: Slot, value: Int, is_
   })
 }
 
-// A body runs once, unless its group has the same input and nothing invalid in it. Then it doesn't
-// run, and the group is still among the children. Returns how often the body ran.
+// A body runs once, unless its group has the same input, and nothing in it is invalid or reads a
+// name whose answer has changed. Then it doesn't run, and the group is still among the children.
+// Returns how often the body ran.
 pub fn run_memo(edit pass: Pass<Int, Int, Int>, name: Str, key: Int?, input: Int) -> Int {
   claim if succeeds {
     pass.child_calls().last() is some(call)
@@ -131,6 +137,15 @@ pub fn run_group(edit pass: Pass<Int, Int, Int>, name: Str, key: Int?) -> Int {
     pass.group(name, (edit _) => runs += 1)
   }
 
+  runs
+}
+
+// Nor is a provider.
+pub fn run_provider(edit pass: Pass<Int, Int, Int>, name: Str, value: Int) -> Int {
+  claim result == 1
+
+  var runs = 0
+  pass.provide(name, value, (edit _) => runs += 1)
   runs
 }
 

@@ -17,6 +17,8 @@ fn Reads.has(self, name: Str) -> Bool { @own.has(name) or @children.has(name) }
 
 // This goes through the smaller side, so that a skip is quick however many names are read inside.
 fn Reads.has_any(self, names: Set<Text>) -> Bool {
+  claim result == any name: Text { names.has(name) and @has(name) }
+
   if names.size <= @own.size + @children.size { return names.any(name => @has(name)) }
   @own.any(name => names.has(name)) or @children.any((name, _) => names.has(name))
 }
@@ -39,6 +41,8 @@ fn Memory.has_same_reads(self, group: GroupId, names: Set<Text>) -> Bool {
 }
 
 fn Memory.store_reads(edit self, take all: List<(GroupId, Set<Text>)>) {
+  claim @keeps_all_but_reads(old self)
+
   for (group, names) in take all {
     last = replace(edit @group(group).edit_reads().own, copy names)
     for name in last { @relink(group, name) }
@@ -48,6 +52,8 @@ fn Memory.store_reads(edit self, take all: List<(GroupId, Set<Text>)>) {
 
 // Called for a group that has just been removed.
 fn Memory.forget_reads(edit self, id: GroupId, group: Group<K, I>) {
+  claim @keeps_all_but_reads(old self)
+
   reads = group.reads else return
   parent = group.parent else return
   if not @has(parent) { return }
@@ -58,6 +64,8 @@ fn Memory.forget_reads(edit self, id: GroupId, group: Group<K, I>) {
 
 // Tells the groups above this one whether it now needs a name.
 fn Memory.relink(edit self, group: GroupId, name: Str) {
+  claim @keeps_all_but_reads(old self)
+
   var current = group
   while @parent(current) is some(parent) {
     is_needed = @group(current).needs(name)
@@ -70,6 +78,8 @@ fn Memory.relink(edit self, group: GroupId, name: Str) {
 
 // Returns whether that changed anything.
 fn Group.set_need(edit self, name: Str, child: GroupId, is_needed: Bool) -> Bool {
+  claim @keeps_all_but_reads(old self)
+
   if is_needed {
     return @edit_reads().children.get_or_insert(name, Set()).add(child)
   }

@@ -171,6 +171,11 @@ pub spec fn Memory.nearest_with_input(self, id: GroupId) -> GroupId {
   }
 }
 
+// Whether a group read a name when it last ran, or lists a child that needs it.
+spec fn Memory.is_marked_for(self, id: GroupId, name: Str) -> Bool {
+  @groups.get(id.id)?.reads is some(reads) and (reads.own.has(name) or reads.children.has(name))
+}
+
 // Between passes, no group or value comes or goes, and an invalid group stays invalid.
 pub spec fn Memory.only_adds_marks(self, before: Memory<K, I, V>) -> Bool {
   @has_shape_of(before) and every id: GroupId {
@@ -233,12 +238,16 @@ pub spec fn Pass.has_called_nothing(self, before: Pass<K, I, V>) -> Bool {
 // The children that the running group had before this pass.
 pub spec fn Pass.last_children(self) -> [Child<K>] { @memory.children(@current()) }
 
-// Whether a group last ran with this input, and isn't marked as invalid or as holding one that is.
+// Whether a group last ran with this input, isn't marked as invalid or as holding one that is, and
+// isn't marked as reading a name that has changed.
 pub spec fn Pass.is_up_to_date(self, group: GroupId, input: I) -> Bool {
   @memory.groups.get(group.id) is some(stored)
     and stored.input == input
     and not stored.is_invalid
     and stored.stale_children.size == 0
+    and every name: Text {
+      if @memory.is_marked_for(group, name) { not @scope.changed.has(name) }
+    }
 }
 
 // Whether the running group has called one more child, with this name and key.
