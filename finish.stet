@@ -28,7 +28,7 @@ fn Memory.finish(edit self, top: GroupId, take draft: Draft<K, I, V>) -> Report<
   spec fits = whole.fits(before) and whole.top == top
   claim @keeps_links(old self)
   claim @root == before.root and identical(@last_pass.runs, whole.runs)
-  claim if fits { @is_tree() }
+  claim if fits { @is_tree() and @keeps_read_links(before) }
   claim if fits and before.is_valid() { @keeps_promises(before, top, result) }
 
   @clear_marks(top)
@@ -54,7 +54,10 @@ fn Memory.finish(edit self, top: GroupId, take draft: Draft<K, I, V>) -> Report<
 
   @store_inputs(take draft.inputs, edit changes)
   @store_reads(take draft.reads)
+  prove if fits { @keeps_read_links(before) }
+  spec applied = self
   @last_pass = proof_only(whole.last_pass(removed))
+  proof @stays_linked(applied)
   prove if fits { @keeps_other_inputs(before) }
   proof if fits {
     @ends_pass(before, whole, plan, removed)
@@ -71,6 +74,7 @@ fn Memory.finish(edit self, top: GroupId, take draft: Draft<K, I, V>) -> Report<
 fn Memory.add_groups(edit self, take groups: List<NewGroup<I>>) {
   claim @keeps_links(old self)
   claim @has_new_groups(old self, groups)
+  claim if (old self).has_parents() { @keeps_read_links(old self) }
 
   for at, group in take groups {
     invariant every id: arena.Id { @groups.turn(id) == max((old @groups).turn(id) - at, -1) }
@@ -86,6 +90,7 @@ fn Memory.add_groups(edit self, take groups: List<NewGroup<I>>) {
 fn Memory.store_values(edit self, take made: List<Remembered<V>>, take edited: Map<Slot, V>) {
   claim identical(@groups, old @groups) and @has_new_values(old self, made)
   claim every slot: Slot { @has_edit(old self, slot, edited.get(slot)) }
+  claim @keeps_read_links(old self)
 
   spec all = made
   for at, remembered in take made {
@@ -116,6 +121,7 @@ fn Memory.store_inputs(
 ) {
   claim @keeps_links(old self) and @has_shape_of(old self) and identical(@values, old @values)
   claim every id: GroupId { @is_invalid(id) == (old self).is_invalid(id) }
+  claim @keeps_read_links(old self) and @keeps_own_reads(old self)
   claim every id: GroupId {
     identical(@input(id), (old self).input(id)) or any entry in old inputs { entry.0 == id }
   }
@@ -125,13 +131,15 @@ fn Memory.store_inputs(
     if group.input != input or group.offer?.given != offer?.given { changes.push(:updated(id)) }
     group.input = input
     last = replace(edit group.offer, offer)
-    if (offer else last) is some(either) { @relink(id, either.name) }
+    if offered_name(last, offer) is some(name) { @relink(id, name) }
   }
 }
 
 // Returns the values that the pass made, newest first.
 fn Memory.abandon(edit self, take draft: Draft<K, I, V>) -> List<V> {
   spec values = (old draft).new_values
+  claim @is_same_as(old self) and @keeps_links(old self) and @keeps_read_links(old self)
+  claim if (old self).is_tree() { @is_tree() }
   claim result.size == values.size
   claim every at, value in result { identical(value, values[values.size - 1 - at].value) }
   claim every id: GroupId {

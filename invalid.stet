@@ -11,6 +11,7 @@ pub fn Memory.invalidate(edit self, group: GroupId) -> ignorable Bool {
   claim result == (old self).has(group)
   claim if (old self).input(group) is not none { @is_invalid(group) }
   claim if result and (old self).is_tree() { @invalidates(old self, group) }
+  claim @has_reads_of(old self)
 
   if not @has(group) { return false }
   var current = group
@@ -31,6 +32,7 @@ pub fn Memory.invalidate(edit self, group: GroupId) -> ignorable Bool {
     current = parent
   }
 
+  proof @stays_linked(old self)
   true
 }
 
@@ -84,7 +86,7 @@ fn Group.is_stale(self) -> Bool { @is_invalid or not @stale_children.is_empty() 
 // to vanish.
 fn Memory.clear_marks(edit self, top: GroupId) {
   claim @keeps_links(old self) and @has_shape_of(old self) and identical(@values, old @values)
-  claim @keeps_inputs(old self)
+  claim @keeps_inputs(old self) and @keeps_read_links(old self)
   claim every id: arena.Id { @groups.turn(id) == (old @groups).turn(id) }
   claim if (old self).is_valid() { @clears_marks(old self, top) }
 

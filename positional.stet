@@ -151,7 +151,10 @@ fn Memory.run_from<K, I, V, E>(
 ) -> Report<K, V> fails Abandoned<V, E> {
   claim @keeps_links(old self)
   claim if fails { @is_same_as(old self) }
-  claim if (old self).is_tree() and (old self).has(top) { @is_tree() }
+  claim if (old self).is_tree() and (old self).has(top) {
+    @is_tree() and @keeps_read_links(old self)
+  }
+
   claim if succeeds and (old self).is_valid() and (old self).has(top) {
     @keeps_promises(old self, top, result)
   }

@@ -8,6 +8,13 @@ type Offer<I: Equal + Copy + Owned> = Frozen<Named<I>>
 
 type Named<I: Equal + Copy + Owned> { name: Text, given: I }
 
+// Returns the name that a group provides under, now or when it last ran.
+fn offered_name<I: Equal + Copy + Owned>(last: Offer<I>?, offer: Offer<I>?) -> Text? {
+  made = offer else return last?.name
+  if last is some(was) and was.name != made.name { panic("a group's name never changes") }
+  made.name
+}
+
 // Returns what a group would read for a name, or none if it has vanished. This isn't a read, so it
 // makes nothing run.
 pub fn Memory.provided(self, group: GroupId, name: Str) -> read I? {
@@ -59,8 +66,7 @@ fn Scope.enter<I, K: Key + Copy + Owned, V: Owned>(
   group: GroupId,
   offer: Offer<I>?,
 ) -> Hidden<I>? {
-  // A group's name never changes, so either offer has it.
-  name = (offer else try memory.groups.get(group.id)?.offer).name
+  name = try offered_name(memory.groups.get(group.id)?.offer, offer)
   hidden = Hidden { name, offer: @running.get(name), is_changed: @changed.has(name) }
   if offer is some(made) { @running[name] = made }
   @set_changed(name, @look_up(memory, name) != memory.provided(group, name))

@@ -41,33 +41,64 @@ fn Memory.has_same_reads(self, group: GroupId, names: Set<Text>) -> Bool {
 }
 
 fn Memory.store_reads(edit self, take all: List<(GroupId, Set<Text>)>) {
-  claim @keeps_all_but_reads(old self)
+  claim @keeps_all_but_reads(old self) and @keeps_read_links(old self)
 
-  for (group, names) in take all {
-    last = replace(edit @group(group).edit_reads().own, copy names)
-    for name in last { @relink(group, name) }
-    for name in names { @relink(group, name) }
+  for (group, names) in take all { @store_own_reads(group, names) }
+}
+
+fn Memory.store_own_reads(edit self, group: GroupId, take names: Set<Text>) {
+  claim @keeps_all_but_reads(old self) and @keeps_read_links(old self)
+
+  edit own = @group(group).edit_reads().own
+  either = own.keys() + names.keys()
+  own = names
+  for at, name in either {
+    invariant if (old self).are_reads_linked() {
+      @are_reads_downward() and every id: GroupId {
+        every other: Text {
+          @is_read_linked(id, other) or (id == group and either[at..].has(other))
+        }
+      }
+    }
+
+    @relink(group, name)
   }
 }
 
 // Called for a group that has just been removed.
 fn Memory.forget_reads(edit self, id: GroupId, group: Group<K, I>) {
-  claim @keeps_all_but_reads(old self)
+  spec fits = (old self).lacks_only_link(id, group)
+  claim @keeps_all_but_reads(old self) and @keeps_own_reads(old self)
+  claim if fits { @are_reads_linked() }
 
   reads = group.reads else return
   parent = group.parent else return
   if not @has(parent) { return }
-  for name in reads.own.keys() + reads.children.keys() {
+  names = reads.own.keys() + reads.children.keys()
+  for at, name in names {
+    invariant if fits {
+      @lacks_only_link(id, group) and every other: Text {
+        if @lists(parent, other, id) { names[at..].has(other) }
+      }
+    }
+
     if @group(parent).set_need(name, id, false) { @relink(parent, name) }
   }
 }
 
 // Tells the groups above this one whether it now needs a name.
 fn Memory.relink(edit self, group: GroupId, name: Str) {
-  claim @keeps_all_but_reads(old self)
+  claim @keeps_all_but_reads(old self) and @keeps_own_reads(old self)
+  claim if (old self).are_reads_downward() and (old self).has(group) {
+    @relinks(old self, group, name, none)
+  }
 
   var current = group
   while @parent(current) is some(parent) {
+    invariant if (old self).are_reads_downward() and (old self).has(group) {
+      @has(current) and @relinks(old self, group, name, current)
+    }
+
     is_needed = @group(current).needs(name)
 
     // If the parent knew already, so do all the groups above it.
@@ -79,6 +110,16 @@ fn Memory.relink(edit self, group: GroupId, name: Str) {
 // Returns whether that changed anything.
 fn Group.set_need(edit self, name: Str, child: GroupId, is_needed: Bool) -> Bool {
   claim @keeps_all_but_reads(old self)
+  claim if (old self).lists_no_empty_set() { @lists_no_empty_set() }
+  claim result == (is_needed != (old self).lists(name, child))
+  claim every other: Text {
+    @has_read(other) == (old self).has_read(other)
+      and (if other != name or not result { @lists_any(other) == (old self).lists_any(other) })
+      and every id: GroupId {
+        @lists(other, id)
+          == if other == name and id == child { is_needed } else { (old self).lists(other, id) }
+      }
+  }
 
   if is_needed {
     return @edit_reads().children.get_or_insert(name, Set()).add(child)

@@ -52,7 +52,7 @@ pub spec fn Memory.last_run(self, id: GroupId) -> Run<K>? { @last_pass.runs.get(
 
 // A new memory is valid, and every method keeps it so.
 pub spec fn Memory.is_valid(self) -> Bool {
-  @is_tree() and @are_marks_linked() and @can_rerun_invalid_groups()
+  @is_tree() and @are_marks_linked() and @can_rerun_invalid_groups() and @are_reads_linked()
 }
 
 spec fn Memory.can_rerun_invalid_groups(self) -> Bool {
@@ -171,8 +171,38 @@ pub spec fn Memory.nearest_with_input(self, id: GroupId) -> GroupId {
   }
 }
 
+// Whether a group read a name when it last ran.
+pub spec fn Memory.has_read(self, id: GroupId, name: Text) -> Bool {
+  @groups.get(id.id)?.reads is some(reads) and reads.own.has(name)
+}
+
+// What a group itself provides under a name.
+pub spec fn Memory.offer(self, id: GroupId, name: Text) -> I? {
+  value_for(@groups.get(id.id)?.offer, name)
+}
+
+spec fn value_for<I: Equal + Copy + Owned>(offer: Offer<I>?, name: Text) -> I? {
+  if offer is some(made) and made.name == name { some(made.given) } else { none }
+}
+
+// Whether a group, or one inside it, last read a name that no provider between them answers.
+pub spec fn Memory.has_reader(self, id: GroupId, name: Text) -> Bool {
+  any reader: GroupId { @has_read(reader, name) and @reaches(reader, id, name) }
+}
+
+// Whether a group is `above`, or is inside it with no provider of this name in the way.
+pub spec fn Memory.reaches(self, id: GroupId, above: GroupId, name: Text) -> Bool {
+  decreases birth(id)
+
+  id == above
+    or (@offer(id, name) is none
+      and @parent(id) is some(parent)
+      and birth(parent) < birth(id)
+      and @reaches(parent, above, name))
+}
+
 // Whether a group read a name when it last ran, or lists a child that needs it.
-spec fn Memory.is_marked_for(self, id: GroupId, name: Str) -> Bool {
+spec fn Memory.is_marked_for(self, id: GroupId, name: Text) -> Bool {
   @groups.get(id.id)?.reads is some(reads) and (reads.own.has(name) or reads.children.has(name))
 }
 

@@ -19,6 +19,8 @@ spec fn Memory.has_new_groups(self, before: Memory<K, I, V>, groups: [NewGroup<I
         and group.children.is_empty()
         and group.slots.is_empty()
         and not group.is_stale()
+        and group.reads is none
+        and identical(group.offer, new.offer)
     } else {
       identical(@groups.get(id), before.groups.get(id))
     }

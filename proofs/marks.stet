@@ -26,9 +26,12 @@ spec fn Memory.keeps_inputs(self, before: Memory<K, I, V>) -> Bool {
 
 // Whether the groups that are left are as invalid as they were, and have the same inputs.
 spec fn Memory.keeps_marks(self, before: Memory<K, I, V>) -> Bool {
-  @keeps_links(before) and @keeps_inputs(before) and every id: GroupId {
-    if @has(id) { before.has(id) and @is_invalid(id) == before.is_invalid(id) }
-  }
+  @keeps_links(before)
+    and @keeps_inputs(before)
+    and @keeps_read_links(before)
+    and every id: GroupId {
+      if @has(id) { before.has(id) and @is_invalid(id) == before.is_invalid(id) }
+    }
 }
 
 // Whether the groups that are invalid are those that were, outside `top`.
