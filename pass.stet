@@ -122,6 +122,7 @@ pub fn Pass.provide<K, I, V, E>(
 // running group won't be skipped when that answer changes.
 pub fn Pass.provided(edit self, name: Str) -> I? {
   claim @has_called_nothing(old self)
+  claim if (old self).is_sound() { identical(result, @answer(name)) }
 
   @frame.reads.add(name)
   @scope.look_up(@memory, name)
@@ -244,6 +245,7 @@ fn Pass.add_child(edit self, name: Str, take key: K?) -> GroupId {
   id = GroupId { id: @memory.groups.future_id(@draft.new_groups.size) }
   @draft.new_groups.push(NewGroup { parent: @frame.group })
   @frame.children.add(Call { name, key, id })
+  proof if (old self).is_sound() { @may_add_child(old self, id) }
   id
 }
 
@@ -287,6 +289,7 @@ fn Pass.add_value(edit self, name: Str, take key: K?, take value: V) -> Slot {
   id = Slot { id: @memory.values.future_id(@draft.new_values.size) }
   @draft.new_values.push(Remembered { owner: @frame.group, value })
   @frame.slots.add(Call { name, key, id: some(id) })
+  prove if (old self).is_consistent() { @is_consistent() }
   id
 }
 
@@ -320,8 +323,11 @@ fn Pass.enter<K, I, V, E>(
 // Returns the frame that was running, and what the group hides of that one's scope.
 fn Pass.open(edit self, group: GroupId, offer: Offer<I>?) -> (Frame<K>, Hidden<I>?) {
   from self
-  claim if (old self).can_enter(group) { @can_resume(result.0) }
+  claim if (old self).can_enter(group) { @can_resume(result.0, result.1) }
+  claim @scope.returns_to(result.1, old @scope)
+  claim @scope.adds_offer(old @scope, offer)
 
+  prove if @can_enter(group) and @memory.has(group) { @memory.parent(group) == @frame.group }
   hidden = @scope.enter(@memory, group, offer)
   outer = replace(edit @frame, Frame.new(@memory, group, @opened))
   @frame.above = proof_only(outer.above.with_entry(outer.group, outer.run()))
@@ -337,8 +343,10 @@ fn Pass.leave(
   take input: I?,
   take offer: Offer<I>?,
 ) {
+  spec resumes = (old self).can_resume(old outer, old hidden)
   claim identical(@draft.runs, (old @draft).runs.with_entry((old @frame).group, (old @frame).run()))
-  claim if (old self).can_resume(outer) { @is_sound() }
+  claim (old @scope).returns_to(old hidden, @scope)
+  claim if resumes { @is_sound() }
 
   @scope.leave(hidden)
   group = @frame.group
@@ -350,6 +358,7 @@ fn Pass.leave(
   }
 
   @draft.close(@memory, replace(edit @frame, outer))
+  proof if resumes { @may_close(old self) }
 }
 
 fn Draft.close(edit self, memory: Memory<K, I, V>, take frame: Frame<K>) {

@@ -19,6 +19,7 @@ part proofs/applying
 part proofs/order
 part proofs/marks
 part proofs/reading
+part proofs/scopes
 
 import ./arena { Arena }
 import ./moves

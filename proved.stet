@@ -113,7 +113,18 @@ pub fn run_memo(edit pass: Pass<Int, Int, Int>, name: Str, key: Int?, input: Int
     pass.child_calls().last() is some(call)
       and call.name == name
       and call.key == key
-      and result == if (old pass).is_up_to_date(call.id, input) { 0 } else { 1 }
+      and result
+        == if (old pass).is_up_to_date(call.id, input)
+            and not (old pass).is_marked_as_changed(call.id) {
+              0
+            } else {
+              1
+            }
+  }
+
+  claim if succeeds and (old pass).is_valid() and pass.child_calls().last() is some(call) {
+    (result == 0)
+      == ((old pass).is_up_to_date(call.id, input) and not (old pass).has_new_answer(call.id))
   }
 
   var runs = 0
@@ -121,6 +132,10 @@ pub fn run_memo(edit pass: Pass<Int, Int, Int>, name: Str, key: Int?, input: Int
     pass.keyed_memo(name, known, input, (edit _) => runs += 1)
   } else {
     pass.memo(name, input, (edit _) => runs += 1)
+  }
+
+  proof if (old pass).is_valid() and pass.child_calls().last() is some(call) {
+    (old pass).marks_changes(call.id)
   }
 
   runs
@@ -147,6 +162,30 @@ pub fn run_provider(edit pass: Pass<Int, Int, Int>, name: Str, value: Int) -> In
   var runs = 0
   pass.provide(name, value, (edit _) => runs += 1)
   runs
+}
+
+// A provider's body reads its value under its name, and under any other what's read around it.
+// Nothing that a body has done before changes that, and the provider's value doesn't leak out.
+pub fn read_in_provider(
+  edit pass: Pass<Int, Int, Int>,
+  provider: Str,
+  value: Int,
+  actions: [Action],
+  name: Str,
+) -> Int? {
+  claim if (old pass).is_sound() {
+    result == if name == provider { some(value) } else { (old pass).answer(name) }
+  }
+
+  claim pass.answer(name) == (old pass).answer(name)
+
+  var answer: Int? = none
+  pass.provide(provider, value, (edit inner) => {
+    act(edit inner, actions) catch _ {}
+    answer = inner.provided(name)
+  })
+
+  answer
 }
 
 // However rows are reordered, each one that had its key before is the same group as before. They're

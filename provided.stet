@@ -19,15 +19,19 @@ fn offered_name<I: Equal + Copy + Owned>(last: Offer<I>?, offer: Offer<I>?) -> T
 // makes nothing run.
 pub fn Memory.provided(self, group: GroupId, name: Str) -> read I? {
   from self
+  claim if @has_parents() { identical(result, @answer(group, name)) }
 
   @nearest_offer(group, name)?.given
 }
 
 fn Memory.nearest_offer(self, group: GroupId, name: Str) -> read Offer<I>? {
   from self
+  claim if @has_parents() { identical(result?.given, @answer(group, name)) }
 
   var current = group
   loop {
+    invariant if @has_parents() { identical(@answer(current, name), @answer(group, name)) }
+
     found = try @groups.get(current.id)
     if found.offer is some(offer) and offer.name == name { return offer }
     current = try found.parent
@@ -54,6 +58,11 @@ fn Scope.look_up<I, K: Key + Copy + Owned, V: Owned>(
   memory: Memory<K, I, V>,
   name: Str,
 ) -> I? {
+  claim @returns_to(none, old self)
+  claim if memory.has_parents() and (old self).has_found(memory) {
+    @has_found(memory) and identical(result, @answer(memory, none, name))
+  }
+
   if @running.get(name) is some(offer) { return offer.given }
   @around.get_or_insert_by(name, () => copy memory.nearest_offer(@top, name))?.given
 }
@@ -66,6 +75,13 @@ fn Scope.enter<I, K: Key + Copy + Owned, V: Owned>(
   group: GroupId,
   offer: Offer<I>?,
 ) -> Hidden<I>? {
+  claim @returns_to(result, old self) and @adds_offer(old self, offer)
+  claim every outer: GroupId {
+    if (old self).fits(memory, outer) and (not memory.has(group) or memory.parent(group) == outer) {
+      @fits(memory, group) and @knows_changes(memory, result, outer)
+    }
+  }
+
   name = try offered_name(memory.groups.get(group.id)?.offer, offer)
   hidden = Hidden { name, offer: @running.get(name), is_changed: @changed.has(name) }
   if offer is some(made) { @running[name] = made }
@@ -74,6 +90,8 @@ fn Scope.enter<I, K: Key + Copy + Owned, V: Owned>(
 }
 
 fn Scope.leave(edit self, take hidden: Hidden<I>?) {
+  claim (old self).returns_to(old hidden, self) and identical(@around, old @around)
+
   some(Hidden { name, offer, is_changed }) = take hidden else return
   if take offer is some(outer) { @running[name] = outer } else { @running.swap_remove(name) }
   @set_changed(name, is_changed)

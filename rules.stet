@@ -185,6 +185,35 @@ spec fn value_for<I: Equal + Copy + Owned>(offer: Offer<I>?, name: Text) -> I? {
   if offer is some(made) and made.name == name { some(made.given) } else { none }
 }
 
+// The value of the nearest provider of a name, which may be the group itself.
+pub spec fn Memory.answer(self, id: GroupId, name: Text) -> I? {
+  decreases birth(id)
+
+  if @offer(id, name) is none and @parent(id) is some(parent) and birth(parent) < birth(id) {
+    @answer(parent, name)
+  } else {
+    @offer(id, name)
+  }
+}
+
+// A NaN isn't equal to itself, but it hasn't changed if it was left alone.
+pub spec fn is_unchanged<I: Equal + Copy + Owned>(now: I?, was: I?) -> Bool {
+  now == was or identical(now, was)
+}
+
+// What the running group would read for a name.
+pub spec fn Pass.answer(self, name: Text) -> I? { @scope.answer(@memory, none, name) }
+
+// Whether this is a pass over a valid memory, in which all has gone as it should.
+pub spec fn Pass.is_valid(self) -> Bool { @is_sound() and @memory.is_valid() }
+
+// Whether a child of the running group, or a group inside it, would read something different.
+pub spec fn Pass.has_new_answer(self, child: GroupId) -> Bool {
+  any name: Text {
+    @memory.has_reader(child, name) and @answer(name) != @memory.answer(@current(), name)
+  }
+}
+
 // Whether a group, or one inside it, last read a name that no provider between them answers.
 pub spec fn Memory.has_reader(self, id: GroupId, name: Text) -> Bool {
   any reader: GroupId { @has_read(reader, name) and @reaches(reader, id, name) }
@@ -268,16 +297,19 @@ pub spec fn Pass.has_called_nothing(self, before: Pass<K, I, V>) -> Bool {
 // The children that the running group had before this pass.
 pub spec fn Pass.last_children(self) -> [Child<K>] { @memory.children(@current()) }
 
-// Whether a group last ran with this input, isn't marked as invalid or as holding one that is, and
-// isn't marked as reading a name that has changed.
+// Whether a group last ran with this input, and isn't marked as invalid or as holding one that is.
 pub spec fn Pass.is_up_to_date(self, group: GroupId, input: I) -> Bool {
   @memory.groups.get(group.id) is some(stored)
     and stored.input == input
     and not stored.is_invalid
     and stored.stale_children.size == 0
-    and every name: Text {
-      if @memory.is_marked_for(group, name) { not @scope.changed.has(name) }
-    }
+}
+
+// Whether a group is marked as reading a name that the pass counts as changed.
+pub spec fn Pass.is_marked_as_changed(self, group: GroupId) -> Bool {
+  any name: Text {
+    @memory.is_marked_for(group, name) and @scope.changed.has(name)
+  }
 }
 
 // Whether the running group has called one more child, with this name and key.

@@ -23,12 +23,13 @@ spec fn Pass.is_at(self, before: Pass<K, I, V>) -> Bool {
     and @draft.top == before.draft.top
     and @frame.group == before.frame.group
     and identical(@frame.above, before.frame.above)
+    and @scope.returns_to(none, before.scope)
 }
 
 pub spec fn Pass.is_sound(self) -> Bool {
   opaque
 
-  @is_consistent() and @memory.has_run_stale(@runs(), none)
+  @is_consistent() and @memory.has_run_stale(@runs(), none) and @scope.fits(@memory, @frame.group)
 }
 
 spec fn Pass.is_consistent(self) -> Bool {
@@ -211,13 +212,15 @@ spec fn adds_only_new_slots<K: Key + Copy + Owned>(
 spec fn Pass.can_enter(self, id: GroupId) -> Bool {
   @is_consistent()
     and @memory.has_run_stale(@runs(), id)
+    and @scope.fits(@memory, @frame.group)
     and times(@frame.children.calls, id) == 1
     and not @runs().has(id)
 }
 
 // Whether `outer` is the frame that the running group was opened from.
-spec fn Pass.can_resume(self, outer: Frame<K>) -> Bool {
+spec fn Pass.can_resume(self, outer: Frame<K>, hidden: Hidden<I>?) -> Bool {
   @is_sound()
+    and @scope.knows_changes(@memory, hidden, outer.group)
     and outer.is_matching(@memory)
     and not outer.above.has(outer.group)
     and identical(@frame.above, outer.above.with_entry(outer.group, outer.run()))
@@ -258,6 +261,7 @@ proof fn Pass.may_open(self, before: Pass<K, I, V>, group: GroupId) {
     @frame.above,
     before.frame.above.with_entry(before.frame.group, before.frame.run()),
   )
+  require @scope.fits(@memory, group)
   claim @is_sound()
 
   unfold before.is_consistent()
@@ -266,6 +270,67 @@ proof fn Pass.may_open(self, before: Pass<K, I, V>, group: GroupId) {
   }
 
   prove @draft.parent(@memory, group) == before.frame.group
+  prove @draft.runs_are_called(@memory, @runs())
+  prove @draft.calls_are_own(@memory, @runs())
+  prove @draft.additions_are_called(@memory, @runs())
+  prove @is_nested()
+}
+
+proof fn Pass.may_add_child(self, before: Pass<K, I, V>, child: GroupId) {
+  require before.is_consistent(), @is_at(before), @frame.is_matching(@memory)
+  require @opened == before.opened, @frame.order == before.frame.order
+  require @memory.groups.turn(child.id) == before.draft.new_groups.size
+  require identical(@draft, Draft { ..before.draft, new_groups: @draft.new_groups })
+  require identical(
+    @draft.new_groups,
+    before.draft.new_groups + [NewGroup { parent: @frame.group }],
+  )
+  require @frame.slots.calls == before.frame.slots.calls
+  require every id: GroupId {
+    times(@frame.children.calls, id) == times(before.frame.children.calls, id) + Int(id == child)
+  }
+
+  require every id: arena.Id {
+    (@memory.groups.turn(id) == before.draft.new_groups.size) == (id == child.id)
+  }
+
+  claim @is_consistent() and not @runs().has(child) and times(@frame.children.calls, child) == 1
+
+  unfold before.is_consistent()
+  prove not @memory.has(child) and before.draft.parent(@memory, child) is none
+  prove every id: GroupId {
+    if id != child {
+      @draft.parent(@memory, id) == before.draft.parent(@memory, id)
+    }
+  }
+
+  prove @draft.runs_are_called(@memory, @runs())
+  prove @draft.calls_are_own(@memory, @runs())
+  prove @draft.additions_are_called(@memory, @runs())
+  prove @is_nested()
+}
+
+// The running group has closed, and the one around it is running again.
+proof fn Pass.may_close(self, before: Pass<K, I, V>) {
+  require before.is_consistent(), identical(@memory, before.memory), @opened == before.opened
+  require @frame.is_matching(@memory), not @frame.above.has(@frame.group)
+  require identical(before.frame.above, @frame.above.with_entry(@frame.group, @frame.run()))
+  require identical(
+    @draft.runs,
+    before.draft.runs.with_entry(before.frame.group, before.frame.run()),
+  )
+  require @draft.top == before.draft.top, identical(@draft.new_values, before.draft.new_values)
+  require @draft.new_groups.size == before.draft.new_groups.size
+  require every at, new in @draft.new_groups { new.parent == before.draft.new_groups[at].parent }
+  require @draft.has_revisions(@memory), every entry in @draft.inputs { before.runs().has(entry.0) }
+  claim @is_consistent() and every id: GroupId { identical(@runs().get(id), before.runs().get(id)) }
+
+  unfold before.is_consistent()
+  prove every id: GroupId { identical(@runs().get(id), before.runs().get(id)) }
+  prove every id: GroupId {
+    @draft.parent(@memory, id) == before.draft.parent(@memory, id)
+  }
+
   prove @draft.runs_are_called(@memory, @runs())
   prove @draft.calls_are_own(@memory, @runs())
   prove @draft.additions_are_called(@memory, @runs())

@@ -139,7 +139,7 @@ proof fn Memory.stays_linked(self, before: Memory<K, I, V>) {
 }
 
 // The marks on a group say exactly which names are read in it and answered from outside.
-pub proof fn Memory.marks_readers(self, id: GroupId, name: Text) {
+proof fn Memory.marks_readers(self, id: GroupId, name: Text) {
   require @is_valid()
   claim @is_marked_for(id, name) == @has_reader(id, name)
 
