@@ -32,12 +32,13 @@ fn Memory.finish(edit self, top: GroupId, take draft: Draft<K, I, V>) -> Report<
   claim if fits and before.is_valid() { @keeps_promises(before, top, result) }
 
   @clear_marks(top)
+  proof @stays_linked(before)
 
   // The new ids were predicted from the arenas as they were, so nothing can be removed before this.
   @add_groups(take draft.new_groups)
   @store_values(take draft.new_values, take draft.edited_values)
 
-  prove @has_additions(before, whole)
+  prove @has_additions(before, whole) and @has_new_offers(before, whole)
   spec plan = @plan(whole)
   proof if fits { @starts_plan(before, whole) }
   var removed = Removed<K, V> { base: proof_only(@values) }, changes = List<Change<K>>()
@@ -52,8 +53,16 @@ fn Memory.finish(edit self, top: GroupId, take draft: Draft<K, I, V>) -> Report<
     unfold whole.fits(before)
   }
 
+  prove @has_new_offers(before, whole)
+  spec revised = self
   @store_inputs(take draft.inputs, edit changes)
   @store_reads(take draft.reads)
+  prove if fits {
+    @stores_offers(before, whole.visits) and @stores_reads(before, whole.visits)
+  } by {
+    @stores_visits(revised, before, whole)
+  }
+
   prove if fits { @keeps_read_links(before) }
   spec applied = self
   @last_pass = proof_only(whole.last_pass(removed))
@@ -62,7 +71,10 @@ fn Memory.finish(edit self, top: GroupId, take draft: Draft<K, I, V>) -> Report<
   proof if fits {
     @ends_pass(before, whole, plan, removed)
     @ends_in_order(before, whole, plan.ended(), removed.slots)
-    if before.is_valid() { @ends_with_marks(before, whole) }
+    if before.is_valid() {
+      @ends_with_marks(before, whole)
+      @ends_with_answers(before, whole)
+    }
   }
 
   removed.groups.reverse()
@@ -122,11 +134,14 @@ fn Memory.store_inputs(
   claim @keeps_links(old self) and @has_shape_of(old self) and identical(@values, old @values)
   claim every id: GroupId { @is_invalid(id) == (old self).is_invalid(id) }
   claim @keeps_read_links(old self) and @keeps_own_reads(old self)
+  claim @has_offers_from(old self, old inputs)
   claim every id: GroupId {
     identical(@input(id), (old self).input(id)) or any entry in old inputs { entry.0 == id }
   }
 
-  for (id, input, offer) in take inputs {
+  for at, (id, input, offer) in take inputs {
+    invariant @has_offers_from(old self, (old inputs)[..at])
+
     edit group = @group(id)
     if group.input != input or group.offer?.given != offer?.given { changes.push(:updated(id)) }
     group.input = input

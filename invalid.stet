@@ -86,7 +86,7 @@ fn Group.is_stale(self) -> Bool { @is_invalid or not @stale_children.is_empty() 
 // to vanish.
 fn Memory.clear_marks(edit self, top: GroupId) {
   claim @keeps_links(old self) and @has_shape_of(old self) and identical(@values, old @values)
-  claim @keeps_inputs(old self) and @keeps_read_links(old self)
+  claim @keeps_inputs(old self) and @has_reads_of(old self)
   claim every id: arena.Id { @groups.turn(id) == (old @groups).turn(id) }
   claim if (old self).is_valid() { @clears_marks(old self, top) }
 

@@ -9,6 +9,7 @@ pub unique type Pass<K: Key + Copy + Owned, I: Equal + Copy + Owned, V: Owned> {
   draft: Draft<K, I, V>,
   opened: Size,
   scope: Scope<I>,
+  visits: ProofOnly<Visits<I>>,
 }
   claim every pub method { @follows(old self) }
 
@@ -39,6 +40,8 @@ type Draft<K: Key + Copy + Owned, I: Equal + Copy + Owned, V: Owned> {
   // The group that the pass began in, and the groups that have run to their end or failed.
   top: ProofOnly<GroupId>,
   runs: ProofOnly<Runs<K>> = proof_only(SpecMap()),
+  // The pass's visits, once it has ended.
+  visits: ProofOnly<Visits<I>> = proof_only(SpecMap()),
 }
 
 type NewGroup<I: Equal + Copy + Owned> {
@@ -85,7 +88,7 @@ pub fn Pass.memo<K, I, V, E>(edit self, name: Str, input: I, body: fn(edit Pass<
   claim @has_called_child(old self, name, none)
 
   group = @unkeyed_child(name)
-  if not @memory.can_skip(group, input, @scope.changed) { @enter(group, input, none, body) }
+  if not @can_skip(group, input) { @enter(group, input, none, body) }
 }
 
 // A group that follows its key as `keyed` does, and is skipped as `memo` is.
@@ -103,7 +106,7 @@ pub fn Pass.keyed_memo<K, I, V, E>(
   }
 
   group = @keyed_child(name, key)
-  if not @memory.can_skip(group, input, @scope.changed) { @enter(group, input, none, body) }
+  if not @can_skip(group, input) { @enter(group, input, none, body) }
 }
 
 // Like `group`, but offers `value` under that name to `body` and to every group inside it.
@@ -125,7 +128,10 @@ pub fn Pass.provided(edit self, name: Str) -> I? {
   claim if (old self).is_sound() { identical(result, @answer(name)) }
 
   @frame.reads.add(name)
-  @scope.look_up(@memory, name)
+  answer = @scope.look_up(@memory, name)
+  @visits = proof_only(@visits_with_answer(name, answer))
+  proof if (old self).is_sound() { @may_read(old self, name) }
+  answer
 }
 
 // Returns the slot of the value that this call remembered in the last pass, or of a new one from
@@ -191,7 +197,7 @@ pub fn Pass.update<K, I, V: Owned + Copy, E>(edit self, slot: Slot, change: fn(e
 
 fn Pass.new(memory: Memory<K, I, V>, top: GroupId) -> Pass<K, I, V> {
   claim identical(result.memory, memory) and result.draft.top == top
-  claim result.frame.above.is_empty()
+  claim result.frame.above.is_empty() and result.frame.group == top
   claim if memory.is_tree() and memory.has(top) { result.is_sound() }
 
   Pass {
@@ -200,6 +206,7 @@ fn Pass.new(memory: Memory<K, I, V>, top: GroupId) -> Pass<K, I, V> {
     draft: Draft { top: proof_only(top) },
     opened: 1,
     scope: Scope { top },
+    visits: proof_only(first_visits(memory, top)),
   }
 }
 
@@ -246,7 +253,20 @@ fn Pass.add_child(edit self, name: Str, take key: K?) -> GroupId {
   @draft.new_groups.push(NewGroup { parent: @frame.group })
   @frame.children.add(Call { name, key, id })
   proof if (old self).is_sound() { @may_add_child(old self, id) }
+  prove if (old self).is_sound() {
+    @memory.will_store_offers(@visits, @draft.runs, @draft.inputs, @draft.new_groups)
+  }
+
   id
+}
+
+fn Pass.can_skip(self, child: GroupId, input: I) -> Bool {
+  claim result == @memory.can_skip(child, input, @scope.changed)
+  claim if result and @can_enter(child) { @is_sound() }
+
+  is_skipped = @memory.can_skip(child, input, @scope.changed)
+  proof if is_skipped and @can_enter(child) { @may_skip(child, input) }
+  is_skipped
 }
 
 fn Pass.unkeyed_value(edit self, name: Str) -> Slot? {
@@ -310,29 +330,39 @@ fn Pass.enter<K, I, V, E>(
 ) fails E {
   claim @is_at(old self) and if (old self).can_enter(group) { @is_sound() }
   claim identical(@frame, old @frame)
+  claim if (old self).can_enter(group) { @keeps_visits(old self) }
 
   (outer, hidden) = @open(group, offer)
+  spec opened = self
   body(edit self) catch reason {
+    proof if (old self).can_enter(group) { @may_resume(opened, outer, hidden, offer) }
     @leave(outer, hidden, none, offer)
     fail reason
   }
 
+  proof if (old self).can_enter(group) { @may_resume(opened, outer, hidden, offer) }
   @leave(outer, hidden, input, offer)
 }
 
 // Returns the frame that was running, and what the group hides of that one's scope.
 fn Pass.open(edit self, group: GroupId, offer: Offer<I>?) -> (Frame<K>, Hidden<I>?) {
   from self
-  claim if (old self).can_enter(group) { @can_resume(result.0, result.1) }
+  claim if (old self).can_enter(group) { @can_resume(result.0, result.1, offer) }
+  claim identical(@visits, (old self).visits_with_child(group, offer))
   claim @scope.returns_to(result.1, old @scope)
   claim @scope.adds_offer(old @scope, offer)
 
   prove if @can_enter(group) and @memory.has(group) { @memory.parent(group) == @frame.group }
+  @visits = proof_only(@visits_with_child(group, offer))
   hidden = @scope.enter(@memory, group, offer)
   outer = replace(edit @frame, Frame.new(@memory, group, @opened))
   @frame.above = proof_only(outer.above.with_entry(outer.group, outer.run()))
   @opened += 1
-  proof if (old self).can_enter(group) { @may_open(old self, group) }
+  proof if (old self).can_enter(group) {
+    @may_open(old self, group)
+    @may_visit(old self, group, offer)
+  }
+
   (outer, hidden)
 }
 
@@ -343,13 +373,14 @@ fn Pass.leave(
   take input: I?,
   take offer: Offer<I>?,
 ) {
-  spec resumes = (old self).can_resume(old outer, old hidden)
+  spec resumes = (old self).can_resume(old outer, old hidden, old offer)
   claim identical(@draft.runs, (old @draft).runs.with_entry((old @frame).group, (old @frame).run()))
   claim (old @scope).returns_to(old hidden, @scope)
   claim if resumes { @is_sound() }
 
   @scope.leave(hidden)
   group = @frame.group
+  prove if resumes { @memory.has(group) or @draft.adds_group(@memory, group) }
   if @memory.groups.future_position(group.id) is some(position) {
     @draft.new_groups[position].input = input
     @draft.new_groups[position].offer = offer
@@ -359,10 +390,24 @@ fn Pass.leave(
 
   @draft.close(@memory, replace(edit @frame, outer))
   proof if resumes { @may_close(old self) }
+  prove if resumes {
+    @memory.will_store_offers(@visits, @draft.runs, @draft.inputs, @draft.new_groups)
+  }
+
+  prove if resumes { @scope.fits(@memory, @frame.group) }
+  prove if resumes { @memory.has_run_changed(@draft.top, @visits, @runs(), none) }
 }
 
 fn Draft.close(edit self, memory: Memory<K, I, V>, take frame: Frame<K>) {
   claim identical(@runs, (old @runs).with_entry(frame.group, frame.run()))
+  claim every visits: Visits<I> {
+    if memory.will_store_reads(visits, old @runs, old @reads)
+        and visits.get(frame.group) is some(visit)
+        and visit.has_names(frame.reads) {
+      memory.will_store_reads(visits, @runs, @reads)
+    }
+  }
+
   claim if (old self).has_revisions(memory)
       and frame.is_matching(memory)
       and not (old @runs).has(frame.group) {
@@ -377,13 +422,23 @@ fn Draft.close(edit self, memory: Memory<K, I, V>, take frame: Frame<K>) {
 }
 
 fn Pass.into_draft(take self) -> Draft<K, I, V> {
-  claim if @is_sound() and @frame.above.is_empty() { result.fits(@memory) }
+  claim if @is_sound() and @frame.above.is_empty() and @frame.group == @draft.top {
+    result.fits(@memory)
+  }
 
   spec before = self
   var draft = take @draft
+  draft.visits = @visits
   draft.close(@memory, take @frame)
   prove if before.frame.above.is_empty() {
     every id: GroupId { identical(draft.runs.get(id), before.runs().get(id)) }
+  }
+
+  prove if before.is_sound() and before.frame.above.is_empty() and before.frame.group == draft.top {
+    draft.has_answers(before.memory)
+  } by {
+    prove before.memory.has(draft.top)
+    prove before.memory.will_store_offers(draft.visits, draft.runs, draft.inputs, draft.new_groups)
   }
 
   draft

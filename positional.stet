@@ -20,6 +20,8 @@ part proofs/order
 part proofs/marks
 part proofs/reading
 part proofs/scopes
+part proofs/visits
+part proofs/answers
 
 import ./arena { Arena }
 import ./moves
@@ -82,7 +84,7 @@ pub type Memory<K: Key + Copy + Owned, I: Equal + Copy + Owned, V: Owned> {
   pub readonly root: GroupId,
   groups: Arena<Group<K, I>>,
   values: Arena<Remembered<V>>,
-  last_pass: ProofOnly<LastPass<K, V>> = proof_only(LastPass {}),
+  last_pass: ProofOnly<LastPass<K, I, V>> = proof_only(LastPass {}),
 }
   claim every pub method { @keeps_links(old self) }
   claim every pub method {

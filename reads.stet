@@ -36,18 +36,33 @@ fn Group.edit_reads(edit self) -> edit Reads {
 
 // Whether these are the names that a group read when it last ran.
 fn Memory.has_same_reads(self, group: GroupId, names: Set<Text>) -> Bool {
+  claim if result {
+    every name: Text { @has_read(group, name) == names.has(name) }
+  }
+
   reads = @groups.get(group.id)?.reads else return names.is_empty()
   reads.own == names
 }
 
 fn Memory.store_reads(edit self, take all: List<(GroupId, Set<Text>)>) {
   claim @keeps_all_but_reads(old self) and @keeps_read_links(old self)
+  claim @has_reads_from(old self, old all)
 
-  for (group, names) in take all { @store_own_reads(group, names) }
+  for at, (group, names) in take all {
+    invariant @has_reads_from(old self, (old all)[..at])
+
+    @store_own_reads(group, names)
+  }
 }
 
 fn Memory.store_own_reads(edit self, group: GroupId, take names: Set<Text>) {
   claim @keeps_all_but_reads(old self) and @keeps_read_links(old self)
+  claim every id: GroupId {
+    every name: Text {
+      @has_read(id, name)
+        == if id == group { (old names).has(name) } else { (old self).has_read(id, name) }
+    }
+  }
 
   edit own = @group(group).edit_reads().own
   either = own.keys() + names.keys()

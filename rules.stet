@@ -10,8 +10,9 @@ pub data Run<K: Key + Copy + Owned> {
 }
 
 // What the last pass that finished did.
-type LastPass<K: Key + Copy + Owned, V: Owned> {
+type LastPass<K: Key + Copy + Owned, I: Equal + Copy + Owned, V: Owned> {
   runs: ProofOnly<Runs<K>> = proof_only(SpecMap()),
+  visits: ProofOnly<Visits<I>> = proof_only(SpecMap()),
   // The older values that it updated, as it left them.
   edited: ProofOnly<SpecMap<Slot, V>> = proof_only(SpecMap()),
   // The slot of each value in its report's cleanup.
@@ -73,6 +74,27 @@ pub spec fn Memory.keeps_promises(
     and @cleans_up_once(before, report.cleanup)
     and @cleans_up_children_first(before)
     and @runs_invalid_groups(before, top)
+    and @keeps_answers(before)
+}
+
+// Whether each group that ran counts as having read just what it did, and would get the same
+// answers now. Each other group that's left has the reads that it had, and their answers are
+// unchanged.
+pub spec fn Memory.keeps_answers(self, before: Memory<K, I, V>) -> Bool {
+  opaque
+
+  every id: GroupId {
+    every name: Text {
+      if @has(id) and @last_run(id) is none {
+        @has_read(id, name) == before.has_read(id, name)
+          and if @has_read(id, name) { is_unchanged(@answer(id, name), before.answer(id, name)) }
+      } else if @has(id) {
+        @last_pass.visits.get(id) is some(visit)
+          and @has_read(id, name) == visit.answers.has(name)
+          and if visit.answers.get(name) is some(got) { identical(@answer(id, name), got) }
+      }
+    }
+  }
 }
 
 // Whether each group that ran now has exactly the calls that it made, and each other group that's

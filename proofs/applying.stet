@@ -322,9 +322,10 @@ spec fn Removed.accounts_for(self, held: Arena<Remembered<V>>) -> Bool {
     }
 }
 
-spec fn Draft.last_pass(self, removed: Removed<K, V>) -> LastPass<K, V> {
+spec fn Draft.last_pass(self, removed: Removed<K, V>) -> LastPass<K, I, V> {
   LastPass {
     runs: proof_only(@runs),
+    visits: proof_only(@visits),
     edited: proof_only(SpecMap.of(@edited_values)),
     cleaned: proof_only(removed.slots.reversed()),
   }

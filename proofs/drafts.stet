@@ -15,7 +15,7 @@ spec fn Pass.runs(self) -> Runs<K> {
 
 // Whether a pass is back in the group that it was in, and is still sound if it was.
 pub spec fn Pass.follows(self, before: Pass<K, I, V>) -> Bool {
-  @is_at(before) and if before.is_sound() { @is_sound() }
+  @is_at(before) and if before.is_sound() { @is_sound() and @keeps_visits(before) }
 }
 
 spec fn Pass.is_at(self, before: Pass<K, I, V>) -> Bool {
@@ -29,7 +29,7 @@ spec fn Pass.is_at(self, before: Pass<K, I, V>) -> Bool {
 pub spec fn Pass.is_sound(self) -> Bool {
   opaque
 
-  @is_consistent() and @memory.has_run_stale(@runs(), none) and @scope.fits(@memory, @frame.group)
+  @is_consistent() and @memory.has_run_stale(@runs(), none) and @has_visits(none)
 }
 
 spec fn Pass.is_consistent(self) -> Bool {
@@ -74,6 +74,7 @@ spec fn Draft.fits(self, memory: Memory<K, I, V>) -> Bool {
     and @is_tree(memory, @runs)
     and @has_revisions(memory)
     and memory.has_run_stale(@runs, none)
+    and @has_answers(memory)
 }
 
 spec fn Draft.adds_group(self, memory: Memory<K, I, V>, id: GroupId) -> Bool {
@@ -212,14 +213,16 @@ spec fn adds_only_new_slots<K: Key + Copy + Owned>(
 spec fn Pass.can_enter(self, id: GroupId) -> Bool {
   @is_consistent()
     and @memory.has_run_stale(@runs(), id)
-    and @scope.fits(@memory, @frame.group)
+    and @has_visits(id)
     and times(@frame.children.calls, id) == 1
     and not @runs().has(id)
 }
 
 // Whether `outer` is the frame that the running group was opened from.
-spec fn Pass.can_resume(self, outer: Frame<K>, hidden: Hidden<I>?) -> Bool {
+spec fn Pass.can_resume(self, outer: Frame<K>, hidden: Hidden<I>?, offer: Offer<I>?) -> Bool {
   @is_sound()
+    and identical(@visits.get(@frame.group)?.offer, offer)
+    and @is_visiting(outer, hidden)
     and @scope.knows_changes(@memory, hidden, outer.group)
     and outer.is_matching(@memory)
     and not outer.above.has(outer.group)
@@ -261,8 +264,7 @@ proof fn Pass.may_open(self, before: Pass<K, I, V>, group: GroupId) {
     @frame.above,
     before.frame.above.with_entry(before.frame.group, before.frame.run()),
   )
-  require @scope.fits(@memory, group)
-  claim @is_sound()
+  claim @is_consistent() and @memory.has_run_stale(@runs(), none)
 
   unfold before.is_consistent()
   prove every id: GroupId {

@@ -29,6 +29,8 @@ spec fn Memory.keeps_marks(self, before: Memory<K, I, V>) -> Bool {
   @keeps_links(before)
     and @keeps_inputs(before)
     and @keeps_read_links(before)
+    and @keeps_own_reads(before)
+    and @keeps_offers(before)
     and every id: GroupId {
       if @has(id) { before.has(id) and @is_invalid(id) == before.is_invalid(id) }
     }
