@@ -142,11 +142,24 @@ fn Memory.store_inputs(
   for at, (id, input, offer) in take inputs {
     invariant @has_offers_from(old self, (old inputs)[..at])
 
+    spec was = self
     edit group = @group(id)
     if group.input != input or group.offer?.given != offer?.given { changes.push(:updated(id)) }
     group.input = input
     last = replace(edit group.offer, offer)
+
+    // Only this group's link can be wrong, and only under the name that it offers.
+    prove if was.are_reads_linked() {
+      @are_reads_downward() and every other: GroupId {
+        every name: Text {
+          @is_read_linked(other, name)
+            or (other == id and (last?.name == name or offer?.name == name))
+        }
+      }
+    }
+
     if offered_name(last, offer) is some(name) { @relink(id, name) }
+    prove @keeps_read_links(was)
   }
 }
 

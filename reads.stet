@@ -48,11 +48,7 @@ fn Memory.store_reads(edit self, take all: List<(GroupId, Set<Text>)>) {
   claim @keeps_all_but_reads(old self) and @keeps_read_links(old self)
   claim @has_reads_from(old self, old all)
 
-  for at, (group, names) in take all {
-    invariant @has_reads_from(old self, (old all)[..at])
-
-    @store_own_reads(group, names)
-  }
+  for (group, names) in take all { @store_own_reads(group, names) }
 }
 
 fn Memory.store_own_reads(edit self, group: GroupId, take names: Set<Text>) {

@@ -62,8 +62,6 @@ proof fn Memory.keeps_outer_answer(
 
   unfold @has_applied(before, draft)
   unfold draft.fits(before)
-  unfold draft.has_answers(before)
-  prove id == draft.top or not draft.visits.has(id)
   prove identical(@whole_offer(id), before.whole_offer(id))
   if before.parent(id) is some(parent) { @keeps_outer_answer(before, draft, parent, name) }
 }
@@ -80,7 +78,6 @@ proof fn Memory.has_visit_answer(
   decreases birth(id)
   claim identical(@answer(id, name), before.answer_in(draft.top, draft.visits[id], name))
 
-  unfold @has_applied(before, draft)
   unfold draft.fits(before)
   unfold draft.has_answers(before)
   unfold before.are_nested(draft.top, draft.visits)
@@ -90,7 +87,6 @@ proof fn Memory.has_visit_answer(
     @keeps_outer_answer(before, draft, id, name)
   } else {
     prove times(@children(parent), id) > 0
-    prove @parent(id) == parent
     @has_visit_answer(before, draft, parent, name)
   }
 }
@@ -117,6 +113,8 @@ proof fn Memory.keeps_answer(
   if before.offer(id, name) is none and before.parent(id) is some(parent) {
     if draft.visits.get(parent) is some(visit) {
       prove times(@children(parent), id) > 0
+
+      // Its parent ran and called it, so it was skipped.
       prove before.may_skip(draft.top, parent, visit, id)
       @has_visit_answer(before, draft, parent, name)
     } else {
@@ -133,8 +131,6 @@ proof fn Memory.ends_with_answers(self, before: Memory<K, I, V>, draft: Draft<K,
 
   prove draft.has_answers(before) and identical(@last_pass.runs, draft.runs)
 
-  unfold draft.has_answers(before)
-  unfold before.are_nested(draft.top, draft.visits)
   prove every id: GroupId {
     every name: Text {
       if draft.visits.get(id) is some(visit) {
@@ -220,7 +216,4 @@ proof fn Memory.stores_visits(
   prove draft.has_answers(before)
 
   unfold draft.has_answers(before)
-  unfold before.will_store_offers(draft.visits, draft.runs, draft.inputs, draft.new_groups)
-  unfold before.will_store_reads(draft.visits, draft.runs, draft.reads)
-  prove @stores_offers(before, draft.visits)
 }

@@ -272,7 +272,6 @@ proof fn Pass.may_open(self, before: Pass<K, I, V>, group: GroupId) {
   }
 
   prove @draft.parent(@memory, group) == before.frame.group
-  prove @draft.runs_are_called(@memory, @runs())
   prove @draft.calls_are_own(@memory, @runs())
   prove @draft.additions_are_called(@memory, @runs())
   prove @is_nested()
@@ -333,8 +332,5 @@ proof fn Pass.may_close(self, before: Pass<K, I, V>) {
     @draft.parent(@memory, id) == before.draft.parent(@memory, id)
   }
 
-  prove @draft.runs_are_called(@memory, @runs())
   prove @draft.calls_are_own(@memory, @runs())
-  prove @draft.additions_are_called(@memory, @runs())
-  prove @is_nested()
 }

@@ -157,10 +157,7 @@ proof fn Memory.marks_upward(self, id: GroupId, above: GroupId, name: Text) {
   decreases birth(id)
   claim @is_marked_for(above, name)
 
-  if id != above and @parent(id) is some(parent) {
-    prove @lists(parent, name, id)
-    @marks_upward(parent, above, name)
-  }
+  if id != above and @parent(id) is some(parent) { @marks_upward(parent, above, name) }
 }
 
 proof fn Memory.has_reader_below(self, id: GroupId, above: GroupId, name: Text) {
@@ -170,7 +167,6 @@ proof fn Memory.has_reader_below(self, id: GroupId, above: GroupId, name: Text) 
 
   if not @has_read(id, name) and @groups.get(id.id)?.reads is some(reads) {
     child = reads.children[name].key_at(0)
-    prove @lists(id, name, child) and @is_read_linked(child, name)
     @has_reader_below(child, above, name)
   }
 }

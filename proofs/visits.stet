@@ -222,7 +222,6 @@ proof fn Pass.may_read(self, before: Pass<K, I, V>, name: Text) {
   claim @is_sound() and @keeps_visits(before)
 
   unfold before.is_sound()
-  unfold before.is_consistent()
   prove @is_consistent() and not @draft.runs.has(@frame.group)
   prove @scope.fits(@memory, @frame.group)
   prove @is_visiting(@frame, none)
@@ -256,7 +255,6 @@ proof fn Pass.may_visit(self, before: Pass<K, I, V>, group: GroupId, offer: Offe
   prove @memory.are_nested(@draft.top, @visits)
   prove @memory.will_store_offers(@visits, @draft.runs, @draft.inputs, @draft.new_groups)
   prove @memory.will_store_reads(@visits, @draft.runs, @draft.reads)
-  prove @memory.has_run_changed(@draft.top, @visits, @runs(), none)
 }
 
 // A body that leaves a pass as it should lets the group around it run again.
@@ -270,7 +268,6 @@ proof fn Pass.may_resume(
   require opened.can_resume(outer, hidden, offer), @follows(opened)
   claim @can_resume(outer, hidden, offer)
 
-  prove outer.group != @frame.group by { unfold @is_consistent() }
   prove @is_visiting(outer, hidden)
   prove @scope.knows_changes(@memory, hidden, outer.group)
 }
