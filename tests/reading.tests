@@ -55,6 +55,7 @@ fn App.show_dialog(edit self, theme: Text) {
 }
 
 fn page(edit pass: Ui, edit trace: Trace) {
+  reader(edit pass, edit trace, "title", "theme")
   section(edit pass, edit trace, "dialog", (edit dialog, edit seen) => {
     dialog.provide(
       "theme",
@@ -62,14 +63,12 @@ fn page(edit pass: Ui, edit trace: Trace) {
       (edit inner) => reader(edit inner, edit seen, "button", "theme"),
     )
   })
-
-  reader(edit pass, edit trace, "title", "theme")
 }
 
 test "a read gets the nearest provider's value" {
   var app = App {}
   app.show_dialog("light")
-  expect app.trace.lines == ["page", "dialog", "button", "read contrast", "title", "read light"]
+  expect app.trace.lines == ["page", "title", "read light", "dialog", "button", "read contrast"]
 }
 
 test "a provider's own body reads its value, and the body around it doesn't, even after a failure" {
