@@ -1,9 +1,12 @@
 # Notes
 
+## Open question
+- Should a hidden tab be kept when something in it has been invalidated, or would read something different? The ticket for `keep` doesn't say. A yes would skip over an invalidated group, which SPEC.md forbids, or break rule 12. So the answer is no, and the body has to open the tab or lose it. That means that a hidden tab runs once when its theme changes. To put that off until it's shown, those two rules would have to be relaxed.
+
 ## What must always hold
 1. A group that's called at the same position gets the same values back, and never another group's. Keyed siblings keep theirs however they're reordered.
 2. Every value comes back for cleanup exactly once, when it's no longer asked for, and a group's children's values come before its own.
-3. A group that has an input is skipped exactly when that's unchanged, nothing in it is invalid, and nothing in it would read something different. A skipped group keeps all that it had.
+3. A group that's opened with an input is skipped exactly when that's unchanged, nothing in it is invalid, and nothing in it would read something different. A skipped group keeps all that it had.
 4. An abandoned pass or rerun changes nothing, including what's provided and what each group counts as having read.
 5. Rerunning a group touches nothing outside it.
 6. Applying a report's changes in order turns the last pass's tree into this pass's.
@@ -13,10 +16,15 @@
 10. No group that `invalid_groups` lists is ever refused, so rerunning them all to their end leaves nothing invalid.
 11. The message of an abandoned pass never gives away one of the values that it carries for cleanup.
 12. After any finished pass or rerun, every group would still get an equal answer to all that it read when it last ran.
+13. Keeping a child loses none of its state: nothing in it comes back for cleanup, and its ids and slots find what they did.
+14. A keep that answers no changes nothing.
+15. A child is never kept if it, or a group inside it, has been invalidated and hasn't run since. That includes a group with no input, whose invalidation went to one around it.
 
 ## Other rules
 - A call's position is its parent, its name, and either its key or how many unkeyed siblings of that name came before it. It has a name because Stet can't tell a function where it was called from.
 - The second of two siblings with the same name and key fails with `DuplicateKey`. Matching them by order would let them swap state without anyone noticing.
+- Keeping a key that's already been opened or kept fails with `DuplicateKey`, even if that child is new in this pass, or couldn't have been kept.
+- A child whose body failed can be kept. It still has no input, so it runs when it's next opened.
 - The values that an abandoned pass made come back in its failure, since the memory never holds them.
 - Invalidating a group with no input invalidates the nearest group around it that has one, or else the root. Only those can be rerun alone.
 - A failure that's caught inside a pass doesn't abandon it. Each group that the failure left keeps what it had reached, loses the rest, and forgets its input, so it isn't skipped when it's next called. The group that caught the failure, or one around that, can still be skipped, and then nothing is tried again. What a group read before it failed counts as read.
