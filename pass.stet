@@ -109,6 +109,18 @@ pub fn Pass.keyed_memo<K, I, V, E>(
   if not @can_skip(group, input) { @enter(group, input, none, body) }
 }
 
+// Leaves a keyed child as it was, without running it, and puts it here among its siblings. This
+// uses up the key, as opening the child would.
+//
+// Returns false, and changes nothing, if there's no such child, or if anything in it has been
+// invalidated or would read something different. Then open the child, or it vanishes.
+pub fn Pass.keep(edit self, name: Str, key: K) -> Bool fails DuplicateKey<K> {
+  child = @frame.children.find_keyed(name, key) else return false
+  if not @memory.group(child).can_keep(@scope.changed) { return false }
+  _ = @frame.children.match_keyed(name, key)
+  true
+}
+
 // Like `group`, but offers `value` under that name to `body` and to every group inside it.
 pub fn Pass.provide<K, I, V, E>(
   edit self,

@@ -200,10 +200,12 @@ fn Group.is_plain(self) -> Bool { @input is none and @offer is none }
 // `changed` has the names whose answers are different for the group in this pass.
 fn Memory.can_skip(self, group: GroupId, input: I, changed: Set<Text>) -> Bool {
   found = @groups.get(group.id) else return false
-  not found.is_stale()
-    and found.input is some(last)
-    and last == input
-    and not (found.reads is some(reads) and reads.has_any(changed))
+  found.can_keep(changed) and found.input is some(last) and last == input
+}
+
+// Whether nothing but a new input could be a reason to run the group.
+fn Group.can_keep(self, changed: Set<Text>) -> Bool {
+  not @is_stale() and not (@reads is some(reads) and reads.has_any(changed))
 }
 
 fn Memory.group(self, group: GroupId) -> edit Group<K, I> {

@@ -110,6 +110,17 @@ pub fn Matcher.match_keyed(edit self, name: Str, key: K) -> Id? fails DuplicateK
   @previous[position].id
 }
 
+// Returns what `match_keyed` would, but leaves the call to be matched.
+pub fn Matcher.find_keyed(edit self, name: Str, key: K) -> Id? fails DuplicateKey<K> {
+  if @unmatched is none and @previous.get(@prefix) is some(next) {
+    if next.name == name and next.key is some(next_key) and next_key == key { return next.id }
+  }
+
+  waiting = try built(edit @unmatched, @previous, @prefix).keyed.get((name, key))
+  position = waiting else fail DuplicateKey { name, key }
+  @previous[position].id
+}
+
 // Takes back the last match, so that the caller can `add` a call in its place. The old call is
 // dropped, and can't be matched again.
 pub fn Matcher.take_back(edit self) {

@@ -53,6 +53,16 @@ test "calls that repeat in order need no index and no rearranging" {
   expect matcher.finish() is none
 }
 
+test "a call that's found is left to be matched, and needs no index if it's the next" {
+  calls = List.filled_by(3, id => Call<Int, Int> { name: "a", key: id, id })
+  var matcher = Matcher.new(calls)
+  expect matcher.find_keyed("a", 0) == 0 and matcher.match_keyed("a", 0) == 0
+  expect matcher.unmatched is none
+  expect matcher.find_keyed("a", 0) fails DuplicateKey { name: "a", key: 0 }
+  expect matcher.find_keyed("b", 2) is none
+  expect matcher.find_keyed("a", 2) == 2 and matcher.match_keyed("a", 2) == 2
+}
+
 test "a new key isn't used up until its call is added" {
   var matcher = Matcher<Int, Int>.new([])
   expect matcher.match_keyed("a", 7) is none

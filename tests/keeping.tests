@@ -1,0 +1,247 @@
+// Tabs that are kept without being described.
+import positional { DuplicateKey, GroupId, Memory, Pass, Place, Report, Slot }
+
+type Ui = Pass<Text, Int, Text>
+
+data Broken {}
+
+// The groups that a pass ran, in order. Each is known by the value that it remembers.
+type Trace { ran: List<Text> = [], ids: Map<Text, GroupId> = Map(), slots: Map<Text, Slot> = Map() }
+
+// A group that has run before has to find the slot that it had.
+fn Trace.visit(edit self, edit pass: Ui, title: Str) {
+  slot = pass.remember("title", () => "{title}")
+  expect pass.get(slot) == title and @slots.get_or_insert(title, slot) == slot
+  @ran.push(title)
+  @ids[title] = pass.current()
+}
+
+fn tab(edit pass: Ui, edit trace: Trace, key: Text, input: Int) {
+  pass.keyed_memo("tab", key, input, (edit inner) => {
+    trace.visit(edit inner, key)
+    inner.keyed_memo("row", "first", input, (edit row) => trace.visit(edit row, "{key} row"))
+  })
+}
+
+fn keep_tabs(edit pass: Ui, keys: [Text]) {
+  for key in keys {
+    is_kept = pass.keep("tab", key)
+    expect is_kept
+  }
+}
+
+const tabs: List<Text> = ["mail", "chat", "news"]
+
+type App { memory: Memory<Text, Int, Text> = Memory.new(), trace: Trace = Trace {} }
+
+fn App.with_tabs() -> App {
+  var app = App {}
+  app.run((edit pass, edit trace) => {
+    for key in tabs { tab(edit pass, edit trace, key, 1) }
+  })
+
+  app
+}
+
+fn App.run<E>(edit self, body: fn(edit Ui, edit Trace) fails E) -> ignorable Report<Text, Text> {
+  @trace.ran.clear()
+  @memory.run((edit pass) => body(edit pass, edit @trace))
+}
+
+fn App.id(self, title: Str) -> GroupId { @trace.ids[title] }
+
+fn App.keys(self) -> List<Text> {
+  @memory.children(@memory.root).filter_map(child => child.key)
+}
+
+fn App.has_every_value(self) -> Bool {
+  @trace.slots.all((title, slot) => @memory.has(@id(title)) and @memory.get(slot) == title)
+}
+
+fn is_quiet(report: Report<Text, Text>) -> Bool {
+  report.changes.is_empty() and report.cleanup.is_empty()
+}
+
+test "a kept tab doesn't run, and is run or skipped as usual when it's next opened" {
+  var app = App.with_tabs()
+  first = app.run((edit pass, edit trace) => {
+    tab(edit pass, edit trace, "mail", 2)
+    keep_tabs(edit pass, ["chat", "news"])
+  })
+
+  expect app.trace.ran == ["mail", "mail row"]
+  expect first.changes == [:updated(app.id("mail row")), :updated(app.id("mail"))]
+  expect first.cleanup.is_empty() and app.memory.input(app.id("chat")) == 1
+
+  second = app.run((edit pass, edit trace) => {
+    keep_tabs(edit pass, ["mail"])
+    tab(edit pass, edit trace, "chat", 1)
+    tab(edit pass, edit trace, "news", 3)
+  })
+
+  expect app.trace.ran == ["news", "news row"]
+  expect second.changes == [:updated(app.id("news row")), :updated(app.id("news"))]
+  expect second.cleanup.is_empty() and app.has_every_value()
+}
+
+test "a kept tab moves as any sibling does, and vanishes once it isn't kept" {
+  var app = App.with_tabs()
+  root = app.memory.root
+  first = app.run((edit pass, edit _) => keep_tabs(edit pass, ["news", "mail", "chat"]))
+  expect first.changes == [:moved(app.id("news"), Place { parent: root, after: none })]
+  expect first.cleanup.is_empty() and app.has_every_value()
+
+  second = app.run((edit pass, edit _) => keep_tabs(edit pass, ["news", "chat"]))
+  mail = app.id("mail")
+  expect second.changes == [:vanished(app.id("mail row"), mail), :vanished(mail, root)]
+  expect second.cleanup == ["mail row", "mail"]
+}
+
+test "a child that isn't there isn't kept, and can then be opened" {
+  var app = App.with_tabs()
+  report = app.run((edit pass, edit trace) => {
+    keep_tabs(edit pass, tabs)
+    expect not pass.keep("panel", "mail") and not pass.keep("tab", "help")
+    tab(edit pass, edit trace, "help", 1)
+  })
+
+  root = app.memory.root
+  help = app.memory.children(root)[3]
+  expect help.key == "help"
+    and report.changes == [
+      :appeared(help, Place { parent: root, after: app.id("news") }),
+      :appeared(app.memory.children(help.id)[0], Place { parent: help.id, after: none }),
+    ]
+}
+
+test "keeping uses up a key as opening does" {
+  var app = App.with_tabs()
+  uses_keep = each([true, true], [false, true], [true, false])
+  var calls = 0
+  expect app.run((edit pass, edit trace) => {
+    for is_keep in uses_keep {
+      calls += 1
+      if is_keep { keep_tabs(edit pass, ["mail"]) } else { tab(edit pass, edit trace, "mail", 2) }
+    }
+  }) fails positional.Abandoned { reason: DuplicateKey { name: "tab", key: "mail" }, cleanup: [] }
+
+  expect calls == 2 and app.keys() == tabs and app.has_every_value()
+  expect tabs.all(key => app.memory.input(app.id(key)) == 1)
+}
+
+test "a tab that's new in this pass can't be kept as well" {
+  var app = App {}
+  app.run((edit pass, edit trace) => {
+    tab(edit pass, edit trace, "help", 1)
+    expect pass.keep("tab", "help") fails DuplicateKey { name: "tab", key: "help" }
+  })
+
+  expect app.keys() == ["help"]
+}
+
+test "a tab with no input can be kept for several passes" {
+  var memory = Memory<Text, Int, Int>.new(), found = List<Int>(), made = 0
+  for is_shown in [true, false, false, true] {
+    report = memory.run((edit pass) => {
+      if not is_shown {
+        expect pass.keep("tab", "settings")
+        return
+      }
+
+      pass.keyed("tab", "settings", (edit inner) => {
+        slot = inner.remember("volume", () => {
+          made += 1
+          5
+        })
+
+        found.push(inner.get(slot))
+      })
+    })
+
+    if not is_shown { expect report.changes.is_empty() and found == [5] }
+  }
+
+  expect found == [5, 5] and made == 1
+}
+
+test "a tab that's rerun alone can keep its row" {
+  var app = App.with_tabs(), trace = Trace {}
+  report = try app.memory.rerun(app.id("mail"), (edit pass, _) => {
+    trace.visit(edit pass, "mail")
+    expect pass.keep("row", "first")
+  })
+
+  expect is_quiet(report) and app.has_every_value()
+}
+
+test "a tab whose body failed can be kept, and runs when it's next opened" {
+  var app = App {}
+  app.run((edit pass, edit _) => {
+    pass.keyed_memo("tab", "mail", 1, (edit _) => fail Broken {}) catch Broken {} {}
+  })
+
+  expect is_quiet(app.run((edit pass, edit _) => keep_tabs(edit pass, ["mail"])))
+  app.run((edit pass, edit trace) => tab(edit pass, edit trace, "mail", 1))
+  expect app.trace.ran == ["mail", "mail row"]
+}
+
+test "a tab with anything invalid in it isn't kept, and can then be opened with all its state" {
+  var app = App.with_tabs()
+  title = each("chat", "chat row")
+  order = each(tabs, tabs.reversed())
+  app.memory.invalidate(app.id(title))
+  report = app.run((edit pass, edit trace) => {
+    for key in order {
+      if not pass.keep("tab", key) { tab(edit pass, edit trace, key, 1) }
+    }
+  })
+
+  expect app.trace.ran == if title == "chat" { ["chat"] } else { ["chat", "chat row"] }
+  expect report.cleanup.is_empty() and app.keys() == order and app.has_every_value()
+  expect app.memory.invalid_groups().is_empty()
+}
+
+test "a tab that isn't kept, and then isn't opened, vanishes" {
+  var app = App.with_tabs()
+  app.memory.invalidate(app.id("chat row"))
+  report = app.run((edit pass, edit _) => {
+    expect not pass.keep("tab", "chat") and not pass.keep("tab", "chat")
+    keep_tabs(edit pass, ["mail", "news"])
+  })
+
+  expect report.cleanup == ["chat row", "chat"] and app.memory.invalid_groups().is_empty()
+}
+
+test "a tab can be kept again once what was invalid in it has been rerun" {
+  var app = App.with_tabs(), trace = Trace {}
+  app.memory.invalidate(app.id("chat row"))
+  _ = app.memory.rerun(app.id("chat row"), (edit pass, _) => trace.visit(edit pass, "chat row"))
+  expect is_quiet(app.run((edit pass, edit _) => keep_tabs(edit pass, tabs)))
+}
+
+// Keeps each tab that it can, and returns those that it had to open. Mail's row reads the theme,
+// and chat's row reads one that chat provides.
+fn App.show_theme(edit self, theme: Int) -> List<Text> {
+  var opened = List<Text>()
+  @run((edit pass, edit _) => pass.provide("theme", theme, (edit themed) => {
+    for key in tabs {
+      if themed.keep("tab", key) { continue }
+      opened.push(key)
+      themed.keyed("tab", key, (edit inner) => match key {
+        "mail" => inner.group("row", (edit row) => expect row.provided("theme") == theme)
+        "chat" => inner.provide("theme", 0, (edit row) => expect row.provided("theme") == 0)
+        else => {}
+      })
+    }
+  }))
+
+  opened
+}
+
+test "a tab isn't kept if anything in it would read something different" {
+  var app = App {}
+  expect app.show_theme(1) == tabs
+  expect app.show_theme(1) == []
+  expect app.show_theme(2) == ["mail"]
+  expect app.show_theme(2) == []
+}
