@@ -146,6 +146,7 @@ fn Memory.store_inputs(
     edit group = @group(id)
     if group.input != input or group.offer?.given != offer?.given { changes.push(:updated(id)) }
     group.input = input
+    group.must_run = false
     last = replace(edit group.offer, offer)
 
     // Only this group's link can be wrong, and only under the name that it offers.

@@ -6,7 +6,7 @@ part of positional
 // vanished.
 //
 // A group with no input gets its arguments from the body around it, so this invalidates the nearest
-// group that has an input, or else the root.
+// group that has an input, or else the root. Those on the way can't be kept until they've run.
 pub fn Memory.invalidate(edit self, group: GroupId) -> ignorable Bool {
   claim result == (old self).has(group)
   claim if (old self).input(group) is not none { @is_invalid(group) }
@@ -18,6 +18,7 @@ pub fn Memory.invalidate(edit self, group: GroupId) -> ignorable Bool {
   while @input(current) is none and @parent(current) is some(parent) {
     invariant if @is_tree() { @nearest_with_input(current) == @nearest_with_input(group) }
 
+    @group(current).must_run = true
     current = parent
   }
 

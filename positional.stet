@@ -71,6 +71,8 @@ type Group<K: Key + Copy + Owned, I: Equal + Copy + Owned> {
   // An unkeyed call whose `make` failed has no slot.
   slots: List<Call<K, Slot?>> = [],
   is_invalid: Bool = false,
+  // The group has no input, so it passed an invalidation up to its parent, and hasn't run since.
+  must_run: Bool = false,
   // The children that are invalid, or have an invalid group inside them.
   stale_children: Set<GroupId> = Set(),
   reads: Box<Reads>? = none,
@@ -195,7 +197,8 @@ pub fn Memory.children(self, group: GroupId) -> [Child<K>] {
   found.children
 }
 
-fn Group.is_plain(self) -> Bool { @input is none and @offer is none }
+// Whether there's nothing to store when the group runs without an input or an offer.
+fn Group.is_plain(self) -> Bool { @input is none and @offer is none and not @must_run }
 
 // `changed` has the names whose answers are different for the group in this pass.
 fn Memory.can_skip(self, group: GroupId, input: I, changed: Set<Text>) -> Bool {
@@ -205,7 +208,7 @@ fn Memory.can_skip(self, group: GroupId, input: I, changed: Set<Text>) -> Bool {
 
 // Whether nothing but a new input could be a reason to run the group.
 fn Group.can_keep(self, changed: Set<Text>) -> Bool {
-  not @is_stale() and not (@reads is some(reads) and reads.has_any(changed))
+  not @is_stale() and not @must_run and not (@reads is some(reads) and reads.has_any(changed))
 }
 
 fn Memory.group(self, group: GroupId) -> edit Group<K, I> {

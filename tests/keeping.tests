@@ -245,3 +245,39 @@ test "a tab isn't kept if anything in it would read something different" {
   expect app.show_theme(2) == ["mail"]
   expect app.show_theme(2) == []
 }
+
+// Keeps each tab that it can. A tab and its pane have no input, and the pane's row has one.
+fn App.show_plain_tabs(edit self, is_broken: Bool = false) {
+  @run((edit pass, edit trace) => {
+    for key in tabs {
+      if pass.keep("tab", key) { continue }
+      pass.keyed("tab", key, (edit inner) => {
+        trace.visit(edit inner, key)
+        inner.group("pane", (edit pane) => {
+          trace.visit(edit pane, "{key} pane")
+          pane.memo("row", 1, (edit row) => trace.visit(edit row, "{key} row"))
+        })
+      })
+    }
+
+    if is_broken { fail Broken {} }
+  })
+}
+
+test "an invalidated tab with no input isn't kept until it has run, though the others are" {
+  var app = App {}
+  app.show_plain_tabs()
+  app.memory.update(app.trace.slots[each("chat", "chat pane")], (edit _) => {})
+  expect app.memory.invalid_groups() == [app.memory.root]
+
+  // Neither an abandoned pass nor a rerun inside the tab counts as running it.
+  expect app.show_plain_tabs(is_broken: true) fails _
+  _ = app.memory.rerun(app.id("chat row"), (edit pass, _) => {
+    app.trace.visit(edit pass, "chat row")
+  })
+
+  app.show_plain_tabs()
+  expect app.trace.ran == ["chat", "chat pane"] and app.has_every_value()
+  app.show_plain_tabs()
+  expect app.trace.ran == []
+}
