@@ -3,8 +3,8 @@ import positional { Change, DuplicateKey, GroupId, Memory, Pass, Place, Report, 
 import random { Rng }
 import ./model { Model, fewest_moves, is_inside }
 import ./script {
-  Broken, Input, Item, Making, Section, Site, Token, Trace, change_offers, is_same, mutate, names,
-  random_body, sparse_body,
+  Broken, Input, Item, Making, Section, Site, Token, Trace, add_keys, change_offers, change_showing,
+  is_same, mutate, names, random_body, sparse_body,
 }
 
 type Ui = Pass<Int, Input, Token>
@@ -31,6 +31,12 @@ fn play(edit pass: Ui, body: [Item], edit trace: Trace, edit seen: Seen) fails B
         }
 
         :section(section) => {
+          if section.showing != :open and section.site.key is some(key) {
+            is_kept = pass.keep(section.site.name(), key)
+            trace.lines.push("kept {is_kept}")
+            if is_kept or section.showing == :keep_only { continue }
+          }
+
           open(edit pass, section, (edit inner) => {
             trace.lines.push("ran {section.site}")
             play(edit inner, section.body, edit trace, edit seen)
@@ -264,10 +270,11 @@ fn World.step(edit self, edit rng: Rng, edit scene: List<Item>) {
   }
 }
 
-fn play_history(seed: u32) {
+fn play_history(seed: u32, has_keeps: Bool = false) {
   var rng = random.new(seed), world = World.new()
   var scene = random_body(edit rng, 3)
   for _ in 0..66 {
+    if has_keeps { change_showing(edit scene, edit rng) }
     world.step(edit rng, edit scene)
     world.compare()
   }
@@ -278,6 +285,10 @@ fn play_history(seed: u32) {
 test "the package agrees with the model after every step" (seed: u32) { play_history(seed) }
 
 test "a history whose settling makes new groups agrees with the model" { play_history(33231731) }
+
+test "the package agrees with the model when children are kept" (seed: u32) {
+  play_history(seed, has_keeps: true)
+}
 
 // In a busy history most groups run anyway. Here inputs never change and reads are few, so a read
 // that's wrongly kept or forgotten decides what runs.
@@ -299,4 +310,22 @@ test "the package agrees with the model when only reads and providers change" (s
   }
 
   world.compare()
+}
+
+// Here a keep's answer mostly hangs on one read or one invalidation, far inside the child.
+test "the package agrees with the model on which children can be kept" (seed: u32) {
+  var rng = random.new(seed), world = World.new()
+  var scene = sparse_body(edit rng, 5)
+  add_keys(edit scene, edit rng)
+  for _ in 0..40 {
+    change_showing(edit scene, edit rng)
+    if rng.below(2) == 0 { change_offers(edit scene, edit rng) }
+    world.run("", scene)
+    world.compare()
+
+    path = world.model.groups.key_at(rng.below(world.model.groups.size))
+    world.memory.invalidate(world.ids[path])
+    world.model.invalidate(path)
+    if rng.below(3) == 0 { world.settle() }
+  }
 }

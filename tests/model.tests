@@ -22,6 +22,8 @@ pub data Model {
   groups: Map<Text, Node> = Map.of_pairs([("", Node { parent: "" })]),
   values: Map<Text, Held> = Map(),
   invalid: Set<Text> = Set(),
+  // The groups that have been invalidated since they last ran, with an input or without one.
+  waiting: Set<Text> = Set(),
   births: Int = 0,
 }
 
@@ -80,6 +82,16 @@ pub fn Model.play(edit self, path: Text, body: [Item], edit trace: Trace) -> Boo
           continue
         }
 
+        if section.showing != :open {
+          is_kept = @can_keep(at)
+          trace.lines.push("kept {is_kept}")
+          if is_kept { continue }
+          if section.showing == :keep_only {
+            _ = children.pop()
+            continue
+          }
+        }
+
         input = if section.offer is none { section.input } else { none }
         is_unchanged = input is not none and @groups.get(at)?.input == input
         is_valid = not @invalid.any(other => other.starts_with(at))
@@ -109,7 +121,12 @@ pub fn Model.play(edit self, path: Text, body: [Item], edit trace: Trace) -> Boo
   @groups[path].values = values
   @groups[path].body = copy body
   _ = @invalid.swap_remove(path)
+  _ = @waiting.swap_remove(path)
   not has_failed
+}
+
+fn Model.can_keep(self, path: Text) -> Bool {
+  @groups.has(path) and not @waiting.any(at => at.starts_with(path)) and @has_same_answers(path)
 }
 
 pub fn Model.provided(self, path: Text, name: Str) -> Input? {
@@ -129,6 +146,7 @@ fn Model.forget(edit self, path: Text) {
   @groups.retain((at, _) => not at.starts_with(path))
   @values.retain((_, held) => not held.owner.starts_with(path))
   @invalid.retain(at => not at.starts_with(path))
+  @waiting.retain(at => not at.starts_with(path))
 }
 
 // Returns the values in a group, in the order that they're cleaned up if it vanishes.
@@ -143,6 +161,7 @@ pub fn Model.can_run_alone(self, path: Text) -> Bool {
 }
 
 pub fn Model.invalidate(edit self, path: Text) {
+  @waiting.add(path)
   if @can_run_alone(path) { @invalid.add(path) } else { @invalidate(@groups[path].parent) }
 }
 

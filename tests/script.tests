@@ -12,7 +12,17 @@ pub data Site { is_left: Bool, key: Int? }
 pub type Input = Set<Int>
 
 // One that has an offer is opened as a provider, whatever its input is. It has no key.
-pub data Section { site: Site, input: Input?, offer: Input?, is_caught: Bool, body: List<Item> }
+pub data Section {
+  site: Site,
+  input: Input?,
+  offer: Input?,
+  is_caught: Bool,
+  body: List<Item>,
+  showing: Showing = :open,
+}
+
+// Whether a keyed section is kept, and whether it's opened if the answer is no.
+pub type Showing = open | keep_or_open | keep_only
 
 // What `make` does if it's called.
 pub type Making = works | is_caught | escapes
@@ -119,6 +129,37 @@ pub fn change_offers(edit body: List<Item>, edit rng: Rng) {
     if edit item is :section(section) {
       if rng.below(3) == 0 { section.offer = random_offer(edit rng, section.site) }
       change_offers(edit section.body, edit rng)
+    }
+  }
+}
+
+// Hides some keyed sections, and shows others again.
+pub fn change_showing(edit body: List<Item>, edit rng: Rng) {
+  for edit item in body {
+    if edit item is :section(section) {
+      if section.site.key is not none and rng.below(3) == 0 {
+        section.showing = match rng.below(8) {
+          0 => :keep_only
+          1..=4 => :keep_or_open
+          else => :open
+        }
+      }
+
+      change_showing(edit section.body, edit rng)
+    }
+  }
+}
+
+// Gives a key to about half of the sections that aren't providers, so that they can be kept.
+pub fn add_keys(edit body: List<Item>, edit rng: Rng) {
+  for at, edit item in body {
+    if edit item is :section(section) {
+      if section.offer is none and rng.below(2) == 0 {
+        section.site.key = at
+        if rng.below(2) == 0 { section.input = none }
+      }
+
+      add_keys(edit section.body, edit rng)
     }
   }
 }
