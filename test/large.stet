@@ -38,6 +38,7 @@ fn wide() {
   var memory = Tree.new(), keys = List.filled_by(rows, key => key), rng = random.new(1)
   check(timed("make a million rows", () => list(edit memory, keys, 0)).changes.size == rows, "made")
   check(timed("skip each", () => list(edit memory, keys, 0)).changes.is_empty(), "skipped")
+  _ = time_keeping(edit memory, "keep each", "row", keys)
   check(timed("run each", () => list(edit memory, keys, 1)).changes.size == rows, "updated")
 
   keys.rotate_left(1)
@@ -177,10 +178,52 @@ fn many_names() {
   check(times.any(time => time < times[0] / 1000), "a skip over many names is quick")
 }
 
+fn open_tabs(edit pass: Ui, keys: [Int]) {
+  claim pass.follows(old pass)
+
+  for key in keys {
+    pass.keyed_memo("tab", key, 0, (edit tab) => each_row(edit tab, keys, 0))
+  }
+}
+
+fn keep_each(edit pass: Ui, name: Str, keys: [Int]) {
+  claim pass.follows(old pass)
+
+  for key in keys { check(pass.keep(name, key), "each is kept") }
+}
+
+// Returns how long it took to keep the root's children.
+fn time_keeping(edit memory: Tree, title: Str, name: Str, keys: [Int]) -> Duration {
+  start = Clock.monotonic()
+  report = memory.run((edit pass) => keep_each(edit pass, name, keys)) catch _ {
+    panic("the keys are distinct")
+  }
+
+  time = Clock.monotonic() - start
+  Console.print("{title}: {time.micros()} µs")
+  check(report.changes.is_empty() and report.cleanup.is_empty(), "keeping changes nothing")
+  time
+}
+
+fn hidden_tabs() {
+  var memory = Tree.new()
+  keys = List.filled_by(side, key => key)
+  start = Clock.monotonic()
+  _ = timed("make 1,000 tabs of 1,000 rows", () => {
+    memory.run((edit pass) => open_tabs(edit pass, keys)) catch _ { panic("the keys are distinct") }
+  })
+
+  making = Clock.monotonic() - start
+  times = List.filled_by(3, _ => time_keeping(edit memory, "keep every tab", "tab", keys))
+  check(times.any(time => time < making / 100), "keeping takes no time for what's inside")
+  check(memory.clear().cleanup.size == rows, "every row was kept")
+}
+
 fn main() {
   wide()
   deep()
   one_reader()
   all_readers()
   many_names()
+  hidden_tabs()
 }
