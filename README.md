@@ -48,6 +48,7 @@ Each call has a name, usually a string literal, that stands for its place in you
 | `group(name, body)` | Runs `body` in a child group. |
 | `keyed(name, key, body)` | The same, for a group that follows its key among its siblings. |
 | `memo(name, input, body)`, `keyed_memo(name, key, input, body)` | The same, but skips `body` if the input is `==` to the last one and nothing in the group is invalid or would read something different. `body` must depend only on the input, the group's own values and what it reads by `provided`. Sets and Maps are `==` in any order, so use a List if the order matters. |
+| `keep(name, key)` | Leaves a keyed child as it was, without running it, and returns whether it did. See Hidden tabs. |
 | `provide(name, value, body)` | Like `group`, but offers `value` under that name to `body` and to everything inside it. The value has the inputs' type. |
 | `provided(name)` | Reads a copy of the value of the nearest provider of that name, or none if there isn't one. |
 | `remember(name, make)` | Returns the `Slot` of this call's value, and calls `make` only if there isn't one yet. |
@@ -124,8 +125,33 @@ Answers are compared by `==`, as inputs are. A read that got none counts, so its
 
 A provider is matched as any unkeyed group of its name is. If it's opened another way in the next pass, it keeps its state and stops providing. It has no input, so its body runs whenever it's called, and it can't be rerun alone.
 
+## Hidden tabs
+To hold on to a tab that isn't showing, `keep` it. It doesn't run, and keeps its input, its values and all that's inside it, for any number of passes. It takes its place among its siblings and uses up its key, as if it had been opened.
+
+```stet
+import ui/positional { Memory }
+
+fn show(edit memory: Memory<Text, Int, Text>, showing: Text, data_version: Int) {
+  _ = memory.run((edit pass) => {
+    for tab in ["mail", "chat"] {
+      if tab != showing and pass.keep("tab", tab) { continue }
+      pass.keyed_memo("tab", tab, data_version, (edit _) => Console.print("draw {tab}"))
+    }
+  })
+}
+
+fn main() {
+  var memory = Memory<Text, Int, Text>.new()
+  show(edit memory, "mail", 1)  // draw mail, draw chat
+  show(edit memory, "mail", 2)  // draw mail
+  show(edit memory, "chat", 2)  // draw chat
+}
+```
+
+`keep` answers no if there's no such child. It also does if the child, or anything in it, has been invalidated and hasn't run since, or would read a different provided value. A no changes nothing, so **open the tab after a no, or it vanishes** with its state.
+
 ## Speed
-A pass takes time for the calls that it makes and for what it removes, and nothing for what's inside a skipped group, whether or not a provided value has changed. It also copies each older value that it updates. On one machine, with a million rows that each have a value, a row took about 25 ns to skip, 130 ns to run with a new input, and under 1 µs to make, to shuffle, or to invalidate and rerun alone. The peak was about 660 bytes a row. Changing a theme over 1,000 panels of 1,000 rows took under 0.2 ms if one row read it, and about as long as giving each a new input if they all did. test/large.stet measures the times.
+A pass takes time for the calls that it makes and for what it removes, and nothing for what's inside a skipped or kept group, whether or not a provided value has changed. It also copies each older value that it updates. On one machine, with a million rows that each have a value, a row took about 25 ns to skip or keep, 130 ns to run with a new input, and under 1 µs to make, to shuffle, or to invalidate and rerun alone. The peak was about 660 bytes a row. Changing a theme over 1,000 panels of 1,000 rows took under 0.2 ms if one row read it, and about as long as giving each a new input if they all did. test/large.stet measures the times.
 
 Each name that's read is recorded in every group from the reader up to its provider, or to the root if it has none. So starting or ceasing to read one can take time and memory for the reader's depth. A rerun's first read of a name, `Memory.provided`, and a group's starting to provide can each take time for the depth too.
 
