@@ -44,7 +44,7 @@ fn Memory.finish(edit self, top: GroupId, take draft: Draft<K, I, V>) -> Report<
   var removed = Removed<K, V> { base: proof_only(@values) }, changes = List<Change<K>>()
   @revise_all(take draft.revisions, edit removed, edit changes, proof_only(plan))
   prove every id: GroupId {
-    if @has(id) and before.has(id) { identical(@input(id), before.input(id)) }
+    if @has(id) and before.has(id) { @has_input_of(before, id) }
   }
 
   prove if fits {
@@ -74,6 +74,7 @@ fn Memory.finish(edit self, top: GroupId, take draft: Draft<K, I, V>) -> Report<
     if before.is_valid() {
       @ends_with_marks(before, whole)
       @ends_with_answers(before, whole)
+      prove @runs_way_down(before) by { unfold whole.fits(before) }
     }
   }
 
@@ -136,7 +137,7 @@ fn Memory.store_inputs(
   claim @keeps_read_links(old self) and @keeps_own_reads(old self)
   claim @has_offers_from(old self, old inputs)
   claim every id: GroupId {
-    identical(@input(id), (old self).input(id)) or any entry in old inputs { entry.0 == id }
+    @has_input_of(old self, id) or any entry in old inputs { entry.0 == id }
   }
 
   for at, (id, input, offer) in take inputs {
@@ -145,8 +146,8 @@ fn Memory.store_inputs(
     spec was = self
     edit group = @group(id)
     if group.input != input or group.offer?.given != offer?.given { changes.push(:updated(id)) }
-    group.input = input
     group.must_run = false
+    group.input = input
     last = replace(edit group.offer, offer)
 
     // Only this group's link can be wrong, and only under the name that it offers.

@@ -14,16 +14,12 @@ pub fn Memory.invalidate(edit self, group: GroupId) -> ignorable Bool {
   claim @has_reads_of(old self)
 
   if not @has(group) { return false }
-  var current = group
-  while @input(current) is none and @parent(current) is some(parent) {
-    invariant if @is_tree() { @nearest_with_input(current) == @nearest_with_input(group) }
-
-    @group(current).must_run = true
-    current = parent
-  }
-
+  var current = @pass_up(group)
+  prove if (old self).has_parents() { @can_rerun(current) }
   @group(current).is_invalid = true
   while @parent(current) is some(parent) {
+    invariant if (old self).is_tree() { @is_tree() }
+    invariant if (old self).is_valid() { @can_rerun_invalid_groups() }
     invariant if (old self).are_marks_linked() {
       @are_marks_downward() and every id: GroupId { id == current or @is_linked(id) }
     }
@@ -34,7 +30,38 @@ pub fn Memory.invalidate(edit self, group: GroupId) -> ignorable Bool {
   }
 
   proof @stays_linked(old self)
+  prove every id: GroupId { @can_rerun(id) == (old self).can_rerun(id) }
+  prove if (old self).is_valid() { @can_rerun_invalid_groups() }
   true
+}
+
+// Returns the group that takes this one's invalidation, and marks those on the way to it.
+fn Memory.pass_up(edit self, group: GroupId) -> GroupId {
+  claim @keeps_all_but_must_run(old self)
+  claim if (old self).is_tree() { @is_tree() }
+  claim if (old self).input(group) is not none { result == group }
+  claim if (old self).has_parents() {
+    result == (old self).nearest_with_input(group) and @marks_way_up(old self, group)
+  }
+
+  claim @input(result) is not none or @parent(result) is none
+
+  var current = group
+  while @input(current) is none and @parent(current) is some(parent) {
+    invariant @keeps_all_but_must_run(old self)
+    invariant if (old self).has_parents() {
+      (old self).nearest_with_input(current) == (old self).nearest_with_input(group)
+        and every id: GroupId {
+          (@must_run(id) or (old self).passes_up(current, id))
+            == ((old self).must_run(id) or (old self).passes_up(group, id))
+        }
+    }
+
+    @group(current).must_run = true
+    current = parent
+  }
+
+  current
 }
 
 // Changes a value between passes, and invalidates the group that remembered it. Returns false,

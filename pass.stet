@@ -115,9 +115,35 @@ pub fn Pass.keyed_memo<K, I, V, E>(
 // Returns false, and changes nothing, if there's no such child, or if anything in it has been
 // invalidated or would read something different. Then open the child, or it vanishes.
 pub fn Pass.keep(edit self, name: Str, key: K) -> Bool fails DuplicateKey<K> {
-  child = @frame.children.find_keyed(name, key) else return false
+  claim if succeeds and result {
+    @has_called_child(old self, name, key)
+  } else {
+    @has_called_nothing(old self)
+  }
+
+  claim if succeeds and (old self).is_sound() and result {
+    @child_calls().last() is some(call) and @last_children().has(call) and not @is_due(call.id)
+  }
+
+  claim if succeeds and (old self).is_sound() and not result {
+    (every call in @last_children() { call.name != name or call.key != key })
+      or any call in @last_children() { call.name == name and call.key == key and @is_due(call.id) }
+  }
+
+  // Whatever the answer, no group runs, and nothing is read or written down to be changed.
+  claim identical(self, Pass { ..old self, frame: @frame })
+  claim identical(@frame, Frame { ..old @frame, children: @frame.children })
+
+  child = @find_child(name, key) else return false
   if not @memory.group(child).can_keep(@scope.changed) { return false }
+  spec before = self
   _ = @frame.children.match_keyed(name, key)
+  proof if before.is_sound() {
+    @may_match(before)
+    prove @can_enter(child)
+    @may_skip(child)
+  }
+
   true
 }
 
@@ -258,6 +284,19 @@ fn Pass.keyed_child(edit self, name: Str, key: K) -> GroupId {
   found else @add_child(name, key)
 }
 
+fn Pass.find_child(edit self, name: Str, key: K) -> GroupId? {
+  claim @follows(old self)
+
+  spec before = self
+  found = @frame.children.find_keyed(name, key) catch duplicate {
+    proof if before.is_sound() { @may_match(before) }
+    fail duplicate
+  }
+
+  proof if before.is_sound() { @may_match(before) }
+  found
+}
+
 fn Pass.add_child(edit self, name: Str, take key: K?) -> GroupId {
   claim @is_at(old self) and if (old self).is_sound() { @can_enter(result) }
 
@@ -277,7 +316,7 @@ fn Pass.can_skip(self, child: GroupId, input: I) -> Bool {
   claim if result and @can_enter(child) { @is_sound() }
 
   is_skipped = @memory.can_skip(child, input, @scope.changed)
-  proof if is_skipped and @can_enter(child) { @may_skip(child, input) }
+  proof if is_skipped and @can_enter(child) { @may_skip(child) }
   is_skipped
 }
 

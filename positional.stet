@@ -77,6 +77,7 @@ type Group<K: Key + Copy + Owned, I: Equal + Copy + Owned> {
   stale_children: Set<GroupId> = Set(),
   reads: Box<Reads>? = none,
 }
+  claim if @must_run { @input is none }
 
 type Remembered<V: Owned> { owner: GroupId, value: V }
 

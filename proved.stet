@@ -8,6 +8,7 @@ pub type Action =
   | keyed(Text, Int, List<Action>)
   | memo(Text, Int, List<Action>)
   | keyed_memo(Text, Int, Int, List<Action>)
+  | keep(Text, Int)
   | provide(Text, Int, List<Action>)
   | look(Text)
   // A value that's none can't be made.
@@ -46,6 +47,7 @@ fn act(edit pass: Pass<Int, Int, Int>, actions: [Action]) fails Stopped | Duplic
         pass.keyed_memo(name, key, input, (edit inner) => act(edit inner, body))
       }
 
+      :keep(name, key) => _ = pass.keep(name, key)
       :provide(name, value, body) =>
         pass.provide(name, value, (edit inner) => act(edit inner, body))
       :look(name) => _ = pass.provided(name)
@@ -139,6 +141,40 @@ pub fn run_memo(edit pass: Pass<Int, Int, Int>, name: Str, key: Int?, input: Int
   }
 
   runs
+}
+
+// A child is kept unless it isn't there, or something in it has been invalidated or would read
+// something different.
+pub fn try_keeping(edit pass: Pass<Int, Int, Int>, name: Str, key: Int) -> Bool {
+  spec before = old pass
+  claim if succeeds and before.is_valid() and result {
+    pass.child_calls().last() is some(call)
+      and call.name == name
+      and call.key == key
+      and before.last_children().has(call)
+      and not has_to_run(before, call.id)
+  }
+
+  claim if succeeds and before.is_valid() and not result {
+    (every call in before.last_children() { call.name != name or call.key != key })
+      or any call in before.last_children() {
+        call.name == name and call.key == key and has_to_run(before, call.id)
+      }
+  }
+
+  prove every child: GroupId {
+    if before.is_valid() and before.last_children().size > 0 {
+      before.is_marked_as_changed(child) == before.has_new_answer(child)
+    }
+  } by {
+    before.marks_changes(child)
+  }
+
+  pass.keep(name, key)
+}
+
+spec fn has_to_run(pass: Pass<Int, Int, Int>, child: GroupId) -> Bool {
+  pass.is_marked_to_run(child) or pass.has_new_answer(child)
 }
 
 // A group with no input is never skipped.

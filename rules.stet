@@ -74,6 +74,7 @@ pub spec fn Memory.keeps_promises(
     and @cleans_up_once(before, report.cleanup)
     and @cleans_up_children_first(before)
     and @runs_invalid_groups(before, top)
+    and @runs_way_down(before)
     and @keeps_answers(before)
 }
 
@@ -172,8 +173,39 @@ pub spec fn Memory.runs_invalid_groups(self, before: Memory<K, I, V>, top: Group
 
 // Whether the nearest group with an input is now invalid, and no other has become so.
 pub spec fn Memory.invalidates(self, before: Memory<K, I, V>, group: GroupId) -> Bool {
-  every id: GroupId {
+  @marks_way_up(before, group) and every id: GroupId {
     @is_invalid(id) == (before.is_invalid(id) or id == before.nearest_with_input(group))
+  }
+}
+
+// Whether each group that passes this one's invalidation up now has to run, and no other newly has.
+spec fn Memory.marks_way_up(self, before: Memory<K, I, V>, group: GroupId) -> Bool {
+  every id: GroupId {
+    @must_run(id) == (before.must_run(id) or before.passes_up(group, id))
+  }
+}
+
+// Whether `id` is `group` or is around it, and is below the nearest group with an input.
+spec fn Memory.passes_up(self, group: GroupId, id: GroupId) -> Bool {
+  decreases birth(group)
+
+  @input(group) is none
+    and @parent(group) is some(parent)
+    and birth(parent) < birth(group)
+    and (id == group or @passes_up(parent, id))
+}
+
+pub spec fn Memory.must_run(self, id: GroupId) -> Bool {
+  @groups.get(id.id) is some(group) and group.must_run
+}
+
+// Whether each group that passed an invalidation up has run or vanished, or else still has to run
+// and has a parent that didn't run either.
+pub spec fn Memory.runs_way_down(self, before: Memory<K, I, V>) -> Bool {
+  every id: GroupId {
+    if before.must_run(id) and @has(id) and @last_run(id) is none {
+      @must_run(id) and if @parent(id) is some(parent) { @last_run(parent) is none }
+    }
   }
 }
 
@@ -260,7 +292,7 @@ spec fn Memory.is_marked_for(self, id: GroupId, name: Text) -> Bool {
 // Between passes, no group or value comes or goes, and an invalid group stays invalid.
 pub spec fn Memory.only_adds_marks(self, before: Memory<K, I, V>) -> Bool {
   @has_shape_of(before) and every id: GroupId {
-    if before.is_invalid(id) { @is_invalid(id) }
+    (if before.is_invalid(id) { @is_invalid(id) }) and if before.must_run(id) { @must_run(id) }
   }
 }
 
@@ -325,6 +357,16 @@ pub spec fn Pass.is_up_to_date(self, group: GroupId, input: I) -> Bool {
     and stored.input == input
     and not stored.is_invalid
     and stored.stale_children.size == 0
+}
+
+// Whether a group is marked as invalid, as holding one that is, or as having passed that up.
+pub spec fn Pass.is_marked_to_run(self, group: GroupId) -> Bool {
+  @memory.groups.get(group.id) is some(stored)
+    and (stored.is_invalid or stored.stale_children.size > 0 or stored.must_run)
+}
+
+spec fn Pass.is_due(self, group: GroupId) -> Bool {
+  @is_marked_to_run(group) or @is_marked_as_changed(group)
 }
 
 // Whether a group is marked as reading a name that the pass counts as changed.

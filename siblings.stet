@@ -112,6 +112,15 @@ pub fn Matcher.match_keyed(edit self, name: Str, key: K) -> Id? fails DuplicateK
 
 // Returns what `match_keyed` would, but leaves the call to be matched.
 pub fn Matcher.find_keyed(edit self, name: Str, key: K) -> Id? fails DuplicateKey<K> {
+  claim @calls == old @calls
+  claim if succeeds and result is some(id) {
+    any call in @previous { call.name == name and call.key == key and call.id == id }
+  }
+
+  claim if succeeds and result is none {
+    every call in @previous { call.name != name or call.key != key }
+  }
+
   if @unmatched is none and @previous.get(@prefix) is some(next) {
     if next.name == name and next.key is some(next_key) and next_key == key { return next.id }
   }

@@ -6,22 +6,47 @@ spec fn Memory.is_stale(self, id: GroupId) -> Bool {
   @groups.get(id.id) is some(group) and group.is_stale()
 }
 
-// Each stale child that a group called has run too, apart from one that's about to.
+// Each child that a group called has run too if it's stale or must run, apart from one that's about
+// to.
 spec fn Memory.has_run_stale(self, runs: Runs<K>, next: GroupId?) -> Bool {
   every group: GroupId {
     every id: GroupId {
-      if runs.get(group) is some(run) and times(run.children, id) > 0 and @is_stale(id) {
+      if runs.get(group) is some(run)
+          and times(run.children, id) > 0
+          and (@is_stale(id) or @must_run(id)) {
         runs.has(id) or id == next
       }
     }
   }
 }
 
-// Whether the groups that are left have the inputs that they had.
+// Whether two memories differ only in which groups must run.
+spec fn Memory.keeps_all_but_must_run(self, before: Memory<K, I, V>) -> Bool {
+  @root == before.root
+    and identical(@values, before.values)
+    and (every id: arena.Id {
+      @groups.future_position(id) == before.groups.future_position(id)
+    })
+    and every id: GroupId {
+      if @groups.get(id.id) is some(group) {
+        before.groups.get(id.id) is some(was)
+          and identical(group, Group { ..was, must_run: group.must_run })
+          and (group.must_run == was.must_run or (group.must_run and was.input is none))
+      } else {
+        not before.has(id)
+      }
+    }
+}
+
+// Whether the groups that are left have the inputs that they had, and must run if they had to.
 spec fn Memory.keeps_inputs(self, before: Memory<K, I, V>) -> Bool {
   every id: GroupId {
-    if @has(id) { identical(@input(id), before.input(id)) }
+    if @has(id) { @has_input_of(before, id) }
   }
+}
+
+spec fn Memory.has_input_of(self, before: Memory<K, I, V>, id: GroupId) -> Bool {
+  identical(@input(id), before.input(id)) and @must_run(id) == before.must_run(id)
 }
 
 // Whether the groups that are left are as invalid as they were, and have the same inputs.

@@ -196,8 +196,9 @@ spec fn Pass.keeps_visits(self, before: Pass<K, I, V>) -> Bool {
   }
 }
 
-proof fn Pass.may_skip(self, child: GroupId, input: I) {
-  require @can_enter(child), @memory.can_skip(child, input, @scope.changed)
+proof fn Pass.may_skip(self, child: GroupId) {
+  require @can_enter(child)
+  require @memory.groups.get(child.id) is some(stored) and stored.can_keep(@scope.changed)
   claim @is_sound()
 
   prove @memory.has(@frame.group)
