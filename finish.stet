@@ -28,6 +28,7 @@ fn Memory.finish(edit self, top: GroupId, take draft: Draft<K, I, V>) -> Report<
   spec fits = whole.fits(before) and whole.top == top
   claim @keeps_links(old self)
   claim @root == before.root and identical(@last_pass.runs, whole.runs)
+  claim if whole.edited_values.is_empty() { @has_updated_nothing() }
   claim if fits { @is_tree() and @keeps_read_links(before) }
   claim if fits and before.is_valid() { @keeps_promises(before, top, result) }
 

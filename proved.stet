@@ -260,6 +260,40 @@ spec fn has_rows(rows: [Child<Int>], keys: [Int], before: [Child<Int>]) -> Bool 
   }
 }
 
+// After a pass that only keeps tabs, each one that's still there has all the groups and values that
+// it had, at any depth.
+pub fn keep_tabs(edit memory: Memory<Int, Int, Int>, keys: [Int]) -> Report<Int, Int> {
+  spec before = old memory
+  claim every tab: GroupId {
+    every id: GroupId {
+      if succeeds
+          and before.is_valid()
+          and before.has(tab)
+          and memory.parent(tab) == memory.root
+          and before.is_within(id, tab) {
+        memory.keeps_group(before, id)
+      }
+    }
+  } by {
+    memory.keeps_contents(before, result.cleanup, tab, id)
+  }
+
+  report = memory.run((edit pass) => keep_each(edit pass, keys))
+  prove memory.has_updated_nothing()
+  prove every id: GroupId { id == memory.root or memory.last_run(id) is none }
+  report
+}
+
+fn keep_each(edit pass: Pass<Int, Int, Int>, keys: [Int]) {
+  claim pass.follows(old pass) and pass.has_same_draft(old pass)
+
+  for key in keys {
+    invariant pass.follows(old pass) and pass.has_same_draft(old pass)
+
+    _ = pass.keep("tab", key)
+  }
+}
+
 // An abandoned pass's message is the same whatever values it carries, so it gives none away.
 pub proof fn hides_cleanup(
   a: Abandoned<Int, DuplicateKey<Int>>,

@@ -51,6 +51,11 @@ spec fn Memory.has_parents(self) -> Bool {
 // Returns none unless this group ran in the last pass that finished.
 pub spec fn Memory.last_run(self, id: GroupId) -> Run<K>? { @last_pass.runs.get(id) }
 
+// Whether the last pass that finished updated no older value.
+pub spec fn Memory.has_updated_nothing(self) -> Bool {
+  every slot: Slot { not @last_pass.edited.has(slot) }
+}
+
 // A new memory is valid, and every method keeps it so.
 pub spec fn Memory.is_valid(self) -> Bool {
   @is_tree() and @are_marks_linked() and @can_rerun_invalid_groups() and @are_reads_linked()
@@ -120,6 +125,20 @@ pub spec fn Memory.keeps_other_inputs(self, before: Memory<K, I, V>) -> Bool {
       identical(@input(id), before.input(id))
     }
   }
+}
+
+// Whether a group is still there, with the input, the children and the values that it had.
+pub spec fn Memory.keeps_group(self, before: Memory<K, I, V>, id: GroupId) -> Bool {
+  @has(id)
+    and identical(@input(id), before.input(id))
+    and @children(id) == before.children(id)
+    and @slots(id) == before.slots(id)
+    and every slot: Slot {
+      if before.owner(slot) == id {
+        identical(@values.get(slot.id), before.values.get(slot.id))
+          and @last_pass.cleaned.count_of(slot) == 0
+      }
+    }
 }
 
 // Whether `cleanup` has each value that has left the memory exactly once, and nothing else. That
@@ -346,6 +365,11 @@ pub spec fn Pass.value_calls(self) -> [Call<K, Slot?>] { @frame.slots.calls }
 // Whether the running group's record of its calls is as it was.
 pub spec fn Pass.has_called_nothing(self, before: Pass<K, I, V>) -> Bool {
   @child_calls() == before.child_calls() and @value_calls() == before.value_calls()
+}
+
+// Whether no group has run to its end, and nothing has been made or updated, since `before`.
+pub spec fn Pass.has_same_draft(self, before: Pass<K, I, V>) -> Bool {
+  identical(@draft, before.draft)
 }
 
 // The children that the running group had before this pass.

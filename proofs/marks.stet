@@ -118,3 +118,23 @@ proof fn Memory.ends_with_marks(self, before: Memory<K, I, V>, draft: Draft<K, I
     draft.runs_within_top(before, id)
   }
 }
+
+// If only the root ran, then all that's inside a child that it still has is as it was.
+pub proof fn Memory.keeps_contents(
+  self,
+  before: Memory<K, I, V>,
+  cleanup: [V],
+  child: GroupId,
+  id: GroupId,
+) {
+  require before.is_tree(), @is_tree(), @root == before.root, @stores_calls(before)
+  require @keeps_other_inputs(before), @has_updated_nothing(), @cleans_up_once(before, cleanup)
+  require every other: GroupId { other == @root or @last_run(other) is none }
+  require @parent(child) == @root, before.has(child), before.is_within(id, child)
+  decreases birth(id)
+  claim @keeps_group(before, id)
+
+  if id != child and before.parent(id) is some(parent) {
+    @keeps_contents(before, cleanup, child, parent)
+  }
+}
