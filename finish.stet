@@ -55,6 +55,9 @@ fn Memory.finish(edit self, top: GroupId, take draft: Draft<K, I, V>) -> Report<
   }
 
   prove @has_new_offers(before, whole)
+
+  // This halfway step keeps the proof of the same fact below quick.
+  prove if fits { @keeps_read_links(before) }
   spec revised = self
   @store_inputs(take draft.inputs, edit changes)
   @store_reads(take draft.reads)

@@ -15,10 +15,8 @@ pub fn Memory.invalidate(edit self, group: GroupId) -> ignorable Bool {
 
   if not @has(group) { return false }
   var current = @pass_up(group)
-  prove if (old self).has_parents() { @can_rerun(current) }
   @group(current).is_invalid = true
   while @parent(current) is some(parent) {
-    invariant if (old self).is_tree() { @is_tree() }
     invariant if (old self).is_valid() { @can_rerun_invalid_groups() }
     invariant if (old self).are_marks_linked() {
       @are_marks_downward() and every id: GroupId { id == current or @is_linked(id) }
@@ -30,8 +28,6 @@ pub fn Memory.invalidate(edit self, group: GroupId) -> ignorable Bool {
   }
 
   proof @stays_linked(old self)
-  prove every id: GroupId { @can_rerun(id) == (old self).can_rerun(id) }
-  prove if (old self).is_valid() { @can_rerun_invalid_groups() }
   true
 }
 

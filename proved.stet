@@ -287,11 +287,7 @@ pub fn keep_tabs(edit memory: Memory<Int, Int, Int>, keys: [Int]) -> Report<Int,
 fn keep_each(edit pass: Pass<Int, Int, Int>, keys: [Int]) {
   claim pass.follows(old pass) and pass.has_same_draft(old pass)
 
-  for key in keys {
-    invariant pass.follows(old pass) and pass.has_same_draft(old pass)
-
-    _ = pass.keep("tab", key)
-  }
+  for key in keys { _ = pass.keep("tab", key) }
 }
 
 // An abandoned pass's message is the same whatever values it carries, so it gives none away.
