@@ -156,27 +156,29 @@ A pass takes time for the calls that it makes and for what it removes, and nothi
 Each name that's read is recorded in every group from the reader up to its provider, or to the root if it has none. So starting or ceasing to read one can take time and memory for the reader's depth. A rerun's first read of a name, `Memory.provided`, and a group's starting to provide can each take time for the depth too.
 
 ## What's proved
-rules.stet defines these promises, and proofs/ has the reasons that they hold. A function that takes a body is proved for the types and bodies that this project gives it. proved.stet gives it one with Int keys, inputs and values that makes any calls, nested to any depth, and that may fail or catch a failure anywhere. The proofs are about calls that return or fail, so they don't rule out a panic.
+These promises are proved for Int keys, inputs and values. Unless one says otherwise, the body may make any calls, nested to any depth, and may fail or catch a failure anywhere. The proofs don't rule out a panic. rules.stet defines the promises, proved.stet has that body, and proofs/ has the reasons that they hold.
+
+**Only keyed calls are proved to find their state again.** That an unkeyed `group`, `memo`, `provide` or `remember` finds what it had in the last pass, and doesn't start afresh, is only tested. So where a promise says that a value stays or a group is skipped, it takes for granted that an unkeyed call has found it.
 
 Of every `run`, `rerun` and `clear` that finishes:
 - **Cleanup.** `cleanup` has each value that left the memory exactly once, and nothing else. That includes all of a vanished group's values, and a value that's still asked for never leaves. After `clear`, only the root is left, with no values.
 - **Children first.** No value in `cleanup` comes before one from a group inside its own, at any depth.
-- **Stored calls.** Each group that ran now has exactly the children and slots that it called for, in that order, and the next pass is matched against those. Any other group that's left has those that it had, and the same input. Each group but the root has one parent and each value one owner, which never change.
-- **Invalid groups.** Each invalid group in the part that was passed over has run or vanished, so nothing was skipped over it. A group stays invalid until it has run or vanished, and no longer. One with no input that passed an invalidation up stays marked until it has run or vanished, and does one of those whenever its parent runs.
-- **Reads.** Each group that ran counts as having read exactly the names that it did, even if it then failed, and would get the same answers now. Any other group that's left has the reads that it had, and their answers are equal to what they were, or untouched. So nothing was skipped over a changed answer.
+- **Stored calls.** Each group that ran now has exactly the children and slots that it called for, in that order, and the next pass is matched against those. Any other group that's left has those that it had, and the same input. No group or value moves to another group.
+- **Invalid groups.** Each invalid group has run or vanished, so nothing was skipped over it. After a rerun, that goes for the rerun group and those inside it, and the others stay invalid. An invalidated group with no input runs or vanishes when its parent next runs.
+- **Reads.** Each group that ran would still get the answers that it read, even if it then failed. Any other group that's left would get answers equal to those that it would have got before this pass. So nothing was skipped over an answer that this pass changed. That covers the reads that `provided` recorded, and it's only tested that it records them all. If your type's `==` has a tolerance, a value that drifts over several passes can go unnoticed (REVIEWS.md).
 
 Of the calls:
-- A keyed group or value is matched with one from the last pass that had its name and key, wherever that was, and is only new if there was none. No call is matched with one that had another name or key, or with one that's already been matched.
-- `memo` and `keyed_memo` run their body once, unless the stored input is equal, the group isn't marked as invalid or as holding an invalid one, and nothing in it would read something different. Then they don't run it. `group`, `keyed` and `provide` always run theirs. This is proved for a body that counts its runs.
-- `keep` runs nothing, and all that a yes does is to record the child as called. A no records nothing. Unless it fails, it answers yes exactly when the running group had a child with that name and key, that isn't marked as invalid, as holding an invalid group or as having passed an invalidation up, and in which nothing would read something different.
+- A keyed group or value is matched with the one that had its name and key in the last pass, wherever that was among its siblings, and is only new if there was none. No call is matched with one that had another name or key, or with one that's already been matched.
+- `memo` and `keyed_memo` skip their body exactly when the stored input is equal, the group isn't marked as invalid or as holding an invalid one, and nothing in it would read something different. Otherwise they run it once, as `group`, `keyed` and `provide` always do. This is proved for a body that counts its runs.
+- `keep` runs nothing. A yes only counts the child as called, and a no counts nothing. Unless it fails, it answers yes exactly when the running group had a child with that name and key, no invalidation is marked on or inside that child, and nothing in it would read something different.
 - After a pass that only keeps children of the root, each that's left has all the groups, inputs and values that it had, at any depth, and none of those values is in `cleanup`. For a pass that makes other calls too, that's only tested.
 - A provider's body reads its value under its name, and under any other name what's read around it. The value doesn't outlast the body. `Memory.provided` returns what the nearest provider holds, or none if there isn't one or the group has vanished.
-- An abandoned pass or rerun leaves every group, value, invalidation, provided value and read as it was. The ids that it made are retired, and the store of ids never gives out one that was retired or removed.
+- A `run` or `rerun` that fails with `Abandoned` leaves every group, value, invalidation, provided value and read as it was.
 - `rerun` refuses exactly the groups that have vanished, or that aren't the root and have no input, and then calls nothing and changes nothing. Otherwise it calls its body once, with the stored input, so that's none only for the root.
-- `invalidate` makes its group invalid, and `update` the value's group, even if `change` fails. If that has no input, it's the nearest around it that has one, or else the root, and those on the way are marked as having passed it up. No other group becomes invalid, and each one above it is marked as holding it. Neither `invalidate` nor `update` clears a mark, or adds or removes a group or a value.
+- `invalidate` makes its group invalid, and `Memory.update` the value's group, even if `change` fails. If that has no input, it's the nearest around it that has one, or else the root. No other group becomes invalid, but neither the group nor any around it can then be skipped or kept. Neither call undoes an invalidation, or adds or removes a group or a value.
 - `invalid_groups` lists only invalid groups, oldest first. Each invalid group is the root or has an input, so `rerun` never refuses one.
-- An abandoned pass's message is the same whatever is in its `cleanup`. This is proved for Int values, with a `DuplicateKey` as the reason.
-- The siblings that are chosen to stay where they are were already in the right order.
+- An abandoned pass's message is the same whatever is in its `cleanup`. This is proved with a `DuplicateKey` as the reason.
+- When siblings are reordered, those that are picked to stay put were already in the right order. The moves that are reported for the rest are only tested.
 
 ## What's checked at run time
 `Pass.get` and `Pass.update` check on every call that the slot is the running group's own, and panic if it isn't (tests/privacy.tests).
@@ -185,14 +187,18 @@ Of the calls:
 Besides examples, long random histories are compared with a plain model (tests/against_model.tests). They have providers, reads and keeps, and bodies and `make`s that fail, caught or not. Only tests check that:
 - A report's changes turn the last tree into the new one, with the fewest moves.
 - A group is listed as updated once if its input or provided value changed, and otherwise isn't.
-- Unkeyed calls with the same name are matched in order, even after a failed `make`, and a repeated key, whether opened or kept, fails with `DuplicateKey`, and no other does.
+- An unkeyed call finds the group or the value that it had. Those with the same name are matched in order, even after a failed `make`.
+- A repeated key, whether opened or kept, fails with `DuplicateKey`, and no other does.
+- Each call of `provided` counts as a read, even if it gets none.
+- A body's failure reaches the code that opened its group, and abandons the pass unless it's caught.
 - After a `keep` that answers no, the child can be opened as if that call hadn't been made. A child can be kept again once what was invalidated in it has run.
-- A group's stored input is the one that it last ran to its end with, even if the one before was equal, and the marks above a group go once it has been rerun, so that unchanged groups really are skipped.
+- A group's stored input is the one that it last ran to its end with, even if the one before was equal.
+- Once an invalid group has been rerun, the groups around it can be skipped again.
 - Between passes, a provider that nothing has read holds the value that it was last given.
 - A slot holds what `make` returned and `update` made of it, and an abandoned pass's failure has each value that it made.
 - `invalid_groups` lists all the outermost invalid groups and no others, so that rerunning them all to their end leaves nothing invalid.
 - An abandoned pass's message gives its reason. test/uncaught.sh checks what a program in another project logs.
 - A rerun touches nothing outside its group.
-- The id of something that has vanished, or that an abandoned pass made, never finds anything, through a whole history of passes.
+- The id of something that has vanished, or that an abandoned pass made, never finds anything again. What's proved is just that an id isn't given out again once it has been withdrawn.
 - The times above, including that a skip or a keep takes none for what's inside the group (test/large.stet).
 - Cleanup has the order that NOTES.md gives among siblings, and among one group's values.
