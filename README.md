@@ -164,7 +164,7 @@ Of every `run`, `rerun` and `clear` that finishes:
 - **Cleanup.** `cleanup` has each value that left the memory exactly once, and nothing else. That includes all of a vanished group's values, and a value that's still asked for never leaves. After `clear`, only the root is left, with no values.
 - **Children first.** No value in `cleanup` comes before one from a group inside its own, at any depth.
 - **Stored calls.** Each group that ran now has exactly the children and slots that it called for, in that order, and the next pass is matched against those. Any other group that's left has those that it had, and the same input. No group or value moves to another group.
-- **Invalid groups.** Each invalid group has run or vanished, so nothing was skipped over it. After a rerun, that goes for the rerun group and those inside it, and the others stay invalid. An invalidated group with no input runs or vanishes when its parent next runs.
+- **Invalid groups.** Each invalid group has run or vanished, so nothing was skipped over it. After a rerun, that goes for the rerun group and those inside it. A group stays invalid until it has run or vanished, and no longer. An invalidated group with no input runs or vanishes when its parent next runs.
 - **Reads.** Each group that ran would still get the answers that it read, even if it then failed. Any other group that's left would get answers equal to those that it would have got before this pass. So nothing was skipped over an answer that this pass changed. That covers the reads that `provided` recorded, and it's only tested that it records them all. If your type's `==` has a tolerance, a value that drifts over several passes can go unnoticed (REVIEWS.md).
 
 Of the calls:
