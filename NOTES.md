@@ -19,6 +19,7 @@
 13. Keeping a child loses none of its state: nothing in it comes back for cleanup, and its ids and slots find what they did.
 14. A keep that answers no changes nothing.
 15. A child is never kept if it, or a group inside it, has been invalidated and hasn't run since. That includes a group with no input, whose invalidation went to one around it.
+16. The memory used depends on the most that existed at once, and not on how much has come and gone. A group that has shrunk costs about what it would if it had never been large.
 
 ## Other rules
 - A call's position is its parent, its name, and either its key or how many unkeyed siblings of that name came before it. It has a name because Stet can't tell a function where it was called from.

@@ -155,6 +155,8 @@ A pass takes time for the calls that it makes and for what it removes, and nothi
 
 Each name that's read is recorded in every group from the reader up to its provider, or to the root if it has none. So starting or ceasing to read one can take time and memory for the reader's depth. A rerun's first read of a name, `Memory.provided`, and a group's starting to provide can each take time for the depth too.
 
+The memory used depends on the most that existed at once. A group gives back its room as it shrinks, and what's kept can be reused by any group. Opening 1,000 folders of 10,000 rows, one at a time, peaked at 11 MB, or 20 MB if the rows read a name.
+
 ## What's proved
 These promises are proved for Int keys, inputs and values. Unless one says otherwise, the body may make any calls, nested to any depth, and may fail or catch a failure anywhere. The proofs don't rule out a panic. rules.stet defines the promises, proved.stet has that body, and proofs/ has the reasons that they hold.
 
@@ -201,4 +203,5 @@ Besides examples, long random histories are compared with a plain model (tests/a
 - A rerun touches nothing outside its group.
 - The id of something that has vanished, or that an abandoned pass made, never finds anything again. What's proved is just that an id isn't given out again once it has been withdrawn.
 - The times above, including that a skip or a keep takes none for what's inside the group (test/large.stet).
+- The memory used doesn't grow with what has come and gone (test/memory.stet).
 - Cleanup has the order that NOTES.md gives among siblings, and among one group's values.

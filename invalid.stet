@@ -95,7 +95,7 @@ pub fn Memory.invalid_groups(self) -> List<GroupId> {
     if group.is_invalid {
       found.push(id)
     } else {
-      for child in group.stale_children { pending.push(child) }
+      for child in group.stale_children.items { pending.push(child) }
     }
   }
 
@@ -133,7 +133,7 @@ fn Memory.clear_marks(edit self, top: GroupId) {
 
     edit group = @group(id)
     group.is_invalid = false
-    pending.append(replace(edit group.stale_children, Set()).keys())
+    pending.append(replace(edit group.stale_children, SnugSet.new()).items.keys())
   }
 
   prove every id: GroupId {
@@ -148,7 +148,7 @@ fn Memory.clear_marks(edit self, top: GroupId) {
     invariant @keeps_links(old self)
     invariant if (old self).is_valid() { @clears_marks(old self, top) }
 
-    if not @group(parent).stale_children.swap_remove(current) { break }
+    if not @group(parent).stale_children.remove(current) { break }
     current = parent
   }
 }

@@ -25,6 +25,7 @@ part proofs/answers
 
 import ./arena { Arena }
 import ./moves
+import ./room { Peak, SnugSet }
 import ./siblings { Arrangement, Call, Matcher, times }
 
 // Identifies a group for as long as it lives, and never another one from the same Memory.
@@ -74,7 +75,7 @@ type Group<K: Key + Copy + Owned, I: Equal + Copy + Owned> {
   // The group has no input, so it passed an invalidation up to its parent, and hasn't run since.
   must_run: Bool = false,
   // The children that are invalid, or have an invalid group inside them.
-  stale_children: Set<GroupId> = Set(),
+  stale_children: SnugSet<GroupId> = SnugSet.new(),
   reads: Box<Reads>? = none,
 }
   claim if @must_run { @input is none }

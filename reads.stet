@@ -9,7 +9,9 @@ part of positional
 type Reads {
   own: Set<Text> = Set(),
   // The children that need each name from outside themselves. None of these sets is empty.
-  children: Map<Text, Set<GroupId>> = Map(),
+  children: Map<Text, SnugSet<GroupId>> = Map(),
+  // The most names that `children` has had room for.
+  peak: Peak = Peak.new(),
 }
 
 // Whether the answer that the group gets for a name is read, by it or by a group inside it.
@@ -133,12 +135,16 @@ fn Group.set_need(edit self, name: Str, child: GroupId, is_needed: Bool) -> Bool
   }
 
   if is_needed {
-    return @edit_reads().children.get_or_insert(name, Set()).add(child)
+    return @edit_reads().children.get_or_insert(name, SnugSet.new()).add(child)
   }
 
   edit reads = @reads else return false
   edit children = reads.children.get(name) else return false
-  if not children.swap_remove(child) { return false }
-  if children.is_empty() { reads.children.swap_remove(name) }
+  if not children.remove(child) { return false }
+  if children.is_empty() {
+    reads.children.swap_remove(name)
+    if reads.peak.falls_to(reads.children.size) { reads.children.shrink_to_fit() }
+  }
+
   true
 }

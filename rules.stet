@@ -380,13 +380,13 @@ pub spec fn Pass.is_up_to_date(self, group: GroupId, input: I) -> Bool {
   @memory.groups.get(group.id) is some(stored)
     and stored.input == input
     and not stored.is_invalid
-    and stored.stale_children.size == 0
+    and stored.stale_children.items.size == 0
 }
 
 // Whether a group is marked as invalid, as holding one that is, or as having passed that up.
 pub spec fn Pass.is_marked_to_run(self, group: GroupId) -> Bool {
   @memory.groups.get(group.id) is some(stored)
-    and (stored.is_invalid or stored.stale_children.size > 0 or stored.must_run)
+    and (stored.is_invalid or stored.stale_children.items.size > 0 or stored.must_run)
 }
 
 spec fn Pass.is_due(self, group: GroupId) -> Bool {

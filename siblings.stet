@@ -215,6 +215,7 @@ pub fn Arrangement.apply(take self, edit calls: List<Call<K, Id>>) -> List<Call<
   spec previous = calls
   Arrangement { prefix, steps } = take self
   spec all = steps
+  last_size = calls.size
   var rest = calls.split_off(prefix).map(call => some(call))
 
   for at, step in take steps {
@@ -233,6 +234,10 @@ pub fn Arrangement.apply(take self, edit calls: List<Call<K, Id>>) -> List<Call<
       :added(call) => call
     })
   }
+
+  // A list keeps its room when it shrinks, so give that back each time it falls below a power of
+  // two. That takes time for the calls that are left, but this pass has just made each of them.
+  if calls.size.bit_width() < last_size.bit_width() { calls.shrink_to_fit() }
 
   spec unmatched = rest
   var dropped = List<Call<K, Id>>()

@@ -1,0 +1,33 @@
+test "a set has what was added and not removed" (steps: List<(Bool, u8)>) {
+  var snug = SnugSet<Int>.new(), plain = Set<Int>()
+  for item in 0..20 { expect snug.add(item) == plain.add(item) }
+  for (is_added, item) in steps + List.filled_by(32, item => (false, u8(item))) {
+    if is_added {
+      expect snug.add(item % 32) == plain.add(item % 32)
+    } else {
+      expect snug.remove(item % 32) == plain.swap_remove(item % 32)
+    }
+
+    expect snug.items == plain
+  }
+}
+
+// A swing is a number of removals, and then a number of additions.
+test "giving back room takes no longer than the removals did" (start: u8, swings: List<(u8, u8)>) {
+  var peak = Peak {}, size = Int(start), room = size, removed = 0, moved = 0
+  for (down, up) in swings {
+    for _ in 0..min(Int(down), size) {
+      size -= 1
+      removed += 1
+      if peak.falls_to(size) {
+        moved += size
+        room = size
+      }
+
+      expect moved <= removed and room <= max(2 * size, few)
+    }
+
+    size += up
+    room = max(room, size)
+  }
+}
