@@ -182,3 +182,64 @@ test "values needn't be copyable" {
 
   expect memory.clear().cleanup.map(texture => texture.number) == [7]
 }
+
+fn hold(edit pass: Ui, name: Text) { _ = pass.remember(name, () => name) }
+
+test "an abandoned pass cleans up a child before its parent" {
+  var memory = Notes.new()
+  expect memory.run((edit pass) => {
+    pass.group("outer", (edit outer) => {
+      outer.group("inner", (edit inner) => hold(edit inner, "child"))
+      hold(edit outer, "parent")
+    })
+
+    fail Broken {}
+  }) fails Abandoned { cleanup: ["child", "parent"], .. }
+}
+
+fn interleaved(edit pass: Ui) {
+  hold(edit pass, "r1")
+  pass.group("a", (edit a) => {
+    hold(edit a, "a1")
+    a.group("x", (edit x) => hold(edit x, "x1"))
+    hold(edit a, "a2")
+  })
+
+  hold(edit pass, "r2")
+  pass.group("b", (edit b) => hold(edit b, "b1"))
+  hold(edit pass, "r3")
+}
+
+test "an abandoned pass's values come in the order that they would if they vanished" {
+  var memory = Notes.new()
+  expect memory.run((edit pass) => {
+    interleaved(edit pass)
+    fail Broken {}
+  }) fails Abandoned { cleanup: ["b1", "x1", "a2", "a1", "r3", "r2", "r1"], .. }
+
+  _ = memory.run(interleaved)
+  expect memory.clear().cleanup == ["b1", "x1", "a2", "a1", "r3", "r2", "r1"]
+}
+
+test "an abandoned rerun's values follow the order that it called its children in" {
+  var memory = Memory<Text, Int, Text>.new()
+  _ = memory.run((edit pass) => pass.memo("list", 0, (edit list) => {
+    for key in ["a", "b"] {
+      list.keyed("row", key, (edit row) => _ = row.remember("old", () => "old {key}"))
+    }
+  }))
+
+  expect memory.rerun(memory.children(memory.root)[0].id, (edit list, _) => {
+    for key in ["b", "a"] {
+      list.keyed("row", key, (edit row) => {
+        _ = row.remember("old", () => "made again")
+        _ = row.remember("new", () => "new {key}")
+      })
+    }
+
+    _ = list.remember("total", () => "total")
+    fail Broken {}
+  }) fails Abandoned { cleanup: ["new a", "new b", "total"], .. }
+
+  expect memory.clear().cleanup == ["old b", "old a"]
+}
