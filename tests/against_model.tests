@@ -137,9 +137,10 @@ fn World.run(edit self, path: Text, body: [Item]) {
     expect is_same(input, before.groups[path].input)
     play(edit pass, body, edit trace, edit @seen)
   }) catch abandoned {
-    serials = abandoned.cleanup.map(token => token.serial)
-    expect serials == List.filled_by(trace.made - @made, newer => trace.made - newer)
-    @cleaned.extend(serials)
+    // The model hasn't been put back yet, so it holds what the pass made.
+    expect_children_first(abandoned.cleanup, @model)
+    expect abandoned.cleanup == @model.cleanup_of(path).filter(token => token.serial > @made)
+    @cleaned.extend(abandoned.cleanup.map(token => token.serial))
     none
   }
 
@@ -148,13 +149,16 @@ fn World.run(edit self, path: Text, body: [Item]) {
   if outcome is some(report) { @accept(report, before) } else { @model = before }
 }
 
-fn World.accept(edit self, report: Report<Int, Token>, before: Model) {
-  owners = Map.of(before.values.values(), held => (held.token, held.owner))
-  cleanup_owners = report.cleanup.map(token => owners[token])
-  for later, owner in cleanup_owners {
-    expect not cleanup_owners[..later].any(earlier => is_inside(owner, earlier))
+fn expect_children_first(cleanup: [Token], model: Model) {
+  owners = model.owners()
+  for later, token in cleanup {
+    expect not cleanup[..later].any(earlier => is_inside(owners[token], owners[earlier]))
   }
+}
 
+fn World.accept(edit self, report: Report<Int, Token>, before: Model) {
+  expect_children_first(report.cleanup, before)
+  owners = before.owners()
   @cleaned.extend(report.cleanup.map(token => token.serial))
   for change in report.changes {
     @mirror.apply(change)

@@ -156,6 +156,10 @@ pub fn Model.cleanup_of(self, path: Text) -> List<Token> {
     + node.values.reversed().filter_map(at => @values.get(at)?.token)
 }
 
+pub fn Model.owners(self) -> Map<Token, Text> {
+  Map.of(@values.values(), held => (held.token, held.owner))
+}
+
 pub fn Model.can_run_alone(self, path: Text) -> Bool {
   path == "" or @groups[path].input is not none
 }
