@@ -5,7 +5,7 @@
 
 ## What must always hold
 1. A group that's called at the same position gets the same values back, and never another group's. Keyed siblings keep theirs however they're reordered.
-2. Every value comes back for cleanup exactly once, when it's no longer asked for, and a group's children's values come before its own.
+2. Every value comes back for cleanup exactly once, when it's no longer asked for, and a group's children's values come before its own. That goes for the values that an abandoned pass made too.
 3. A group that's opened with an input is skipped exactly when that's unchanged, nothing in it is invalid, and nothing in it would read something different. A skipped group keeps all that it had.
 4. An abandoned pass or rerun changes nothing, including what's provided and what each group counts as having read.
 5. Rerunning a group touches nothing outside it.
@@ -35,7 +35,7 @@
 - `update` inside a pass needs values that can be copied. No other call does.
 - There's no `Pass.replace`. A value that needs cleanup is replaced by giving `remember_keyed` a new key.
 - A value whose `make` fails isn't remembered, and `make` is tried again when the call is next made. An unkeyed call still counts toward the order of those after it. A keyed one doesn't use up its key, so it can be tried again in the same pass.
-- Among a vanished group's own values, and among its children, the last to be called is cleaned up first. An abandoned pass's values come newest first.
+- Among a vanished group's own values, and among its children, the last to be called is cleaned up first. An abandoned pass's values come in the same order, going by the calls that it made.
 - A group never moves to another parent. It vanishes, and a new one appears.
 - The ids that an abandoned pass handed out never find anything.
 - A provider holds the value that it was last given, even if that equals the one before, or its body failed and the failure was caught.

@@ -76,7 +76,7 @@ A memory doesn't refuse another's ids, or refuse to be copied. An id or a slot i
 
 A report's `changes` are `vanished`, `appeared`, `moved` and `updated` (a new input or provided value, or the loss of one). Applying them in order turns the last tree into the new one, with the fewest moves. Its `cleanup` has each value that's no longer asked for, with children's first. Inputs and provided values never come back for cleanup.
 
-To abandon a pass, fail in its body. `run` or `rerun` then fails with `Abandoned`, which has your failure as its `reason`, and the values that the pass made as its `cleanup`. What your body did outside the memory isn't undone.
+To abandon a pass, fail in its body. `run` or `rerun` then fails with `Abandoned`, which has your failure as its `reason`, and the values that the pass made as its `cleanup`. They're in the order of a vanished group's: for each group, its children's come first, starting with the last child called, and then its own, last called first. What your body did outside the memory isn't undone.
 
 An `Abandoned` is logged or shown as `a pass was abandoned: ` and then its reason, quoted as a log would quote it, with nothing from `cleanup`. Stet can't show one if any type that the body can fail with can't be shown, or if your values have a `secret` part. You can still catch it and read it, but uncaught it's logged as just `Abandoned`, and `stet check` warns of that.
 
@@ -176,6 +176,7 @@ Of the calls:
 - After a pass that only keeps children of the root, each that's left has all the groups, inputs and values that it had, at any depth, and none of those values is in `cleanup`. For a pass that makes other calls too, that's only tested.
 - A provider's body reads its value under its name, and under any other name what's read around it. The value doesn't outlast the body. `Memory.provided` returns what the nearest provider holds, or none if there isn't one or the group has vanished.
 - A `run` or `rerun` that fails with `Abandoned` leaves every group, value, invalidation, provided value and read as it was.
+- Abandoning a pass returns each value that the pass recorded as new exactly once, and none before one from a group inside its own. It's only tested that the pass records all that it makes, and that the failure carries that list.
 - `rerun` refuses exactly the groups that have vanished, or that aren't the root and have no input, and then calls nothing and changes nothing. Otherwise it calls its body once, with the stored input, so that's none only for the root.
 - `invalidate` makes its group invalid, and `Memory.update` the value's group, even if `change` fails. If that has no input, it's the nearest around it that has one, or else the root. No other group becomes invalid, but neither the group nor any around it can then be skipped or kept. Neither call undoes an invalidation, or adds or removes a group or a value.
 - `invalid_groups` lists only invalid groups, oldest first. Each invalid group is the root or has an input, so `rerun` never refuses one.
@@ -204,4 +205,4 @@ Besides examples, long random histories are compared with a plain model (tests/a
 - The id of something that has vanished, or that an abandoned pass made, never finds anything again. What's proved is just that an id isn't given out again once it has been withdrawn.
 - The times above, including that a skip or a keep takes none for what's inside the group (test/large.stet).
 - The memory used doesn't grow with what has come and gone (test/memory.stet).
-- Cleanup has the order that NOTES.md gives among siblings, and among one group's values.
+- Cleanup has the order that NOTES.md gives among siblings, and among one group's values, whether or not the pass is abandoned.

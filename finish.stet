@@ -104,18 +104,18 @@ fn Memory.add_groups(edit self, take groups: List<NewGroup<I>>) {
   }
 }
 
-fn Memory.store_values(edit self, take made: List<Remembered<V>>, take edited: Map<Slot, V>) {
+fn Memory.store_values(edit self, take made: List<NewValue<V>>, take edited: Map<Slot, V>) {
   claim identical(@groups, old @groups) and @has_new_values(old self, made)
   claim every slot: Slot { @has_edit(old self, slot, edited.get(slot)) }
   claim @keeps_read_links(old self)
 
   spec all = made
-  for at, remembered in take made {
+  for at, new in take made {
     invariant @has_new_values(old self, all[..at])
     invariant every slot: Slot { @has_edit(old self, slot, none) }
     invariant every id: arena.Id { @values.turn(id) == max((old @values).turn(id) - at, -1) }
 
-    _ = @values.add(remembered)
+    _ = @values.add(take new.remembered)
   }
 
   spec wanted = edited
@@ -169,30 +169,44 @@ fn Memory.store_inputs(
   }
 }
 
-// Returns the values that the pass made, newest first.
+// Returns the values that the pass made, in the order of a vanished group's.
 fn Memory.abandon(edit self, take draft: Draft<K, I, V>) -> List<V> {
-  spec values = (old draft).new_values
+  proved require if @is_tree() and @has(draft.top) { draft.fits(self) }
+  spec whole = old draft
   claim @is_same_as(old self) and @keeps_links(old self) and @keeps_read_links(old self)
   claim if (old self).is_tree() { @is_tree() }
-  claim result.size == values.size
-  claim every at, value in result { identical(value, values[values.size - 1 - at].value) }
+  claim any sorted: List<NewValue<V>> {
+    whole.gives_back(sorted, result)
+      and if (old self).is_tree() and (old self).has(whole.top) {
+        whole.has_parents_first(old self, sorted)
+      }
+  }
+
   claim every id: GroupId {
-    if (old draft).adds_group(old self, id) { @groups.is_spent(id.id) }
+    if whole.adds_group(old self, id) { @groups.is_spent(id.id) }
   }
 
   claim every slot: Slot {
-    if (old draft).adds_value(old self, slot) { @values.is_spent(slot.id) }
+    if whole.adds_value(old self, slot) { @values.is_spent(slot.id) }
   }
 
   @groups.retire_future_ids(draft.new_groups.size)
   @values.retire_future_ids(draft.new_values.size)
-  var made = List<V>()
-  while draft.new_values.pop() is some(remembered) {
-    invariant made.size + draft.new_values.size == values.size
-      and draft.new_values.is_prefix_of(values)
 
-    made.push(take remembered.value)
+  // A group is opened after its parent, and after all that's in its earlier siblings. The sort is
+  // stable, so its own values stay in the order of their calls.
+  draft.new_values.sort_by_int(new => new.order)
+  spec sorted = draft.new_values
+  proof if whole.fits(old self) { whole.sorts_parents_first(old self, sorted) }
+
+  var made = List<V>()
+  while draft.new_values.pop() is some(new) {
+    invariant made.size + draft.new_values.size == sorted.size
+      and draft.new_values.is_prefix_of(sorted)
+
+    made.push(take new.remembered.value)
   }
 
+  prove whole.gives_back(sorted, made)
   made
 }

@@ -28,7 +28,7 @@ type Frame<K: Key + Copy + Owned> {
 // All that a pass would change. New groups and values are in the order of their future ids.
 type Draft<K: Key + Copy + Owned, I: Equal + Copy + Owned, V: Owned> {
   new_groups: List<NewGroup<I>> = [],
-  new_values: List<Remembered<V>> = [],
+  new_values: List<NewValue<V>> = [],
   // Changed copies of values from earlier passes.
   edited_values: Map<Slot, V> = Map(),
   // What each older group ran with. An input or an offer that's equal to the stored one replaces it
@@ -48,6 +48,12 @@ type NewGroup<I: Equal + Copy + Owned> {
   parent: GroupId,
   input: I? = none,
   offer: Offer<I>? = none,
+}
+
+type NewValue<V: Owned> {
+  // How many groups were opened before its owner.
+  order: Size,
+  remembered: Remembered<V>,
 }
 
 // What has to change in a group that ran.
@@ -226,7 +232,7 @@ pub fn Pass.update<K, I, V: Owned + Copy, E>(edit self, slot: Slot, change: fn(e
   claim @has_called_nothing(old self)
 
   if @memory.values.future_position(slot.id) is some(position) {
-    return change(edit @draft.new_values[position].value)
+    return change(edit @draft.new_values[position].remembered.value)
   }
 
   stored = @memory.remembered(slot).value
@@ -358,7 +364,8 @@ fn Pass.add_value(edit self, name: Str, take key: K?, take value: V) -> Slot {
   claim @follows(old self)
 
   id = Slot { id: @memory.values.future_id(@draft.new_values.size) }
-  @draft.new_values.push(Remembered { owner: @frame.group, value })
+  remembered = Remembered { owner: @frame.group, value }
+  @draft.new_values.push(NewValue { order: @frame.order, remembered })
   @frame.slots.add(Call { name, key, id: some(id) })
   prove if (old self).is_consistent() { @is_consistent() }
   id
@@ -366,7 +373,7 @@ fn Pass.add_value(edit self, name: Str, take key: K?, take value: V) -> Slot {
 
 fn Pass.remembered(self, slot: Slot) -> read Remembered<V>? {
   position = @memory.values.future_position(slot.id) else return @memory.values.get(slot.id)
-  @draft.new_values.get(position)
+  @draft.new_values.get(position)?.remembered
 }
 
 // A body that fails ends its group there, since a caller may catch the failure and carry on. The

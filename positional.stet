@@ -53,7 +53,8 @@ DuplicateKey<K> is Shown {
 // What a pass fails with when its body does. The memory is as it was before the pass.
 pub data Abandoned<V: Owned, E> {
   reason: E,
-  // The values that the pass made, newest first. The memory never held them.
+  // The values that the pass made, in the order that they'd have if their groups vanished, so
+  // children's come first. The memory never held them.
   cleanup: List<V>,
 }
 
@@ -169,6 +170,7 @@ fn Memory.run_from<K, I, V, E>(
   var pass = Pass.new(self, top)
   spec start = pass
   body(edit pass, @group(top).input) catch reason {
+    prove pass.follows(start)
     fail Abandoned { reason, cleanup: @abandon(pass.into_draft()) }
   }
 

@@ -181,6 +181,39 @@ spec fn Memory.is_deeper(self, slot: Slot, other: Slot) -> Bool {
   @owner(slot) is some(inner) and @owner(other) is some(outer) and @is_inside(inner, outer)
 }
 
+// Whether `sorted` has each value that a pass made once, in the order that their groups were opened
+// and then the order that they were made, and `cleanup` has the same in reverse.
+spec fn Draft.gives_back(self, sorted: [NewValue<V>], cleanup: [V]) -> Bool {
+  keeps_ties(sorted, @new_values, (a, b) => a.order < b.order)
+    and (every j in 0..sorted.size {
+      every i in 0..j { sorted[i].order <= sorted[j].order }
+    })
+    and cleanup.size == sorted.size
+    and every at, value in cleanup {
+      identical(value, sorted[sorted.size - 1 - at].remembered.value)
+    }
+}
+
+// Whether no new value comes after one from a group inside its own, so that in reverse none comes
+// before one.
+spec fn Draft.has_parents_first(self, memory: Memory<K, I, V>, values: [NewValue<V>]) -> Bool {
+  every j in 0..values.size {
+    every i in 0..j {
+      not @is_inside(memory, values[i].remembered.owner, values[j].remembered.owner)
+    }
+  }
+}
+
+// Like `Memory.is_inside`, for groups that may be new.
+spec fn Draft.is_inside(self, memory: Memory<K, I, V>, id: GroupId, above: GroupId) -> Bool {
+  decreases birth(id)
+  claim if result { birth(above) < birth(id) }
+
+  @parent(memory, id) is some(parent)
+    and birth(parent) < birth(id)
+    and (parent == above or @is_inside(memory, parent, above))
+}
+
 // Whether each invalid group in `top` has run or vanished, and each that has done neither is still
 // invalid. No other group is.
 pub spec fn Memory.runs_invalid_groups(self, before: Memory<K, I, V>, top: GroupId) -> Bool {

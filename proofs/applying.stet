@@ -27,9 +27,10 @@ spec fn Memory.has_new_groups(self, before: Memory<K, I, V>, groups: [NewGroup<I
   }
 }
 
-spec fn Memory.has_new_values(self, before: Memory<K, I, V>, made: [Remembered<V>]) -> Bool {
+spec fn Memory.has_new_values(self, before: Memory<K, I, V>, made: [NewValue<V>]) -> Bool {
   every slot: Slot {
-    @owner(slot) == (made.get(before.values.turn(slot.id))?.owner else before.owner(slot))
+    @owner(slot)
+      == (made.get(before.values.turn(slot.id))?.remembered.owner else before.owner(slot))
   }
 }
 

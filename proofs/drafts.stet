@@ -96,20 +96,21 @@ spec fn Draft.parent(self, memory: Memory<K, I, V>, id: GroupId) -> GroupId? {
 
 spec fn Draft.owner(self, memory: Memory<K, I, V>, slot: Slot) -> GroupId? {
   if @adds_value(memory, slot) {
-    @new_values[memory.values.turn(slot.id)].owner
+    @new_values[memory.values.turn(slot.id)].remembered.owner
   } else {
     memory.owner(slot)
   }
 }
 
-// The groups that ran form a tree under `top`, which holds all that's new. No other group gets a
-// new input.
+// The groups that ran form a tree under `top`, which holds all that's new. Each new value knows
+// when its owner was opened, and no other group gets a new input.
 spec fn Draft.is_tree(self, memory: Memory<K, I, V>, runs: Runs<K>) -> Bool {
   runs.has(@top)
     and memory.has(@top)
     and @runs_are_called(memory, runs)
     and @calls_are_own(memory, runs)
     and @additions_are_called(memory, runs)
+    and (every new in @new_values { runs.get(new.remembered.owner)?.order == new.order })
     and every entry in @inputs { runs.has(entry.0) }
 }
 

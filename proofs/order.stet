@@ -149,3 +149,36 @@ proof fn Memory.ends_in_order(
     plan.base.keeps_inside(before, id, above)
   }
 }
+
+proof fn Draft.opens_outer_first(self, memory: Memory<K, I, V>, id: GroupId, above: GroupId) {
+  require @runs_are_called(memory, @runs), @runs.has(id), @runs.has(above)
+  require @is_inside(memory, id, above)
+  decreases birth(id)
+  claim @runs[above].order < @runs[id].order
+
+  if @parent(memory, id) is some(parent) and parent != above {
+    @opens_outer_first(memory, parent, above)
+  }
+}
+
+// An abandoned pass's values are sorted by when their groups were opened, which is parents first.
+proof fn Draft.sorts_parents_first(self, memory: Memory<K, I, V>, sorted: [NewValue<V>]) {
+  require @fits(memory), is_permutation(sorted, @new_values)
+  require every j in 0..sorted.size {
+    every i in 0..j { sorted[i].order <= sorted[j].order }
+  }
+
+  claim @has_parents_first(memory, sorted)
+
+  unfold @fits(memory)
+  prove every new in sorted { @runs.get(new.remembered.owner)?.order == new.order }
+  prove every id: GroupId {
+    every above: GroupId {
+      if @runs.has(id) and @runs.has(above) and @is_inside(memory, id, above) {
+        @runs[above].order < @runs[id].order
+      }
+    }
+  } by {
+    @opens_outer_first(memory, id, above)
+  }
+}
