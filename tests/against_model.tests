@@ -4,7 +4,7 @@ import random { Rng }
 import ./model { Model, fewest_moves, is_inside }
 import ./script {
   Broken, Input, Item, Making, Section, Site, Token, Trace, add_keys, change_offers, change_showing,
-  is_same, mutate, names, random_body, sparse_body,
+  drift_offers, is_same, mutate, names, random_body, sparse_body,
 }
 
 type Ui = Pass<Int, Input, Token>
@@ -175,7 +175,7 @@ fn World.accept(edit self, report: Report<Int, Token>, before: Model) {
       continue
     }
 
-    is_updated = now.input != node.input or now.offer != node.offer
+    is_updated = now.input != node.input or now.version() != node.version()
     expect report.changes.count(change => change == :updated(id)) == Int(is_updated)
     moves = report.changes.count(change => change is :moved(_, place) and place.parent == id)
     expect moves == fewest_moves(node.children, now.children)
@@ -188,7 +188,7 @@ fn World.compare_groups(edit self, path: Text) {
   children = @memory.children(id).map(child => child.id)
   expect is_same(@memory.input(id), node.input)
   for name in names {
-    expect is_same(@memory.provided(id, name), @model.provided(path, name))
+    expect is_same(@memory.provided(id, name), @model.answer(path, name).value)
   }
 
   expect children.size == node.children.size and children == @mirror.children[id]
@@ -331,5 +331,24 @@ test "the package agrees with the model on which children can be kept" (seed: u3
     world.memory.invalidate(world.ids[path])
     world.model.invalidate(path)
     if rng.below(3) == 0 { world.settle() }
+  }
+}
+
+// Here most steps are too small to count alone, so what runs hangs on each provider's last change.
+test "the package agrees with the model when provided values drift" (seed: u32) {
+  var rng = random.new(seed), world = World.new()
+  world.model.has_tolerance = true
+  var scene = sparse_body(edit rng, 5)
+  add_keys(edit scene, edit rng)
+  world.run("", scene)
+  world.compare()
+  for _ in 0..40 {
+    other = world.model.groups.key_at(rng.below(world.model.groups.size))
+    path = if rng.below(3) == 0 { other } else { "" }
+    var body = copy world.model.groups[path].body
+    change_showing(edit body, edit rng)
+    drift_offers(edit body, edit rng)
+    world.run(path, if rng.below(5) == 0 { body + [:throw] } else { body })
+    world.compare()
   }
 }

@@ -75,3 +75,26 @@ test "an abandoned pass doesn't change what the next value is compared with" {
   synth.play(2)
   expect synth.heard == [0, 2, 2] and synth.updates == [2]
 }
+
+type Step = Int where -3 <= it <= 3
+
+test "however a value wanders, its reader was last given an equal one" (
+  steps: List<(Step, Ending)>,
+) {
+  var synth = played([0]), level = 0, sounding = Gain { level: 0 }
+  for (step, ending) in steps {
+    given = Gain { level: level + step }
+    is_needless = given == sounding and given == Gain { level }
+    synth.heard.clear()
+    synth.updates.clear()
+    synth.play(given.level, ending)
+    if is_needless { expect synth.heard == [] }
+    if ending != :abandoned {
+      level = given.level
+      if synth.heard.last() is some(heard) { sounding = Gain { level: heard } }
+      expect synth.updates == synth.heard
+    }
+
+    expect synth.level() == level and sounding == Gain { level }
+  }
+}

@@ -3,14 +3,24 @@
 // A group or a value is known by its path, which has its parent's path as a prefix.
 import ./script { Input, Item, Site, Token, Trace }
 
+pub data Provider {
+  name: Text,
+  value: Input,
+  // The value that it started with, and then the one at each change.
+  history: List<Input>,
+}
+
+// What a read got, and how long its provider's history was.
+pub data Answer { value: Input?, version: Size? }
+
 pub data Node {
   parent: Text,
   // How many groups appeared before this one.
   born: Int = 0,
   input: Input? = none,
-  offer: (Text, Input)? = none,
+  offer: Provider? = none,
   // The answer to each name that the group read when it last ran.
-  answers: Map<Text, Input?> = Map(),
+  answers: Map<Text, Answer> = Map(),
   children: List<Text> = [],
   values: List<Text> = [],
   body: List<Item> = [],
@@ -25,6 +35,9 @@ pub data Model {
   // The groups that have been invalidated since they last ran, with an input or without one.
   waiting: Set<Text> = Set(),
   births: Int = 0,
+  // With a tolerance, a reader runs for each change of its provider's. The rules don't say exactly
+  // when it runs if that starts or stops, so such a history mustn't do that.
+  has_tolerance: Bool = false,
 }
 
 // Adds a call's path to those that its group has used. Returns none for a key that's used twice.
@@ -49,8 +62,8 @@ pub fn Model.play(edit self, path: Text, body: [Item], edit trace: Trace) -> Boo
     match item {
       :throw => has_failed = true
       :look(name) => {
-        answer = @provided(path, name)
-        trace.note_answer(answer)
+        answer = @answer(path, name)
+        trace.note_answer(answer.value)
         @groups[path].answers[name] = answer
       }
 
@@ -102,7 +115,7 @@ pub fn Model.play(edit self, path: Text, body: [Item], edit trace: Trace) -> Boo
           @groups[at] = Node { parent: path, born: @births }
         }
 
-        @groups[at].offer = section.offer.map(value => (Text(section.site.name()), copy value))
+        @groups[at].provide(section.site.name(), section.offer)
         has_ended = @play(at, section.body, edit trace)
         @groups[at].input = if has_ended { input } else { none }
         has_failed = not has_ended and not section.is_caught
@@ -129,16 +142,32 @@ fn Model.can_keep(self, path: Text) -> Bool {
   @groups.has(path) and not @waiting.any(at => at.starts_with(path)) and @has_same_answers(path)
 }
 
-pub fn Model.provided(self, path: Text, name: Str) -> Input? {
-  node = @groups[path]
-  if node.offer is some((offered, value)) and offered == name { return value }
-  if path == "" { none } else { @provided(node.parent, name) }
+fn Node.provide(edit self, name: Str, offer: Input?) {
+  last = @offer.take()
+  value = offer else return
+  var provider = last else Provider { name, value, history: [value] }
+  if value != provider.value or value != provider.history.last() { provider.history.push(value) }
+  @offer = Provider { ..provider, value }
 }
 
-// Whether a group and all those inside it would get equal answers to what they last read.
+pub fn Node.version(self) -> Size? { @offer?.history.size }
+
+pub fn Model.answer(self, path: Text, name: Str) -> Answer {
+  node = @groups[path]
+  if node.offer is some(provider) and provider.name == name {
+    return Answer { value: provider.value, version: node.version() }
+  }
+
+  if path == "" { Answer { value: none, version: none } } else { @answer(node.parent, name) }
+}
+
+// Whether nothing has changed that a group, or any inside it, last read.
 pub fn Model.has_same_answers(self, path: Text) -> Bool {
   @groups.all((at, node) => {
-    not at.starts_with(path) or node.answers.all((name, answer) => answer == @provided(at, name))
+    not at.starts_with(path) or node.answers.all((name, got) => {
+      now = @answer(at, name)
+      if @has_tolerance { got.version == now.version } else { got.value == now.value }
+    })
   })
 }
 

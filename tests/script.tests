@@ -8,8 +8,17 @@ pub data Broken {}
 
 pub data Site { is_left: Bool, key: Int? }
 
-// Two sets are equal in any order, so inputs can be equal without being the same.
-pub type Input = Set<Int>
+// Two sets are equal in any order, so inputs can be equal without being the same. Levels have a
+// tolerance, and are 0 unless `drift_offers` moves them.
+pub type Input { numbers: Set<Int> = Set(), level: Int = 0 }
+
+pub Input is Equal {
+  fn equals(self, other: Input) -> Bool {
+    @numbers == other.numbers and (@level - other.level).abs() <= 1
+  }
+}
+
+fn Input.exactly(self) -> Text { "{@numbers.keys()} at {@level}" }
 
 // One that has an offer is opened as a provider, whatever its input is. It has no key.
 pub data Section {
@@ -43,7 +52,9 @@ pub fn Site.name(self) -> Str {
 
 pub const names: List<Text> = ["left", "right"]
 
-pub fn Trace.note_answer(edit self, answer: Input?) { @lines.push("read {answer?.keys() else []}") }
+pub fn Trace.note_answer(edit self, answer: Input?) {
+  @lines.push("read {answer?.exactly() else "none"}")
+}
 
 pub fn Trace.make(edit self, making: Making) -> Token fails Broken {
   if making != :works {
@@ -59,13 +70,13 @@ fn random_site(edit rng: Rng) -> Site {
   Site { is_left: rng.below(2) == 0, key: if rng.below(2) == 0 { rng.below(5) } else { none } }
 }
 
-pub fn is_same(input: Input?, other: Input?) -> Bool { input?.keys() == other?.keys() }
+pub fn is_same(input: Input?, other: Input?) -> Bool { input?.exactly() == other?.exactly() }
 
 fn random_input(edit rng: Rng) -> Input? {
   if rng.below(4) == 0 { return none }
   var numbers: List<Int> = [rng.below(2), 2, 3]
   rng.shuffle(edit numbers)
-  Set.of(numbers)
+  Input { numbers: Set.of(numbers) }
 }
 
 fn random_offer(edit rng: Rng, site: Site) -> Input? {
@@ -133,6 +144,17 @@ pub fn change_offers(edit body: List<Item>, edit rng: Rng) {
   }
 }
 
+// Moves each provided value a little, and seldom by more than its tolerance.
+pub fn drift_offers(edit body: List<Item>, edit rng: Rng) {
+  for edit item in body {
+    if edit item is :section(section) {
+      reach = if rng.below(8) == 0 { 2 } else { 1 }
+      if edit section.offer is some(value) { value.level += rng.below(2 * reach + 1) - reach }
+      drift_offers(edit section.body, edit rng)
+    }
+  }
+}
+
 // Hides some keyed sections, and shows others again.
 pub fn change_showing(edit body: List<Item>, edit rng: Rng) {
   for edit item in body {
@@ -171,7 +193,7 @@ pub fn sparse_body(edit rng: Rng, depth: Int) -> List<Item> {
     if depth == 0 or rng.below(12) == 0 { return :look(site.name()) }
     :section(Section {
       site,
-      input: Set<Int>(),
+      input: Input {},
       offer: random_offer(edit rng, site),
       is_caught: true,
       body: if depth == 1 and rng.below(2) == 0 { [] } else { sparse_body(edit rng, depth - 1) },
