@@ -7,7 +7,7 @@
 1. A group that's called at the same position gets the same values back, and never another group's. Keyed siblings keep theirs however they're reordered.
 2. Every value comes back for cleanup exactly once, when it's no longer asked for, and a group's children's values come before its own. That goes for the values that an abandoned pass made too.
 3. A group that's opened with an input is skipped exactly when that's unchanged, nothing in it is invalid, and nothing in it would read something different. A skipped group keeps all that it had.
-4. An abandoned pass or rerun changes nothing, including what's provided and what each group counts as having read.
+4. An abandoned pass or rerun changes nothing, including what's provided, what a provider's next value is compared with, and what each group counts as having read.
 5. Rerunning a group touches nothing outside it.
 6. Applying a report's changes in order turns the last pass's tree into this pass's.
 7. The id of something that has vanished never finds anything again.
@@ -15,7 +15,7 @@
 9. A rerun's body is told that there's no input only when it's running the root, and a refused rerun changes nothing.
 10. No group that `invalid_groups` lists is ever refused, so rerunning them all to their end leaves nothing invalid.
 11. The message of an abandoned pass never gives away one of the values that it carries for cleanup.
-12. After any finished pass or rerun, every group would still get an equal answer to all that it read when it last ran.
+12. After any finished pass or rerun, every group would still get an equal answer to all that it read when it last ran. If `==` has a tolerance, this and rule 3 have a limit: a reader that ran between two of its provider's changes, or whose provider started or stopped, may run early or late. Without one, they're exact.
 13. Keeping a child loses none of its state: nothing in it comes back for cleanup, and its ids and slots find what they did.
 14. A keep that answers no changes nothing.
 15. A child is never kept if it, or a group inside it, has been invalidated and hasn't run since. That includes a group with no input, whose invalidation went to one around it.
@@ -38,6 +38,7 @@
 - Among a vanished group's own values, and among its children, the last to be called is cleaned up first. An abandoned pass's values come in the same order, going by the calls that it made.
 - A group never moves to another parent. It vanishes, and a new one appears.
 - The ids that an abandoned pass handed out never find anything.
+- A provider's value counts as changed when it isn't equal to the one before, or to the one that it had at its last change, or at its start if it hasn't changed. Its readers then run, and it's listed as updated.
 - A provider holds the value that it was last given, even if that equals the one before, or its body failed and the failure was caught.
 - Only a read's answer counts, and not which provider gave it. If a provider starts or stops and the answer is equal, the reader is skipped, and from then on depends on the provider that's now nearest.
 - A provided value that isn't equal to itself, such as a NaN, counts as changed each time its provider is called, and at no other time.

@@ -123,6 +123,10 @@ fn main() {
 
 Answers are compared by `==`, as inputs are. A read that got none counts, so its group runs when a provider appears above it. Only a group's last run counts. A reader that runs again keeps its values, and isn't listed as updated just for running.
 
+If your `==` has a tolerance, small steps add up. A provider's value counts as changed when it isn't equal to the one before, or to the one that it had at its last change, or at its start if it hasn't changed. Its readers then run, and it's listed as updated. So if gains that differ by at most 1 are equal, providing 0, 1, 2, 3 and 4 runs a reader for 0, 2 and 4. The provider still holds the value that it was last given.
+
+With such a tolerance, **a reader may run early or late** if it ran between two changes, or if its provider started or stopped, since what it read itself isn't stored. One that ran for another reason at 1 runs again at 2, and doesn't if the gain goes back to 0 and then to -1. Without a tolerance, the rules on reading and skipping are exact.
+
 A provider is matched as any unkeyed group of its name is. If it's opened another way in the next pass, it keeps its state and stops providing. It has no input, so its body runs whenever it's called, and it can't be rerun alone.
 
 ## Hidden tabs
@@ -167,7 +171,7 @@ Of every `run`, `rerun` and `clear` that finishes:
 - **Children first.** No value in `cleanup` comes before one from a group inside its own, at any depth.
 - **Stored calls.** Each group that ran now has exactly the children and slots that it called for, in that order, and the next pass is matched against those. Any other group that's left has those that it had, and the same input. No group or value moves to another group.
 - **Invalid groups.** Each invalid group has run or vanished, so nothing was skipped over it. After a rerun, that goes for the rerun group and those inside it. A group stays invalid until it has run or vanished, and no longer. An invalidated group with no input runs or vanishes when its parent next runs.
-- **Reads.** Each group that ran would still get the answers that it read, even if it then failed. Any other group that's left would get answers equal to those that it would have got before this pass. So nothing was skipped over an answer that this pass changed. That covers the reads that `provided` recorded, and it's only tested that it records them all. If your type's `==` has a tolerance, a value that drifts over several passes can go unnoticed (REVIEWS.md).
+- **Reads.** Each group that ran would still get the answers that it read, even if it then failed. Any other group that's left would get answers equal to those that it would have got before this pass. So nothing was skipped over an answer that this pass changed. That covers the reads that `provided` recorded, and it's only tested that it records them all.
 
 Of the calls:
 - A keyed group or value is matched with the one that had its name and key in the last pass, wherever that was among its siblings, and is only new if there was none. No call is matched with one that had another name or key, or with one that's already been matched.
@@ -192,6 +196,7 @@ Besides examples, long random histories are compared with a plain model (tests/a
 - A group is listed as updated once if its input or provided value changed, and otherwise isn't.
 - An unkeyed call finds the group or the value that it had. Those with the same name are matched in order, even after a failed `make`.
 - A repeated key, whether opened or kept, fails with `DuplicateKey`, and no other does.
+- If `==` has a tolerance, a value that drifts runs its readers at each change, and an abandoned pass doesn't move what it's compared with.
 - Each call of `provided` counts as a read, even if it gets none.
 - A body's failure reaches the code that opened its group, and abandons the pass unless it's caught.
 - After a `keep` that answers no, the child can be opened as if that call hadn't been made. A child can be kept again once what was invalidated in it has run.

@@ -11,7 +11,7 @@ pub type Change<K: Key + Copy + Owned> =
   | appeared(Child<K>, Place)
   // A group only moves among its siblings, and as few of those are moved as can be.
   | moved(GroupId, Place)
-  // The group's input or provided value is different, or it has gained or lost one. `Memory.input`
+  // The group's input or provided value has changed, or it has gained or lost one. `Memory.input`
   // and `Memory.provided` have the new ones.
   | updated(GroupId)
 
@@ -149,7 +149,7 @@ fn Memory.store_inputs(
 
     spec was = self
     edit group = @group(id)
-    if group.input != input or group.offer?.given != offer?.given { changes.push(:updated(id)) }
+    if group.input != input or is_new_offer(group.offer, offer) { changes.push(:updated(id)) }
     group.must_run = false
     group.input = input
     last = replace(edit group.offer, offer)

@@ -162,7 +162,8 @@ pub fn Pass.provide<K, I, V, E>(
 ) fails E {
   claim @has_called_child(old self, name, none)
 
-  @enter(@unkeyed_child(name), none, Frozen.of(Named { name, given: value }), body)
+  group = @unkeyed_child(name)
+  @enter(group, none, next_offer(@memory.groups.get(group.id)?.offer, name, value), body)
 }
 
 // Returns a copy of the value of the nearest provider of this name, or none if there isn't one. The
@@ -386,6 +387,7 @@ fn Pass.enter<K, I, V, E>(
   take offer: Offer<I>?,
   body: fn(edit Pass<K, I, V>) fails E,
 ) fails E {
+  proved require knows_change(@memory.whole_offer(group), offer)
   claim @is_at(old self) and if (old self).can_enter(group) { @is_sound() }
   claim identical(@frame, old @frame)
   claim if (old self).can_enter(group) { @keeps_visits(old self) }
@@ -405,6 +407,7 @@ fn Pass.enter<K, I, V, E>(
 // Returns the frame that was running, and what the group hides of that one's scope.
 fn Pass.open(edit self, group: GroupId, offer: Offer<I>?) -> (Frame<K>, Hidden<I>?) {
   from self
+  proved require knows_change(@memory.whole_offer(group), offer)
   claim if (old self).can_enter(group) { @can_resume(result.0, result.1, offer) }
   claim identical(@visits, (old self).visits_with_child(group, offer))
   claim @scope.returns_to(result.1, old @scope)

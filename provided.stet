@@ -6,7 +6,32 @@ part of positional
 // with none pays for only a pointer, and a lookup needn't copy the value.
 type Offer<I: Equal + Copy + Owned> = Frozen<Named<I>>
 
-type Named<I: Equal + Copy + Owned> { name: Text, given: I }
+type Named<I: Equal + Copy + Owned> {
+  name: Text,
+  given: I,
+  // The offer with which the provider started or last changed, unless that's this one.
+  baseline: Offer<I>?,
+}
+  claim if @baseline is some(first) { @given == first.given }
+
+// If `==` has a tolerance, many small steps can add up to a change. So a value is compared with the
+// one at the last change, as well as with the one before.
+fn next_offer<I: Equal + Copy + Owned>(last: Offer<I>?, name: Str, take given: I) -> Offer<I> {
+  claim result.name == name and identical(result.given, old given) and knows_change(last, result)
+
+  var baseline: Offer<I>? = none
+  if last is some(was) and given == was.given {
+    first = was.baseline else was
+    if given == first.given { baseline = first }
+  }
+
+  Frozen.of(Named { name, given, baseline })
+}
+
+// Whether a group that offered `last` has now started to provide, changed its value or stopped.
+fn is_new_offer<I: Equal + Copy + Owned>(last: Offer<I>?, offer: Offer<I>?) -> Bool {
+  if offer is some(made) { made.baseline is none } else { last is not none }
+}
 
 // Returns the name that a group provides under, now or when it last ran.
 fn offered_name<I: Equal + Copy + Owned>(last: Offer<I>?, offer: Offer<I>?) -> Text? {
@@ -46,7 +71,7 @@ type Scope<I: Equal + Copy + Owned> {
   // tree only once for each name.
   top: GroupId,
   around: Map<Text, Offer<I>?> = Map(),
-  // The names whose answers aren't equal to those that the memory has for the running group.
+  // The names whose answers have changed from those that the memory has for the running group.
   changed: Set<Text> = Set(),
 }
 
@@ -75,6 +100,7 @@ fn Scope.enter<I, K: Key + Copy + Owned, V: Owned>(
   group: GroupId,
   offer: Offer<I>?,
 ) -> Hidden<I>? {
+  proved require knows_change(memory.whole_offer(group), offer)
   claim @returns_to(result, old self) and @adds_offer(old self, offer)
   claim every outer: GroupId {
     if (old self).fits(memory, outer) and (not memory.has(group) or memory.parent(group) == outer) {
@@ -82,10 +108,18 @@ fn Scope.enter<I, K: Key + Copy + Owned, V: Owned>(
     }
   }
 
-  name = try offered_name(memory.groups.get(group.id)?.offer, offer)
+  last = memory.groups.get(group.id)?.offer
+  name = try offered_name(last, offer)
   hidden = Hidden { name, offer: @running.get(name), is_changed: @changed.has(name) }
   if offer is some(made) { @running[name] = made }
-  @set_changed(name, @look_up(memory, name) != memory.provided(group, name))
+  is_changed = if last is none or offer is none {
+    // The readers move from one provider to another, which may give an equal answer.
+    @look_up(memory, name) != memory.provided(group, name)
+  } else {
+    is_new_offer(last, offer)
+  }
+
+  @set_changed(name, is_changed)
   hidden
 }
 

@@ -1,8 +1,8 @@
 // Keeps the names that each group read when it last ran, and the way down to each reader from the
 // provider that answers it, or else from the root.
 //
-// No answer is stored. A reader is never skipped when its answer changes, so what it was given is
-// equal to what the memory provides to it now.
+// No answer is stored. A reader is never skipped when its answer changes, so unless `==` has a
+// tolerance, what it was given is equal to what the memory provides to it now.
 
 part of positional
 

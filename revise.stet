@@ -192,7 +192,11 @@ fn Memory.remove_group(edit self, id: GroupId, edit removed: Removed<K, V>) -> G
   claim result.children == (old self).children(id)
 
   group = @groups.remove(id.id) else panic("a group has only one parent")
+  prove @keeps_links(old self)
   @forget_reads(id, group)
+
+  // These two halfway steps keep the proof of the first claim quick.
+  prove @keeps_links(old self)
   @remove_values(group.slots, edit removed)
   group
 }

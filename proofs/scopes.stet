@@ -39,6 +39,23 @@ spec fn Scope.has_found<I, K: Key + Copy + Owned, V: Owned>(self, memory: Memory
   }
 }
 
+// Whether `now` isn't equal to `was`, or to some value that `was` is equal to. Unless `==` has a
+// tolerance, that's just `now != was`.
+spec fn may_differ<I: Equal + Copy + Owned>(now: I?, was: I?) -> Bool {
+  now != was or any first: I { was == first and now != first }
+}
+
+// Whether an offer that follows `last` is right about having changed.
+spec fn knows_change<I: Equal + Copy + Owned>(last: Offer<I>?, offer: Offer<I>?) -> Bool {
+  if last is some(was) and offer is some(made) {
+    if made.baseline is none {
+      may_differ<I>(made.given, was.given)
+    } else {
+      made.given == was.given
+    }
+  }
+}
+
 // Whether, once `hidden` has been put back, the changed names are the right ones for this group.
 spec fn Scope.knows_changes<I, K: Key + Copy + Owned, V: Owned>(
   self,
@@ -50,7 +67,7 @@ spec fn Scope.knows_changes<I, K: Key + Copy + Owned, V: Owned>(
     now = @answer(memory, hidden, name)
     was = memory.answer(group, name)
     if memory.has(group) {
-      if @is_changed_after(hidden, name) { now != was } else { is_unchanged(now, was) }
+      if @is_changed_after(hidden, name) { may_differ(now, was) } else { is_unchanged(now, was) }
     }
   }
 }
@@ -65,9 +82,14 @@ spec fn Scope.fits<I, K: Key + Copy + Owned, V: Owned>(
   memory.has_parents() and @has_found(memory) and @knows_changes(memory, none, group)
 }
 
-// The marks and the changed names together say whether anything in a child would read differently.
+// The marks and the changed names together say whether anything in a child would read differently,
+// unless `==` has a tolerance.
 pub proof fn Pass.marks_changes(self, child: GroupId) {
   require @is_valid()
+  require every now: I? {
+    every was: I? { may_differ(now, was) == (now != was) }
+  }
+
   claim if @memory.has(@current()) { @is_marked_as_changed(child) == @has_new_answer(child) }
 
   prove every name: Text {
