@@ -41,7 +41,7 @@ fn main() {
 demo/main.stet is a longer program. It applies the reported changes, changes a value between passes, and reruns one group alone.
 
 ## In a pass
-Each call has a name, usually a string literal, that stands for its place in your code. Siblings with the same name are told apart by their keys, or else by their order, so give a key to any that can be reordered or left out. Using a name and a key twice in one group fails with `DuplicateKey`.
+Each call has a name, usually a string literal, that stands for its place in your code. Siblings with the same name are told apart by their keys, or else by their order, so give a key to any that can be reordered or left out. Using a name and a key twice in one group fails with `DuplicateKey`. Before you catch that or any other failure in a pass, see Catching a failure.
 
 | Call | What it does |
 |-|-|
@@ -153,6 +153,42 @@ fn main() {
 ```
 
 `keep` answers no if there's no such child. It also does if the child, or anything in it, has been invalidated and hasn't run since, or would read a different provided value. A no changes nothing, so **open the tab after a no, or it vanishes** with its state.
+
+If a tab can fail, catch that around each tab, or the hidden tabs after it vanish too. See Catching a failure.
+
+## Catching a failure
+A failure that's caught inside a pass doesn't abandon it. But **a group that's left by a failure loses all that it hadn't reached.** Its later children vanish, and their values come back for cleanup, as do its own that it hadn't yet asked for. Say that a list's keys are 1, 1, 2 and 3, and the `DuplicateKey` is caught outside the list's group. Rows 2 and 3 then lose their drafts. A tab that fails does the same to the hidden tabs after it, which haven't yet been kept.
+
+So catch around each row or tab, inside the loop:
+
+```stet
+import ui/positional { Memory, Pass }
+
+type Ui = Pass<Int, Int, Text>
+
+fn row(edit pass: Ui, key: Int) { _ = pass.remember("draft", () => "draft {key}") }
+
+fn rows(edit pass: Ui, keys: [Int]) {
+  for key in keys {
+    pass.keyed("row", key, (edit inner) => row(edit inner, key)) catch _ {
+      Console.print("row {key} failed")
+    }
+  }
+}
+
+fn show(edit memory: Memory<Int, Int, Text>, keys: [Int]) {
+  report = memory.run((edit pass) => pass.group("list", (edit list) => rows(edit list, keys)))
+  Console.print("{report.cleanup.size} drafts lost")
+}
+
+fn main() {
+  var memory = Memory<Int, Int, Text>.new()
+  show(edit memory, [1, 2, 3])     // 0 drafts lost
+  show(edit memory, [1, 1, 2, 3])  // row 1 failed, 0 drafts lost
+}
+```
+
+A row whose own body fails still loses what it hadn't reached, so have it ask for its values before it does anything that can fail. To lose nothing at all, don't catch the failure in the pass, which is then abandoned.
 
 ## Speed
 A pass takes time for the calls that it makes and for what it removes, and nothing for what's inside a skipped or kept group, whether or not a provided value has changed. It also copies each older value that it updates. On one machine, with a million rows that each have a value, a row took about 25 ns to skip or keep, 130 ns to run with a new input, and under 1 µs to make, to shuffle, or to invalidate and rerun alone. The peak was about 660 bytes a row. Changing a theme over 1,000 panels of 1,000 rows took under 0.2 ms if one row read it, and about as long as giving each a new input if they all did. test/large.stet measures the times.

@@ -10,7 +10,7 @@ cd "$project"
 stet new . tool empty > /dev/null
 stet add "$package" ui/positional > /dev/null 2>&1
 
-for number in 1 2 3; do
+for number in $(seq "$(grep -c '^```stet' "$package/README.md")"); do
   awk -v wanted="$number" '
     /^```stet/ { is_inside = ++seen == wanted; next }
     /^```/ { is_inside = 0 }
