@@ -129,6 +129,34 @@ With such a tolerance, **a reader may run early or late** if it ran between two 
 
 A provider is matched as any unkeyed group of its name is. If it's opened another way in the next pass, it keeps its state and stops providing. It has no input, so its body runs whenever it's called, and it can't be rerun alone.
 
+To give each row a value of its own, **open the provider inside the keyed group,** and not around it. A provider has no key, so sibling providers are matched by their order, and a key only finds its group within one parent. If rows that are each wrapped in a provider are swapped, each is opened in the other's provider. It starts afresh there, and its old values come back for cleanup.
+
+```stet
+import ui/positional { Memory, Pass }
+
+fn editor(edit pass: Pass<Text, Text, Int>, turn: Int) {
+  began = pass.remember("began", () => turn)
+  user = pass.provided("user") else "nobody"
+  Console.print("{user} since {pass.get(began)}")
+}
+
+fn show(edit memory: Memory<Text, Text, Int>, users: [Text], turn: Int) {
+  _ = memory.run((edit pass) => {
+    for user in users {
+      pass.keyed("row", user, (edit row) => {
+        row.provide("user", user, (edit inner) => editor(edit inner, turn))
+      })
+    }
+  })
+}
+
+fn main() {
+  var memory = Memory<Text, Text, Int>.new()
+  show(edit memory, ["ann", "bo"], 1)  // ann since 1, bo since 1
+  show(edit memory, ["bo", "ann"], 2)  // bo since 1, ann since 1
+}
+```
+
 ## Hidden tabs
 To hold on to a tab that isn't showing, `keep` it. It doesn't run, and keeps its input, its values and all that's inside it, for any number of passes. It takes its place among its siblings and uses up its key, as if it had been opened.
 

@@ -58,3 +58,31 @@ test "a row that fails loses the hidden ones after it, unless it's caught before
 
   expect report.cleanup == if is_caught { ["draft 1"] } else { ["draft 1", "draft 3", "draft 2"] }
 }
+
+fn providing_rows(edit pass: Ui, keys: [Text]) {
+  for key in keys {
+    pass.keyed("row", key, (edit outer) => {
+      outer.provide("user", key, (edit inner) => draft(edit inner, key))
+    })
+  }
+}
+
+test "rows that each open a provider keep their drafts when they're swapped" {
+  var memory = Notes.new()
+  _ = memory.run((edit pass) => providing_rows(edit pass, ["a", "b"]))
+  report = memory.run((edit pass) => providing_rows(edit pass, ["b", "a"]))
+  expect report.changes is [:moved(_, _)] and report.cleanup == []
+}
+
+fn wrapped_rows(edit pass: Ui, keys: [Text]) {
+  for key in keys {
+    pass.provide("user", key, (edit inner) => row(edit inner, key))
+  }
+}
+
+test "rows that are each wrapped in a provider lose their drafts when they're swapped" {
+  var memory = Notes.new()
+  _ = memory.run((edit pass) => wrapped_rows(edit pass, ["a", "b"]))
+  report = memory.run((edit pass) => wrapped_rows(edit pass, ["b", "a"]))
+  expect report.cleanup == ["draft b", "draft a"]
+}
