@@ -1,8 +1,5 @@
 # Notes
 
-## Open question
-- Should a hidden tab be kept when something in it has been invalidated, or would read something different? The ticket for `keep` doesn't say. A yes would skip over an invalidated group, which SPEC.md forbids, or break rule 12. So the answer is no, and the body has to open the tab or lose it. That means that a hidden tab runs once when its theme changes. To put that off until it's shown, those two rules would have to be relaxed.
-
 ## What must always hold
 1. A group that's called at the same position gets the same values back, and never another group's. Keyed siblings keep theirs however they're reordered.
 2. Every value comes back for cleanup exactly once, when it's no longer asked for, and a group's children's values come before its own. That goes for the values that an abandoned pass made too.
@@ -18,7 +15,7 @@
 12. After any finished pass or rerun, every group would still get an equal answer to all that it read when it last ran. If `==` has a tolerance, this and rule 3 have a limit: a reader that ran between two of its provider's changes, or whose provider started or stopped, may run early or late. Without one, they're exact.
 13. Keeping a child loses none of its state: nothing in it comes back for cleanup, and its ids and slots find what they did.
 14. A keep that answers no changes nothing.
-15. A child is never kept if it, or a group inside it, has been invalidated and hasn't run since. That includes a group with no input, whose invalidation went to one around it.
+15. Keeping a child answers no if it, or a group inside it, would read something different, or has been invalidated and hasn't run since. That includes a group with no input, whose invalidation went to one around it.
 16. The memory used depends on the most that existed at once, and not on how much has come and gone. A group that has shrunk costs about what it would if it had never been large.
 
 ## Other rules
