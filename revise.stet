@@ -166,8 +166,6 @@ fn Memory.remove_trees(
   var pending = List<(GroupId, GroupId)>()
   push_children(edit pending, parent, tops)
   while pending.pop() is some((id, owner)) {
-    invariant @keeps_marks(old self)
-    invariant if (old removed).accounts_for(old @values) { removed.accounts_for(@values) }
     invariant if fits {
       @follows(plan, pending) and @is_in_order(plan, removed.slots)
     }

@@ -60,9 +60,8 @@ proof fn Memory.keeps_outer_answer(
   decreases birth(id)
   claim identical(@answer(id, name), before.answer(id, name))
 
-  unfold @has_applied(before, draft)
-  unfold draft.fits(before)
   prove identical(@whole_offer(id), before.whole_offer(id))
+
   if before.parent(id) is some(parent) { @keeps_outer_answer(before, draft, parent, name) }
 }
 
@@ -79,7 +78,6 @@ proof fn Memory.has_visit_answer(
   claim identical(@answer(id, name), before.answer_in(draft.top, draft.visits[id], name))
 
   unfold draft.fits(before)
-  unfold draft.has_answers(before)
   unfold before.are_nested(draft.top, draft.visits)
   parent = draft.visits[id].parent
   prove @has(id) and identical(@whole_offer(id), draft.visits[id].offer)
@@ -106,9 +104,7 @@ proof fn Memory.keeps_answer(
   decreases birth(id)
   claim is_unchanged(@answer(id, name), before.answer(id, name))
 
-  unfold @has_applied(before, draft)
   unfold draft.fits(before)
-  unfold draft.has_answers(before)
   prove @parent(id) == before.parent(id) and identical(@whole_offer(id), before.whole_offer(id))
   if before.offer(id, name) is none and before.parent(id) is some(parent) {
     if draft.visits.get(parent) is some(visit) {

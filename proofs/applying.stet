@@ -189,10 +189,6 @@ proof fn Memory.starts_plan(self, before: Memory<K, I, V>, draft: Draft<K, I, V>
     if draft.adds_group(before, id) { not before.has(id) }
   }
 
-  prove every slot: Slot {
-    if draft.adds_value(before, slot) { before.owner(slot) is none }
-  }
-
   prove plan.runs_are_called()
   prove plan.lists_agree()
   prove @has_parents()

@@ -246,7 +246,6 @@ proof fn Pass.may_match(self, before: Pass<K, I, V>) {
 
   claim @is_consistent()
 
-  unfold before.is_consistent()
   prove @draft.runs_are_called(@memory, @runs())
   prove @draft.calls_are_own(@memory, @runs())
   prove @draft.additions_are_called(@memory, @runs())
@@ -267,7 +266,6 @@ proof fn Pass.may_open(self, before: Pass<K, I, V>, group: GroupId) {
   )
   claim @is_consistent() and @memory.has_run_stale(@runs(), none)
 
-  unfold before.is_consistent()
   prove every id: GroupId {
     if id != group { identical(@runs().get(id), before.runs().get(id)) }
   }

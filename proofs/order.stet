@@ -170,8 +170,6 @@ proof fn Draft.sorts_parents_first(self, memory: Memory<K, I, V>, sorted: [NewVa
 
   claim @has_parents_first(memory, sorted)
 
-  unfold @fits(memory)
-  prove every new in sorted { @runs.get(new.remembered.owner)?.order == new.order }
   prove every id: GroupId {
     every above: GroupId {
       if @runs.has(id) and @runs.has(above) and @is_inside(memory, id, above) {

@@ -270,7 +270,6 @@ proof fn Pass.may_resume(
   claim @can_resume(outer, hidden, offer)
 
   prove @is_visiting(outer, hidden)
-  prove @scope.knows_changes(@memory, hidden, outer.group)
 }
 
 // Whether a complete draft has what each group that ran provided and read.
