@@ -58,6 +58,32 @@ fn wide() {
   check(timed("clear", () => memory.clear()).cleanup.size == rows, "cleared")
 }
 
+data Broken {}
+
+// The root and its rows take turns to remember a number, and the rows' are the higher.
+fn take_turns(edit pass: Ui) {
+  claim pass.follows(old pass)
+
+  for at in 0..rows {
+    pass.group("row", (edit inner) => _ = inner.remember("number", () => rows + at))
+    _ = pass.remember("number", () => at)
+  }
+}
+
+fn abandoning() {
+  var memory = Tree.new(), cleanup = List<Int>()
+  start = Clock.monotonic()
+  _ = memory.run((edit pass) => {
+    take_turns(edit pass)
+    fail Broken {}
+  }) catch abandoned {
+    cleanup = abandoned.cleanup
+  }
+
+  Console.print("make a million rows and abandon them: {(Clock.monotonic() - start).ms()} ms")
+  check(cleanup == List.filled_by(2 * rows, at => 2 * rows - 1 - at), "the rows come first")
+}
+
 // Each rerun adds a level, so the tree gets far deeper than any stack would allow.
 fn deep() {
   var memory = Tree.new(), lowest = memory.root
@@ -221,6 +247,7 @@ fn hidden_tabs() {
 
 fn main() {
   wide()
+  abandoning()
   deep()
   one_reader()
   all_readers()
