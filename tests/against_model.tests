@@ -1,9 +1,10 @@
 // Runs long histories of passes, reruns and invalidations through the package and the model.
 import positional { Change, DuplicateKey, GroupId, Memory, Pass, Place, Report, Slot }
 import random { Rng }
+import ./helpers { Broken }
 import ./model { Model, fewest_moves, is_inside }
 import ./script {
-  Broken, Input, Item, Making, Section, Site, Token, Trace, add_keys, change_offers, change_showing,
+  Input, Item, Making, Section, Site, Token, Trace, add_keys, change_offers, change_showing,
   drift_offers, is_same, mutate, names, random_body, sparse_body,
 }
 

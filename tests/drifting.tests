@@ -1,13 +1,12 @@
 // What happens when a provided value changes in steps that each compare equal.
 import positional { Memory, Pass }
+import ./helpers { Broken, first_child }
 
 type Gain { level: Int }
 
 Gain is Equal {
   fn equals(self, other: Gain) -> Bool { (@level - other.level).abs() <= 1 }
 }
-
-data Broken {}
 
 // What happens once the provider has called the voice.
 type Ending = finished | caught | abandoned
@@ -37,7 +36,7 @@ fn Synth.play(edit self, level: Int, ending: Ending = :finished) {
     return
   }
 
-  provider = @memory.children(@memory.root)[0].id
+  provider = first_child(@memory, @memory.root)
   for change in report.changes {
     if change == :updated(provider) { @updates.push(level) }
   }
@@ -45,8 +44,8 @@ fn Synth.play(edit self, level: Int, ending: Ending = :finished) {
 
 // What the voice would read now.
 fn Synth.level(self) -> Int? {
-  provider = @memory.children(@memory.root)[0].id
-  @memory.provided(@memory.children(provider)[0].id, "gain")?.level
+  provider = first_child(@memory, @memory.root)
+  @memory.provided(first_child(@memory, provider), "gain")?.level
 }
 
 fn played(levels: [Int]) -> Synth {

@@ -1,7 +1,6 @@
 import positional { DuplicateKey, GroupId, Memory, Pass, Place }
+import ./helpers { Broken, first_child }
 import ./model { fewest_moves }
-
-data Broken {}
 
 fn names(memory: Memory<Int, Int, Int>, group: GroupId) -> List<Text> {
   memory.children(group).map(child => "{child.name}")
@@ -34,7 +33,7 @@ test "a group that isn't called vanishes, children first, and its sibling is lef
   var memory = Memory<Int, Int, Int>.new()
   _ = memory.run((edit pass) => page(edit pass, true))
   [banner, body] = memory.children(memory.root).map(child => child.id) else panic("two groups")
-  icon = memory.children(banner)[0].id
+  icon = first_child(memory, banner)
 
   report = memory.run((edit pass) => page(edit pass, false))
   expect report.changes == [:vanished(icon, banner), :vanished(banner, memory.root)]
@@ -80,7 +79,7 @@ test "a failure that's caught ends only the groups that it left" {
   })
 
   expect names(memory, memory.root) == ["risky", "apology"]
-  expect names(memory, memory.children(memory.root)[0].id) == ["reached"]
+  expect names(memory, first_child(memory, memory.root)) == ["reached"]
 }
 
 fn list(edit pass: Pass<Int, Int, Int>, keys: [Int]) {

@@ -1,8 +1,7 @@
 import positional { GroupId, Memory, Pass, Slot }
+import ./helpers { Broken }
 
 type Ui = Pass<Int, Text, Int>
-
-data Broken {}
 
 // Two panels, each with two buttons that count their clicks inside a group with no input.
 type App { memory: Memory<Int, Text, Int> = Memory.new(), trace: Trace = Trace {} }

@@ -1,9 +1,8 @@
 // Tabs that are kept without being described.
 import positional { DuplicateKey, GroupId, Memory, Pass, Place, Report, Slot }
+import ./helpers { Broken }
 
 type Ui = Pass<Text, Int, Text>
-
-data Broken {}
 
 // The groups that a pass ran, in order. Each is known by the value that it remembers.
 type Trace { ran: List<Text> = [], ids: Map<Text, GroupId> = Map(), slots: Map<Text, Slot> = Map() }

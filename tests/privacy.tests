@@ -1,6 +1,7 @@
 import positional { Memory, Pass, Slot }
 import sim
 import tasks
+import ./helpers { Broken }
 
 type Notes = Memory<Int, Int, Text>
 type Ui = Pass<Int, Int, Text>
@@ -57,8 +58,6 @@ test "using another group's slot panics, whether its value is new or old" {
 
   expect has_panicked == (user != :owner)
 }
-
-data Broken {}
 
 test "nobody owns a slot that was cleaned up, or that an abandoned pass made" {
   var memory = Notes.new(), slots = List<Slot>()

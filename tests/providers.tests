@@ -1,12 +1,9 @@
 // What a provider holds, and how it's reported.
 import positional { GroupId, Memory, Pass }
+import ./helpers { Broken, first_child }
 
 type Notes = Memory<Text, Text, Text>
 type Ui = Pass<Text, Text, Text>
-
-data Broken {}
-
-fn first_child(memory: Notes, group: GroupId) -> GroupId { memory.children(group)[0].id }
 
 fn theme(edit pass: Ui, value: Text) {
   pass.provide("theme", value, (edit inner) => inner.memo("page", "", (edit _) => {}))
@@ -61,7 +58,7 @@ test "a provider holds the value that it was last given, and not an older one th
   _ = memory.run((edit pass) => pass.provide("fonts", Set.of(["a", "b"]), (edit _) => {}))
   report = memory.run((edit pass) => pass.provide("fonts", Set.of(["b", "a"]), (edit _) => {}))
   expect report.changes == []
-  expect memory.provided(memory.children(memory.root)[0].id, "fonts")?.keys() == ["b", "a"]
+  expect memory.provided(first_child(memory, memory.root), "fonts")?.keys() == ["b", "a"]
 }
 
 test "a provider whose body fails keeps its value, unless the pass is abandoned" {

@@ -1,9 +1,8 @@
 // What a read is given, and which groups run when that changes.
 import positional { GroupId, Memory, Pass, Report }
+import ./helpers { Broken, first_child }
 
 type Ui = Pass<Text, Text, Text>
-
-data Broken {}
 
 // The groups that a pass ran, in order, with what they read.
 type Trace { lines: List<Text> = [], ids: Map<Text, GroupId> = Map() }
@@ -46,7 +45,7 @@ fn App.rerun(edit self, title: Str, body: fn(edit Ui, edit Trace)) {
 fn App.id(self, title: Str) -> GroupId { @trace.ids[title] }
 
 // The root's first child.
-fn App.provider(self) -> GroupId { @memory.children(@memory.root)[0].id }
+fn App.provider(self) -> GroupId { first_child(@memory, @memory.root) }
 
 fn App.show_dialog(edit self, theme: Text) {
   @run((edit pass, edit trace) => pass.provide("theme", theme, (edit inner) => {
@@ -108,7 +107,7 @@ test "a read that a nearer provider answers doesn't depend on one further out" {
   app.show_dialog("dark")
   expect app.trace.lines == ["page", "title", "read dark"]
 
-  inner = app.memory.children(app.id("dialog"))[0].id
+  inner = first_child(app.memory, app.id("dialog"))
   groups = [app.id("title"), app.id("dialog"), inner, app.id("button"), app.memory.root]
   expect groups.map(group => app.memory.provided(group, "theme") else "none")
     == ["dark", "dark", "contrast", "contrast", "none"]

@@ -1,12 +1,9 @@
 // A group that isn't the root and has no input can't be rerun alone.
 import positional { GroupId, Memory, Pass, Slot }
+import ./helpers { Broken, first_child }
 
 type Notes = Memory<Text, Text, Text>
 type Ui = Pass<Text, Text, Text>
-
-data Broken {}
-
-fn first_child(memory: Notes, group: GroupId) -> GroupId { memory.children(group)[0].id }
 
 fn is_refused(edit memory: Notes, group: GroupId) -> Bool {
   var is_called = false
@@ -114,6 +111,6 @@ test "a group with an input is rerun, though its parent has none" {
 test "an input that's itself none is still an input" {
   var memory = Memory<Text, Text?, Text>.new()
   _ = memory.run((edit pass) => pass.memo("selection", none, (edit _) => {}))
-  selection = memory.children(memory.root)[0].id
+  selection = first_child(memory, memory.root)
   expect memory.rerun(selection, (edit _, input) => expect input is some(none)) is not none
 }

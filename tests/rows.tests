@@ -1,10 +1,9 @@
 // How a list's rows keep their drafts, or lose them, by where a catch or a provider is put.
 import positional { DuplicateKey, Memory, Pass }
+import ./helpers { Broken }
 
 type Notes = Memory<Text, Text, Text>
 type Ui = Pass<Text, Text, Text>
-
-data Broken {}
 
 fn draft(edit pass: Ui, key: Text) { _ = pass.remember("draft", () => "draft {key}") }
 

@@ -1,10 +1,9 @@
 // Scripts of calls, which the package and the model both run.
 import random { Rng }
+import ./helpers { Broken }
 
 // A remembered value. No two have the same serial number.
 pub data Token { serial: Int, edits: Int = 0 }
-
-pub data Broken {}
 
 pub data Site { is_left: Bool, key: Int? }
 

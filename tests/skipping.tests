@@ -1,9 +1,8 @@
 import positional { Memory, Pass }
+import ./helpers { Broken, first_child }
 
 type Notes = Memory<Int, Text, Text>
 type Ui = Pass<Int, Text, Text>
-
-data Broken {}
 
 // Runs a pass with a row for each key and title, and returns the keys of those that ran.
 fn rows(edit memory: Notes, titles: [(Int, Text)]) -> List<Int> {
@@ -32,7 +31,7 @@ test "a group with the same input is skipped, even if it moves, and keeps all th
 test "a changed input is reported, unless its pass is abandoned" {
   var memory = Notes.new()
   _ = memory.run((edit pass) => pass.memo("title", "a", (edit _) => {}))
-  title = memory.children(memory.root)[0].id
+  title = first_child(memory, memory.root)
   expect memory.run((edit pass) => {
     pass.memo("title", "b", (edit _) => {})
     fail Broken {}
@@ -80,7 +79,7 @@ fn show_songs(edit memory: Playlist, titles: Set<Text>) {
 test "a rerun is given the input that its group last ran with, and not an older one that's equal" {
   var memory = Playlist.new()
   show_songs(edit memory, Set.of(["a", "b"]))
-  list = memory.children(memory.root)[0].id
+  list = first_child(memory, memory.root)
   memory.invalidate(list)
   show_songs(edit memory, Set.of(["b", "a"]))
 

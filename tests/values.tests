@@ -1,9 +1,8 @@
 import positional { Abandoned, DuplicateKey, Memory, Pass, Slot }
+import ./helpers { Broken, first_child }
 
 type Notes = Memory<Int, Int, Text>
 type Ui = Pass<Int, Int, Text>
-
-data Broken {}
 
 // Remembers `text`, and returns what's remembered here, which may be older.
 fn note(edit pass: Ui, text: Str) -> Text {
@@ -229,7 +228,7 @@ test "an abandoned rerun's values follow the order that it called its children i
     }
   }))
 
-  expect memory.rerun(memory.children(memory.root)[0].id, (edit list, _) => {
+  expect memory.rerun(first_child(memory, memory.root), (edit list, _) => {
     for key in ["b", "a"] {
       list.keyed("row", key, (edit row) => {
         _ = row.remember("old", () => "made again")
