@@ -1,20 +1,13 @@
-import positional { GroupId, Memory, Pass, Slot }
-import ./helpers { Broken }
+import positional { Pass }
+import ./helpers { App, Broken, Trace }
 
-type Ui = Pass<Int, Text, Int>
+type Ui = Pass<Text, Text, Int>
 
 // Two panels, each with two buttons that count their clicks inside a group with no input.
-type App { memory: Memory<Int, Text, Int> = Memory.new(), trace: Trace = Trace {} }
-
-type Trace {
-  ran: List<Text> = [],
-  groups: Map<Text, GroupId> = Map(),
-  slots: Map<Text, Slot> = Map(),
-}
+type Panels = App<Text, Int>
 
 fn show(edit pass: Ui, view: Text, edit trace: Trace) {
-  trace.ran.push(view)
-  trace.groups[view] = pass.current()
+  trace.note(pass, view)
   if view.size == 2 {
     pass.group("counter", (edit counter) => trace.slots[view] = counter.remember("clicks", () => 0))
     return
@@ -27,62 +20,61 @@ fn show(edit pass: Ui, view: Text, edit trace: Trace) {
 }
 
 // Runs a whole pass, and returns the views that ran.
-fn App.draw(edit self) -> List<Text> {
-  _ = @memory.run((edit pass) => show(edit pass, "", edit @trace))
-  @trace.ran.take()
+fn draw(edit app: Panels) -> List<Text> {
+  app.run((edit pass, edit trace) => show(edit pass, "", edit trace))
+  app.trace.lines
 }
 
-fn started() -> App {
-  var app = App {}
-  _ = app.draw()
+fn started() -> Panels {
+  var app = Panels {}
+  _ = draw(edit app)
   app
 }
 
-fn App.click(edit self, view: Text) {
-  expect @memory.update(@trace.slots[view], (edit clicks) => clicks += 1)
+fn click(edit app: Panels, view: Text) {
+  expect app.memory.update(app.trace.slots[view], (edit clicks) => clicks += 1)
 }
 
-fn App.invalid_views(self) -> List<Text> {
-  @memory.invalid_groups().map(group => copy @memory.input(group) else "")
+fn invalid_views(app: Panels) -> List<Text> {
+  app.memory.invalid_groups().map(group => copy app.memory.input(group) else "")
 }
 
 test "the groups above an invalid one run, once, and the others are skipped" {
   var app = started()
-  app.click("ab")
-  expect app.draw() == ["", "a", "ab"]
-  expect app.draw() == [""] and app.invalid_views() == []
+  click(edit app, "ab")
+  expect draw(edit app) == ["", "a", "ab"]
+  expect draw(edit app) == [""] and invalid_views(app) == []
   expect app.memory.get(app.trace.slots["ab"]) == 1
 }
 
 test "only the outermost invalid groups are listed" {
   var app = started()
-  app.click("bb")
-  app.click("aa")
-  app.click("aa")
-  expect app.invalid_views() == ["aa", "bb"]
-  app.memory.invalidate(app.trace.groups["b"])
-  expect app.invalid_views() == ["aa", "b"]
+  click(edit app, "bb")
+  click(edit app, "aa")
+  click(edit app, "aa")
+  expect invalid_views(app) == ["aa", "bb"]
+  app.memory.invalidate(app.id("b"))
+  expect invalid_views(app) == ["aa", "b"]
   app.memory.invalidate(app.memory.root)
-  expect app.invalid_views() == [""]
+  expect invalid_views(app) == [""]
 }
 
 test "invalid groups are listed oldest first, in whatever order they were invalidated" {
   var app = started(), views: List<Text> = ["aa", "ab", "ba", "bb"]
   views.swap(each(0..4), each(0..4))
-  for view in views { app.click(view) }
-  expect app.invalid_views() == ["aa", "ab", "ba", "bb"]
+  for view in views { click(edit app, view) }
+  expect invalid_views(app) == ["aa", "ab", "ba", "bb"]
 }
 
 test "a group is still invalid after a pass that ran it is abandoned" {
   var app = started()
-  app.click("ba")
-  expect app.memory.run((edit pass) => {
-    show(edit pass, "", edit app.trace)
+  click(edit app, "ba")
+  expect app.run((edit pass, edit trace) => {
+    show(edit pass, "", edit trace)
     fail Broken {}
   }) fails _
 
-  app.trace.ran.clear()
-  expect app.draw() == ["", "b", "ba"]
+  expect draw(edit app) == ["", "b", "ba"]
 }
 
 test "an update that fails partway still invalidates" {
@@ -92,45 +84,44 @@ test "an update that fails partway still invalidates" {
     fail Broken {}
   }) fails Broken {}
 
-  expect app.invalid_views() == ["aa"]
+  expect invalid_views(app) == ["aa"]
 }
 
 test "what has vanished is no longer invalid, and can't be changed" {
   var app = started()
-  app.click("aa")
+  click(edit app, "aa")
   _ = app.memory.clear()
-  expect not app.memory.invalidate(app.trace.groups["aa"])
+  expect not app.memory.invalidate(app.id("aa"))
   expect not app.memory.update(app.trace.slots["aa"], (edit _) => panic("not called"))
-  expect app.invalid_views() == []
+  expect invalid_views(app) == []
 }
 
 // Reruns one view's group from its stored input, and returns the views that ran.
-fn App.redraw(edit self, view: Text) -> List<Text> {
-  group = @trace.groups[view]
-  _ = @memory.rerun(group, (edit pass, input) => show(edit pass, input else "", edit @trace))
-  @trace.ran.take()
+fn redraw(edit app: Panels, view: Text) -> List<Text> {
+  app.rerun(view, (edit pass, edit trace, input) => show(edit pass, input else "", edit trace))
+  app.trace.lines
 }
 
 test "a group is rerun alone, and then the groups above it can be skipped" {
   var app = started()
-  app.click("ab")
-  expect app.redraw("ab") == ["ab"]
-  expect app.invalid_views() == [] and app.draw() == [""]
+  click(edit app, "ab")
+  expect redraw(edit app, "ab") == ["ab"]
+  expect invalid_views(app) == [] and draw(edit app) == [""]
 }
 
 test "a rerun runs the invalid groups inside it, and leaves the others invalid" {
   var app = started()
-  for view in ["aa", "ab", "ba"] { app.click(view) }
-  expect app.redraw("aa") == ["aa"]
-  expect app.redraw("b") == ["b", "ba"]
-  expect app.draw() == ["", "a", "ab"]
+  for view in ["aa", "ab", "ba"] { click(edit app, view) }
+  expect redraw(edit app, "aa") == ["aa"]
+  expect redraw(edit app, "b") == ["b", "ba"]
+  expect draw(edit app) == ["", "a", "ab"]
 }
 
 test "a rerun reports on its own group, and a group that has vanished isn't run" {
   var app = started()
-  app.click("ab")
-  report = try app.memory.rerun(app.trace.groups["a"], (edit _, _) => {})
+  click(edit app, "ab")
+  report = try app.memory.rerun(app.id("a"), (edit _, _) => {})
   expect report.cleanup == [1, 0] and report.changes.size == 4
-  expect app.memory.has(app.trace.groups["a"]) and app.memory.has(app.trace.groups["ba"])
-  expect app.memory.rerun(app.trace.groups["ab"], (edit _, _) => panic("not called")) is none
+  expect app.memory.has(app.id("a")) and app.memory.has(app.id("ba"))
+  expect app.memory.rerun(app.id("ab"), (edit _, _) => panic("not called")) is none
 }

@@ -1,24 +1,21 @@
 // Tabs that are kept without being described.
-import positional { DuplicateKey, GroupId, Memory, Pass, Place, Report, Slot }
-import ./helpers { Broken }
+import positional { DuplicateKey, Memory, Pass, Place, Report }
+import ./helpers { App, Broken, Trace }
 
+type Browser = App<Int, Text>
 type Ui = Pass<Text, Int, Text>
 
-// The groups that a pass ran, in order. Each is known by the value that it remembers.
-type Trace { ran: List<Text> = [], ids: Map<Text, GroupId> = Map(), slots: Map<Text, Slot> = Map() }
-
-// A group that has run before has to find the slot that it had.
-fn Trace.visit(edit self, edit pass: Ui, title: Str) {
+// A group remembers its title. One that has run before has to find the slot that it had.
+fn visit(edit pass: Ui, edit trace: Trace, title: Str) {
   slot = pass.remember("title", () => "{title}")
-  expect pass.get(slot) == title and @slots.get_or_insert(title, slot) == slot
-  @ran.push(title)
-  @ids[title] = pass.current()
+  expect pass.get(slot) == title and trace.slots.get_or_insert(title, slot) == slot
+  trace.note(pass, title)
 }
 
 fn tab(edit pass: Ui, edit trace: Trace, key: Text, input: Int) {
   pass.keyed_memo("tab", key, input, (edit inner) => {
-    trace.visit(edit inner, key)
-    inner.keyed_memo("row", "first", input, (edit row) => trace.visit(edit row, "{key} row"))
+    visit(edit inner, edit trace, key)
+    inner.keyed_memo("row", "first", input, (edit row) => visit(edit row, edit trace, "{key} row"))
   })
 }
 
@@ -31,10 +28,8 @@ fn keep_tabs(edit pass: Ui, keys: [Text]) {
 
 const tabs: List<Text> = ["mail", "chat", "news"]
 
-type App { memory: Memory<Text, Int, Text> = Memory.new(), trace: Trace = Trace {} }
-
-fn App.with_tabs() -> App {
-  var app = App {}
+fn with_tabs() -> Browser {
+  var app = Browser {}
   app.run((edit pass, edit trace) => {
     for key in tabs { tab(edit pass, edit trace, key, 1) }
   })
@@ -42,19 +37,14 @@ fn App.with_tabs() -> App {
   app
 }
 
-fn App.run<E>(edit self, body: fn(edit Ui, edit Trace) fails E) -> ignorable Report<Text, Text> {
-  @trace.ran.clear()
-  @memory.run((edit pass) => body(edit pass, edit @trace))
+fn keys(app: Browser) -> List<Text> {
+  app.memory.children(app.memory.root).filter_map(child => child.key)
 }
 
-fn App.id(self, title: Str) -> GroupId { @trace.ids[title] }
-
-fn App.keys(self) -> List<Text> {
-  @memory.children(@memory.root).filter_map(child => child.key)
-}
-
-fn App.has_every_value(self) -> Bool {
-  @trace.slots.all((title, slot) => @memory.has(@id(title)) and @memory.get(slot) == title)
+fn has_every_value(app: Browser) -> Bool {
+  app.trace.slots.all(
+    (title, slot) => app.memory.has(app.id(title)) and app.memory.get(slot) == title
+  )
 }
 
 fn is_quiet(report: Report<Text, Text>) -> Bool {
@@ -62,13 +52,13 @@ fn is_quiet(report: Report<Text, Text>) -> Bool {
 }
 
 test "a kept tab doesn't run, and is run or skipped as usual when it's next opened" {
-  var app = App.with_tabs()
+  var app = with_tabs()
   first = app.run((edit pass, edit trace) => {
     tab(edit pass, edit trace, "mail", 2)
     keep_tabs(edit pass, ["chat", "news"])
   })
 
-  expect app.trace.ran == ["mail", "mail row"]
+  expect app.trace.lines == ["mail", "mail row"]
   expect first.changes == [:updated(app.id("mail row")), :updated(app.id("mail"))]
   expect first.cleanup.is_empty() and app.memory.input(app.id("chat")) == 1
 
@@ -78,17 +68,17 @@ test "a kept tab doesn't run, and is run or skipped as usual when it's next open
     tab(edit pass, edit trace, "news", 3)
   })
 
-  expect app.trace.ran == ["news", "news row"]
+  expect app.trace.lines == ["news", "news row"]
   expect second.changes == [:updated(app.id("news row")), :updated(app.id("news"))]
-  expect second.cleanup.is_empty() and app.has_every_value()
+  expect second.cleanup.is_empty() and has_every_value(app)
 }
 
 test "a kept tab moves as any sibling does, and vanishes once it isn't kept" {
-  var app = App.with_tabs()
+  var app = with_tabs()
   root = app.memory.root
   first = app.run((edit pass, edit _) => keep_tabs(edit pass, ["news", "mail", "chat"]))
   expect first.changes == [:moved(app.id("news"), Place { parent: root, after: none })]
-  expect first.cleanup.is_empty() and app.has_every_value()
+  expect first.cleanup.is_empty() and has_every_value(app)
 
   second = app.run((edit pass, edit _) => keep_tabs(edit pass, ["news", "chat"]))
   mail = app.id("mail")
@@ -97,7 +87,7 @@ test "a kept tab moves as any sibling does, and vanishes once it isn't kept" {
 }
 
 test "a child that isn't there isn't kept, and can then be opened" {
-  var app = App.with_tabs()
+  var app = with_tabs()
   report = app.run((edit pass, edit trace) => {
     keep_tabs(edit pass, tabs)
     expect not pass.keep("panel", "mail") and not pass.keep("tab", "help")
@@ -114,7 +104,7 @@ test "a child that isn't there isn't kept, and can then be opened" {
 }
 
 test "keeping uses up a key as opening does" {
-  var app = App.with_tabs()
+  var app = with_tabs()
   uses_keep = each([true, true], [false, true], [true, false])
   var calls = 0
   expect app.run((edit pass, edit trace) => {
@@ -124,18 +114,18 @@ test "keeping uses up a key as opening does" {
     }
   }) fails positional.Abandoned { reason: DuplicateKey { name: "tab", key: "mail" }, cleanup: [] }
 
-  expect calls == 2 and app.keys() == tabs and app.has_every_value()
+  expect calls == 2 and keys(app) == tabs and has_every_value(app)
   expect tabs.all(key => app.memory.input(app.id(key)) == 1)
 }
 
 test "a tab that's new in this pass can't be kept as well" {
-  var app = App {}
+  var app = Browser {}
   app.run((edit pass, edit trace) => {
     tab(edit pass, edit trace, "help", 1)
     expect pass.keep("tab", "help") fails DuplicateKey { name: "tab", key: "help" }
   })
 
-  expect app.keys() == ["help"]
+  expect keys(app) == ["help"]
 }
 
 test "a tab with no input can be kept for several passes" {
@@ -164,28 +154,28 @@ test "a tab with no input can be kept for several passes" {
 }
 
 test "a tab that's rerun alone can keep its row" {
-  var app = App.with_tabs(), trace = Trace {}
-  report = try app.memory.rerun(app.id("mail"), (edit pass, _) => {
-    trace.visit(edit pass, "mail")
+  var app = with_tabs()
+  report = app.rerun("mail", (edit pass, edit trace, _) => {
+    visit(edit pass, edit trace, "mail")
     expect pass.keep("row", "first")
   })
 
-  expect is_quiet(report) and app.has_every_value()
+  expect is_quiet(report) and has_every_value(app)
 }
 
 test "a tab whose body failed can be kept, and runs when it's next opened" {
-  var app = App {}
+  var app = Browser {}
   app.run((edit pass, edit _) => {
     pass.keyed_memo("tab", "mail", 1, (edit _) => fail Broken {}) catch Broken {} {}
   })
 
   expect is_quiet(app.run((edit pass, edit _) => keep_tabs(edit pass, ["mail"])))
   app.run((edit pass, edit trace) => tab(edit pass, edit trace, "mail", 1))
-  expect app.trace.ran == ["mail", "mail row"]
+  expect app.trace.lines == ["mail", "mail row"]
 }
 
 test "a tab with anything invalid in it isn't kept, and can then be opened with all its state" {
-  var app = App.with_tabs()
+  var app = with_tabs()
   title = each("chat", "chat row")
   order = each(tabs, tabs.reversed())
   app.memory.invalidate(app.id(title))
@@ -195,13 +185,13 @@ test "a tab with anything invalid in it isn't kept, and can then be opened with 
     }
   })
 
-  expect app.trace.ran == if title == "chat" { ["chat"] } else { ["chat", "chat row"] }
-  expect report.cleanup.is_empty() and app.keys() == order and app.has_every_value()
+  expect app.trace.lines == if title == "chat" { ["chat"] } else { ["chat", "chat row"] }
+  expect report.cleanup.is_empty() and keys(app) == order and has_every_value(app)
   expect app.memory.invalid_groups().is_empty()
 }
 
 test "a tab that isn't kept, and then isn't opened, vanishes" {
-  var app = App.with_tabs()
+  var app = with_tabs()
   app.memory.invalidate(app.id("chat row"))
   report = app.run((edit pass, edit _) => {
     expect not pass.keep("tab", "chat") and not pass.keep("tab", "chat")
@@ -212,17 +202,17 @@ test "a tab that isn't kept, and then isn't opened, vanishes" {
 }
 
 test "a tab can be kept again once what was invalid in it has been rerun" {
-  var app = App.with_tabs(), trace = Trace {}
+  var app = with_tabs()
   app.memory.invalidate(app.id("chat row"))
-  _ = app.memory.rerun(app.id("chat row"), (edit pass, _) => trace.visit(edit pass, "chat row"))
+  app.rerun("chat row", (edit pass, edit trace, _) => visit(edit pass, edit trace, "chat row"))
   expect is_quiet(app.run((edit pass, edit _) => keep_tabs(edit pass, tabs)))
 }
 
 // Keeps each tab that it can, and returns those that it had to open. Mail's row reads the theme,
 // and chat's row reads one that chat provides.
-fn App.show_theme(edit self, theme: Int) -> List<Text> {
+fn show_theme(edit app: Browser, theme: Int) -> List<Text> {
   var opened = List<Text>()
-  @run((edit pass, edit _) => pass.provide("theme", theme, (edit themed) => {
+  app.run((edit pass, edit _) => pass.provide("theme", theme, (edit themed) => {
     for key in tabs {
       if themed.keep("tab", key) { continue }
       opened.push(key)
@@ -238,23 +228,23 @@ fn App.show_theme(edit self, theme: Int) -> List<Text> {
 }
 
 test "a tab isn't kept if anything in it would read something different" {
-  var app = App {}
-  expect app.show_theme(1) == tabs
-  expect app.show_theme(1) == []
-  expect app.show_theme(2) == ["mail"]
-  expect app.show_theme(2) == []
+  var app = Browser {}
+  expect show_theme(edit app, 1) == tabs
+  expect show_theme(edit app, 1) == []
+  expect show_theme(edit app, 2) == ["mail"]
+  expect show_theme(edit app, 2) == []
 }
 
 // Keeps each tab that it can. A tab and its pane have no input, and the pane's row has one.
-fn App.show_plain_tabs(edit self, is_broken: Bool = false) {
-  @run((edit pass, edit trace) => {
+fn show_plain_tabs(edit app: Browser, is_broken: Bool = false) {
+  app.run((edit pass, edit trace) => {
     for key in tabs {
       if pass.keep("tab", key) { continue }
       pass.keyed("tab", key, (edit inner) => {
-        trace.visit(edit inner, key)
+        visit(edit inner, edit trace, key)
         inner.group("pane", (edit pane) => {
-          trace.visit(edit pane, "{key} pane")
-          pane.memo("row", 1, (edit row) => trace.visit(edit row, "{key} row"))
+          visit(edit pane, edit trace, "{key} pane")
+          pane.memo("row", 1, (edit row) => visit(edit row, edit trace, "{key} row"))
         })
       })
     }
@@ -264,19 +254,16 @@ fn App.show_plain_tabs(edit self, is_broken: Bool = false) {
 }
 
 test "an invalidated tab with no input isn't kept until it has run, though the others are" {
-  var app = App {}
-  app.show_plain_tabs()
+  var app = Browser {}
+  show_plain_tabs(edit app)
   app.memory.update(app.trace.slots[each("chat", "chat pane")], (edit _) => {})
   expect app.memory.invalid_groups() == [app.memory.root]
 
   // Neither an abandoned pass nor a rerun inside the tab counts as running it.
-  expect app.show_plain_tabs(is_broken: true) fails _
-  _ = app.memory.rerun(app.id("chat row"), (edit pass, _) => {
-    app.trace.visit(edit pass, "chat row")
-  })
-
-  app.show_plain_tabs()
-  expect app.trace.ran == ["chat", "chat pane"] and app.has_every_value()
-  app.show_plain_tabs()
-  expect app.trace.ran == []
+  expect show_plain_tabs(edit app, is_broken: true) fails _
+  app.rerun("chat row", (edit pass, edit trace, _) => visit(edit pass, edit trace, "chat row"))
+  show_plain_tabs(edit app)
+  expect app.trace.lines == ["chat", "chat pane"] and has_every_value(app)
+  show_plain_tabs(edit app)
+  expect app.trace.lines == []
 }

@@ -1,19 +1,12 @@
 // What a read is given, and which groups run when that changes.
 import positional { GroupId, Memory, Pass, Report }
-import ./helpers { Broken, first_child }
+import ./helpers { App, Broken, Trace, first_child }
 
+type Window = App<Text, Text>
 type Ui = Pass<Text, Text, Text>
 
-// The groups that a pass ran, in order, with what they read.
-type Trace { lines: List<Text> = [], ids: Map<Text, GroupId> = Map() }
-
-fn Trace.note(edit self, pass: Ui, title: Str) {
-  @lines.push(title)
-  @ids[title] = pass.current()
-}
-
-fn Trace.look(edit self, edit pass: Ui, name: Str) {
-  @lines.push("read {pass.provided(name) else "none"}")
+fn look(edit pass: Ui, edit trace: Trace, name: Str) {
+  trace.lines.push("read {pass.provided(name) else "none"}")
 }
 
 // Opens a group whose input never changes.
@@ -27,28 +20,19 @@ fn section<E>(edit pass: Ui, edit trace: Trace, title: Str, body: fn(edit Ui, ed
 
 // Opens a group that only reads one name.
 fn reader(edit pass: Ui, edit trace: Trace, title: Str, name: Str) {
-  section(edit pass, edit trace, title, (edit inner, edit seen) => seen.look(edit inner, name))
+  section(
+    edit pass,
+    edit trace,
+    title,
+    (edit inner, edit seen) => look(edit inner, edit seen, name),
+  )
 }
-
-type App { memory: Memory<Text, Text, Text> = Memory.new(), trace: Trace = Trace {} }
-
-fn App.run<E>(edit self, body: fn(edit Ui, edit Trace) fails E) -> ignorable Report<Text, Text> {
-  @trace.lines.clear()
-  @memory.run((edit pass) => body(edit pass, edit @trace))
-}
-
-fn App.rerun(edit self, title: Str, body: fn(edit Ui, edit Trace)) {
-  @trace.lines.clear()
-  expect @memory.rerun(@id(title), (edit pass, _) => body(edit pass, edit @trace)) is not none
-}
-
-fn App.id(self, title: Str) -> GroupId { @trace.ids[title] }
 
 // The root's first child.
-fn App.provider(self) -> GroupId { first_child(@memory, @memory.root) }
+fn top_provider(app: Window) -> GroupId { first_child(app.memory, app.memory.root) }
 
-fn App.show_dialog(edit self, theme: Text) {
-  @run((edit pass, edit trace) => pass.provide("theme", theme, (edit inner) => {
+fn show_dialog(edit app: Window, theme: Text) {
+  app.run((edit pass, edit trace) => pass.provide("theme", theme, (edit inner) => {
     section(edit inner, edit trace, "page", page)
   }))
 }
@@ -65,28 +49,28 @@ fn page(edit pass: Ui, edit trace: Trace) {
 }
 
 test "a read gets the nearest provider's value" {
-  var app = App {}
-  app.show_dialog("light")
+  var app = Window {}
+  show_dialog(edit app, "light")
   expect app.trace.lines == ["page", "title", "read light", "dialog", "button", "read contrast"]
 }
 
 test "a provider's own body reads its value, and the body around it doesn't, even after a failure" {
-  var app = App {}
+  var app = Window {}
   app.run((edit pass, edit trace) => {
-    trace.look(edit pass, "theme")
+    look(edit pass, edit trace, "theme")
     pass.provide("theme", "light", (edit inner) => {
-      trace.look(edit inner, "theme")
+      look(edit inner, edit trace, "theme")
       fail Broken {}
     }) catch _ {}
 
-    trace.look(edit pass, "theme")
+    look(edit pass, edit trace, "theme")
   })
 
   expect app.trace.lines == ["read none", "read light", "read none"]
 }
 
 test "a group that's rerun alone reads what the provider was given, though its body then failed" {
-  var app = App {}
+  var app = Window {}
   for rate in ["44100", "48000"] {
     app.run(
       (edit pass, edit trace) => pass.provide("rate", rate, (edit inner) => {
@@ -96,15 +80,15 @@ test "a group that's rerun alone reads what the provider was given, though its b
     )
   }
 
-  app.rerun("voice", (edit pass, edit trace) => trace.look(edit pass, "rate"))
+  app.rerun("voice", (edit pass, edit trace, _) => look(edit pass, edit trace, "rate"))
   expect app.trace.lines == ["read 48000"]
-  expect app.memory.rerun(app.provider(), (edit _, _) => panic("it's refused")) is none
+  expect app.memory.rerun(top_provider(app), (edit _, _) => panic("it's refused")) is none
 }
 
 test "a read that a nearer provider answers doesn't depend on one further out" {
-  var app = App {}
-  app.show_dialog("light")
-  app.show_dialog("dark")
+  var app = Window {}
+  show_dialog(edit app, "light")
+  show_dialog(edit app, "dark")
   expect app.trace.lines == ["page", "title", "read dark"]
 
   inner = first_child(app.memory, app.id("dialog"))
@@ -113,7 +97,7 @@ test "a read that a nearer provider answers doesn't depend on one further out" {
     == ["dark", "dark", "contrast", "contrast", "none"]
 
   // Asking for the dialog's theme wasn't a read.
-  app.show_dialog("blue")
+  show_dialog(edit app, "blue")
   expect app.trace.lines == ["page", "title", "read blue"]
 }
 
@@ -125,7 +109,7 @@ fn screen(edit pass: Ui, edit trace: Trace, theme: Text, reading: Str) {
       for key in ["a", "b", "c"] {
         list.keyed_memo("row", key, "", (edit row) => {
           seen.note(row, key)
-          if key == reading { seen.look(edit row, "theme") }
+          if key == reading { look(edit row, edit seen, "theme") }
         })
       }
     })
@@ -134,41 +118,41 @@ fn screen(edit pass: Ui, edit trace: Trace, theme: Text, reading: Str) {
   })
 }
 
-fn App.show(edit self, theme: Text, reading: Str = "b") -> ignorable Report<Text, Text> {
-  @run((edit pass, edit trace) => screen(edit pass, edit trace, theme, reading))
+fn show(edit app: Window, theme: Text, reading: Str = "b") -> ignorable Report<Text, Text> {
+  app.run((edit pass, edit trace) => screen(edit pass, edit trace, theme, reading))
 }
 
-fn dark_app() -> App {
-  var app = App {}
-  for theme in ["light", "light", "dark"] { app.show(theme) }
+fn dark_app() -> Window {
+  var app = Window {}
+  for theme in ["light", "light", "dark"] { show(edit app, theme) }
   app
 }
 
 test "a change runs its reader and the groups on the way down to it" {
-  var app = App {}
-  app.show("light")
+  var app = Window {}
+  show(edit app, "light")
   expect app.trace.lines == ["header", "list", "a", "b", "read light", "c", "footer"]
-  expect app.show("light").changes == [] and app.trace.lines == []
+  expect show(edit app, "light").changes == [] and app.trace.lines == []
 
-  report = app.show("dark")
+  report = show(edit app, "dark")
   expect app.trace.lines == ["list", "b", "read dark"]
-  expect report.changes == [:updated(app.provider())] and report.cleanup == []
+  expect report.changes == [:updated(top_provider(app))] and report.cleanup == []
   expect app.memory.invalid_groups() == []
 }
 
 test "only a group's last run counts, even if it ran alone" {
   var app = dark_app()
-  app.rerun("a", (edit pass, edit trace) => trace.look(edit pass, "theme"))
+  app.rerun("a", (edit pass, edit trace, _) => look(edit pass, edit trace, "theme"))
   expect app.trace.lines == ["read dark"]
-  app.rerun("b", (edit _, edit _) => {})
-  app.show("blue", reading: "a")
+  app.rerun("b", (edit _, edit _, _) => {})
+  show(edit app, "blue", reading: "a")
   expect app.trace.lines == ["list", "a", "read blue"]
 }
 
 test "a reader that has vanished makes nothing run" {
   var app = dark_app()
-  app.rerun("list", (edit _, edit _) => {})
-  app.show("blue")
+  app.rerun("list", (edit _, edit _, _) => {})
+  show(edit app, "blue")
   expect app.trace.lines == []
 }
 
@@ -181,9 +165,9 @@ test "an abandoned pass doesn't change what's provided" {
 
   expect app.trace.lines == ["list", "b", "read red"]
   expect app.memory.invalid_groups() == [] and app.memory.provided(app.id("b"), "theme") == "dark"
-  app.show("dark")
+  show(edit app, "dark")
   expect app.trace.lines == []
-  app.show("red")
+  show(edit app, "red")
   expect app.trace.lines == ["list", "b", "read red"]
 }
 
@@ -195,7 +179,7 @@ test "an abandoned rerun doesn't change what a group has read" {
     fail Broken {}
   }) fails _
 
-  app.show("red")
+  show(edit app, "red")
   expect app.trace.lines == ["list", "b", "read red"]
 }
 
@@ -213,47 +197,48 @@ fn price(edit pass: Ui, edit trace: Trace, amount: Text) {
   section(edit pass, edit trace, "price", (edit inner, edit seen) => {
     slot = inner.remember("amount", () => amount)
     seen.lines.push(inner.get(slot))
-    seen.look(edit inner, "locale")
+    look(edit inner, edit seen, "locale")
   })
 }
 
 test "a reader runs when a provider starts or stops, and keeps its values" {
-  var app = App {}
+  var app = Window {}
   app.run((edit pass, edit trace) => locale(edit pass, edit trace, none, "5"))
   expect app.trace.lines == ["price", "5", "read none"]
   for value in [some("fr"), none] {
     report = app.run((edit pass, edit trace) => locale(edit pass, edit trace, value, "6"))
     expect app.trace.lines == ["price", "5", "read {value else "none"}"]
-    expect report.changes == [:updated(app.provider())] and report.cleanup == []
+    expect report.changes == [:updated(top_provider(app))] and report.cleanup == []
   }
 }
 
-fn App.show_shop(edit self, outer: Text, inner: Text?) -> List<Text> {
-  @run((edit pass, edit trace) => pass.provide("locale", outer, (edit provider) => {
+fn show_shop(edit app: Window, outer: Text, inner: Text?) -> List<Text> {
+  app.run((edit pass, edit trace) => pass.provide("locale", outer, (edit provider) => {
     section(edit provider, edit trace, "shop", (edit shop, edit seen) => {
       locale(edit shop, edit seen, inner, "5")
     })
   }))
 
-  @trace.lines
+  app.trace.lines
 }
 
 test "a reader that's skipped when its provider is swapped for an equal one follows the new one" {
-  var app = App {}
-  _ = app.show_shop("fr", none)
-  app.rerun("shop", (edit pass, edit trace) => locale(edit pass, edit trace, "fr", "5"))
-  expect app.trace.lines == [] and app.show_shop("de", "fr") == []
+  var app = Window {}
+  _ = show_shop(edit app, "fr", none)
+  app.rerun("shop", (edit pass, edit trace, _) => locale(edit pass, edit trace, "fr", "5"))
+  expect app.trace.lines == [] and show_shop(edit app, "de", "fr") == []
 
-  _ = app.show_shop("fr", "fr")
-  app.rerun("shop", (edit pass, edit trace) => locale(edit pass, edit trace, none, "5"))
-  expect app.trace.lines == [] and app.show_shop("de", none) == ["shop", "price", "5", "read de"]
+  _ = show_shop(edit app, "fr", "fr")
+  app.rerun("shop", (edit pass, edit trace, _) => locale(edit pass, edit trace, none, "5"))
+  expect app.trace.lines == []
+    and show_shop(edit app, "de", none) == ["shop", "price", "5", "read de"]
 
   // The outer value changes, but a nearer provider takes over the old one.
-  expect app.show_shop("it", "de") == ["shop"]
+  expect show_shop(edit app, "it", "de") == ["shop"]
 }
 
-fn App.show_rack(edit self, rate: Text) -> ignorable Report<Text, Text> {
-  @run((edit pass, edit trace) => pass.provide("rate", rate, (edit inner) => {
+fn show_rack(edit app: Window, rate: Text) -> ignorable Report<Text, Text> {
+  app.run((edit pass, edit trace) => pass.provide("rate", rate, (edit inner) => {
     section(edit inner, edit trace, "rack", (edit rack, edit seen) => {
       section(edit rack, edit seen, "reverb", (edit reverb, edit _) => {
         if reverb.provided("rate") != "48000" { fail Broken {} }
@@ -265,15 +250,15 @@ fn App.show_rack(edit self, rate: Text) -> ignorable Report<Text, Text> {
 }
 
 test "a read that was made before a caught failure counts" {
-  var app = App {}
-  app.show_rack("44100")
+  var app = Window {}
+  show_rack(edit app, "44100")
   expect app.trace.lines == ["rack", "reverb", "failed"]
-  app.show_rack("44100")
+  show_rack(edit app, "44100")
   expect app.trace.lines == []
 
-  report = app.show_rack("48000")
+  report = show_rack(edit app, "48000")
   expect app.trace.lines == ["rack", "reverb"]
-  expect report.changes == [:updated(app.id("reverb")), :updated(app.provider())]
+  expect report.changes == [:updated(app.id("reverb")), :updated(top_provider(app))]
 }
 
 // Runs a pass for each value, or with no provider for none, and returns what the reader got.
