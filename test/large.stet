@@ -13,11 +13,24 @@ fn check(is_right: Bool, what: Str) {
   if not is_right { panic("wrong: {what}") }
 }
 
-fn timed(title: Str, work: fn() -> Report<Int, Int>) -> Report<Int, Int> {
+data Timed<R: Owned> { result: R, time: Duration }
+
+// Prints how long some work takes.
+fn timed<R: Owned, E>(title: Str, work: fn() -> R fails E) -> ignorable Timed<R> fails E {
   start = Clock.monotonic()
-  report = work()
-  Console.print("{title}: {(Clock.monotonic() - start).ms()} ms")
-  report
+  result = work()
+  time = Clock.monotonic() - start
+  Console.print("{title}: {time.micros()} µs")
+  Timed { result, time }
+}
+
+// Times a pass that's expected to finish.
+fn timed_pass<E>(
+  edit memory: Tree,
+  title: Str,
+  body: fn(edit Ui) fails E,
+) -> Timed<Report<Int, Int>> {
+  timed(title, () => memory.run(body) catch _ { panic("the keys are distinct") })
 }
 
 fn row(edit pass: Ui) { _ = pass.remember("count", () => 0) }
@@ -28,34 +41,33 @@ fn each_row(edit pass: Ui, keys: [Int], input: Int) {
   for key in keys { pass.keyed_memo("row", key, input, row) }
 }
 
-fn list(edit memory: Tree, keys: [Int], input: Int) -> Report<Int, Int> {
-  memory.run((edit pass) => each_row(edit pass, keys, input)) catch _ {
-    panic("the keys are distinct")
-  }
+fn list(edit memory: Tree, title: Str, keys: [Int], input: Int) -> Report<Int, Int> {
+  timed_pass(edit memory, title, (edit pass) => each_row(edit pass, keys, input)).result
 }
 
-fn wide() {
-  var memory = Tree.new(), keys = List.filled_by(rows, key => key), rng = random.new(1)
-  check(timed("make a million rows", () => list(edit memory, keys, 0)).changes.size == rows, "made")
-  check(timed("skip each", () => list(edit memory, keys, 0)).changes.is_empty(), "skipped")
-  _ = time_keeping(edit memory, "keep each", "row", keys)
-  check(timed("run each", () => list(edit memory, keys, 1)).changes.size == rows, "updated")
-
-  keys.rotate_left(1)
-  check(timed("move one", () => list(edit memory, keys, 1)).changes.size == 1, "moved")
-  rng.shuffle(edit keys)
-  check(timed("shuffle", () => list(edit memory, keys, 1)).cleanup.is_empty(), "shuffled")
-
-  start = Clock.monotonic()
+fn rerun_each(edit memory: Tree) {
   for at in 0..rows {
     group = memory.children(memory.root)[at].id
     memory.invalidate(group)
     check(memory.invalid_groups() == [group], "listed")
     _ = memory.rerun(group, (edit pass, _) => row(edit pass))
   }
+}
 
-  Console.print("invalidate and rerun each alone: {(Clock.monotonic() - start).ms()} ms")
-  check(timed("clear", () => memory.clear()).cleanup.size == rows, "cleared")
+fn wide() {
+  var memory = Tree.new(), keys = List.filled_by(rows, key => key), rng = random.new(1)
+  check(list(edit memory, "make a million rows", keys, 0).changes.size == rows, "made")
+  check(list(edit memory, "skip each", keys, 0).changes.is_empty(), "skipped")
+  _ = keep_all(edit memory, "keep each", "row", keys)
+  check(list(edit memory, "run each", keys, 1).changes.size == rows, "updated")
+
+  keys.rotate_left(1)
+  check(list(edit memory, "move one", keys, 1).changes.size == 1, "moved")
+  rng.shuffle(edit keys)
+  check(list(edit memory, "shuffle", keys, 1).cleanup.is_empty(), "shuffled")
+
+  timed("invalidate and rerun each alone", () => rerun_each(edit memory))
+  check(timed("clear", () => memory.clear()).result.cleanup.size == rows, "cleared")
 }
 
 data Broken {}
@@ -70,17 +82,21 @@ fn take_turns(edit pass: Ui) {
   }
 }
 
-fn abandoning() {
-  var memory = Tree.new(), cleanup = List<Int>()
-  start = Clock.monotonic()
+// Returns the abandoned pass's cleanup.
+fn abandon_rows(edit memory: Tree) -> List<Int> {
   _ = memory.run((edit pass) => {
     take_turns(edit pass)
     fail Broken {}
   }) catch abandoned {
-    cleanup = abandoned.cleanup
+    return abandoned.cleanup
   }
 
-  Console.print("make a million rows and abandon them: {(Clock.monotonic() - start).ms()} ms")
+  panic("the pass is abandoned")
+}
+
+fn abandoning() {
+  var memory = Tree.new()
+  cleanup = timed("make a million rows and abandon them", () => abandon_rows(edit memory)).result
   check(cleanup == List.filled_by(2 * rows, at => 2 * rows - 1 - at), "the rows come first")
 }
 
@@ -100,7 +116,7 @@ fn deep() {
 
   memory.invalidate(lowest)
   check(memory.invalid_groups() == [lowest], "the lowest group is listed")
-  cleanup = timed("clear 200,000 levels", () => memory.clear()).cleanup
+  cleanup = timed("clear 200,000 levels", () => memory.clear()).result.cleanup
   check(cleanup == List.filled_by(depth, at => depth - 1 - at), "children come first")
 }
 
@@ -137,15 +153,10 @@ fn panel(edit pass: Ui, at: Int, screen: Screen, edit ran: Int) {
 // Returns how many panels and rows ran, and how long the pass took.
 fn themed(edit memory: Tree, title: Str, screen: Screen) -> (Int, Duration) {
   var ran = 0
-  start = Clock.monotonic()
-  _ = memory.run((edit pass) => {
+  time = timed_pass(edit memory, title, (edit pass) => {
     pass.provide("theme", screen.theme, (edit inner) => panels(edit inner, screen, edit ran))
-  }) catch _ {
-    panic("the keys are distinct")
-  }
+  }).time
 
-  time = Clock.monotonic() - start
-  Console.print("{title}: {time.micros()} µs")
   (ran, time)
 }
 
@@ -192,15 +203,12 @@ fn read_names(edit pass: Ui) {
 fn many_names() {
   var memory = Tree.new()
   times = List.filled_by(4, theme => {
-    start = Clock.monotonic()
-    _ = memory.run((edit pass) => {
+    title = if theme == 0 { "read 100,000 names" } else { "change a theme over those names" }
+    timed_pass(edit memory, title, (edit pass) => {
       pass.provide("theme", theme, (edit inner) => inner.memo("list", 0, read_names))
-    })
-
-    Clock.monotonic() - start
+    }).time
   })
 
-  Console.print("change a theme over 100,000 other names: {times[3].micros()} µs")
   check(times.any(time => time < times[0] / 1000), "a skip over many names is quick")
 }
 
@@ -219,14 +227,9 @@ fn keep_each(edit pass: Ui, name: Str, keys: [Int]) {
 }
 
 // Returns how long it took to keep the root's children.
-fn time_keeping(edit memory: Tree, title: Str, name: Str, keys: [Int]) -> Duration {
-  start = Clock.monotonic()
-  report = memory.run((edit pass) => keep_each(edit pass, name, keys)) catch _ {
-    panic("the keys are distinct")
-  }
-
-  time = Clock.monotonic() - start
-  Console.print("{title}: {time.micros()} µs")
+fn keep_all(edit memory: Tree, title: Str, name: Str, keys: [Int]) -> Duration {
+  Timed { result: report, time } =
+    timed_pass(edit memory, title, (edit pass) => keep_each(edit pass, name, keys))
   check(report.changes.is_empty() and report.cleanup.is_empty(), "keeping changes nothing")
   time
 }
@@ -234,13 +237,11 @@ fn time_keeping(edit memory: Tree, title: Str, name: Str, keys: [Int]) -> Durati
 fn hidden_tabs() {
   var memory = Tree.new()
   keys = List.filled_by(side, key => key)
-  start = Clock.monotonic()
-  _ = timed("make 1,000 tabs of 1,000 rows", () => {
-    memory.run((edit pass) => open_tabs(edit pass, keys)) catch _ { panic("the keys are distinct") }
-  })
+  making = timed_pass(edit memory, "make 1,000 tabs of 1,000 rows", (edit pass) => {
+    open_tabs(edit pass, keys)
+  }).time
 
-  making = Clock.monotonic() - start
-  times = List.filled_by(3, _ => time_keeping(edit memory, "keep every tab", "tab", keys))
+  times = List.filled_by(3, _ => keep_all(edit memory, "keep every tab", "tab", keys))
   check(times.any(time => time < making / 100), "keeping takes no time for what's inside")
   check(memory.clear().cleanup.size == rows, "every row was kept")
 }
