@@ -75,6 +75,16 @@ test "an abandoned pass doesn't change what the next value is compared with" {
   expect synth.heard == [0, 2, 2] and synth.updates == [2]
 }
 
+test "a reader that ran between two changes may run early or late" {
+  is_early = each(true, false)
+  var synth = played([0])
+  provider = first_child(synth.memory, synth.memory.root)
+  synth.memory.invalidate(first_child(synth.memory, provider))
+  levels: List<Int> = if is_early { [1, 2] } else { [1, 0, -1] }
+  for level in levels { synth.play(level) }
+  expect synth.heard == if is_early { [0, 1, 2] } else { [0, 1] }
+}
+
 type Step = Int where -3 <= it <= 3
 
 test "however a value wanders, its reader was last given an equal one" (

@@ -267,3 +267,20 @@ test "an invalidated tab with no input isn't kept until it has run, though the o
   show_plain_tabs(edit app)
   expect app.trace.lines == []
 }
+
+fn plain_chat(edit pass: Ui, edit trace: Trace) {
+  pass.keyed("tab", "chat", (edit inner) => trace.note(inner, "chat"))
+}
+
+test "running an invalidated tab with no input changes nothing, but that it can be kept again" {
+  var app = Browser {}
+  app.run(plain_chat)
+  app.memory.invalidate(app.id("chat"))
+  report = app.run((edit pass, edit trace) => {
+    expect not pass.keep("tab", "chat")
+    plain_chat(edit pass, edit trace)
+  })
+
+  expect is_quiet(report) and app.memory.invalid_groups() == []
+  app.run((edit pass, edit _) => keep_tabs(edit pass, ["chat"]))
+}

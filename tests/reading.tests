@@ -286,3 +286,24 @@ test "answers are compared as inputs are" {
   expect answers<F64>(0.0, [0.0 / 0.0, 0.0 / 0.0, 1.0, 1.0]).size == 3
   expect answers<Int?>(0, [none, some(none), some(none), none]) == [none, some(none), none]
 }
+
+fn noisy_rack(edit pass: Pass<Text, F64, Int>, edit trace: Trace) {
+  pass.memo("rack", 0.0, (edit rack) => {
+    trace.note(rack, "rack")
+    rack.provide("gain", 0.0 / 0.0, (edit inner) => inner.memo("voice", 0.0, (edit voice) => {
+      trace.note(voice, "voice")
+      _ = voice.provided("gain")
+    }))
+  })
+}
+
+test "a NaN counts as changed when its provider is called, and at no other time" {
+  var app = App<F64, Int> {}
+  app.run(noisy_rack)
+  expect app.run(noisy_rack).changes == [] and app.trace.lines == []
+
+  app.memory.invalidate(app.id("rack"))
+  report = app.run(noisy_rack)
+  expect app.trace.lines == ["rack", "voice"]
+  expect report.changes == [:updated(first_child(app.memory, app.id("rack")))]
+}

@@ -1,5 +1,5 @@
 import positional { Memory, Pass }
-import ./helpers { Broken, first_child }
+import ./helpers { App, Broken, Trace, first_child }
 
 type Notes = Memory<Int, Text, Text>
 type Ui = Pass<Int, Text, Text>
@@ -61,6 +61,43 @@ test "a group whose body failed isn't skipped, with its old input or its new one
   }
 
   expect outcomes == ["failed", "ran", "failed", "ran", "skipped"]
+}
+
+fn failing_inside(edit pass: Pass<Text, Int, Int>, edit trace: Trace) {
+  pass.memo("outer", 0, (edit outer) => {
+    trace.note(outer, "outer")
+    outer.memo("inner", 0, (edit inner) => {
+      trace.note(inner, "inner")
+      fail Broken {}
+    }) catch _ {}
+  })
+}
+
+test "a failure isn't tried again while the group that caught it is skipped" {
+  var app = App<Int, Int> {}
+  runs: List<List<Text>> = [["outer", "inner"], [], []]
+  for ran in runs {
+    app.run(failing_inside)
+    expect app.trace.lines == ran and app.memory.invalid_groups() == []
+  }
+
+  app.memory.invalidate(app.id("inner"))
+  expect app.memory.invalid_groups() == [app.id("outer")]
+  app.run(failing_inside)
+  expect app.trace.lines == ["outer", "inner"]
+}
+
+test "a group that updates its own value in a pass is still skipped" {
+  var memory = Memory<Int, Int, Int>.new(), seen = List<Int>()
+  for _ in 0..3 {
+    _ = memory.run((edit pass) => pass.memo("counter", 0, (edit counter) => {
+      slot = counter.remember("runs", () => 0)
+      seen.push(counter.get(slot))
+      counter.update(slot, (edit runs) => runs += 1)
+    }))
+  }
+
+  expect seen == [0] and memory.invalid_groups() == [] and memory.clear().cleanup == [1]
 }
 
 type Playlist = Memory<Text, Set<Text>, Int>

@@ -98,6 +98,21 @@ test "a value that couldn't be made is tried again" {
   expect memory.clear().cleanup == ["made"]
 }
 
+test "a key whose value couldn't be made can be used again in the same pass" {
+  var memory = Memory<Text, Int, Text>.new()
+  _ = memory.run((edit pass) => {
+    expect pass.remember_keyed("texture", "a", () => fail Broken {}) fails Broken {}
+    _ = pass.remember_keyed("texture", "a", () => "second try")
+  })
+
+  report = memory.run((edit pass) => {
+    slot = pass.remember_keyed("texture", "a", () => "third try")
+    expect pass.get(slot) == "second try"
+  })
+
+  expect report.cleanup == [] and memory.clear().cleanup == ["second try"]
+}
+
 fn read_file(name: Text, missing: [Text]) -> Text {
   if missing.has(name) { fail Broken {} }
   name
@@ -194,6 +209,22 @@ test "an abandoned pass cleans up a child before its parent" {
 
     fail Broken {}
   }) fails Abandoned { cleanup: ["child", "parent"], .. }
+}
+
+test "an abandoned pass gives back a value that it updated, and one whose group failed" {
+  var memory = Notes.new()
+  expect memory.run((edit pass) => {
+    slot = pass.remember("draft", () => "draft")
+    pass.update(slot, (edit text) => text = "edited")
+    pass.group("inner", (edit inner) => {
+      hold(edit inner, "child")
+      fail Broken {}
+    }) catch _ {}
+
+    fail Broken {}
+  }) fails Abandoned { cleanup: ["child", "edited"], .. }
+
+  expect memory.clear().cleanup == []
 }
 
 fn interleaved(edit pass: Ui) {
