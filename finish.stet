@@ -78,7 +78,7 @@ fn Memory.finish(edit self, top: GroupId, take draft: Draft<K, I, V>) -> Report<
     if before.is_valid() {
       @ends_with_marks(before, whole)
       @ends_with_answers(before, whole)
-      prove @runs_way_down(before) by { unfold whole.fits(before) }
+      prove @runs_passed_up_groups(before) by { unfold whole.fits(before) }
     }
   }
 
@@ -150,7 +150,7 @@ fn Memory.store_inputs(
     spec was = self
     edit group = @group(id)
     if group.input != input or is_new_offer(group.offer, offer) { changes.push(:updated(id)) }
-    group.must_run = false
+    group.has_passed_up = false
     group.input = input
     last = replace(edit group.offer, offer)
 

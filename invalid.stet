@@ -23,7 +23,7 @@ pub fn Memory.invalidate(edit self, group: GroupId) -> ignorable Bool {
     }
 
     // If the parent knew already, so do all the groups above it.
-    if not @group(parent).stale_children.add(current) { break }
+    if not @group(parent).toward_invalid.add(current) { break }
     current = parent
   }
 
@@ -33,7 +33,7 @@ pub fn Memory.invalidate(edit self, group: GroupId) -> ignorable Bool {
 
 // Returns the group that takes this one's invalidation, and marks those on the way to it.
 fn Memory.pass_up(edit self, group: GroupId) -> GroupId {
-  claim @keeps_all_but_must_run(old self)
+  claim @keeps_all_but_passed_up(old self)
   claim if (old self).is_tree() { @is_tree() }
   claim if (old self).input(group) is not none { result == group }
   claim if (old self).has_parents() {
@@ -44,16 +44,16 @@ fn Memory.pass_up(edit self, group: GroupId) -> GroupId {
 
   var current = group
   while @input(current) is none and @parent(current) is some(parent) {
-    invariant @keeps_all_but_must_run(old self)
+    invariant @keeps_all_but_passed_up(old self)
     invariant if (old self).has_parents() {
       (old self).nearest_with_input(current) == (old self).nearest_with_input(group)
         and every id: GroupId {
-          (@must_run(id) or (old self).passes_up(current, id))
-            == ((old self).must_run(id) or (old self).passes_up(group, id))
+          (@has_passed_up(id) or (old self).passes_up(current, id))
+            == ((old self).has_passed_up(id) or (old self).passes_up(group, id))
         }
     }
 
-    @group(current).must_run = true
+    @group(current).has_passed_up = true
     current = parent
   }
 
@@ -95,7 +95,7 @@ pub fn Memory.invalid_groups(self) -> List<GroupId> {
     if group.is_invalid {
       found.push(id)
     } else {
-      for child in group.stale_children.items { pending.push(child) }
+      for child in group.toward_invalid.items { pending.push(child) }
     }
   }
 
@@ -104,10 +104,10 @@ pub fn Memory.invalid_groups(self) -> List<GroupId> {
 }
 
 // Whether this group or one inside it is invalid.
-fn Group.is_stale(self) -> Bool { @is_invalid or not @stale_children.is_empty() }
+fn Group.contains_invalid(self) -> Bool { @is_invalid or not @toward_invalid.is_empty() }
 
-// Called once `top` has run. No stale group is skipped, so each one in it has run too, or is about
-// to vanish.
+// Called once `top` has run. No group with a mark is skipped, so each one in it has run too, or is
+// about to vanish.
 fn Memory.clear_marks(edit self, top: GroupId) {
   claim @keeps_links(old self) and @has_shape_of(old self) and identical(@values, old @values)
   claim @keeps_inputs(old self) and @has_reads_of(old self)
@@ -120,7 +120,7 @@ fn Memory.clear_marks(edit self, top: GroupId) {
       @are_marks_downward() and every other: GroupId { pending.has(other) or @is_linked(other) }
     }
 
-    invariant @has_shape_of(old self) and (pending.has(top) or not @is_stale(top))
+    invariant @has_shape_of(old self) and (pending.has(top) or not @contains_invalid(top))
     invariant if (old self).is_valid() {
       (every other in pending {
         if @has(other) { (old self).is_within(other, top) }
@@ -133,36 +133,36 @@ fn Memory.clear_marks(edit self, top: GroupId) {
 
     edit group = @group(id)
     group.is_invalid = false
-    pending.append(replace(edit group.stale_children, SnugSet.new()).items.keys())
+    pending.append(replace(edit group.toward_invalid, SnugSet.new()).items.keys())
   }
 
   prove every id: GroupId {
-    if (old self).is_valid() and (old self).is_inside(id, top) { not @is_stale(id) }
+    if (old self).is_valid() and (old self).is_inside(id, top) { not @contains_invalid(id) }
   } by {
-    if @is_stale(id) { @is_stale_above(old self, id, top) }
+    if @contains_invalid(id) { @contains_invalid_above(old self, id, top) }
   }
 
-  // A group above may have been stale only because of this one.
+  // A group above may have contained no invalid group but those.
   var current = top
-  while not @group(current).is_stale() and @parent(current) is some(parent) {
+  while not @group(current).contains_invalid() and @parent(current) is some(parent) {
     invariant @keeps_links(old self)
     invariant if (old self).is_valid() { @clears_marks(old self, top) }
 
-    if not @group(parent).stale_children.remove(current) { break }
+    if not @group(parent).toward_invalid.remove(current) { break }
     current = parent
   }
 }
 
-// Whether the parent of each stale group knows that it's stale, and so is stale too.
+// Whether each group that contains an invalid one is listed by its parent.
 pub spec fn Memory.are_marks_linked(self) -> Bool {
   @are_marks_downward() and every id: GroupId { @is_linked(id) }
 }
 
-// Whether a group's stale children are its own, unless they've vanished.
+// Whether the children that a group's marks list are its own, unless they've vanished.
 spec fn Memory.are_marks_downward(self) -> Bool {
   every parent: GroupId {
     every id: GroupId {
-      if @groups.get(parent.id) is some(above) and above.stale_children.has(id) {
+      if @groups.get(parent.id) is some(above) and above.toward_invalid.has(id) {
         @groups.future_position(id.id) is none and if @has(id) { @parent(id) == parent }
       }
     }
@@ -174,9 +174,11 @@ pub spec fn Memory.keeps_links(self, before: Memory<K, I, V>) -> Bool {
 }
 
 spec fn Memory.is_linked(self, id: GroupId) -> Bool {
-  if @groups.get(id.id) is some(group) and group.is_stale() and group.parent is some(parent) {
+  if @groups.get(id.id) is some(group)
+      and group.contains_invalid()
+      and group.parent is some(parent) {
     @groups.future_position(parent.id) is none
-      and if @groups.get(parent.id) is some(above) { above.stale_children.has(id) }
+      and if @groups.get(parent.id) is some(above) { above.toward_invalid.has(id) }
   }
 }
 
@@ -188,7 +190,7 @@ pub spec fn Memory.is_invalid(self, id: GroupId) -> Bool {
 pub proof fn Memory.never_skips_over_invalid(self, path: [GroupId], input: I, changed: Set<Text>) {
   require @are_marks_linked(), path.size > 0, @is_invalid(path[0])
   require every at in 1..path.size { @parent(path[at - 1]) == path[at] and @has(path[at]) }
-  claim @groups.get(path[path.size - 1].id) is some(top) and top.is_stale()
+  claim @groups.get(path[path.size - 1].id) is some(top) and top.contains_invalid()
   claim not @can_skip(path[path.size - 1], input, changed)
 
   if path.size > 1 {

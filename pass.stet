@@ -128,12 +128,19 @@ pub fn Pass.keep(edit self, name: Str, key: K) -> Bool fails DuplicateKey<K> {
   }
 
   claim if succeeds and (old self).is_sound() and result {
-    @child_calls().last() is some(call) and @last_children().has(call) and not @is_due(call.id)
+    @child_calls().last() is some(call)
+      and @last_children().has(call)
+      and not @has_mark(call.id)
+      and not @depends_on_change(call.id)
   }
 
   claim if succeeds and (old self).is_sound() and not result {
     (every call in @last_children() { call.name != name or call.key != key })
-      or any call in @last_children() { call.name == name and call.key == key and @is_due(call.id) }
+      or any call in @last_children() {
+        call.name == name
+          and call.key == key
+          and (@has_mark(call.id) or @depends_on_change(call.id))
+      }
   }
 
   // Whatever the answer, no group runs, and nothing is read or written down to be changed.
@@ -141,7 +148,7 @@ pub fn Pass.keep(edit self, name: Str, key: K) -> Bool fails DuplicateKey<K> {
   claim identical(@frame, Frame { ..old @frame, children: @frame.children })
 
   child = @find_child(name, key) else return false
-  if not @memory.group(child).can_keep(@scope.changed) { return false }
+  if @memory.group(child).has_reason_to_run(@scope.changed) { return false }
   spec before = self
   _ = @frame.children.match_keyed(name, key)
   proof if before.is_sound() {

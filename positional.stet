@@ -74,12 +74,12 @@ type Group<K: Key + Copy + Owned, I: Equal + Copy + Owned> {
   slots: List<Call<K, Slot?>> = [],
   is_invalid: Bool = false,
   // The group has no input, so it passed an invalidation up to its parent, and hasn't run since.
-  must_run: Bool = false,
+  has_passed_up: Bool = false,
   // The children that are invalid, or have an invalid group inside them.
-  stale_children: SnugSet<GroupId> = SnugSet.new(),
+  toward_invalid: SnugSet<GroupId> = SnugSet.new(),
   reads: Box<Reads>? = none,
 }
-  claim if @must_run { @input is none }
+  claim if @has_passed_up { @input is none }
 
 type Remembered<V: Owned> { owner: GroupId, value: V }
 
@@ -202,17 +202,17 @@ pub fn Memory.children(self, group: GroupId) -> [Child<K>] {
 }
 
 // Whether there's nothing to store when the group runs without an input or an offer.
-fn Group.is_plain(self) -> Bool { @input is none and @offer is none and not @must_run }
+fn Group.is_plain(self) -> Bool { @input is none and @offer is none and not @has_passed_up }
 
 // `changed` has the names whose answers are different for the group in this pass.
 fn Memory.can_skip(self, group: GroupId, input: I, changed: Set<Text>) -> Bool {
   found = @groups.get(group.id) else return false
-  found.can_keep(changed) and found.input is some(last) and last == input
+  not found.has_reason_to_run(changed) and found.input is some(last) and last == input
 }
 
-// Whether nothing but a new input could be a reason to run the group.
-fn Group.can_keep(self, changed: Set<Text>) -> Bool {
-  not @is_stale() and not @must_run and not (@reads is some(reads) and reads.has_any(changed))
+// Whether the group has to run whatever its input is, so that it can't be skipped or kept.
+fn Group.has_reason_to_run(self, changed: Set<Text>) -> Bool {
+  @contains_invalid() or @has_passed_up or (@reads is some(reads) and reads.has_any(changed))
 }
 
 fn Memory.group(self, group: GroupId) -> edit Group<K, I> {

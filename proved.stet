@@ -117,7 +117,7 @@ pub fn run_memo(edit pass: Pass<Int, Int, Int>, name: Str, key: Int?, input: Int
       and call.key == key
       and result
         == if (old pass).is_up_to_date(call.id, input)
-            and not (old pass).is_marked_as_changed(call.id) {
+            and not (old pass).depends_on_change(call.id) {
               0
             } else {
               1
@@ -137,7 +137,7 @@ pub fn run_memo(edit pass: Pass<Int, Int, Int>, name: Str, key: Int?, input: Int
   }
 
   proof if (old pass).is_valid() and pass.child_calls().last() is some(call) {
-    (old pass).marks_changes(call.id)
+    (old pass).knows_new_answers(call.id)
   }
 
   runs
@@ -152,29 +152,28 @@ pub fn try_keeping(edit pass: Pass<Int, Int, Int>, name: Str, key: Int) -> Bool 
       and call.name == name
       and call.key == key
       and before.last_children().has(call)
-      and not has_to_run(before, call.id)
+      and not before.has_mark(call.id)
+      and not before.has_new_answer(call.id)
   }
 
   claim if succeeds and before.is_valid() and not result {
     (every call in before.last_children() { call.name != name or call.key != key })
       or any call in before.last_children() {
-        call.name == name and call.key == key and has_to_run(before, call.id)
+        call.name == name
+          and call.key == key
+          and (before.has_mark(call.id) or before.has_new_answer(call.id))
       }
   }
 
   prove every child: GroupId {
     if before.is_valid() and before.last_children().size > 0 {
-      before.is_marked_as_changed(child) == before.has_new_answer(child)
+      before.depends_on_change(child) == before.has_new_answer(child)
     }
   } by {
-    before.marks_changes(child)
+    before.knows_new_answers(child)
   }
 
   pass.keep(name, key)
-}
-
-spec fn has_to_run(pass: Pass<Int, Int, Int>, child: GroupId) -> Bool {
-  pass.is_marked_to_run(child) or pass.has_new_answer(child)
 }
 
 // A group with no input is never skipped.

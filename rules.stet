@@ -79,7 +79,7 @@ pub spec fn Memory.keeps_promises(
     and @cleans_up_once(before, report.cleanup)
     and @cleans_up_children_first(before)
     and @runs_invalid_groups(before, top)
-    and @runs_way_down(before)
+    and @runs_passed_up_groups(before)
     and @keeps_answers(before)
 }
 
@@ -218,8 +218,8 @@ spec fn Draft.is_inside(self, memory: Memory<K, I, V>, id: GroupId, above: Group
 // invalid. No other group is.
 pub spec fn Memory.runs_invalid_groups(self, before: Memory<K, I, V>, top: GroupId) -> Bool {
   every id: GroupId {
-    is_due = before.is_invalid(id) and @has(id) and @last_run(id) is none
-    @is_invalid(id) == is_due and not (is_due and before.is_within(id, top))
+    is_left_invalid = before.is_invalid(id) and @has(id) and @last_run(id) is none
+    @is_invalid(id) == is_left_invalid and not (is_left_invalid and before.is_within(id, top))
   }
 }
 
@@ -230,10 +230,11 @@ pub spec fn Memory.invalidates(self, before: Memory<K, I, V>, group: GroupId) ->
   }
 }
 
-// Whether each group that passes this one's invalidation up now has to run, and no other newly has.
+// Whether each group that passes this one's invalidation up is now marked so, and no other newly
+// is.
 spec fn Memory.marks_way_up(self, before: Memory<K, I, V>, group: GroupId) -> Bool {
   every id: GroupId {
-    @must_run(id) == (before.must_run(id) or before.passes_up(group, id))
+    @has_passed_up(id) == (before.has_passed_up(id) or before.passes_up(group, id))
   }
 }
 
@@ -247,16 +248,16 @@ spec fn Memory.passes_up(self, group: GroupId, id: GroupId) -> Bool {
     and (id == group or @passes_up(parent, id))
 }
 
-pub spec fn Memory.must_run(self, id: GroupId) -> Bool {
-  @groups.get(id.id) is some(group) and group.must_run
+pub spec fn Memory.has_passed_up(self, id: GroupId) -> Bool {
+  @groups.get(id.id) is some(group) and group.has_passed_up
 }
 
-// Whether each group that passed an invalidation up has run or vanished, or else still has to run
+// Whether each group that passed an invalidation up has run or vanished, or else is still marked so
 // and has a parent that didn't run either.
-pub spec fn Memory.runs_way_down(self, before: Memory<K, I, V>) -> Bool {
+pub spec fn Memory.runs_passed_up_groups(self, before: Memory<K, I, V>) -> Bool {
   every id: GroupId {
-    if before.must_run(id) and @has(id) and @last_run(id) is none {
-      @must_run(id) and if @parent(id) is some(parent) { @last_run(parent) is none }
+    if before.has_passed_up(id) and @has(id) and @last_run(id) is none {
+      @has_passed_up(id) and if @parent(id) is some(parent) { @last_run(parent) is none }
     }
   }
 }
@@ -337,14 +338,15 @@ pub spec fn Memory.reaches(self, id: GroupId, above: GroupId, name: Text) -> Boo
 }
 
 // Whether a group read a name when it last ran, or lists a child that needs it.
-spec fn Memory.is_marked_for(self, id: GroupId, name: Text) -> Bool {
+spec fn Memory.depends_on(self, id: GroupId, name: Text) -> Bool {
   @groups.get(id.id)?.reads is some(reads) and (reads.own.has(name) or reads.children.has(name))
 }
 
 // Between passes, no group or value comes or goes, and an invalid group stays invalid.
 pub spec fn Memory.only_adds_marks(self, before: Memory<K, I, V>) -> Bool {
   @has_shape_of(before) and every id: GroupId {
-    (if before.is_invalid(id) { @is_invalid(id) }) and if before.must_run(id) { @must_run(id) }
+    (if before.is_invalid(id) { @is_invalid(id) })
+      and if before.has_passed_up(id) { @has_passed_up(id) }
   }
 }
 
@@ -408,29 +410,24 @@ pub spec fn Pass.has_same_draft(self, before: Pass<K, I, V>) -> Bool {
 // The children that the running group had before this pass.
 pub spec fn Pass.last_children(self) -> [Child<K>] { @memory.children(@current()) }
 
-// Whether a group last ran with this input, and isn't marked as invalid or as holding one that is.
+// Whether a group last ran with this input, and isn't marked as invalid or as containing one that
+// is.
 pub spec fn Pass.is_up_to_date(self, group: GroupId, input: I) -> Bool {
   @memory.groups.get(group.id) is some(stored)
     and stored.input == input
     and not stored.is_invalid
-    and stored.stale_children.items.size == 0
+    and stored.toward_invalid.items.size == 0
 }
 
-// Whether a group is marked as invalid, as holding one that is, or as having passed that up.
-pub spec fn Pass.is_marked_to_run(self, group: GroupId) -> Bool {
+// Whether a group is marked as invalid, as containing one that is, or as having passed that up.
+pub spec fn Pass.has_mark(self, group: GroupId) -> Bool {
   @memory.groups.get(group.id) is some(stored)
-    and (stored.is_invalid or stored.stale_children.items.size > 0 or stored.must_run)
+    and (stored.is_invalid or stored.toward_invalid.items.size > 0 or stored.has_passed_up)
 }
 
-spec fn Pass.is_due(self, group: GroupId) -> Bool {
-  @is_marked_to_run(group) or @is_marked_as_changed(group)
-}
-
-// Whether a group is marked as reading a name that the pass counts as changed.
-pub spec fn Pass.is_marked_as_changed(self, group: GroupId) -> Bool {
-  any name: Text {
-    @memory.is_marked_for(group, name) and @scope.changed.has(name)
-  }
+// Whether a group depends on a name that the pass counts as changed.
+pub spec fn Pass.depends_on_change(self, group: GroupId) -> Bool {
+  any name: Text { @memory.depends_on(group, name) and @scope.changed.has(name) }
 }
 
 // Whether the running group has called one more child, with this name and key.

@@ -100,7 +100,7 @@ proof fn Memory.keeps_answer(
   require @has_applied(before, draft),
     @has(id),
     not draft.visits.has(id),
-    before.is_marked_for(id, name)
+    before.depends_on(id, name)
   decreases birth(id)
   claim is_unchanged(@answer(id, name), before.answer(id, name))
 

@@ -29,7 +29,7 @@ spec fn Pass.is_at(self, before: Pass<K, I, V>) -> Bool {
 pub spec fn Pass.is_sound(self) -> Bool {
   opaque
 
-  @is_consistent() and @memory.has_run_stale(@runs(), none) and @has_visits(none)
+  @is_consistent() and @memory.has_run_marked(@runs(), none) and @has_visits(none)
 }
 
 spec fn Pass.is_consistent(self) -> Bool {
@@ -73,7 +73,7 @@ spec fn Draft.fits(self, memory: Memory<K, I, V>) -> Bool {
   memory.is_tree()
     and @is_tree(memory, @runs)
     and @has_revisions(memory)
-    and memory.has_run_stale(@runs, none)
+    and memory.has_run_marked(@runs, none)
     and @has_answers(memory)
 }
 
@@ -213,7 +213,7 @@ spec fn adds_only_new_slots<K: Key + Copy + Owned>(
 // Whether the running group has just called this child, which hasn't run yet.
 spec fn Pass.can_enter(self, id: GroupId) -> Bool {
   @is_consistent()
-    and @memory.has_run_stale(@runs(), id)
+    and @memory.has_run_marked(@runs(), id)
     and @has_visits(id)
     and times(@frame.children.calls, id) == 1
     and not @runs().has(id)
@@ -264,7 +264,7 @@ proof fn Pass.may_open(self, before: Pass<K, I, V>, group: GroupId) {
     @frame.above,
     before.frame.above.with_entry(before.frame.group, before.frame.run()),
   )
-  claim @is_consistent() and @memory.has_run_stale(@runs(), none)
+  claim @is_consistent() and @memory.has_run_marked(@runs(), none)
 
   prove every id: GroupId {
     if id != group { identical(@runs().get(id), before.runs().get(id)) }

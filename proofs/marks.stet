@@ -2,26 +2,25 @@
 
 part of positional
 
-spec fn Memory.is_stale(self, id: GroupId) -> Bool {
-  @groups.get(id.id) is some(group) and group.is_stale()
+spec fn Memory.contains_invalid(self, id: GroupId) -> Bool {
+  @groups.get(id.id) is some(group) and group.contains_invalid()
 }
 
-// Each child that a group called has run too if it's stale or must run, apart from one that's about
-// to.
-spec fn Memory.has_run_stale(self, runs: Runs<K>, next: GroupId?) -> Bool {
+// Each child that a group called has run too if it has a mark, apart from one that's about to.
+spec fn Memory.has_run_marked(self, runs: Runs<K>, next: GroupId?) -> Bool {
   every group: GroupId {
     every id: GroupId {
       if runs.get(group) is some(run)
           and times(run.children, id) > 0
-          and (@is_stale(id) or @must_run(id)) {
+          and (@contains_invalid(id) or @has_passed_up(id)) {
         runs.has(id) or id == next
       }
     }
   }
 }
 
-// Whether two memories differ only in which groups must run.
-spec fn Memory.keeps_all_but_must_run(self, before: Memory<K, I, V>) -> Bool {
+// Whether two memories differ only in which groups have passed an invalidation up.
+spec fn Memory.keeps_all_but_passed_up(self, before: Memory<K, I, V>) -> Bool {
   @root == before.root
     and identical(@values, before.values)
     and (every id: arena.Id {
@@ -30,8 +29,9 @@ spec fn Memory.keeps_all_but_must_run(self, before: Memory<K, I, V>) -> Bool {
     and every id: GroupId {
       if @groups.get(id.id) is some(group) {
         before.groups.get(id.id) is some(was)
-          and identical(group, Group { ..was, must_run: group.must_run })
-          and (group.must_run == was.must_run or (group.must_run and was.input is none))
+          and identical(group, Group { ..was, has_passed_up: group.has_passed_up })
+          and (group.has_passed_up == was.has_passed_up
+            or (group.has_passed_up and was.input is none))
       } else {
         not before.has(id)
       }
@@ -46,7 +46,7 @@ spec fn Memory.keeps_inputs(self, before: Memory<K, I, V>) -> Bool {
 }
 
 spec fn Memory.has_input_of(self, before: Memory<K, I, V>, id: GroupId) -> Bool {
-  identical(@input(id), before.input(id)) and @must_run(id) == before.must_run(id)
+  identical(@input(id), before.input(id)) and @has_passed_up(id) == before.has_passed_up(id)
 }
 
 // Whether the groups that are left are as invalid as they were, and have the same inputs.
@@ -71,24 +71,27 @@ spec fn Memory.clears_marks(self, before: Memory<K, I, V>, top: GroupId) -> Bool
 }
 
 // `shape` has the same tree as this memory.
-proof fn Memory.is_stale_above(self, shape: Memory<K, I, V>, id: GroupId, above: GroupId) {
+proof fn Memory.contains_invalid_above(self, shape: Memory<K, I, V>, id: GroupId, above: GroupId) {
   require @are_marks_linked(), @has_shape_of(shape), shape.has_parents()
-  require @is_stale(id), shape.is_inside(id, above)
+  require @contains_invalid(id), shape.is_inside(id, above)
   decreases birth(id)
-  claim @is_stale(above)
+  claim @contains_invalid(above)
 
-  if shape.parent(id) is some(parent) and parent != above { @is_stale_above(shape, parent, above) }
+  if shape.parent(id) is some(parent) and parent != above {
+    @contains_invalid_above(shape, parent, above)
+  }
 }
 
-// If a stale group is left, then so is its parent, which is stale too. So that ran, and called it.
-proof fn Memory.stale_has_run(self, before: Memory<K, I, V>, top: GroupId, id: GroupId) {
+// If a group that contains an invalid one is left, then so is its parent, which contains it too. So
+// that ran, and called it.
+proof fn Memory.runs_toward_invalid(self, before: Memory<K, I, V>, top: GroupId, id: GroupId) {
   require before.are_marks_linked(), before.has_parents(), @is_tree(), @stores_calls(before)
-  require before.has_run_stale(@last_pass.runs, none), @last_run(top) is not none
-  require @has(id), before.is_stale(id), before.is_within(id, top)
+  require before.has_run_marked(@last_pass.runs, none), @last_run(top) is not none
+  require @has(id), before.contains_invalid(id), before.is_within(id, top)
   decreases birth(id)
   claim @last_run(id) is not none
 
-  if id != top and before.parent(id) is some(parent) { @stale_has_run(before, top, parent) }
+  if id != top and before.parent(id) is some(parent) { @runs_toward_invalid(before, top, parent) }
 }
 
 proof fn Draft.runs_within_top(self, memory: Memory<K, I, V>, id: GroupId) {
@@ -109,7 +112,7 @@ proof fn Memory.ends_with_marks(self, before: Memory<K, I, V>, draft: Draft<K, I
       @last_run(id) is not none
     }
   } by {
-    @stale_has_run(before, draft.top, id)
+    @runs_toward_invalid(before, draft.top, id)
   }
 
   prove every id: GroupId {

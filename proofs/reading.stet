@@ -42,7 +42,7 @@ spec fn Memory.is_read_linked(self, id: GroupId, name: Text) -> Bool {
     @lists(parent, name, id)
       == (@has(parent)
         and @parent(id) == parent
-        and @is_marked_for(id, name)
+        and @depends_on(id, name)
         and @offer(id, name) is none)
   }
 }
@@ -140,30 +140,30 @@ proof fn Memory.stays_linked(self, before: Memory<K, I, V>) {
   claim @keeps_read_links(before)
 }
 
-// The marks on a group say exactly which names are read in it and answered from outside.
-proof fn Memory.marks_readers(self, id: GroupId, name: Text) {
+// A group depends on exactly the names that are read in it and answered from outside.
+proof fn Memory.depends_on_readers(self, id: GroupId, name: Text) {
   require @is_valid()
-  claim @is_marked_for(id, name) == @has_reader(id, name)
+  claim @depends_on(id, name) == @has_reader(id, name)
 
   prove every reader: GroupId {
-    if @has_read(reader, name) and @reaches(reader, id, name) { @is_marked_for(id, name) }
+    if @has_read(reader, name) and @reaches(reader, id, name) { @depends_on(id, name) }
   } by {
-    @marks_upward(reader, id, name)
+    @depends_upward(reader, id, name)
   }
 
-  if @is_marked_for(id, name) { @has_reader_below(id, id, name) }
+  if @depends_on(id, name) { @has_reader_below(id, id, name) }
 }
 
-proof fn Memory.marks_upward(self, id: GroupId, above: GroupId, name: Text) {
-  require @are_reads_linked(), @has_parents(), @is_marked_for(id, name), @reaches(id, above, name)
+proof fn Memory.depends_upward(self, id: GroupId, above: GroupId, name: Text) {
+  require @are_reads_linked(), @has_parents(), @depends_on(id, name), @reaches(id, above, name)
   decreases birth(id)
-  claim @is_marked_for(above, name)
+  claim @depends_on(above, name)
 
-  if id != above and @parent(id) is some(parent) { @marks_upward(parent, above, name) }
+  if id != above and @parent(id) is some(parent) { @depends_upward(parent, above, name) }
 }
 
 proof fn Memory.has_reader_below(self, id: GroupId, above: GroupId, name: Text) {
-  require @are_reads_linked(), @has_parents(), @is_marked_for(id, name), @reaches(id, above, name)
+  require @are_reads_linked(), @has_parents(), @depends_on(id, name), @reaches(id, above, name)
   decreases (1 << 56) - birth(id)
   claim @has_reader(above, name)
 

@@ -82,20 +82,20 @@ spec fn Scope.fits<I, K: Key + Copy + Owned, V: Owned>(
   memory.has_parents() and @has_found(memory) and @knows_changes(memory, none, group)
 }
 
-// The marks and the changed names together say whether anything in a child would read differently,
+// The reads and the changed names together say whether anything in a child would read differently,
 // unless `==` has a tolerance.
-pub proof fn Pass.marks_changes(self, child: GroupId) {
+pub proof fn Pass.knows_new_answers(self, child: GroupId) {
   require @is_valid()
   require every now: I? {
     every was: I? { may_differ(now, was) == (now != was) }
   }
 
-  claim if @memory.has(@current()) { @is_marked_as_changed(child) == @has_new_answer(child) }
+  claim if @memory.has(@current()) { @depends_on_change(child) == @has_new_answer(child) }
 
   prove every name: Text {
-    @memory.is_marked_for(child, name) == @memory.has_reader(child, name)
+    @memory.depends_on(child, name) == @memory.has_reader(child, name)
   } by {
-    @memory.marks_readers(child, name)
+    @memory.depends_on_readers(child, name)
   }
 }
 

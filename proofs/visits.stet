@@ -105,7 +105,7 @@ spec fn Memory.may_skip(
   opaque
 
   every name: Text {
-    if @is_marked_for(child, name) {
+    if @depends_on(child, name) {
       is_unchanged(@answer_in(top, visit, name), @answer(group, name))
     }
   }
@@ -198,7 +198,8 @@ spec fn Pass.keeps_visits(self, before: Pass<K, I, V>) -> Bool {
 
 proof fn Pass.may_skip(self, child: GroupId) {
   require @can_enter(child)
-  require @memory.groups.get(child.id) is some(stored) and stored.can_keep(@scope.changed)
+  require @memory.groups.get(child.id) is some(stored)
+    and not stored.has_reason_to_run(@scope.changed)
   claim @is_sound()
 
   prove @memory.has(@frame.group)
