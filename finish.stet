@@ -23,6 +23,7 @@ pub data Report<K: Key + Copy + Owned, V: Owned> {
 }
 
 fn Memory.finish(edit self, top: GroupId, take draft: Draft<K, I, V>) -> Report<K, V> {
+  proved require draft.lists_passed_up(self)
   spec before = old self
   spec whole = old draft
   spec fits = whole.fits(before) and whole.top == top
@@ -32,7 +33,7 @@ fn Memory.finish(edit self, top: GroupId, take draft: Draft<K, I, V>) -> Report<
   claim if fits { @is_tree() and @keeps_read_links(before) }
   claim if fits and before.is_valid() { @keeps_promises(before, top, result) }
 
-  @clear_marks(top)
+  @clear_marks(top, draft.passed_up)
   proof @stays_linked(before)
 
   // The new ids were predicted from the arenas as they were, so nothing can be removed before this.
@@ -45,11 +46,13 @@ fn Memory.finish(edit self, top: GroupId, take draft: Draft<K, I, V>) -> Report<
   var removed = Removed<K, V> { base: proof_only(@values) }, changes = List<Change<K>>()
   @revise_all(take draft.revisions, edit removed, edit changes, proof_only(plan))
   prove every id: GroupId {
-    if @has(id) and before.has(id) { @has_input_of(before, id) }
+    if @has(id) and before.has(id) { identical(@input(id), before.input(id)) }
   }
 
+  prove @clears_passed_up(before, whole.passed_up)
   prove if fits {
-    every entry in whole.inputs { whole.runs.has(entry.0) }
+    (every entry in whole.inputs { whole.runs.has(entry.0) })
+      and every id in whole.passed_up { whole.runs.has(id) }
   } by {
     unfold whole.fits(before)
   }
@@ -136,12 +139,14 @@ fn Memory.store_inputs(
   take inputs: List<(GroupId, I?, Offer<I>?)>,
   edit changes: List<Change<K>>,
 ) {
+  proved require every entry in inputs { not @has_passed_up(entry.0) }
   claim @keeps_links(old self) and @has_shape_of(old self) and identical(@values, old @values)
+  claim @keeps_passed_up(old self)
   claim every id: GroupId { @is_invalid(id) == (old self).is_invalid(id) }
   claim @keeps_read_links(old self) and @keeps_own_reads(old self)
   claim @has_offers_from(old self, old inputs)
   claim every id: GroupId {
-    @has_input_of(old self, id) or any entry in old inputs { entry.0 == id }
+    identical(@input(id), (old self).input(id)) or any entry in old inputs { entry.0 == id }
   }
 
   for at, (id, input, offer) in take inputs {
@@ -150,7 +155,6 @@ fn Memory.store_inputs(
     spec was = self
     edit group = @group(id)
     if group.input != input or is_new_offer(group.offer, offer) { changes.push(:updated(id)) }
-    group.has_passed_up = false
     group.input = input
     last = replace(edit group.offer, offer)
 

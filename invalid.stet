@@ -2,6 +2,24 @@
 
 part of positional
 
+// What invalidations have left on a group. Only `Memory.invalidate` sets these, and only
+// `Memory.clear_marks` clears them, once a pass has run the group.
+type Marks {
+  // The group took an invalidation, since it has an input or is the root. It can be rerun alone.
+  is_invalid: Bool = false,
+  // The group has no input, so it passed an invalidation up to its parent.
+  has_passed_up: Bool = false,
+  // The children that are invalid, or have an invalid group inside them. A rerun of one takes it
+  // out, though this group hasn't run.
+  toward_invalid: SnugSet<GroupId> = SnugSet.new(),
+}
+
+// Whether the group is invalid, or has an invalid one inside it.
+fn Marks.contains_invalid(self) -> Bool { @is_invalid or not @toward_invalid.is_empty() }
+
+// A group with any mark is neither skipped nor kept.
+fn Marks.has_any(self) -> Bool { @contains_invalid() or @has_passed_up }
+
 // Says that a group has to run again, even if its input is unchanged. Returns false if it has
 // vanished.
 //
@@ -15,7 +33,7 @@ pub fn Memory.invalidate(edit self, group: GroupId) -> ignorable Bool {
 
   if not @has(group) { return false }
   var current = @pass_up(group)
-  @group(current).is_invalid = true
+  @group(current).marks.is_invalid = true
   while @parent(current) is some(parent) {
     invariant if (old self).is_valid() { @can_rerun_invalid_groups() }
     invariant if (old self).are_marks_linked() {
@@ -23,7 +41,7 @@ pub fn Memory.invalidate(edit self, group: GroupId) -> ignorable Bool {
     }
 
     // If the parent knew already, so do all the groups above it.
-    if not @group(parent).toward_invalid.add(current) { break }
+    if not @group(parent).marks.toward_invalid.add(current) { break }
     current = parent
   }
 
@@ -33,7 +51,7 @@ pub fn Memory.invalidate(edit self, group: GroupId) -> ignorable Bool {
 
 // Returns the group that takes this one's invalidation, and marks those on the way to it.
 fn Memory.pass_up(edit self, group: GroupId) -> GroupId {
-  claim @keeps_all_but_passed_up(old self)
+  claim @keeps_all_but_passed_up(old self) and @only_adds_marks(old self)
   claim if (old self).is_tree() { @is_tree() }
   claim if (old self).input(group) is not none { result == group }
   claim if (old self).has_parents() {
@@ -53,7 +71,7 @@ fn Memory.pass_up(edit self, group: GroupId) -> GroupId {
         }
     }
 
-    @group(current).has_passed_up = true
+    @group(current).marks.has_passed_up = true
     current = parent
   }
 
@@ -92,10 +110,10 @@ pub fn Memory.invalid_groups(self) -> List<GroupId> {
   var found = List<GroupId>(), pending: List<GroupId> = [@root]
   while pending.pop() is some(id) {
     group = @group(id)
-    if group.is_invalid {
+    if group.marks.is_invalid {
       found.push(id)
     } else {
-      for child in group.toward_invalid.items { pending.push(child) }
+      for child in group.marks.toward_invalid.items { pending.push(child) }
     }
   }
 
@@ -103,16 +121,30 @@ pub fn Memory.invalid_groups(self) -> List<GroupId> {
   found
 }
 
-// Whether this group or one inside it is invalid.
-fn Group.contains_invalid(self) -> Bool { @is_invalid or not @toward_invalid.is_empty() }
-
-// Called once `top` has run. No group with a mark is skipped, so each one in it has run too, or is
-// about to vanish.
-fn Memory.clear_marks(edit self, top: GroupId) {
+// Called once `top` has run. `passed_up` has the groups that ran and had that mark, since no other
+// mark leads to them.
+fn Memory.clear_marks(edit self, top: GroupId, passed_up: [GroupId]) {
   claim @keeps_links(old self) and @has_shape_of(old self) and identical(@values, old @values)
   claim @keeps_inputs(old self) and @has_reads_of(old self)
   claim every id: arena.Id { @groups.turn(id) == (old @groups).turn(id) }
-  claim if (old self).is_valid() { @clears_marks(old self, top) }
+  claim if (old self).is_valid() { @clears_invalid(old self, top) }
+  claim @clears_passed_up(old self, passed_up)
+
+  @clear_invalid(top)
+  spec between = self
+  for at, id in passed_up {
+    invariant @keeps_all_but_passed_up(between) and @clears_passed_up(between, passed_up[..at])
+
+    @group(id).marks.has_passed_up = false
+  }
+}
+
+// No group with a mark is skipped, so each invalid one in `top` has run too, or is about to vanish.
+fn Memory.clear_invalid(edit self, top: GroupId) {
+  claim @keeps_links(old self) and @has_shape_of(old self) and identical(@values, old @values)
+  claim @keeps_inputs(old self) and @keeps_passed_up(old self) and @has_reads_of(old self)
+  claim every id: arena.Id { @groups.turn(id) == (old @groups).turn(id) }
+  claim if (old self).is_valid() { @clears_invalid(old self, top) }
 
   var pending: List<GroupId> = [top]
   while pending.pop() is some(id) {
@@ -131,9 +163,9 @@ fn Memory.clear_marks(edit self, top: GroupId) {
         }
     }
 
-    edit group = @group(id)
-    group.is_invalid = false
-    pending.append(replace(edit group.toward_invalid, SnugSet.new()).items.keys())
+    edit marks = @group(id).marks
+    marks.is_invalid = false
+    pending.append(replace(edit marks.toward_invalid, SnugSet.new()).items.keys())
   }
 
   prove every id: GroupId {
@@ -144,11 +176,11 @@ fn Memory.clear_marks(edit self, top: GroupId) {
 
   // A group above may have contained no invalid group but those.
   var current = top
-  while not @group(current).contains_invalid() and @parent(current) is some(parent) {
+  while not @group(current).marks.contains_invalid() and @parent(current) is some(parent) {
     invariant @keeps_links(old self)
-    invariant if (old self).is_valid() { @clears_marks(old self, top) }
+    invariant if (old self).is_valid() { @clears_invalid(old self, top) }
 
-    if not @group(parent).toward_invalid.remove(current) { break }
+    if not @group(parent).marks.toward_invalid.remove(current) { break }
     current = parent
   }
 }
@@ -162,7 +194,7 @@ pub spec fn Memory.are_marks_linked(self) -> Bool {
 spec fn Memory.are_marks_downward(self) -> Bool {
   every parent: GroupId {
     every id: GroupId {
-      if @groups.get(parent.id) is some(above) and above.toward_invalid.has(id) {
+      if @groups.get(parent.id) is some(above) and above.marks.toward_invalid.has(id) {
         @groups.future_position(id.id) is none and if @has(id) { @parent(id) == parent }
       }
     }
@@ -175,22 +207,22 @@ pub spec fn Memory.keeps_links(self, before: Memory<K, I, V>) -> Bool {
 
 spec fn Memory.is_linked(self, id: GroupId) -> Bool {
   if @groups.get(id.id) is some(group)
-      and group.contains_invalid()
+      and group.marks.contains_invalid()
       and group.parent is some(parent) {
     @groups.future_position(parent.id) is none
-      and if @groups.get(parent.id) is some(above) { above.toward_invalid.has(id) }
+      and if @groups.get(parent.id) is some(above) { above.marks.toward_invalid.has(id) }
   }
 }
 
 pub spec fn Memory.is_invalid(self, id: GroupId) -> Bool {
-  @groups.get(id.id) is some(group) and group.is_invalid
+  @groups.get(id.id) is some(group) and group.marks.is_invalid
 }
 
 // `path` goes up from an invalid group, through any number of its ancestors.
 pub proof fn Memory.never_skips_over_invalid(self, path: [GroupId], input: I, changed: Set<Text>) {
   require @are_marks_linked(), path.size > 0, @is_invalid(path[0])
   require every at in 1..path.size { @parent(path[at - 1]) == path[at] and @has(path[at]) }
-  claim @groups.get(path[path.size - 1].id) is some(top) and top.contains_invalid()
+  claim @groups.get(path[path.size - 1].id) is some(top) and top.marks.contains_invalid()
   claim not @can_skip(path[path.size - 1], input, changed)
 
   if path.size > 1 {

@@ -11,6 +11,7 @@ pub unique type Pass<K: Key + Copy + Owned, I: Equal + Copy + Owned, V: Owned> {
   scope: Scope<I>,
   visits: ProofOnly<Visits<I>>,
 }
+  claim @draft.lists_passed_up(@memory)
   claim every pub method { @follows(old self) }
 
 // A group that's running.
@@ -34,6 +35,8 @@ type Draft<K: Key + Copy + Owned, I: Equal + Copy + Owned, V: Owned> {
   // What each older group ran with. An input or an offer that's equal to the stored one replaces it
   // too, since a body may tell them apart, as it can two Sets in different orders.
   inputs: List<(GroupId, I?, Offer<I>?)> = [],
+  // The groups that ran, and were marked as having passed an invalidation up.
+  passed_up: List<GroupId> = [],
   // The names that each group read, unless they're those that it read before.
   reads: List<(GroupId, Set<Text>)> = [],
   revisions: List<Revision<K>> = [],
@@ -452,8 +455,12 @@ fn Pass.leave(
   if @memory.groups.future_position(group.id) is some(position) {
     @draft.new_groups[position].input = input
     @draft.new_groups[position].offer = offer
-  } else if input is not none or offer is not none or not @memory.group(group).is_plain() {
-    @draft.inputs.push((group, input, offer))
+  } else {
+    stored = @memory.group(group)
+    if stored.marks.has_passed_up { @draft.passed_up.push(group) }
+    if input is not none or offer is not none or not stored.is_plain() {
+      @draft.inputs.push((group, input, offer))
+    }
   }
 
   @draft.close(@memory, replace(edit @frame, outer))
@@ -490,6 +497,7 @@ fn Draft.close(edit self, memory: Memory<K, I, V>, take frame: Frame<K>) {
 }
 
 fn Pass.into_draft(take self) -> Draft<K, I, V> {
+  claim result.lists_passed_up(@memory)
   claim if @is_sound() and @frame.above.is_empty() and @frame.group == @draft.top {
     result.fits(@memory)
   }

@@ -72,14 +72,10 @@ type Group<K: Key + Copy + Owned, I: Equal + Copy + Owned> {
   children: List<Child<K>> = [],
   // An unkeyed call whose `make` failed has no slot.
   slots: List<Call<K, Slot?>> = [],
-  is_invalid: Bool = false,
-  // The group has no input, so it passed an invalidation up to its parent, and hasn't run since.
-  has_passed_up: Bool = false,
-  // The children that are invalid, or have an invalid group inside them.
-  toward_invalid: SnugSet<GroupId> = SnugSet.new(),
+  marks: Marks = Marks {},
   reads: Box<Reads>? = none,
 }
-  claim if @has_passed_up { @input is none }
+  claim if @marks.has_passed_up { @input is none }
 
 type Remembered<V: Owned> { owner: GroupId, value: V }
 
@@ -201,8 +197,8 @@ pub fn Memory.children(self, group: GroupId) -> [Child<K>] {
   found.children
 }
 
-// Whether there's nothing to store when the group runs without an input or an offer.
-fn Group.is_plain(self) -> Bool { @input is none and @offer is none and not @has_passed_up }
+// Whether the group has neither an input nor an offer.
+fn Group.is_plain(self) -> Bool { @input is none and @offer is none }
 
 // `changed` has the names whose answers are different for the group in this pass.
 fn Memory.can_skip(self, group: GroupId, input: I, changed: Set<Text>) -> Bool {
@@ -212,7 +208,7 @@ fn Memory.can_skip(self, group: GroupId, input: I, changed: Set<Text>) -> Bool {
 
 // Whether the group has to run whatever its input is, so that it can't be skipped or kept.
 fn Group.has_reason_to_run(self, changed: Set<Text>) -> Bool {
-  @contains_invalid() or @has_passed_up or (@reads is some(reads) and reads.has_any(changed))
+  @marks.has_any() or (@reads is some(reads) and reads.has_any(changed))
 }
 
 fn Memory.group(self, group: GroupId) -> edit Group<K, I> {

@@ -249,7 +249,7 @@ spec fn Memory.passes_up(self, group: GroupId, id: GroupId) -> Bool {
 }
 
 pub spec fn Memory.has_passed_up(self, id: GroupId) -> Bool {
-  @groups.get(id.id) is some(group) and group.has_passed_up
+  @groups.get(id.id) is some(group) and group.marks.has_passed_up
 }
 
 // Whether each group that passed an invalidation up has run or vanished, or else is still marked so
@@ -415,14 +415,16 @@ pub spec fn Pass.last_children(self) -> [Child<K>] { @memory.children(@current()
 pub spec fn Pass.is_up_to_date(self, group: GroupId, input: I) -> Bool {
   @memory.groups.get(group.id) is some(stored)
     and stored.input == input
-    and not stored.is_invalid
-    and stored.toward_invalid.items.size == 0
+    and not stored.marks.is_invalid
+    and stored.marks.toward_invalid.items.size == 0
 }
 
 // Whether a group is marked as invalid, as containing one that is, or as having passed that up.
 pub spec fn Pass.has_mark(self, group: GroupId) -> Bool {
   @memory.groups.get(group.id) is some(stored)
-    and (stored.is_invalid or stored.toward_invalid.items.size > 0 or stored.has_passed_up)
+    and (stored.marks.is_invalid
+      or stored.marks.toward_invalid.items.size > 0
+      or stored.marks.has_passed_up)
 }
 
 // Whether a group depends on a name that the pass counts as changed.

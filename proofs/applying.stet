@@ -18,7 +18,7 @@ spec fn Memory.has_new_groups(self, before: Memory<K, I, V>, groups: [NewGroup<I
         and group.parent == new.parent
         and group.children.is_empty()
         and group.slots.is_empty()
-        and not group.contains_invalid()
+        and not group.marks.has_any()
         and group.reads is none
         and identical(group.offer, new.offer)
     } else {

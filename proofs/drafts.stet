@@ -103,7 +103,7 @@ spec fn Draft.owner(self, memory: Memory<K, I, V>, slot: Slot) -> GroupId? {
 }
 
 // The groups that ran form a tree under `top`, which holds all that's new. Each new value knows
-// when its owner was opened, and no other group gets a new input.
+// when its owner was opened, and no other group gets a new input or loses a mark.
 spec fn Draft.is_tree(self, memory: Memory<K, I, V>, runs: Runs<K>) -> Bool {
   runs.has(@top)
     and memory.has(@top)
@@ -111,7 +111,8 @@ spec fn Draft.is_tree(self, memory: Memory<K, I, V>, runs: Runs<K>) -> Bool {
     and @calls_are_own(memory, runs)
     and @additions_are_called(memory, runs)
     and (every new in @new_values { runs.get(new.remembered.owner)?.order == new.order })
-    and every entry in @inputs { runs.has(entry.0) }
+    and (every entry in @inputs { runs.has(entry.0) })
+    and every id in @passed_up { runs.has(id) }
 }
 
 // Each group that ran, but for the top one, was called by its parent.
@@ -323,6 +324,7 @@ proof fn Pass.may_close(self, before: Pass<K, I, V>) {
   require @draft.new_groups.size == before.draft.new_groups.size
   require every at, new in @draft.new_groups { new.parent == before.draft.new_groups[at].parent }
   require @draft.has_revisions(@memory), every entry in @draft.inputs { before.runs().has(entry.0) }
+  require every id in @draft.passed_up { before.runs().has(id) }
   claim @is_consistent() and every id: GroupId { identical(@runs().get(id), before.runs().get(id)) }
 
   unfold before.is_consistent()

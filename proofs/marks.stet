@@ -3,7 +3,7 @@
 part of positional
 
 spec fn Memory.contains_invalid(self, id: GroupId) -> Bool {
-  @groups.get(id.id) is some(group) and group.contains_invalid()
+  @groups.get(id.id) is some(group) and group.marks.contains_invalid()
 }
 
 // Each child that a group called has run too if it has a mark, apart from one that's about to.
@@ -29,30 +29,52 @@ spec fn Memory.keeps_all_but_passed_up(self, before: Memory<K, I, V>) -> Bool {
     and every id: GroupId {
       if @groups.get(id.id) is some(group) {
         before.groups.get(id.id) is some(was)
-          and identical(group, Group { ..was, has_passed_up: group.has_passed_up })
-          and (group.has_passed_up == was.has_passed_up
-            or (group.has_passed_up and was.input is none))
+          and identical(group, Group { ..was, marks: group.marks })
+          and identical(group.marks, Marks {
+            ..was.marks,
+            has_passed_up: group.marks.has_passed_up,
+          })
       } else {
         not before.has(id)
       }
     }
 }
 
-// Whether the groups that are left have the inputs that they had, and must run if they had to.
+// Whether the groups that are left have the inputs that they had.
 spec fn Memory.keeps_inputs(self, before: Memory<K, I, V>) -> Bool {
   every id: GroupId {
-    if @has(id) { @has_input_of(before, id) }
+    if @has(id) { identical(@input(id), before.input(id)) }
   }
 }
 
-spec fn Memory.has_input_of(self, before: Memory<K, I, V>, id: GroupId) -> Bool {
-  identical(@input(id), before.input(id)) and @has_passed_up(id) == before.has_passed_up(id)
+// Whether the groups that are left have passed an invalidation up just if they had.
+spec fn Memory.keeps_passed_up(self, before: Memory<K, I, V>) -> Bool {
+  every id: GroupId {
+    if @has(id) { @has_passed_up(id) == before.has_passed_up(id) }
+  }
+}
+
+// The same, but that these groups have lost that mark.
+spec fn Memory.clears_passed_up(self, before: Memory<K, I, V>, cleared: [GroupId]) -> Bool {
+  every id: GroupId {
+    if @has(id) {
+      @has_passed_up(id) == (before.has_passed_up(id) and not cleared.has(id))
+    }
+  }
+}
+
+// Whether no group will be given an input while it's marked as having passed an invalidation up.
+spec fn Draft.lists_passed_up(self, memory: Memory<K, I, V>) -> Bool {
+  every entry in @inputs {
+    if memory.has_passed_up(entry.0) { @passed_up.has(entry.0) }
+  }
 }
 
 // Whether the groups that are left are as invalid as they were, and have the same inputs.
 spec fn Memory.keeps_marks(self, before: Memory<K, I, V>) -> Bool {
   @keeps_links(before)
     and @keeps_inputs(before)
+    and @keeps_passed_up(before)
     and @keeps_read_links(before)
     and @keeps_own_reads(before)
     and @keeps_offers(before)
@@ -62,7 +84,7 @@ spec fn Memory.keeps_marks(self, before: Memory<K, I, V>) -> Bool {
 }
 
 // Whether the groups that are invalid are those that were, outside `top`.
-spec fn Memory.clears_marks(self, before: Memory<K, I, V>, top: GroupId) -> Bool {
+spec fn Memory.clears_invalid(self, before: Memory<K, I, V>, top: GroupId) -> Bool {
   every id: GroupId {
     if @has(id) {
       @is_invalid(id) == (before.is_invalid(id) and not before.is_within(id, top))
@@ -104,7 +126,7 @@ proof fn Draft.runs_within_top(self, memory: Memory<K, I, V>, id: GroupId) {
 
 proof fn Memory.ends_with_marks(self, before: Memory<K, I, V>, draft: Draft<K, I, V>) {
   require draft.fits(before), before.are_marks_linked(), identical(@last_pass.runs, draft.runs)
-  require @is_tree(), @stores_calls(before), @clears_marks(before, draft.top)
+  require @is_tree(), @stores_calls(before), @clears_invalid(before, draft.top)
   claim @runs_invalid_groups(before, draft.top)
 
   prove every id: GroupId {
