@@ -51,7 +51,7 @@ fn Memory.finish(edit self, top: GroupId, take draft: Draft<K, I, V>) -> Report<
 
   prove @clears_passed_up(before, whole.passed_up)
   prove if fits {
-    (every entry in whole.inputs { whole.runs.has(entry.0) })
+    (every entry in whole.reopened { whole.runs.has(entry.group) })
       and every id in whole.passed_up { whole.runs.has(id) }
   } by {
     unfold whole.fits(before)
@@ -62,7 +62,7 @@ fn Memory.finish(edit self, top: GroupId, take draft: Draft<K, I, V>) -> Report<
   // This halfway step keeps the proof of the same fact below quick.
   prove if fits { @keeps_read_links(before) }
   spec revised = self
-  @store_inputs(take draft.inputs, edit changes)
+  @store_openings(take draft.reopened, edit changes)
   @store_reads(take draft.reads)
   prove if fits {
     @stores_offers(before, whole.visits) and @stores_reads(before, whole.visits)
@@ -99,11 +99,7 @@ fn Memory.add_groups(edit self, take groups: List<NewGroup<I>>) {
   for at, group in take groups {
     invariant every id: arena.Id { @groups.turn(id) == max((old @groups).turn(id) - at, -1) }
 
-    _ = @groups.add(Group {
-      parent: group.parent,
-      input: take group.input,
-      offer: take group.offer,
-    })
+    _ = @groups.add(Group { parent: group.parent, opening: take group.opening })
   }
 }
 
@@ -134,41 +130,41 @@ fn Memory.store_values(edit self, take made: List<NewValue<V>>, take edited: Map
   }
 }
 
-fn Memory.store_inputs(
+fn Memory.store_openings(
   edit self,
-  take inputs: List<(GroupId, I?, Offer<I>?)>,
+  take reopened: List<Reopened<I>>,
   edit changes: List<Change<K>>,
 ) {
-  proved require every entry in inputs { not @has_passed_up(entry.0) }
+  proved require every entry in reopened { not @has_passed_up(entry.group) }
   claim @keeps_links(old self) and @has_shape_of(old self) and identical(@values, old @values)
   claim @keeps_passed_up(old self)
   claim every id: GroupId { @is_invalid(id) == (old self).is_invalid(id) }
   claim @keeps_read_links(old self) and @keeps_own_reads(old self)
-  claim @has_offers_from(old self, old inputs)
+  claim @has_offers_from(old self, old reopened)
   claim every id: GroupId {
-    identical(@input(id), (old self).input(id)) or any entry in old inputs { entry.0 == id }
+    identical(@input(id), (old self).input(id)) or any entry in old reopened { entry.group == id }
   }
 
-  for at, (id, input, offer) in take inputs {
-    invariant @has_offers_from(old self, (old inputs)[..at])
+  for at, next in take reopened {
+    invariant @has_offers_from(old self, (old reopened)[..at])
 
     spec was = self
-    edit group = @group(id)
-    if group.input != input or is_new_offer(group.offer, offer) { changes.push(:updated(id)) }
-    group.input = input
-    last = replace(edit group.offer, offer)
+    id = next.group
+    edit stored = @group(id).opening
+    if next.opening.updates(stored) { changes.push(:updated(id)) }
+    offered = offered_name(stored.offer(), next.opening.offer())
+    stored = take next.opening
 
     // Only this group's link can be wrong, and only under the name that it offers.
     prove if was.are_reads_linked() {
       @are_reads_downward() and every other: GroupId {
         every name: Text {
-          @is_read_linked(other, name)
-            or (other == id and (last?.name == name or offer?.name == name))
+          @is_read_linked(other, name) or (other == id and offered == name)
         }
       }
     }
 
-    if offered_name(last, offer) is some(name) { @relink(id, name) }
+    if offered is some(name) { @relink(id, name) }
     prove @keeps_read_links(was)
   }
 }

@@ -34,11 +34,11 @@ type Draft<K: Key + Copy + Owned, I: Equal + Copy + Owned, V: Owned> {
   edited_values: Map<Slot, V> = Map(),
   // What each older group ran with. An input or an offer that's equal to the stored one replaces it
   // too, since a body may tell them apart, as it can two Sets in different orders.
-  inputs: List<(GroupId, I?, Offer<I>?)> = [],
+  reopened: List<Reopened<I>> = [],
   // The groups that ran, and were marked as having passed an invalidation up.
   passed_up: List<GroupId> = [],
   // The names that each group read, unless they're those that it read before.
-  reads: List<(GroupId, Set<Text>)> = [],
+  reads: List<NamesRead> = [],
   revisions: List<Revision<K>> = [],
   // The group that the pass began in, and the groups that have run to their end or failed.
   top: ProofOnly<GroupId>,
@@ -47,11 +47,11 @@ type Draft<K: Key + Copy + Owned, I: Equal + Copy + Owned, V: Owned> {
   visits: ProofOnly<Visits<I>> = proof_only(SpecMap()),
 }
 
-type NewGroup<I: Equal + Copy + Owned> {
-  parent: GroupId,
-  input: I? = none,
-  offer: Offer<I>? = none,
-}
+type NewGroup<I: Equal + Copy + Owned> { parent: GroupId, opening: Opening<I> = :ordinary(none) }
+
+type Reopened<I: Equal + Copy + Owned> { group: GroupId, opening: Opening<I> }
+
+type NamesRead { group: GroupId, names: Set<Text> }
 
 type NewValue<V: Owned> {
   // How many groups were opened before its owner.
@@ -74,7 +74,7 @@ pub fn Pass.current(self) -> GroupId { @frame.group }
 pub fn Pass.group<K, I, V, E>(edit self, name: Str, body: fn(edit Pass<K, I, V>) fails E) fails E {
   claim @has_called_child(old self, name, none)
 
-  @enter(@unkeyed_child(name), none, none, body)
+  @enter(@unkeyed_child(name), :ordinary(none), body)
 }
 
 // Runs `body` in a child group that follows its key wherever that moves among its siblings.
@@ -86,7 +86,7 @@ pub fn Pass.keyed<K, I, V, E>(edit self, name: Str, key: K, body: fn(edit Pass<K
     @has_called_child(old self, name, key)
   }
 
-  @enter(@keyed_child(name, key), none, none, body)
+  @enter(@keyed_child(name, key), :ordinary(none), body)
 }
 
 // Like `group`, but skips `body` if the input is equal to the last one, and nothing in the group is
@@ -97,7 +97,7 @@ pub fn Pass.memo<K, I, V, E>(edit self, name: Str, input: I, body: fn(edit Pass<
   claim @has_called_child(old self, name, none)
 
   group = @unkeyed_child(name)
-  if not @can_skip(group, input) { @enter(group, input, none, body) }
+  if not @can_skip(group, input) { @enter(group, :ordinary(input), body) }
 }
 
 // A group that follows its key as `keyed` does, and is skipped as `memo` is.
@@ -115,7 +115,7 @@ pub fn Pass.keyed_memo<K, I, V, E>(
   }
 
   group = @keyed_child(name, key)
-  if not @can_skip(group, input) { @enter(group, input, none, body) }
+  if not @can_skip(group, input) { @enter(group, :ordinary(input), body) }
 }
 
 // Leaves a keyed child as it was, without running it, and puts it here among its siblings. This
@@ -173,7 +173,8 @@ pub fn Pass.provide<K, I, V, E>(
   claim @has_called_child(old self, name, none)
 
   group = @unkeyed_child(name)
-  @enter(group, none, next_offer(@memory.groups.get(group.id)?.offer, name, value), body)
+  offer = next_offer(@memory.groups.get(group.id)?.opening.offer(), name, value)
+  @enter(group, :provider(offer), body)
 }
 
 // Returns a copy of the value of the nearest provider of this name, or none if there isn't one. The
@@ -322,7 +323,7 @@ fn Pass.add_child(edit self, name: Str, take key: K?) -> GroupId {
   @frame.children.add(Call { name, key, id })
   proof if (old self).is_sound() { @may_add_child(old self, id) }
   prove if (old self).is_sound() {
-    @memory.will_store_offers(@visits, @draft.runs, @draft.inputs, @draft.new_groups)
+    @memory.will_store_offers(@visits, @draft.runs, @draft.reopened, @draft.new_groups)
   }
 
   id
@@ -387,31 +388,29 @@ fn Pass.remembered(self, slot: Slot) -> read Remembered<V>? {
   @draft.new_values.get(position)?.remembered
 }
 
-// A body that fails ends its group there, since a caller may catch the failure and carry on. The
-// group then has no input, or the next pass would skip it as if it had succeeded. It keeps its
-// offer, which the groups that it reached may have read.
+// A body that fails ends its group there, since a caller may catch the failure and carry on.
 fn Pass.enter<K, I, V, E>(
   edit self,
   group: GroupId,
-  take input: I?,
-  take offer: Offer<I>?,
+  take opening: Opening<I>,
   body: fn(edit Pass<K, I, V>) fails E,
 ) fails E {
-  proved require knows_change(@memory.whole_offer(group), offer)
+  proved require knows_change(@memory.whole_offer(group), opening.offer())
   claim @is_at(old self) and if (old self).can_enter(group) { @is_sound() }
   claim identical(@frame, old @frame)
   claim if (old self).can_enter(group) { @keeps_visits(old self) }
 
-  (outer, hidden) = @open(group, offer)
+  spec offer = opening.offer()
+  (outer, hidden) = @open(group, opening.offer())
   spec opened = self
   body(edit self) catch reason {
     proof if (old self).can_enter(group) { @may_resume(opened, outer, hidden, offer) }
-    @leave(outer, hidden, none, offer)
+    @leave(outer, hidden, opening.after_failure())
     fail reason
   }
 
   proof if (old self).can_enter(group) { @may_resume(opened, outer, hidden, offer) }
-  @leave(outer, hidden, input, offer)
+  @leave(outer, hidden, opening)
 }
 
 // Returns the frame that was running, and what the group hides of that one's scope.
@@ -437,14 +436,8 @@ fn Pass.open(edit self, group: GroupId, offer: Offer<I>?) -> (Frame<K>, Hidden<I
   (outer, hidden)
 }
 
-fn Pass.leave(
-  edit self,
-  take outer: Frame<K>,
-  take hidden: Hidden<I>?,
-  take input: I?,
-  take offer: Offer<I>?,
-) {
-  spec resumes = (old self).can_resume(old outer, old hidden, old offer)
+fn Pass.leave(edit self, take outer: Frame<K>, take hidden: Hidden<I>?, take opening: Opening<I>) {
+  spec resumes = (old self).can_resume(old outer, old hidden, (old opening).offer())
   claim identical(@draft.runs, (old @draft).runs.with_entry((old @frame).group, (old @frame).run()))
   claim (old @scope).returns_to(old hidden, @scope)
   claim if resumes { @is_sound() }
@@ -453,20 +446,19 @@ fn Pass.leave(
   group = @frame.group
   prove if resumes { @memory.has(group) or @draft.adds_group(@memory, group) }
   if @memory.groups.future_position(group.id) is some(position) {
-    @draft.new_groups[position].input = input
-    @draft.new_groups[position].offer = offer
+    @draft.new_groups[position].opening = opening
   } else {
     stored = @memory.group(group)
     if stored.marks.has_passed_up { @draft.passed_up.push(group) }
-    if input is not none or offer is not none or not stored.is_plain() {
-      @draft.inputs.push((group, input, offer))
+    if not opening.is_plain() or not stored.opening.is_plain() {
+      @draft.reopened.push(Reopened { group, opening })
     }
   }
 
   @draft.close(@memory, replace(edit @frame, outer))
   proof if resumes { @may_close(old self) }
   prove if resumes {
-    @memory.will_store_offers(@visits, @draft.runs, @draft.inputs, @draft.new_groups)
+    @memory.will_store_offers(@visits, @draft.runs, @draft.reopened, @draft.new_groups)
   }
 
   prove if resumes { @scope.fits(@memory, @frame.group) }
@@ -491,7 +483,7 @@ fn Draft.close(edit self, memory: Memory<K, I, V>, take frame: Frame<K>) {
 
   @runs = proof_only(@runs.with_entry(frame.group, frame.run()))
   Frame { group, order, children, slots, reads, .. } = take frame
-  if not memory.has_same_reads(group, reads) { @reads.push((group, reads)) }
+  if not memory.has_same_reads(group, reads) { @reads.push(NamesRead { group, names: reads }) }
   revision = Revision { group, order, children: children.finish(), slots: slots.finish() }
   if revision.children is not none or revision.slots is not none { @revisions.push(revision) }
 }
@@ -514,7 +506,9 @@ fn Pass.into_draft(take self) -> Draft<K, I, V> {
     draft.has_answers(before.memory)
   } by {
     prove before.memory.has(draft.top)
-    prove before.memory.will_store_offers(draft.visits, draft.runs, draft.inputs, draft.new_groups)
+    prove before.memory.will_store_offers(
+      draft.visits, draft.runs, draft.reopened, draft.new_groups,
+    )
   }
 
   draft

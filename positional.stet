@@ -11,6 +11,7 @@ part pass
 part finish
 part revise
 part invalid
+part opening
 part provided
 part reads
 part rules
@@ -65,17 +66,15 @@ Abandoned<V, E: Shown> is Shown {
 
 type Group<K: Key + Copy + Owned, I: Equal + Copy + Owned> {
   parent: GroupId?,
-  // What the group last ran to its end with. One that has no input is never skipped.
-  input: I? = none,
-  // What the group last provided. One that has an offer has no input.
-  offer: Offer<I>? = none,
+  // What the group was last opened with, less its input if its body failed.
+  opening: Opening<I> = :ordinary(none),
   children: List<Child<K>> = [],
   // An unkeyed call whose `make` failed has no slot.
   slots: List<Call<K, Slot?>> = [],
   marks: Marks = Marks {},
   reads: Box<Reads>? = none,
 }
-  claim if @marks.has_passed_up { @input is none }
+  claim if @marks.has_passed_up { @opening.input() is none }
 
 type Remembered<V: Owned> { owner: GroupId, value: V }
 
@@ -163,9 +162,10 @@ fn Memory.run_from<K, I, V, E>(
     @keeps_promises(old self, top, result)
   }
 
+  input = if @group(top).opening is :ordinary(given) { given } else { none }
   var pass = Pass.new(self, top)
   spec start = pass
-  body(edit pass, @group(top).input) catch reason {
+  body(edit pass, input) catch reason {
     prove pass.follows(start)
     fail Abandoned { reason, cleanup: @abandon(pass.into_draft()) }
   }
@@ -188,7 +188,7 @@ pub fn Memory.parent(self, group: GroupId) -> GroupId? { @groups.get(group.id)?.
 // body failed, or if it has vanished.
 pub fn Memory.input(self, group: GroupId) -> read I? {
   found = try @groups.get(group.id)
-  try found.input
+  found.opening.input()
 }
 
 // Returns a group's children in the order they were called. A group that has vanished has none.
@@ -197,13 +197,10 @@ pub fn Memory.children(self, group: GroupId) -> [Child<K>] {
   found.children
 }
 
-// Whether the group has neither an input nor an offer.
-fn Group.is_plain(self) -> Bool { @input is none and @offer is none }
-
 // `changed` has the names whose answers are different for the group in this pass.
 fn Memory.can_skip(self, group: GroupId, input: I, changed: Set<Text>) -> Bool {
   found = @groups.get(group.id) else return false
-  not found.has_reason_to_run(changed) and found.input is some(last) and last == input
+  not found.has_reason_to_run(changed) and found.opening is :ordinary(some(last)) and last == input
 }
 
 // Whether the group has to run whatever its input is, so that it can't be skipped or kept.

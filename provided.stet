@@ -28,11 +28,6 @@ fn next_offer<I: Equal + Copy + Owned>(last: Offer<I>?, name: Str, take given: I
   Frozen.of(Named { name, given, baseline })
 }
 
-// Whether a group that offered `last` has now started to provide, changed its value or stopped.
-fn is_new_offer<I: Equal + Copy + Owned>(last: Offer<I>?, offer: Offer<I>?) -> Bool {
-  if offer is some(made) { made.baseline is none } else { last is not none }
-}
-
 // Returns the name that a group provides under, now or when it last ran.
 fn offered_name<I: Equal + Copy + Owned>(last: Offer<I>?, offer: Offer<I>?) -> Text? {
   made = offer else return last?.name
@@ -58,7 +53,7 @@ fn Memory.nearest_offer(self, group: GroupId, name: Str) -> read Offer<I>? {
     invariant if @has_parents() { identical(@answer(current, name), @answer(group, name)) }
 
     found = try @groups.get(current.id)
-    if found.offer is some(offer) and offer.name == name { return offer }
+    if found.opening is :provider(offer) and offer.name == name { return offer }
     current = try found.parent
   }
 }
@@ -108,7 +103,7 @@ fn Scope.enter<I, K: Key + Copy + Owned, V: Owned>(
     }
   }
 
-  last = memory.groups.get(group.id)?.offer
+  last = memory.groups.get(group.id)?.opening.offer()
   name = try offered_name(last, offer)
   hidden = Hidden { name, offer: @running.get(name), is_changed: @changed.has(name) }
   if offer is some(made) { @running[name] = made }
@@ -116,7 +111,7 @@ fn Scope.enter<I, K: Key + Copy + Owned, V: Owned>(
     // The readers move from one provider to another, which may give an equal answer.
     @look_up(memory, name) != memory.provided(group, name)
   } else {
-    is_new_offer(last, offer)
+    offer?.baseline is none
   }
 
   @set_changed(name, is_changed)

@@ -27,7 +27,9 @@ fn Reads.has_any(self, names: Set<Text>) -> Bool {
 
 // Whether a group depends on what its parent is given for a name.
 fn Group.needs(self, name: Str) -> Bool {
-  @reads is some(reads) and reads.has(name) and not (@offer is some(offer) and offer.name == name)
+  @reads is some(reads)
+    and reads.has(name)
+    and not (@opening is :provider(offer) and offer.name == name)
 }
 
 fn Group.edit_reads(edit self) -> edit Reads {
@@ -46,11 +48,11 @@ fn Memory.has_same_reads(self, group: GroupId, names: Set<Text>) -> Bool {
   reads.own == names
 }
 
-fn Memory.store_reads(edit self, take all: List<(GroupId, Set<Text>)>) {
+fn Memory.store_reads(edit self, take all: List<NamesRead>) {
   claim @keeps_all_but_reads(old self) and @keeps_read_links(old self)
   claim @has_reads_from(old self, old all)
 
-  for (group, names) in take all { @store_own_reads(group, names) }
+  for entry in take all { @store_own_reads(entry.group, take entry.names) }
 }
 
 fn Memory.store_own_reads(edit self, group: GroupId, take names: Set<Text>) {

@@ -285,7 +285,7 @@ pub spec fn Memory.has_read(self, id: GroupId, name: Text) -> Bool {
 
 // What a group itself provides under a name.
 pub spec fn Memory.offer(self, id: GroupId, name: Text) -> I? {
-  value_for(@groups.get(id.id)?.offer, name)
+  value_for(@groups.get(id.id)?.opening.offer(), name)
 }
 
 spec fn value_for<I: Equal + Copy + Owned>(offer: Offer<I>?, name: Text) -> I? {
@@ -414,7 +414,7 @@ pub spec fn Pass.last_children(self) -> [Child<K>] { @memory.children(@current()
 // is.
 pub spec fn Pass.is_up_to_date(self, group: GroupId, input: I) -> Bool {
   @memory.groups.get(group.id) is some(stored)
-    and stored.input == input
+    and stored.opening.input() == input
     and not stored.marks.is_invalid
     and stored.marks.toward_invalid.items.size == 0
 }

@@ -156,7 +156,7 @@ spec fn Memory.has_new_offers(self, before: Memory<K, I, V>, draft: Draft<K, I, 
       identical(
         @whole_offer(id),
         if draft.new_groups.get(before.groups.turn(id.id)) is some(new) {
-          new.offer
+          new.opening.offer()
         } else {
           before.whole_offer(id)
         },
@@ -166,38 +166,34 @@ spec fn Memory.has_new_offers(self, before: Memory<K, I, V>, draft: Draft<K, I, 
 }
 
 // Whether each group has the offer from one of its entries, or has no entry and is as it was.
-spec fn Memory.has_offers_from(
-  self,
-  before: Memory<K, I, V>,
-  inputs: [(GroupId, I?, Offer<I>?)],
-) -> Bool {
+spec fn Memory.has_offers_from(self, before: Memory<K, I, V>, reopened: [Reopened<I>]) -> Bool {
   every id: GroupId {
-    if (every entry in inputs { entry.0 != id }) {
+    if (every entry in reopened { entry.group != id }) {
       identical(@whole_offer(id), before.whole_offer(id))
     } else {
-      any entry in inputs { entry.0 == id and identical(@whole_offer(id), entry.2) }
-    }
-  }
-}
-
-// The same, for reads.
-spec fn Memory.has_reads_from(
-  self,
-  before: Memory<K, I, V>,
-  reads: [(GroupId, Set<Text>)],
-) -> Bool {
-  every id: GroupId {
-    every name: Text {
-      if (every entry in reads { entry.0 != id }) {
-        @has_read(id, name) == before.has_read(id, name)
-      } else {
-        any entry in reads { entry.0 == id and @has_read(id, name) == entry.1.has(name) }
+      any entry in reopened {
+        entry.group == id and identical(@whole_offer(id), entry.opening.offer())
       }
     }
   }
 }
 
-// `revised` is this memory before the draft's inputs and reads were stored.
+// The same, for reads.
+spec fn Memory.has_reads_from(self, before: Memory<K, I, V>, reads: [NamesRead]) -> Bool {
+  every id: GroupId {
+    every name: Text {
+      if (every entry in reads { entry.group != id }) {
+        @has_read(id, name) == before.has_read(id, name)
+      } else {
+        any entry in reads {
+          entry.group == id and @has_read(id, name) == entry.names.has(name)
+        }
+      }
+    }
+  }
+}
+
+// `revised` is this memory before the draft's openings and reads were stored.
 proof fn Memory.stores_visits(
   self,
   revised: Memory<K, I, V>,
@@ -205,7 +201,7 @@ proof fn Memory.stores_visits(
   draft: Draft<K, I, V>,
 ) {
   require draft.fits(before), revised.has_new_offers(before, draft)
-  require @has_offers_from(revised, draft.inputs), @has_reads_from(revised, draft.reads)
+  require @has_offers_from(revised, draft.reopened), @has_reads_from(revised, draft.reads)
   require every id: GroupId { @has(id) == revised.has(id) }
   claim @stores_offers(before, draft.visits) and @stores_reads(before, draft.visits)
 

@@ -20,7 +20,7 @@ spec fn Memory.has_new_groups(self, before: Memory<K, I, V>, groups: [NewGroup<I
         and group.slots.is_empty()
         and not group.marks.has_any()
         and group.reads is none
-        and identical(group.offer, new.offer)
+        and identical(group.opening, new.opening)
     } else {
       identical(@groups.get(id), before.groups.get(id))
     }

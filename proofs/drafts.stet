@@ -111,7 +111,7 @@ spec fn Draft.is_tree(self, memory: Memory<K, I, V>, runs: Runs<K>) -> Bool {
     and @calls_are_own(memory, runs)
     and @additions_are_called(memory, runs)
     and (every new in @new_values { runs.get(new.remembered.owner)?.order == new.order })
-    and (every entry in @inputs { runs.has(entry.0) })
+    and (every entry in @reopened { runs.has(entry.group) })
     and every id in @passed_up { runs.has(id) }
 }
 
@@ -323,7 +323,8 @@ proof fn Pass.may_close(self, before: Pass<K, I, V>) {
   require @draft.top == before.draft.top, identical(@draft.new_values, before.draft.new_values)
   require @draft.new_groups.size == before.draft.new_groups.size
   require every at, new in @draft.new_groups { new.parent == before.draft.new_groups[at].parent }
-  require @draft.has_revisions(@memory), every entry in @draft.inputs { before.runs().has(entry.0) }
+  require @draft.has_revisions(@memory),
+    every entry in @draft.reopened { before.runs().has(entry.group) }
   require every id in @draft.passed_up { before.runs().has(id) }
   claim @is_consistent() and every id: GroupId { identical(@runs().get(id), before.runs().get(id)) }
 

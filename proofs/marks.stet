@@ -65,8 +65,8 @@ spec fn Memory.clears_passed_up(self, before: Memory<K, I, V>, cleared: [GroupId
 
 // Whether no group will be given an input while it's marked as having passed an invalidation up.
 spec fn Draft.lists_passed_up(self, memory: Memory<K, I, V>) -> Bool {
-  every entry in @inputs {
-    if memory.has_passed_up(entry.0) { @passed_up.has(entry.0) }
+  every entry in @reopened {
+    if memory.has_passed_up(entry.group) { @passed_up.has(entry.group) }
   }
 }
 

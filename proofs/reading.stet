@@ -127,7 +127,7 @@ spec fn Memory.has_reads_of(self, other: Memory<K, I, V>) -> Bool {
     if @groups.get(id.id) is some(group) {
       other.groups.get(id.id) is some(was)
         and group.parent == was.parent
-        and identical(group.offer, was.offer)
+        and identical(group.opening.offer(), was.opening.offer())
         and identical(group.reads, was.reads)
     } else {
       not other.has(id)

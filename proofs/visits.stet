@@ -41,7 +41,7 @@ spec fn Pass.visits_with_answer(self, name: Text, answer: I?) -> Visits<I> {
   @visits.with_entry(@frame.group, Visit { ..visit, answers })
 }
 
-spec fn Memory.whole_offer(self, id: GroupId) -> Offer<I>? { @groups.get(id.id)?.offer }
+spec fn Memory.whole_offer(self, id: GroupId) -> Offer<I>? { @groups.get(id.id)?.opening.offer() }
 
 // What a group would read in its visit, in a pass over `top`.
 spec fn Memory.answer_in(self, top: GroupId, visit: Visit<I>, name: Text) -> I? {
@@ -131,21 +131,22 @@ spec fn Memory.will_store_offers(
   self,
   visits: Visits<I>,
   closed: Runs<K>,
-  inputs: [(GroupId, I?, Offer<I>?)],
+  reopened: [Reopened<I>],
   new_groups: [NewGroup<I>],
 ) -> Bool {
   opaque
 
-  (every entry in inputs {
-    visits.get(entry.0) is some(visit) and identical(entry.2, visit.offer)
+  (every entry in reopened {
+    visits.get(entry.group) is some(visit) and identical(entry.opening.offer(), visit.offer)
   })
     and every id: GroupId {
       if closed.has(id) {
         visits.get(id) is some(visit)
           and if @groups.turn(id.id) >= 0 {
-            new_groups.get(@groups.turn(id.id)) is some(new) and identical(new.offer, visit.offer)
+            new_groups.get(@groups.turn(id.id)) is some(new)
+              and identical(new.opening.offer(), visit.offer)
           } else {
-            identical(@whole_offer(id), visit.offer) or any entry in inputs { entry.0 == id }
+            identical(@whole_offer(id), visit.offer) or any entry in reopened { entry.group == id }
           }
       }
     }
@@ -156,24 +157,26 @@ spec fn Memory.will_store_reads(
   self,
   visits: Visits<I>,
   closed: Runs<K>,
-  reads: [(GroupId, Set<Text>)],
+  reads: [NamesRead],
 ) -> Bool {
   opaque
 
   (every entry in reads {
-    closed.has(entry.0) and visits.get(entry.0) is some(visit) and visit.has_names(entry.1)
+    closed.has(entry.group)
+      and visits.get(entry.group) is some(visit)
+      and visit.has_names(entry.names)
   })
     and every id: GroupId {
       if closed.has(id) {
         visits.get(id) is some(visit)
-          and (@has_names_of(id, visit) or any entry in reads { entry.0 == id })
+          and (@has_names_of(id, visit) or any entry in reads { entry.group == id })
       }
     }
 }
 
 spec fn Draft.has_visits(self, memory: Memory<K, I, V>, visits: Visits<I>) -> Bool {
   memory.are_nested(@top, visits)
-    and memory.will_store_offers(visits, @runs, @inputs, @new_groups)
+    and memory.will_store_offers(visits, @runs, @reopened, @new_groups)
     and memory.will_store_reads(visits, @runs, @reads)
 }
 
@@ -228,7 +231,7 @@ proof fn Pass.may_read(self, before: Pass<K, I, V>, name: Text) {
   prove @scope.fits(@memory, @frame.group)
   prove @is_visiting(@frame, none)
   prove @memory.are_nested(@draft.top, @visits)
-  prove @memory.will_store_offers(@visits, @draft.runs, @draft.inputs, @draft.new_groups)
+  prove @memory.will_store_offers(@visits, @draft.runs, @draft.reopened, @draft.new_groups)
   prove @memory.will_store_reads(@visits, @draft.runs, @draft.reads)
   prove @memory.has_run_changed(@draft.top, @visits, @runs(), none)
 }
@@ -255,7 +258,7 @@ proof fn Pass.may_visit(self, before: Pass<K, I, V>, group: GroupId, offer: Offe
 
   prove @is_visiting(@frame, none)
   prove @memory.are_nested(@draft.top, @visits)
-  prove @memory.will_store_offers(@visits, @draft.runs, @draft.inputs, @draft.new_groups)
+  prove @memory.will_store_offers(@visits, @draft.runs, @draft.reopened, @draft.new_groups)
   prove @memory.will_store_reads(@visits, @draft.runs, @draft.reads)
 }
 
