@@ -10,15 +10,30 @@ type Marks {
   // The group has no input, so it passed an invalidation up to its parent.
   has_passed_up: Bool = false,
   // The children that are invalid, or have an invalid group inside them. A rerun of one takes it
-  // out, though this group hasn't run.
-  toward_invalid: SnugSet<GroupId> = SnugSet.new(),
+  // out, though this group hasn't run. Few groups have any, so the rest pay for only a pointer.
+  toward_invalid: Box<SnugSet<GroupId>>? = none,
 }
 
 // Whether the group is invalid, or has an invalid one inside it.
-fn Marks.contains_invalid(self) -> Bool { @is_invalid or not @toward_invalid.is_empty() }
+fn Marks.contains_invalid(self) -> Bool {
+  @is_invalid or (@toward_invalid is some(children) and not children.is_empty())
+}
 
 // A group with any mark is neither skipped nor kept.
 fn Marks.has_any(self) -> Bool { @contains_invalid() or @has_passed_up }
+
+// Returns whether the child is newly listed.
+fn Marks.add_child(edit self, child: GroupId) -> Bool {
+  if @toward_invalid is none { @toward_invalid = Box.of(SnugSet.new()) }
+  edit children = @toward_invalid else panic("the set was just made")
+  children.add(child)
+}
+
+// Returns whether the child was listed.
+fn Marks.remove_child(edit self, child: GroupId) -> Bool {
+  edit children = @toward_invalid else return false
+  children.remove(child)
+}
 
 // Says that a group has to run again, even if its input is unchanged. Returns false if it has
 // vanished.
@@ -41,7 +56,7 @@ pub fn Memory.invalidate(edit self, group: GroupId) -> ignorable Bool {
     }
 
     // If the parent knew already, so do all the groups above it.
-    if not @group(parent).marks.toward_invalid.add(current) { break }
+    if not @group(parent).marks.add_child(current) { break }
     current = parent
   }
 
@@ -112,8 +127,8 @@ pub fn Memory.invalid_groups(self) -> List<GroupId> {
     group = @group(id)
     if group.marks.is_invalid {
       found.push(id)
-    } else {
-      for child in group.marks.toward_invalid.items { pending.push(child) }
+    } else if group.marks.toward_invalid is some(children) {
+      for child in children.items { pending.push(child) }
     }
   }
 
@@ -165,7 +180,7 @@ fn Memory.clear_invalid(edit self, top: GroupId) {
 
     edit marks = @group(id).marks
     marks.is_invalid = false
-    pending.append(replace(edit marks.toward_invalid, SnugSet.new()).items.keys())
+    if marks.toward_invalid.take() is some(children) { pending.append(children.items.keys()) }
   }
 
   prove every id: GroupId {
@@ -180,7 +195,7 @@ fn Memory.clear_invalid(edit self, top: GroupId) {
     invariant @keeps_links(old self)
     invariant if (old self).is_valid() { @clears_invalid(old self, top) }
 
-    if not @group(parent).marks.toward_invalid.remove(current) { break }
+    if not @group(parent).marks.remove_child(current) { break }
     current = parent
   }
 }
@@ -194,11 +209,15 @@ pub spec fn Memory.are_marks_linked(self) -> Bool {
 spec fn Memory.are_marks_downward(self) -> Bool {
   every parent: GroupId {
     every id: GroupId {
-      if @groups.get(parent.id) is some(above) and above.marks.toward_invalid.has(id) {
+      if @groups.get(parent.id) is some(above) and above.marks.lists(id) {
         @groups.future_position(id.id) is none and if @has(id) { @parent(id) == parent }
       }
     }
   }
+}
+
+spec fn Marks.lists(self, child: GroupId) -> Bool {
+  @toward_invalid is some(children) and children.has(child)
 }
 
 pub spec fn Memory.keeps_links(self, before: Memory<K, I, V>) -> Bool {
@@ -210,7 +229,7 @@ spec fn Memory.is_linked(self, id: GroupId) -> Bool {
       and group.marks.contains_invalid()
       and group.parent is some(parent) {
     @groups.future_position(parent.id) is none
-      and if @groups.get(parent.id) is some(above) { above.marks.toward_invalid.has(id) }
+      and if @groups.get(parent.id) is some(above) { above.marks.lists(id) }
   }
 }
 

@@ -416,14 +416,14 @@ pub spec fn Pass.is_up_to_date(self, group: GroupId, input: I) -> Bool {
   @memory.groups.get(group.id) is some(stored)
     and stored.opening.input() == input
     and not stored.marks.is_invalid
-    and stored.marks.toward_invalid.items.size == 0
+    and (stored.marks.toward_invalid?.items.size else 0) == 0
 }
 
 // Whether a group is marked as invalid, as containing one that is, or as having passed that up.
 pub spec fn Pass.has_mark(self, group: GroupId) -> Bool {
   @memory.groups.get(group.id) is some(stored)
     and (stored.marks.is_invalid
-      or stored.marks.toward_invalid.items.size > 0
+      or (stored.marks.toward_invalid?.items.size else 0) > 0
       or stored.marks.has_passed_up)
 }
 
