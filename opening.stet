@@ -30,7 +30,7 @@ fn Opening.after_failure(take self) -> Opening<I> {
 fn Opening.updates(self, last: Opening<I>) -> Bool {
   match (last, self) {
     (:ordinary(was), :ordinary(input)) => was != input
-    (:provider(_), :provider(offer)) => offer.baseline is none
+    (:provider(_), :provider(offer)) => offer.is_change()
     else => true
   }
 }

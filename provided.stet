@@ -4,28 +4,32 @@ part of positional
 
 // What a provider gives to its own body and to all that's inside it. It's shared so that a group
 // with none pays for only a pointer, and a lookup needn't copy the value.
-type Offer<I: Equal + Copy + Owned> = Frozen<Named<I>>
+type Offer<I: Equal + Copy + Owned> = Frozen<OfferedValue<I>>
 
-type Named<I: Equal + Copy + Owned> {
-  name: Text,
-  given: I,
-  // The offer with which the provider started or last changed, unless that's this one.
-  baseline: Offer<I>?,
-}
-  claim if @baseline is some(first) { @given == first.given }
+type OfferedValue<I: Equal + Copy + Owned> { name: Text, given: I, comparison: Comparison<I> }
+  claim if @comparison is :unchanged_since(baseline) { @given == baseline.given }
+
+// How an offer compared with its provider's earlier ones, in the pass that made it.
+type Comparison<I: Equal + Copy + Owned> =
+  // The provider started with this offer, or changed to it.
+  | changed
+  // This holds the offer with which the provider started or last changed.
+  | unchanged_since(Offer<I>)
+
+fn OfferedValue.is_change(self) -> Bool { @comparison is :changed }
 
 // If `==` has a tolerance, many small steps can add up to a change. So a value is compared with the
 // one at the last change, as well as with the one before.
 fn next_offer<I: Equal + Copy + Owned>(last: Offer<I>?, name: Str, take given: I) -> Offer<I> {
   claim result.name == name and identical(result.given, old given) and knows_change(last, result)
 
-  var baseline: Offer<I>? = none
+  var comparison: Comparison<I> = :changed
   if last is some(was) and given == was.given {
-    first = was.baseline else was
-    if given == first.given { baseline = first }
+    baseline = if was.comparison is :unchanged_since(earlier) { earlier } else { was }
+    if given == baseline.given { comparison = :unchanged_since(baseline) }
   }
 
-  Frozen.of(Named { name, given, baseline })
+  Frozen.of(OfferedValue { name, given, comparison })
 }
 
 // Returns the name that a group provides under, now or when it last ran.
@@ -107,11 +111,11 @@ fn Scope.enter<I, K: Key + Copy + Owned, V: Owned>(
   name = try offered_name(last, offer)
   hidden = Hidden { name, offer: @running.get(name), is_changed: @changed.has(name) }
   if offer is some(made) { @running[name] = made }
-  is_changed = if last is none or offer is none {
+  is_changed = if last is not none and offer is some(made) {
+    made.is_change()
+  } else {
     // The readers move from one provider to another, which may give an equal answer.
     @look_up(memory, name) != memory.provided(group, name)
-  } else {
-    offer?.baseline is none
   }
 
   @set_changed(name, is_changed)

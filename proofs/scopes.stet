@@ -48,7 +48,7 @@ spec fn may_differ<I: Equal + Copy + Owned>(now: I?, was: I?) -> Bool {
 // Whether an offer that follows `last` is right about having changed.
 spec fn knows_change<I: Equal + Copy + Owned>(last: Offer<I>?, offer: Offer<I>?) -> Bool {
   if last is some(was) and offer is some(made) {
-    if made.baseline is none {
+    if made.comparison is :changed {
       may_differ<I>(made.given, was.given)
     } else {
       made.given == was.given
