@@ -144,23 +144,28 @@ pub fn Pass.keep(edit self, name: Str, key: K) -> Bool fails DuplicateKey<K> {
           and call.key == key
           and (@has_mark(call.id) or @depends_on_change(call.id))
       }
+  } by {
+    prove every call in @last_children() {
+      @memory.can_keep(call.id, @scope.changed) or @has_mark(call.id) or @depends_on_change(call.id)
+    }
   }
 
   // Whatever the answer, no group runs, and nothing is read or written down to be changed.
   claim identical(self, Pass { ..old self, frame: @frame })
   claim identical(@frame, Frame { ..old @frame, children: @frame.children })
 
-  child = @find_child(name, key) else return false
-  if @memory.group(child).has_reason_to_run(@scope.changed) { return false }
-  spec before = self
-  _ = @frame.children.match_keyed(name, key)
-  proof if before.is_sound() {
-    @may_match(before)
-    prove @can_enter(child)
-    @may_skip(child)
+  claim @follows(old self) by {
+    if (old self).is_sound() {
+      @may_match(old self)
+      if succeeds and result and @child_calls().last() is some(call) {
+        prove @can_enter(call.id)
+        @may_skip(call.id)
+      }
+    }
   }
 
-  true
+  kept = @frame.children.match_keyed_if(name, key, child => @memory.can_keep(child, @scope.changed))
+  kept is not none
 }
 
 // Like `group`, but offers `value` under that name to `body` and to every group inside it.
@@ -290,29 +295,13 @@ fn Pass.keyed_child(edit self, name: Str, key: K) -> GroupId {
   claim @is_at(old self) and if succeeds { @has_called_child(old self, name, key) }
   claim if (old self).is_sound() {
     if succeeds { @can_enter(result) } else { @is_sound() }
+  } by {
+    if fails { @may_match(old self) }
   }
 
-  spec before = self
-  found = @frame.children.match_keyed(name, key) catch duplicate {
-    proof if before.is_sound() { @may_match(before) }
-    fail duplicate
-  }
-
-  proof if before.is_sound() { @may_match(before) }
+  found = @frame.children.match_keyed(name, key)
+  proof if (old self).is_sound() { @may_match(old self) }
   found else @add_child(name, key)
-}
-
-fn Pass.find_child(edit self, name: Str, key: K) -> GroupId? {
-  claim @follows(old self)
-
-  spec before = self
-  found = @frame.children.find_keyed(name, key) catch duplicate {
-    proof if before.is_sound() { @may_match(before) }
-    fail duplicate
-  }
-
-  proof if before.is_sound() { @may_match(before) }
-  found
 }
 
 fn Pass.add_child(edit self, name: Str, take key: K?) -> GroupId {
@@ -349,16 +338,11 @@ fn Pass.unkeyed_value(edit self, name: Str) -> Slot? {
 }
 
 fn Pass.keyed_value(edit self, name: Str, key: K) -> Slot? {
-  claim @follows(old self)
-
-  spec before = self
-  matched = @frame.slots.match_keyed(name, key) catch duplicate {
-    proof if before.is_sound() { @may_match(before) }
-    fail duplicate
+  claim @follows(old self) by {
+    if (old self).is_sound() { @may_match(old self) }
   }
 
-  proof if before.is_sound() { @may_match(before) }
-  slot = try matched
+  slot = try @frame.slots.match_keyed(name, key)
   slot else panic("only an unkeyed call is kept without a value")
 }
 

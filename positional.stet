@@ -203,6 +203,10 @@ fn Memory.can_skip(self, group: GroupId, input: I, changed: Set<Text>) -> Bool {
   not found.has_reason_to_run(changed) and found.opening is :ordinary(some(last)) and last == input
 }
 
+fn Memory.can_keep(self, group: GroupId, changed: Set<Text>) -> Bool {
+  @groups.get(group.id) is some(found) and not found.has_reason_to_run(changed)
+}
+
 // Whether the group has to run whatever its input is, so that it can't be skipped or kept.
 fn Group.has_reason_to_run(self, changed: Set<Text>) -> Bool {
   @marks.has_any() or (@reads is some(reads) and reads.has_any(changed))

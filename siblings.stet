@@ -78,13 +78,26 @@ pub fn Matcher.match_unkeyed(edit self, name: Str) -> Id? {
 // Matches the call with this name and key. If there's none, the caller makes an id and passes it to
 // `add`.
 pub fn Matcher.match_keyed(edit self, name: Str, key: K) -> Id? fails DuplicateKey<K> {
+  claim if succeeds and result is none {
+    every call in @previous { call.name != name or call.key != key }
+  }
+
+  @match_keyed_if(name, key, _ => true)
+}
+
+// The same, but a call whose id isn't wanted is left to be matched later.
+pub fn Matcher.match_keyed_if(edit self, name: Str, key: K, is_wanted: pure fn(Id) -> Bool) -> Id?
+    fails DuplicateKey<K> {
   // Wherever the call was in the last pass, it's found, and no other is.
   claim if succeeds and result is some(id) {
-    any call in @previous { call.name == name and call.key == key and call.id == id }
+    is_wanted(id)
+      and any call in @previous { call.name == name and call.key == key and call.id == id }
   }
 
   claim if succeeds and result is none {
-    every call in @previous { call.name != name or call.key != key }
+    (every call in @previous { call.name != name or call.key != key }) or any call in @previous {
+      call.name == name and call.key == key and not is_wanted(call.id)
+    }
   }
 
   claim if succeeds and result is some(id) {
@@ -97,6 +110,7 @@ pub fn Matcher.match_keyed(edit self, name: Str, key: K) -> Id? fails DuplicateK
 
   if @unmatched is none and @previous.get(@prefix) is some(next) {
     if next.name == name and next.key is some(next_key) and next_key == key {
+      if not is_wanted(next.id) { return none }
       @prefix += 1
       @calls = proof_only(@calls + [next])
       return next.id
@@ -104,29 +118,11 @@ pub fn Matcher.match_keyed(edit self, name: Str, key: K) -> Id? fails DuplicateK
   }
 
   edit waiting = try built(edit @unmatched, @previous, @prefix).keyed.get((name, key))
-  position = waiting.take() else fail DuplicateKey { name, key }
+  position = waiting else fail DuplicateKey { name, key }
+  if not is_wanted(@previous[position].id) { return none }
+  waiting = none
   @steps.push(:kept(position))
   @calls = proof_only(@calls + [@previous[position]])
-  @previous[position].id
-}
-
-// Returns what `match_keyed` would, but leaves the call to be matched.
-pub fn Matcher.find_keyed(edit self, name: Str, key: K) -> Id? fails DuplicateKey<K> {
-  claim @calls == old @calls
-  claim if succeeds and result is some(id) {
-    any call in @previous { call.name == name and call.key == key and call.id == id }
-  }
-
-  claim if succeeds and result is none {
-    every call in @previous { call.name != name or call.key != key }
-  }
-
-  if @unmatched is none and @previous.get(@prefix) is some(next) {
-    if next.name == name and next.key is some(next_key) and next_key == key { return next.id }
-  }
-
-  waiting = try built(edit @unmatched, @previous, @prefix).keyed.get((name, key))
-  position = waiting else fail DuplicateKey { name, key }
   @previous[position].id
 }
 

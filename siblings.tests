@@ -53,14 +53,15 @@ test "calls that repeat in order need no index and no rearranging" {
   expect matcher.finish() is none
 }
 
-test "a call that's found is left to be matched, and needs no index if it's the next" {
+test "a call that isn't wanted is left to be matched, and needs no index if it's the next" {
   calls = List.filled_by(3, id => Call<Int, Int> { name: "a", key: id, id })
   var matcher = Matcher.new(calls)
-  expect matcher.find_keyed("a", 0) == 0 and matcher.match_keyed("a", 0) == 0
+  expect matcher.match_keyed_if("a", 0, id => id != 0) is none and matcher.match_keyed("a", 0) == 0
   expect matcher.unmatched is none
-  expect matcher.find_keyed("a", 0) fails DuplicateKey { name: "a", key: 0 }
-  expect matcher.find_keyed("b", 2) is none
-  expect matcher.find_keyed("a", 2) == 2 and matcher.match_keyed("a", 2) == 2
+  expect matcher.match_keyed_if("a", 0, _ => false) fails DuplicateKey { name: "a", key: 0 }
+  expect matcher.match_keyed_if("b", 2, _ => true) is none
+  expect matcher.match_keyed_if("a", 2, id => id != 2) is none
+  expect matcher.match_keyed_if("a", 2, id => id == 2) == 2
 }
 
 test "a new key isn't used up until its call is added" {
