@@ -202,7 +202,7 @@ pub fn Pass.remember<K, I, V, E>(edit self, name: Str, make: fn() -> V fails E) 
 
   if @unkeyed_value(name) is some(slot) { return slot }
   value = make() catch reason {
-    @keep_place(name)
+    @add_unmade_value(name)
     fail reason
   }
 
@@ -343,12 +343,12 @@ fn Pass.keyed_value(edit self, name: Str, key: K) -> Slot? {
   }
 
   slot = try @frame.slots.match_keyed(name, key)
-  slot else panic("only an unkeyed call is kept without a value")
+  slot else panic("only an unkeyed call is recorded without a value")
 }
 
-// An unkeyed call whose `make` failed keeps its place, or in the next pass it would be given a
+// An unkeyed call whose `make` failed is still recorded, or in the next pass it would be given a
 // later call's value.
-fn Pass.keep_place(edit self, name: Str) {
+fn Pass.add_unmade_value(edit self, name: Str) {
   claim @follows(old self)
 
   spec before = self

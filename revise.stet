@@ -130,14 +130,14 @@ fn report_places<K: Key + Copy + Owned>(
   arrangement: Arrangement<K, GroupId>,
   edit changes: List<Change<K>>,
 ) {
-  stays = moves.stationary(arrangement.kept_positions())
-  var after = previous[..arrangement.prefix].last()?.id, kept = 0
+  stays = moves.stationary(arrangement.matched_positions())
+  var after = previous[..arrangement.prefix].last()?.id, matched = 0
   for step in arrangement.steps {
     match step {
-      :kept(position) => {
+      :matched(position) => {
         id = previous[position].id
-        if not stays[kept] { changes.push(:moved(id, Place { parent, after })) }
-        kept += 1
+        if not stays[matched] { changes.push(:moved(id, Place { parent, after })) }
+        matched += 1
         after = id
       }
 

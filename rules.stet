@@ -150,11 +150,11 @@ pub spec fn Memory.cleans_up_once(self, before: Memory<K, I, V>, cleanup: [V]) -
     and every slot: Slot {
       if before.owner(slot) is none {
         cleaned.count_of(slot) == 0
-      } else if @values.get(slot.id) is some(kept) {
+      } else if @values.get(slot.id) is some(held) {
         cleaned.count_of(slot) == 0
-          and kept.owner == before.owner(slot)
-          and @has(kept.owner)
-          and @is_latest(before, slot, kept.value)
+          and held.owner == before.owner(slot)
+          and @has(held.owner)
+          and @is_latest(before, slot, held.value)
       } else {
         cleaned.count_of(slot) == 1
       }

@@ -9,7 +9,7 @@ import ./positional { DuplicateKey }
 pub data Call<K: Key + Copy + Owned, Id: Plain> { name: Text, key: K?, id: Id }
 
 // A call that repeats the one at this position in the last pass, or a new call.
-pub type Step<K: Key + Copy + Owned, Id: Plain> = kept(Size) | added(Call<K, Id>)
+pub type Step<K: Key + Copy + Owned, Id: Plain> = matched(Size) | added(Call<K, Id>)
 
 // A new list of calls, which has the last pass's first `prefix` calls and then the steps.
 pub data Arrangement<K: Key + Copy + Owned, Id: Plain> { prefix: Size, steps: List<Step<K, Id>> }
@@ -37,11 +37,11 @@ pub type Matcher<K: Key + Copy + Owned, Id: Plain> {
   claim if @unmatched is some(index) { index.value.describes(@previous) }
   // No call is matched twice: it's in the prefix, or in one step, or waiting in the index.
   claim every step in @steps {
-    if step is :kept(at) { @unmatched is not none and @prefix <= at < @previous.size }
+    if step is :matched(at) { @unmatched is not none and @prefix <= at < @previous.size }
   }
   claim every j in 0..@steps.size {
     every i in 0..j {
-      not (@steps[i] is :kept(a) and @steps[j] is :kept(b) and a == b)
+      not (@steps[i] is :matched(a) and @steps[j] is :matched(b) and a == b)
     }
   }
   claim if @unmatched is some(index) { index.value.leaves_out(@prefix, @steps) }
@@ -70,7 +70,7 @@ pub fn Matcher.match_unkeyed(edit self, name: Str) -> Id? {
 
   edit positions = try built(edit @unmatched, @previous, @prefix).unkeyed.get(name)
   position = try positions.pop()
-  @steps.push(:kept(position))
+  @steps.push(:matched(position))
   @calls = proof_only(@calls + [@previous[position]])
   @previous[position].id
 }
@@ -121,7 +121,7 @@ pub fn Matcher.match_keyed_if(edit self, name: Str, key: K, is_wanted: pure fn(I
   position = waiting else fail DuplicateKey { name, key }
   if not is_wanted(@previous[position].id) { return none }
   waiting = none
-  @steps.push(:kept(position))
+  @steps.push(:matched(position))
   @calls = proof_only(@calls + [@previous[position]])
   @previous[position].id
 }
@@ -191,9 +191,9 @@ fn unmatched_after<K: Key + Copy + Owned, Id: Plain>(
   unmatched
 }
 
-// Returns the old position of each call after the prefix that was kept, in their new order.
-pub fn Arrangement.kept_positions(self) -> List<Size> {
-  @steps.filter_map(step => if step is :kept(position) { position } else { none })
+// Returns the old position of each call after the prefix that was matched, in their new order.
+pub fn Arrangement.matched_positions(self) -> List<Size> {
+  @steps.filter_map(step => if step is :matched(position) { position } else { none })
 }
 
 // Turns the last pass's calls into this one's, and returns those that weren't repeated, in their
@@ -226,7 +226,7 @@ pub fn Arrangement.apply(take self, edit calls: List<Call<K, Id>>) -> List<Call<
     invariant every id: Id { times_left(rest, id) <= times(previous, id) }
 
     calls.push(match take step {
-      :kept(position) => rest[position - prefix].take() else panic("a call is matched only once")
+      :matched(position) => rest[position - prefix].take() else panic("a call is matched only once")
       :added(call) => call
     })
   }
@@ -284,7 +284,7 @@ spec fn arranges<K: Key + Copy + Owned, Id: Plain>(
     and (every at in 0..prefix { calls[at] == previous[at] })
     and every at in prefix..calls.size {
       match steps[at - prefix] {
-        :kept(position) => position < previous.size and calls[at] == previous[position]
+        :matched(position) => position < previous.size and calls[at] == previous[position]
         :added(call) => calls[at] == call
       }
     }
@@ -324,7 +324,7 @@ spec fn Unmatched.starts_from(self, lowest: Int) -> Bool {
 
 spec fn Unmatched.leaves_out<K, Id: Plain>(self, prefix: Size, steps: [Step<K, Id>]) -> Bool {
   @starts_from(prefix) and every step in steps {
-    if step is :kept(at) {
+    if step is :matched(at) {
       (every _, position in @keyed { position != at })
         and every _, positions in @unkeyed { not positions.has(at) }
     }
