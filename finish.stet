@@ -27,14 +27,14 @@ fn Memory.finish(edit self, top: GroupId, take draft: Draft<K, I, V>) -> Report<
   spec before = old self
   spec whole = old draft
   spec fits = whole.fits(before) and whole.top == top
-  claim @keeps_links(old self)
+  claim @keeps_mark_links(old self)
   claim @root == before.root and identical(@last_pass.runs, whole.runs)
   claim if whole.edited_values.is_empty() { @has_updated_nothing() }
   claim if fits { @is_tree() and @keeps_read_links(before) }
   claim if fits and before.is_valid() { @keeps_promises(before, top, result) }
 
   @clear_marks(top, draft.passed_up)
-  proof @stays_linked(before)
+  proof @reads_stay_linked(before)
 
   // The new ids were predicted from the arenas as they were, so nothing can be removed before this.
   @add_groups(take draft.new_groups)
@@ -73,7 +73,7 @@ fn Memory.finish(edit self, top: GroupId, take draft: Draft<K, I, V>) -> Report<
   prove if fits { @keeps_read_links(before) }
   spec applied = self
   @last_pass = proof_only(whole.last_pass(removed))
-  proof @stays_linked(applied)
+  proof @reads_stay_linked(applied)
   prove if fits { @keeps_other_inputs(before) }
   proof if fits {
     @ends_pass(before, whole, plan, removed)
@@ -92,7 +92,7 @@ fn Memory.finish(edit self, top: GroupId, take draft: Draft<K, I, V>) -> Report<
 }
 
 fn Memory.add_groups(edit self, take groups: List<NewGroup<I>>) {
-  claim @keeps_links(old self)
+  claim @keeps_mark_links(old self)
   claim @has_new_groups(old self, groups)
   claim if (old self).has_parents() { @keeps_read_links(old self) }
 
@@ -136,7 +136,7 @@ fn Memory.store_openings(
   edit changes: List<Change<K>>,
 ) {
   proved require every entry in reopened { not @has_passed_up(entry.group) }
-  claim @keeps_links(old self) and @has_shape_of(old self) and identical(@values, old @values)
+  claim @keeps_mark_links(old self) and @has_shape_of(old self) and identical(@values, old @values)
   claim @keeps_passed_up(old self)
   claim every id: GroupId { @is_invalid(id) == (old self).is_invalid(id) }
   claim @keeps_read_links(old self) and @keeps_own_reads(old self)
@@ -173,7 +173,7 @@ fn Memory.store_openings(
 fn Memory.abandon(edit self, take draft: Draft<K, I, V>) -> List<V> {
   proved require if @is_tree() and @has(draft.top) { draft.fits(self) }
   spec whole = old draft
-  claim @is_same_as(old self) and @keeps_links(old self) and @keeps_read_links(old self)
+  claim @is_same_as(old self) and @keeps_mark_links(old self) and @keeps_read_links(old self)
   claim if (old self).is_tree() { @is_tree() }
   claim any sorted: List<NewValue<V>> {
     whole.gives_back(sorted, result)

@@ -52,7 +52,7 @@ pub fn Memory.invalidate(edit self, group: GroupId) -> ignorable Bool {
   while @parent(current) is some(parent) {
     invariant if (old self).is_valid() { @can_rerun_invalid_groups() }
     invariant if (old self).are_marks_linked() {
-      @are_marks_downward() and every id: GroupId { id == current or @is_linked(id) }
+      @are_marks_downward() and every id: GroupId { id == current or @is_mark_linked(id) }
     }
 
     // If the parent knew already, so do all the groups above it.
@@ -60,7 +60,7 @@ pub fn Memory.invalidate(edit self, group: GroupId) -> ignorable Bool {
     current = parent
   }
 
-  proof @stays_linked(old self)
+  proof @reads_stay_linked(old self)
   true
 }
 
@@ -139,7 +139,7 @@ pub fn Memory.invalid_groups(self) -> List<GroupId> {
 // Called once `top` has run. `passed_up` has the groups that ran and had that mark, since no other
 // mark leads to them.
 fn Memory.clear_marks(edit self, top: GroupId, passed_up: [GroupId]) {
-  claim @keeps_links(old self) and @has_shape_of(old self) and identical(@values, old @values)
+  claim @keeps_mark_links(old self) and @has_shape_of(old self) and identical(@values, old @values)
   claim @keeps_inputs(old self) and @has_reads_of(old self)
   claim every id: arena.Id { @groups.turn(id) == (old @groups).turn(id) }
   claim if (old self).is_valid() { @clears_invalid(old self, top) }
@@ -156,7 +156,7 @@ fn Memory.clear_marks(edit self, top: GroupId, passed_up: [GroupId]) {
 
 // No group with a mark is skipped, so each invalid one in `top` has run too, or is about to vanish.
 fn Memory.clear_invalid(edit self, top: GroupId) {
-  claim @keeps_links(old self) and @has_shape_of(old self) and identical(@values, old @values)
+  claim @keeps_mark_links(old self) and @has_shape_of(old self) and identical(@values, old @values)
   claim @keeps_inputs(old self) and @keeps_passed_up(old self) and @has_reads_of(old self)
   claim every id: arena.Id { @groups.turn(id) == (old @groups).turn(id) }
   claim if (old self).is_valid() { @clears_invalid(old self, top) }
@@ -164,7 +164,8 @@ fn Memory.clear_invalid(edit self, top: GroupId) {
   var pending: List<GroupId> = [top]
   while pending.pop() is some(id) {
     invariant if (old self).are_marks_linked() {
-      @are_marks_downward() and every other: GroupId { pending.has(other) or @is_linked(other) }
+      @are_marks_downward()
+        and every other: GroupId { pending.has(other) or @is_mark_linked(other) }
     }
 
     invariant @has_shape_of(old self) and (pending.has(top) or not @contains_invalid(top))
@@ -192,59 +193,10 @@ fn Memory.clear_invalid(edit self, top: GroupId) {
   // A group above may have contained no invalid group but those.
   var current = top
   while not @group(current).marks.contains_invalid() and @parent(current) is some(parent) {
-    invariant @keeps_links(old self)
+    invariant @keeps_mark_links(old self)
     invariant if (old self).is_valid() { @clears_invalid(old self, top) }
 
     if not @group(parent).marks.remove_child(current) { break }
     current = parent
-  }
-}
-
-// Whether each group that contains an invalid one is listed by its parent.
-pub spec fn Memory.are_marks_linked(self) -> Bool {
-  @are_marks_downward() and every id: GroupId { @is_linked(id) }
-}
-
-// Whether the children that a group's marks list are its own, unless they've vanished.
-spec fn Memory.are_marks_downward(self) -> Bool {
-  every parent: GroupId {
-    every id: GroupId {
-      if @groups.get(parent.id) is some(above) and above.marks.lists(id) {
-        @groups.future_position(id.id) is none and if @has(id) { @parent(id) == parent }
-      }
-    }
-  }
-}
-
-spec fn Marks.lists(self, child: GroupId) -> Bool {
-  @toward_invalid is some(children) and children.has(child)
-}
-
-pub spec fn Memory.keeps_links(self, before: Memory<K, I, V>) -> Bool {
-  if before.are_marks_linked() { @are_marks_linked() }
-}
-
-spec fn Memory.is_linked(self, id: GroupId) -> Bool {
-  if @groups.get(id.id) is some(group)
-      and group.marks.contains_invalid()
-      and group.parent is some(parent) {
-    @groups.future_position(parent.id) is none
-      and if @groups.get(parent.id) is some(above) { above.marks.lists(id) }
-  }
-}
-
-pub spec fn Memory.is_invalid(self, id: GroupId) -> Bool {
-  @groups.get(id.id) is some(group) and group.marks.is_invalid
-}
-
-// `path` goes up from an invalid group, through any number of its ancestors.
-pub proof fn Memory.never_skips_over_invalid(self, path: [GroupId], input: I, changed: Set<Text>) {
-  require @are_marks_linked(), path.size > 0, @is_invalid(path[0])
-  require every at in 1..path.size { @parent(path[at - 1]) == path[at] and @has(path[at]) }
-  claim @groups.get(path[path.size - 1].id) is some(top) and top.marks.contains_invalid()
-  claim not @can_skip(path[path.size - 1], input, changed)
-
-  if path.size > 1 {
-    @never_skips_over_invalid(path[..path.size - 1], input, changed)
   }
 }

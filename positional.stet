@@ -86,7 +86,7 @@ pub type Memory<K: Key + Copy + Owned, I: Equal + Copy + Owned, V: Owned> {
   values: Arena<Remembered<V>>,
   last_pass: ProofOnly<LastPass<K, I, V>> = proof_only(LastPass {}),
 }
-  claim every pub method { @keeps_links(old self) }
+  claim every pub method { @keeps_mark_links(old self) }
   claim every pub method {
     if (old self).is_tree() { @is_tree() }
   }
@@ -152,7 +152,7 @@ fn Memory.run_from<K, I, V, E>(
   top: GroupId,
   body: fn(edit Pass<K, I, V>, I?) fails E,
 ) -> Report<K, V> fails Abandoned<V, E> {
-  claim @keeps_links(old self)
+  claim @keeps_mark_links(old self)
   claim if fails { @is_same_as(old self) }
   claim if (old self).is_tree() and (old self).has(top) {
     @is_tree() and @keeps_read_links(old self)
@@ -218,12 +218,4 @@ fn Memory.group(self, group: GroupId) -> edit Group<K, I> {
 
 fn Memory.remembered(self, slot: Slot) -> edit Remembered<V> {
   @values.get(slot.id) else panic("a value that a group holds is in the arena")
-}
-
-// Whether two memories have the same groups, marks and values under the same ids.
-pub spec fn Memory.is_same_as(self, other: Memory<K, I, V>) -> Bool {
-  @root == other.root and every id: arena.Id {
-    identical(@groups.get(id), other.groups.get(id))
-      and identical(@values.get(id), other.values.get(id))
-  }
 }

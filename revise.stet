@@ -23,7 +23,7 @@ fn Memory.revise_all(
   spec fits = (old self).follows(plan, [])
     and (old self).is_in_order(plan, (old removed).slots)
     and plan.expects_all(old revisions)
-  claim @keeps_marks(old self)
+  claim @keeps_all_but_calls(old self)
   claim if (old removed).accounts_for(old @values) { removed.accounts_for(@values) }
   claim if fits {
     @follows(plan.ended(), []) and @is_in_order(plan.ended(), removed.slots)
@@ -34,7 +34,7 @@ fn Memory.revise_all(
   spec all = sorted
   spec var now: Plan<K, I, V> = plan
   for at, revision in take sorted {
-    invariant @keeps_marks(old self)
+    invariant @keeps_all_but_calls(old self)
     invariant identical(now.ended(), plan.ended())
     invariant if fits {
       @follows(now, []) and @is_in_order(now, removed.slots) and now.expects_all(all[at..])
@@ -60,7 +60,7 @@ fn Memory.revise(
     and (old self).is_in_order(plan, (old removed).slots)
     and plan.expects(old revision)
     and plan.is_next((old revision).group)
-  claim @keeps_marks(old self)
+  claim @keeps_all_but_calls(old self)
   claim if (old removed).accounts_for(old @values) { removed.accounts_for(@values) }
   claim if fits {
     @follows(plan.after(revision.group), [])
@@ -98,7 +98,7 @@ fn Memory.revise_slots(
   take arrangement: Arrangement<K, Slot?>,
   edit removed: Removed<K, V>,
 ) {
-  claim @keeps_marks(old self)
+  claim @keeps_all_but_calls(old self)
   claim if (old removed).accounts_for(old @values) { removed.accounts_for(@values) }
   claim removed.adds_from(old removed, (old self).slots(group))
   claim arrangement.turns((old self).slots(group), @slots(group))
@@ -115,7 +115,7 @@ fn Memory.revise_children(
   group: GroupId,
   take arrangement: Arrangement<K, GroupId>,
 ) -> List<Child<K>> {
-  claim @keeps_marks(old self) and identical(@values, old @values)
+  claim @keeps_all_but_calls(old self) and identical(@values, old @values)
   claim arrangement.turns((old self).children(group), @children(group))
   claim if adds_only_new_groups(arrangement, (old self).children(group)) {
     @has_children_of(old self, group, @children(group), result)
@@ -159,7 +159,7 @@ fn Memory.remove_trees(
 ) {
   spec fits = (old self).follows(plan, tops.map(top => (top.id, parent)))
     and (old self).is_in_order(plan, (old removed).slots)
-  claim @keeps_marks(old self)
+  claim @keeps_all_but_calls(old self)
   claim if (old removed).accounts_for(old @values) { removed.accounts_for(@values) }
   claim if fits { @follows(plan, []) and @is_in_order(plan, removed.slots) }
 
@@ -184,17 +184,17 @@ fn Memory.remove_trees(
 }
 
 fn Memory.remove_group(edit self, id: GroupId, edit removed: Removed<K, V>) -> Group<K, I> {
-  claim @keeps_marks(old self) and @lacks_group(old self, id)
+  claim @keeps_all_but_calls(old self) and @lacks_group(old self, id)
   claim if (old removed).accounts_for(old @values) { removed.accounts_for(@values) }
   claim removed.adds_from(old removed, (old self).slots(id))
   claim result.children == (old self).children(id)
 
   group = @groups.remove(id.id) else panic("a group has only one parent")
-  prove @keeps_links(old self)
+  prove @keeps_mark_links(old self)
   @forget_reads(id, group)
 
   // These two halfway steps keep the proof of the first claim quick.
-  prove @keeps_links(old self)
+  prove @keeps_mark_links(old self)
   @remove_values(group.slots, edit removed)
   group
 }

@@ -1,4 +1,7 @@
 // The terms in which the package's claims are written. None of this is compiled.
+//
+// Two terms only carry a proof from one call to the next, and are in proofs/ with their reasons:
+// `Memory.are_reads_linked`, and `Pass.is_sound`, which `Pass.follows` hands on.
 
 part of positional
 
@@ -59,6 +62,43 @@ pub spec fn Memory.has_updated_nothing(self) -> Bool {
 // A new memory is valid, and every method keeps it so.
 pub spec fn Memory.is_valid(self) -> Bool {
   @is_tree() and @are_marks_linked() and @can_rerun_invalid_groups() and @are_reads_linked()
+}
+
+// Whether each group that contains an invalid one is listed by its parent.
+pub spec fn Memory.are_marks_linked(self) -> Bool {
+  @are_marks_downward() and every id: GroupId { @is_mark_linked(id) }
+}
+
+pub spec fn Memory.keeps_mark_links(self, before: Memory<K, I, V>) -> Bool {
+  if before.are_marks_linked() { @are_marks_linked() }
+}
+
+spec fn Memory.is_mark_linked(self, id: GroupId) -> Bool {
+  if @groups.get(id.id) is some(group)
+      and group.marks.contains_invalid()
+      and group.parent is some(parent) {
+    @groups.future_position(parent.id) is none
+      and if @groups.get(parent.id) is some(above) { above.marks.lists(id) }
+  }
+}
+
+// Whether the children that a group's marks list are its own, unless they've vanished.
+spec fn Memory.are_marks_downward(self) -> Bool {
+  every parent: GroupId {
+    every id: GroupId {
+      if @groups.get(parent.id) is some(above) and above.marks.lists(id) {
+        @groups.future_position(id.id) is none and if @has(id) { @parent(id) == parent }
+      }
+    }
+  }
+}
+
+spec fn Marks.lists(self, child: GroupId) -> Bool {
+  @toward_invalid is some(children) and children.has(child)
+}
+
+pub spec fn Memory.is_invalid(self, id: GroupId) -> Bool {
+  @groups.get(id.id) is some(group) and group.marks.is_invalid
 }
 
 spec fn Memory.can_rerun_invalid_groups(self) -> Bool {
@@ -342,6 +382,14 @@ spec fn Memory.depends_on(self, id: GroupId, name: Text) -> Bool {
   @groups.get(id.id)?.reads is some(reads) and (reads.own.has(name) or reads.children.has(name))
 }
 
+// Whether two memories have the same groups, marks and values under the same ids.
+pub spec fn Memory.is_same_as(self, other: Memory<K, I, V>) -> Bool {
+  @root == other.root and every id: arena.Id {
+    identical(@groups.get(id), other.groups.get(id))
+      and identical(@values.get(id), other.values.get(id))
+  }
+}
+
 // Between passes, no group or value comes or goes, and an invalid group stays invalid.
 pub spec fn Memory.only_adds_marks(self, before: Memory<K, I, V>) -> Bool {
   @has_shape_of(before) and every id: GroupId {
@@ -350,7 +398,8 @@ pub spec fn Memory.only_adds_marks(self, before: Memory<K, I, V>) -> Bool {
   }
 }
 
-// Whether two memories differ only in their groups' inputs and marks, and their values' contents.
+// Whether two memories differ only in their groups' openings, marks and reads, and their values'
+// contents.
 spec fn Memory.has_shape_of(self, other: Memory<K, I, V>) -> Bool {
   @root == other.root
     and (every slot: Slot { @owner(slot) == other.owner(slot) })

@@ -70,9 +70,10 @@ spec fn Draft.lists_passed_up(self, memory: Memory<K, I, V>) -> Bool {
   }
 }
 
-// Whether the groups that are left are as invalid as they were, and have the same inputs.
-spec fn Memory.keeps_marks(self, before: Memory<K, I, V>) -> Bool {
-  @keeps_links(before)
+// Whether the groups that are left have the marks, inputs, offers and reads that they had, and are
+// still linked. Only their calls, of children and of values, may differ.
+spec fn Memory.keeps_all_but_calls(self, before: Memory<K, I, V>) -> Bool {
+  @keeps_mark_links(before)
     and @keeps_inputs(before)
     and @keeps_passed_up(before)
     and @keeps_read_links(before)
@@ -89,6 +90,18 @@ spec fn Memory.clears_invalid(self, before: Memory<K, I, V>, top: GroupId) -> Bo
     if @has(id) {
       @is_invalid(id) == (before.is_invalid(id) and not before.is_within(id, top))
     }
+  }
+}
+
+// `path` goes up from an invalid group, through any number of its ancestors.
+pub proof fn Memory.never_skips_over_invalid(self, path: [GroupId], input: I, changed: Set<Text>) {
+  require @are_marks_linked(), path.size > 0, @is_invalid(path[0])
+  require every at in 1..path.size { @parent(path[at - 1]) == path[at] and @has(path[at]) }
+  claim @groups.get(path[path.size - 1].id) is some(top) and top.marks.contains_invalid()
+  claim not @can_skip(path[path.size - 1], input, changed)
+
+  if path.size > 1 {
+    @never_skips_over_invalid(path[..path.size - 1], input, changed)
   }
 }
 

@@ -135,7 +135,7 @@ spec fn Memory.has_reads_of(self, other: Memory<K, I, V>) -> Bool {
   }
 }
 
-proof fn Memory.stays_linked(self, before: Memory<K, I, V>) {
+proof fn Memory.reads_stay_linked(self, before: Memory<K, I, V>) {
   require @has_reads_of(before)
   claim @keeps_read_links(before)
 }
