@@ -26,7 +26,7 @@ part proofs/answers
 
 import ./arena { Arena }
 import ./moves
-import ./room { Peak, SnugSet }
+import ./room { SnugMap, SnugSet }
 import ./siblings { Arrangement, Call, Matcher, times }
 
 // Identifies a group for as long as it lives, and never another one from the same Memory.
@@ -64,6 +64,7 @@ Abandoned<V, E: Shown> is Shown {
   fn text(self) -> LogLine { "a pass was abandoned: {@reason}" }
 }
 
+// Each collection in a group has to give back its room as it shrinks. room.stet says how.
 type Group<K: Key + Copy + Owned, I: Equal + Copy + Owned> {
   parent: GroupId?,
   // What the group was last opened with, less its input if its body failed.

@@ -9,9 +9,7 @@ part of positional
 type Reads {
   own: Set<Text> = Set(),
   // The children that need each name from outside themselves. None of these sets is empty.
-  children: Map<Text, SnugSet<GroupId>> = Map(),
-  // The most names that `children` has had room for.
-  peak: Peak = Peak.new(),
+  children: SnugMap<SnugSet<GroupId>> = SnugMap.new(),
 }
 
 // Whether the answer that the group gets for a name is read, by it or by a group inside it.
@@ -21,8 +19,8 @@ fn Reads.has(self, name: Str) -> Bool { @own.has(name) or @children.has(name) }
 fn Reads.has_any(self, names: Set<Text>) -> Bool {
   claim result == any name: Text { names.has(name) and @has(name) }
 
-  if names.size <= @own.size + @children.size { return names.any(name => @has(name)) }
-  @own.any(name => names.has(name)) or @children.any((name, _) => names.has(name))
+  if names.size <= @own.size + @children.entries.size { return names.any(name => @has(name)) }
+  @own.any(name => names.has(name)) or @children.entries.any((name, _) => names.has(name))
 }
 
 // Whether a group depends on what its parent is given for a name.
@@ -89,7 +87,7 @@ fn Memory.forget_reads(edit self, id: GroupId, group: Group<K, I>) {
   reads = group.reads else return
   parent = group.parent else return
   if not @has(parent) { return }
-  names = reads.own.keys() + reads.children.keys()
+  names = reads.own.keys() + reads.children.entries.keys()
   for at, name in names {
     invariant if fits {
       @lacks_only_link(id, group) and every other: Text {
@@ -143,10 +141,6 @@ fn Group.set_need(edit self, name: Str, child: GroupId, is_needed: Bool) -> Bool
   edit reads = @reads else return false
   edit children = reads.children.get(name) else return false
   if not children.remove(child) { return false }
-  if children.is_empty() {
-    reads.children.swap_remove(name)
-    if reads.peak.falls_to(reads.children.size) { reads.children.shrink_to_fit() }
-  }
-
+  if children.is_empty() { reads.children.remove(name) }
   true
 }

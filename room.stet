@@ -1,16 +1,21 @@
-// Gives back the room of a set or a map that has shrunk, which it would otherwise keep for good.
+// Gives back the room of a collection that has shrunk, which it would otherwise keep for good.
+//
+// A group may shrink and then live on, so each collection in one has to do that. If you add one:
+// - For a set or a map that loses items one at a time, use a `SnugSet` or a `SnugMap`.
+// - For a list that a pass rebuilds in place, call `trim` once it has.
+// - One that's only ever replaced whole needs nothing.
+//
+// Then give it a `Load` in test/memory.stet.
 
 // The most items that a collection has held since it last gave back its spare room.
-pub type Peak { size: Size = 0 }
-
-pub fn Peak.new() -> Peak { Peak {} }
+type Peak { size: Size = 0 }
 
 // So little room isn't worth allocating again.
 const few = 8
 
 // Called each time an item is removed, with how many are left. Returns whether to give back the
 // spare room now. That takes time for all that's left, so it waits until as many have gone.
-pub fn Peak.falls_to(edit self, size: Size) -> Bool {
+fn Peak.falls_to(edit self, size: Size) -> Bool {
   @size = max(@size, size + 1)
   if @size <= few or size > @size / 2 { return false }
   @size = size
@@ -34,4 +39,28 @@ pub fn SnugSet.remove(edit self, item: T) -> Bool {
   if not @items.swap_remove(item) { return false }
   if @peak.falls_to(@items.size) { @items.shrink_to_fit() }
   true
+}
+
+// The same, for a map. Its keys are names, so that a borrowed one can be looked up without a copy.
+pub type SnugMap<V: Owned> { pub readonly entries: Map<Text, V> = Map(), peak: Peak = Peak {} }
+
+pub fn SnugMap.new() -> SnugMap<V> { SnugMap {} }
+
+pub fn SnugMap.has(self, name: Str) -> Bool { @entries.has(name) }
+
+pub fn SnugMap.get(self, name: Str) -> edit V? { @entries.get(name) }
+
+pub fn SnugMap.get_or_insert(edit self, name: Str, take value: V) -> edit V {
+  @entries.get_or_insert(name, value)
+}
+
+pub fn SnugMap.remove(edit self, name: Str) {
+  if @entries.swap_remove(name) is none { return }
+  if @peak.falls_to(@entries.size) { @entries.shrink_to_fit() }
+}
+
+// Gives back a list's spare room if it has just fallen below a power of two. That takes time for
+// all that's left, but so did rebuilding it, so a list needn't wait or know its peak.
+pub fn trim<T: Owned>(edit items: List<T>, last_size: Size) {
+  if items.size.bit_width() < last_size.bit_width() { items.shrink_to_fit() }
 }

@@ -12,6 +12,27 @@ test "a set has what was added and not removed" (steps: List<(Bool, u8)>) {
   }
 }
 
+test "a map has what was added and not removed" (steps: List<(Bool, u8)>) {
+  var snug = SnugMap<Int>.new(), plain = Map<Text, Int>()
+  for at in 0..20 {
+    expect snug.get_or_insert("{at}", at) == plain.get_or_insert("{at}", at)
+  }
+
+  for (is_added, number) in steps + List.filled_by(32, at => (false, u8(at))) {
+    name = "{number % 32}"
+    if is_added {
+      snug.get_or_insert(name, 0) += 1
+      plain.get_or_insert(name, 0) += 1
+    } else {
+      snug.remove(name)
+      plain.swap_remove(name)
+    }
+
+    expect snug.entries == plain and snug.get(name) == plain.get(name)
+    expect snug.has(name) == is_added
+  }
+}
+
 // A swing is a number of removals, and then a number of additions.
 test "giving back room takes no longer than the removals did" (start: u8, swings: List<(u8, u8)>) {
   var peak = Peak {}, size = Int(start), room = size, removed = 0, moved = 0

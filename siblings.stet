@@ -4,6 +4,7 @@
 // and no allocation. The first call that differs builds an index of the last pass's calls.
 
 import ./positional { DuplicateKey }
+import ./room
 
 // One call: where it was made, and the id of the group or the value that it stands for.
 pub data Call<K: Key + Copy + Owned, Id: Plain> { name: Text, key: K?, id: Id }
@@ -231,9 +232,7 @@ pub fn Arrangement.apply(take self, edit calls: List<Call<K, Id>>) -> List<Call<
     })
   }
 
-  // A list keeps its room when it shrinks, so give that back each time it falls below a power of
-  // two. That takes time for the calls that are left, but this pass has just made each of them.
-  if calls.size.bit_width() < last_size.bit_width() { calls.shrink_to_fit() }
+  room.trim(edit calls, last_size)
 
   spec unmatched = rest
   var dropped = List<Call<K, Id>>()

@@ -168,7 +168,7 @@ proof fn Memory.has_reader_below(self, id: GroupId, above: GroupId, name: Text) 
   claim @has_reader(above, name)
 
   if not @has_read(id, name) and @groups.get(id.id)?.reads is some(reads) {
-    child = reads.children[name].items.key_at(0)
+    child = reads.children.entries[name].items.key_at(0)
     @has_reader_below(child, above, name)
   }
 }
