@@ -145,8 +145,9 @@ pub fn Pass.keep(edit self, name: Str, key: K) -> Bool fails DuplicateKey<K> {
           and (@has_mark(call.id) or @depends_on_change(call.id))
       }
   } by {
+    prove (old self).is_consistent()
     prove every call in @last_children() {
-      @memory.can_keep(call.id, @scope.changed) or @has_mark(call.id) or @depends_on_change(call.id)
+      times(@last_children(), call.id) > 0 and @memory.has(call.id)
     }
   }
 
