@@ -1,4 +1,5 @@
-// A slow, plain memory, written from the rules in NOTES.md. It calls nothing of the package's.
+// A slow, plain memory, written from the rules in NOTES.md and README.md. It calls nothing of the
+// package's.
 //
 // A group or a value is known by its path, which has its parent's path as a prefix.
 import ./script { Input, Item, Site, Token, Trace }
