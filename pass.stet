@@ -343,6 +343,10 @@ fn Pass.keyed_value(edit self, name: Str, key: K) -> Slot? {
     if (old self).is_sound() { @may_match(old self) }
   }
 
+  claim if succeeds and (old self).is_sound() and result is some(held) {
+    @memory.owner(held) == @current()
+  }
+
   slot = try @frame.slots.match_keyed(name, key)
   slot else panic("only an unkeyed call is recorded without a value")
 }

@@ -2,8 +2,8 @@
 
 part of positional
 
-// What a provider gives to its own body and to all that's inside it. It's shared so that a group
-// with none pays for only a pointer, and a lookup needn't copy the value.
+// What a provider gives to its own body and to all that's inside it. It's shared so that it takes
+// only a pointer in a group, and a lookup needn't copy the value.
 type Offer<I: Equal + Copy + Owned> = Frozen<OfferedValue<I>>
 
 type OfferedValue<I: Equal + Copy + Owned> { name: Text, given: I, comparison: Comparison<I> }
