@@ -296,8 +296,6 @@ fn Pass.keyed_child(edit self, name: Str, key: K) -> GroupId {
   claim @is_at(old self) and if succeeds { @has_called_child(old self, name, key) }
   claim if (old self).is_sound() {
     if succeeds { @can_enter(result) } else { @is_sound() }
-  } by {
-    if fails { @may_match(old self) }
   }
 
   found = @frame.children.match_keyed(name, key)

@@ -34,7 +34,6 @@ fn Memory.revise_all(
   spec all = sorted
   spec var now: Plan<K, I, V> = plan
   for at, revision in take sorted {
-    invariant @keeps_all_but_calls(old self)
     invariant identical(now.ended(), plan.ended())
     invariant if fits {
       @follows(now, []) and @is_in_order(now, removed.slots) and now.expects_all(all[at..])

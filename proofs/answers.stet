@@ -104,8 +104,8 @@ proof fn Memory.keeps_answer(
   decreases birth(id)
   claim is_unchanged(@answer(id, name), before.answer(id, name))
 
-  unfold draft.fits(before)
   prove @parent(id) == before.parent(id) and identical(@whole_offer(id), before.whole_offer(id))
+
   if before.offer(id, name) is none and before.parent(id) is some(parent) {
     if draft.visits.get(parent) is some(visit) {
       prove times(@children(parent), id) > 0
