@@ -231,9 +231,9 @@ These promises are proved for Int keys, inputs and values. Unless one says other
 - **The tree.** After a pass, each group that ran has exactly the children and values that it called for, in that order. Any other group that's left has those that it had, and the same input.
 - **Cleanup.** A report has each value that left the memory exactly once, and nothing else, and none before one from a group inside its own. All of a vanished group's values leave, and none that's still asked for does. `clear` leaves only an empty root.
 - **Skipping.** A `memo` or a `keyed_memo` is skipped exactly when its input is equal, and nothing in it is invalid or would read something different. Otherwise its body runs once, as any other group's always does. This is proved for a body that counts its runs.
-- **Invalidating.** `invalidate` and `Memory.update` make just the nearest group with an input invalid, or else the root, even if `change` fails. It stays so until it has run or vanished, which a pass over it always brings about. Until then, neither it nor a group around it can be skipped or kept.
+- **Invalidating.** `invalidate` and `Memory.update` make just the nearest group with an input invalid, or else the root, even if `change` fails. It stays invalid until it has run or vanished, and no pass over it finishes before then. Meanwhile, neither it nor a group around it can be skipped or kept.
 - **Rerunning.** `rerun` refuses exactly the groups that have vanished, or that aren't the root and have no input, and then changes nothing. Otherwise it calls its body once, with the stored input. `invalid_groups` lists only invalid groups, oldest first, and none that would be refused.
-- **Reading.** A read gets the nearest provider's value. After a pass, no group has been skipped over a change to the answer of a read that was recorded.
+- **Reading.** A read gets the nearest provider's value. No pass skips a group if it changed the answer to one of that group's recorded reads.
 - **Keeping.** Unless it fails, `keep` answers yes exactly when the child is there, no invalidation is marked on or inside it, and nothing in it would read something different. It runs nothing. After a pass that only keeps the root's children, each one that's left has all that it had.
 - **Abandoning.** An abandoned pass leaves every group, value, invalidation, provided value and read as it was. Each value that it recorded as new is given back once, with children's first. With a `DuplicateKey` as the reason, its message doesn't depend on those values.
 
