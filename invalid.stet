@@ -10,30 +10,15 @@ type Marks {
   // The group has no input, so it passed an invalidation up to its parent.
   has_passed_up: Bool = false,
   // The children that are invalid, or have an invalid group inside them. A rerun of one takes it
-  // out, though this group hasn't run. Few groups have any, so the rest pay for only a pointer.
-  toward_invalid: Box<SnugSet<GroupId>>? = none,
+  // out, though this group hasn't run.
+  toward_invalid: SnugSet<GroupId> = SnugSet.new(),
 }
 
 // Whether the group is invalid, or has an invalid one inside it.
-fn Marks.contains_invalid(self) -> Bool {
-  @is_invalid or (@toward_invalid is some(children) and not children.is_empty())
-}
+fn Marks.contains_invalid(self) -> Bool { @is_invalid or not @toward_invalid.is_empty() }
 
 // A group with any mark is neither skipped nor kept.
 fn Marks.has_any(self) -> Bool { @contains_invalid() or @has_passed_up }
-
-// Returns whether the child is newly listed.
-fn Marks.add_child(edit self, child: GroupId) -> Bool {
-  if @toward_invalid is none { @toward_invalid = Box.of(SnugSet.new()) }
-  edit children = @toward_invalid else panic("the set was just made")
-  children.add(child)
-}
-
-// Returns whether the child was listed.
-fn Marks.remove_child(edit self, child: GroupId) -> Bool {
-  edit children = @toward_invalid else return false
-  children.remove(child)
-}
 
 // Says that a group has to run again, even if its input is unchanged. Returns false if it has
 // vanished.
@@ -56,7 +41,7 @@ pub fn Memory.invalidate(edit self, group: GroupId) -> ignorable Bool {
     }
 
     // If the parent knew already, so do all the groups above it.
-    if not @group(parent).marks.add_child(current) { break }
+    if not @group(parent).marks.toward_invalid.add(current) { break }
     current = parent
   }
 
@@ -127,8 +112,8 @@ pub fn Memory.invalid_groups(self) -> List<GroupId> {
     group = @group(id)
     if group.marks.is_invalid {
       found.push(id)
-    } else if group.marks.toward_invalid is some(children) {
-      for child in children.items { pending.push(child) }
+    } else {
+      group.marks.toward_invalid.append_to(edit pending)
     }
   }
 
@@ -181,7 +166,7 @@ fn Memory.clear_invalid(edit self, top: GroupId) {
 
     edit marks = @group(id).marks
     marks.is_invalid = false
-    if marks.toward_invalid.take() is some(children) { pending.append(children.items.keys()) }
+    replace(edit marks.toward_invalid, SnugSet.new()).append_to(edit pending)
   }
 
   prove every id: GroupId {
@@ -196,7 +181,7 @@ fn Memory.clear_invalid(edit self, top: GroupId) {
     invariant @keeps_mark_links(old self)
     invariant if (old self).is_valid() { @clears_invalid(old self, top) }
 
-    if not @group(parent).marks.remove_child(current) { break }
+    if not @group(parent).marks.toward_invalid.remove(current) { break }
     current = parent
   }
 }

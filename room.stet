@@ -23,22 +23,84 @@ fn Peak.falls_to(edit self, size: Size) -> Bool {
 }
 
 // A set whose room depends on what it holds, and not on what it once held.
-pub type SnugSet<T: Key + Copy + Owned> { pub readonly items: Set<T> = Set(), peak: Peak = Peak {} }
+pub type SnugSet<T: Key + Copy + Owned> { contents: Contents<T> = :nothing }
+
+// Most of a group's sets never hold more than one child, so those are small and allocate nothing.
+type Contents<T: Key + Copy + Owned> = nothing | one(T) | many(Box<Many<T>>)
+
+type Many<T: Key + Copy + Owned> { items: Set<T>, peak: Peak = Peak {} }
 
 pub fn SnugSet.new() -> SnugSet<T> { SnugSet {} }
 
-pub fn SnugSet.has(self, item: T) -> Bool { @items.has(item) }
+pub fn SnugSet.has(self, item: T) -> Bool {
+  match @contents {
+    :nothing => false
+    :one(only) => only == item
+    :many(many) => many.items.has(item)
+  }
+}
 
-pub fn SnugSet.is_empty(self) -> Bool { @items.is_empty() }
+pub fn SnugSet.is_empty(self) -> Bool {
+  claim result == every item: T { not @has(item) }
+
+  prove if @sample() is some(item) { @has(item) }
+  match @contents {
+    :nothing => true
+    :one(_) => false
+    :many(many) => many.items.is_empty()
+  }
+}
 
 // Returns whether the item is new.
-pub fn SnugSet.add(edit self, item: T) -> Bool { @items.add(item) }
+pub fn SnugSet.add(edit self, item: T) -> Bool {
+  claim result == not (old self).has(item)
+  claim every other: T { @has(other) == (other == item or (old self).has(other)) }
+
+  if edit @contents is :many(many) { return many.items.add(item) }
+  if @has(item) { return false }
+  @contents = if @contents is :one(only) {
+    :many(Box.of(Many { items: Set.of([only, item]) }))
+  } else {
+    :one(item)
+  }
+
+  true
+}
 
 // Returns whether the item was there.
 pub fn SnugSet.remove(edit self, item: T) -> Bool {
-  if not @items.swap_remove(item) { return false }
-  if @peak.falls_to(@items.size) { @items.shrink_to_fit() }
+  claim result == (old self).has(item)
+  claim every other: T { @has(other) == (other != item and (old self).has(other)) }
+
+  if edit @contents is :many(many) {
+    if not many.items.swap_remove(item) { return false }
+    if many.peak.falls_to(many.items.size) { many.items.shrink_to_fit() }
+  } else {
+    if not @has(item) { return false }
+    @contents = :nothing
+  }
+
   true
+}
+
+// Adds its items to the end of a list, in any order.
+pub fn SnugSet.append_to(self, edit list: List<T>) {
+  claim every item: T { list.has(item) == ((old list).has(item) or @has(item)) }
+
+  match @contents {
+    :nothing => {}
+    :one(only) => list.push(only)
+    :many(many) => for item in many.items { list.push(item) }
+  }
+}
+
+// Returns one of its items, unless it's empty.
+pub spec fn SnugSet.sample(self) -> T? {
+  match @contents {
+    :nothing => none
+    :one(only) => only
+    :many(many) => if many.items.size > 0 { many.items.key_at(0) } else { none }
+  }
 }
 
 // The same, for a map. Its keys are names, so that a borrowed one can be looked up without a copy.

@@ -1,6 +1,6 @@
 test "a set has what was added and not removed" (steps: List<(Bool, u8)>) {
   var snug = SnugSet<Int>.new(), plain = Set<Int>()
-  for item in 0..20 { expect snug.add(item) == plain.add(item) }
+  for item in 0..each(0, 1, 20) { expect snug.add(item) == plain.add(item) }
   for (is_added, item) in steps + List.filled_by(32, item => (false, u8(item))) {
     if is_added {
       expect snug.add(item % 32) == plain.add(item % 32)
@@ -8,7 +8,10 @@ test "a set has what was added and not removed" (steps: List<(Bool, u8)>) {
       expect snug.remove(item % 32) == plain.swap_remove(item % 32)
     }
 
-    expect snug.items == plain
+    var items = List<Int>()
+    snug.append_to(edit items)
+    expect items.sorted() == plain.keys().sorted() and snug.is_empty() == plain.is_empty()
+    expect snug.has(item % 32) == is_added
   }
 }
 

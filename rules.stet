@@ -78,7 +78,7 @@ spec fn Memory.is_mark_linked(self, id: GroupId) -> Bool {
       and group.marks.contains_invalid()
       and group.parent is some(parent) {
     @groups.future_position(parent.id) is none
-      and if @groups.get(parent.id) is some(above) { above.marks.lists(id) }
+      and if @groups.get(parent.id) is some(above) { above.marks.toward_invalid.has(id) }
   }
 }
 
@@ -86,15 +86,11 @@ spec fn Memory.is_mark_linked(self, id: GroupId) -> Bool {
 spec fn Memory.are_marks_downward(self) -> Bool {
   every parent: GroupId {
     every id: GroupId {
-      if @groups.get(parent.id) is some(above) and above.marks.lists(id) {
+      if @groups.get(parent.id) is some(above) and above.marks.toward_invalid.has(id) {
         @groups.future_position(id.id) is none and if @has(id) { @parent(id) == parent }
       }
     }
   }
-}
-
-spec fn Marks.lists(self, child: GroupId) -> Bool {
-  @toward_invalid is some(children) and children.has(child)
 }
 
 pub spec fn Memory.is_invalid(self, id: GroupId) -> Bool {
@@ -465,14 +461,14 @@ pub spec fn Pass.is_up_to_date(self, group: GroupId, input: I) -> Bool {
   @memory.groups.get(group.id) is some(stored)
     and stored.opening.input() == input
     and not stored.marks.is_invalid
-    and (stored.marks.toward_invalid?.items.size else 0) == 0
+    and stored.marks.toward_invalid.is_empty()
 }
 
 // Whether a group is marked as invalid, as containing one that is, or as having passed that up.
 pub spec fn Pass.has_mark(self, group: GroupId) -> Bool {
   @memory.groups.get(group.id) is some(stored)
     and (stored.marks.is_invalid
-      or (stored.marks.toward_invalid?.items.size else 0) > 0
+      or not stored.marks.toward_invalid.is_empty()
       or stored.marks.has_passed_up)
 }
 

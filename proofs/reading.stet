@@ -64,7 +64,7 @@ spec fn Memory.are_reads_downward(self) -> Bool {
 spec fn Group.lists_no_empty_set(self) -> Bool {
   every name: Text {
     if @reads is some(reads) and reads.children.get(name) is some(children) {
-      children.items.size > 0
+      not children.is_empty()
     }
   }
 }
@@ -168,7 +168,8 @@ proof fn Memory.has_reader_below(self, id: GroupId, above: GroupId, name: Text) 
   claim @has_reader(above, name)
 
   if not @has_read(id, name) and @groups.get(id.id)?.reads is some(reads) {
-    child = reads.children.entries[name].items.key_at(0)
-    @has_reader_below(child, above, name)
+    if reads.children.entries[name].sample() is some(child) {
+      @has_reader_below(child, above, name)
+    }
   }
 }
