@@ -222,7 +222,7 @@ A pass takes time for the calls that it makes and for what it removes, and none 
 
 A read is recorded in every group from the reader up to its provider, or to the root if it has none. So starting or ceasing to read a name can take time and memory for the reader's depth. A rerun's first read of a name, `Memory.provided`, and a group's starting to provide can each take time for the depth too.
 
-The memory used depends on the most that existed at once, since a group gives back its room as it shrinks. The million rows peaked at under 660 bytes each. Opening 1,000 folders of 10,000 rows, one at a time, peaked at about 11 MB, or 20 MB if the rows read a name.
+The memory used depends on the most that existed at once, since a group gives back its room as it shrinks. The million rows peaked at under 660 bytes each. Opening 1,000 folders of 10,000 rows, one at a time, peaked at 10 MB, or 17 MB if the rows read a name.
 
 ## What's proved
 These promises are proved for Int keys, inputs and values. Unless one says otherwise, the body may make any calls, at any depth, and may fail or catch a failure anywhere. The proofs don't rule out a panic. rules.stet and proved.stet state them exactly, and `stet prove` checks them.
